@@ -1,0 +1,43 @@
+# Notes
+
+## Open questions
+The brief is silent on these. Each says what the app does today.
+
+- **Does discussing an item clear its count?** No. "Passed over most often" is read as a total, so a continuing item keeps its count, and the others overtake it as they are passed over in turn.
+- **Is an item passed over when someone it needs is away?** Yes, just as when there is no time for it.
+- **Is an item's owner always needed?** No. The form suggests them, and they can be taken off. An item that needs nobody can be discussed by whoever is there.
+- **May a short item go ahead of a longer one that has waited more?** Only when the longer one doesn't fit in the time that is left at its turn.
+- **Who runs a meeting when the chair is away?** The chair can name a deputy, who may take the chair at any time. A team whose chair has gone for good without naming one can't hold meetings. Should a site admin be able to appoint one?
+
+## Who may see and do what
+- **A visitor** can create an account and sign in.
+- **Anyone who is signed in** can start a team, and becomes its chair. With a team's link, they can see its name and ask to join.
+- **A member** sees the team's people, items and meetings, adds items for anyone in the team, and can leave.
+- **An item's owner, whoever added it and the chair** can edit, withdraw and reopen it.
+- **The chair** lets people in, removes them, renames the team, names a deputy, and plans, runs and closes meetings. They see the email address of someone who is asking to join.
+- **The deputy** can take the chair, and the old chair then becomes the deputy.
+- **The site's staff and admins** look after accounts. That gives them nothing in any team.
+
+## Rules that always hold
+1. An agenda never takes longer than its meeting.
+2. An agenda never has an item unless everyone it needs is present.
+3. An agenda starts with the items that were passed over most often.
+4. Every open item is either on the agenda or listed as left out, with the true reason.
+5. Only the chair can plan, run or close a meeting.
+6. Closing a meeting counts each item that it left out as passed over once. Closing it again counts nothing, and nothing else changes a count.
+7. An item is finished only when the chair closes a meeting that recorded it as finished.
+8. The record of a closed meeting never changes, and has an outcome for each item on its agenda.
+9. Only its owner, whoever added it or the chair can change an item, and nobody can delete one.
+10. Nobody outside a team sees its people, items or meetings, and only the chair lets someone in.
+11. A team has one chair, who is a member of it. Only the deputy can take their place.
+
+## Other rules that you would notice
+- Among items that were passed over equally often, the one that is due first goes first, and then the oldest.
+- A team has one meeting open at a time. Until it starts, its agenda follows every change to the items.
+- Once a meeting has started, new items wait for the next one, and those on its agenda can't be edited or withdrawn.
+- If the chair changes who is present or the length during a meeting, the items that have an outcome stay at the top, and the rest of the agenda is built again. A change that would push one of those off is refused.
+- If time runs out, the chair can close the meeting anyway. The items with no outcome are then left out as not reached, and count as passed over.
+- A canceled meeting leaves no record and counts nothing. Nor is an item counted if it was withdrawn before the meeting closed.
+- An item or a meeting takes from 1 to 480 minutes. A date may be in the past, and an item is overdue by the reader's own calendar.
+- When someone leaves, the items that name them stay as they are, and show that they have left. Whoever next edits one has to replace them.
+- A reopened item keeps its count.
