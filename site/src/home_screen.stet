@@ -1,0 +1,44 @@
+// The teams that someone is in, and a form to start another.
+import ../../src/teams { TeamSummary }
+import ./layout { Field, HomeLayout }
+
+view HomeScreen() at "/" in HomeLayout {
+  live my_teams = await Server.teams.mine()
+
+  <title>"Your teams"</title>
+  <h1>"Your teams"</h1>
+  if @my_teams.is_empty() {
+    <p class="empty">
+      "You aren't in a team yet. Ask your chair for its link, or start one below."
+    </p>
+  } else {
+    <div class="team-cards">
+      for team in @my_teams { <TeamCard team={team}/> }
+    </div>
+  }
+  <section>
+    <hgroup>
+      <h2>"Start a team"</h2>
+      <p>"You'll be its chair, who lets people in and runs its meetings."</p>
+    </hgroup>
+    <form
+      class="inline-form"
+      on.submit={
+        _ = await Server.teams.create(form)
+        form.reset()
+      }
+    >
+      <Field label="Team name" name="name" required autocomplete="off"/>
+      <button class="primary">"Start the team"</button>
+    </form>
+  </section>
+}
+
+view TeamCard(team: TeamSummary) {
+  live chair = if team.is_chair { "You're the chair" } else { "Chaired by {team.chair}" }
+
+  <div class="card team-card">
+    <h2>{team.name}</h2>
+    <p class="muted">"{team.member_count.with_noun("member", "members")} · {@chair}"</p>
+  </div>
+}

@@ -1,0 +1,34 @@
+// Starting a team, and the teams that someone is in.
+import server/backend { Tx, User }
+import ./access { Member }
+import ./account
+import ./state { State }
+import ./team { Team, TeamName }
+
+pub data TeamSummary {
+  key id: Text,
+  name: TeamName,
+  chair: Text,
+  is_chair: Bool,
+  member_count: Int,
+}
+
+fn summary(db: State, member: Member) -> TeamSummary {
+  TeamSummary {
+    id: member.team_id,
+    name: member.team.name,
+    chair: account.name_of(db, member.team.chair_id),
+    is_chair: member.is_chair(),
+    member_count: member.team.member_ids.size,
+  }
+}
+
+export query mine(user: User, db: State) -> List<TeamSummary> {
+  access.memberships(db, user).map(member => summary(db, member))
+}
+
+export mutation create(edit db: State, edit tx: Tx, name: TeamName) -> Text {
+  id = tx.new_id()
+  db.teams.insert(id, Team { name, member_ids: [tx.user_id], chair_id: tx.user_id })
+  id
+}

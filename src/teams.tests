@@ -1,0 +1,33 @@
+import test_tabs { css, open_tab }
+import server/scenarios
+import ./account { join_by_form, joined }
+import ./main { play }
+
+with scenarios
+
+test "whoever starts a team is its chair, and only they have it listed" with test_tabs {
+  play(() => {
+    tab = open_tab("/")
+    join_by_form(tab, "ann")
+    expect tab.count(css(".team-card")) == 0
+    tab.type("Team name", " ")
+    tab.click("Start the team")
+    expect tab.is_visible("Enter a name of up to 60 characters.")
+
+    tab.type("Team name", "Festival")
+    tab.click("Start the team")
+    tab.visit("/")
+    expect tab.texts(css(".team-card h2")) == ["Festival"]
+    expect tab.is_visible("1 member · You're the chair")
+    expect joined("bo").send(Server.teams.mine()).is_empty()
+  })
+}
+
+test "a sign-out clears every tab" with test_tabs {
+  play(() => {
+    tab = open_tab("/")
+    join_by_form(tab, "ann")
+    open_tab("/").click("Sign out")
+    expect tab.is_visible("Sign in") and not tab.is_visible("Your teams")
+  })
+}
