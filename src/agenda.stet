@@ -1,0 +1,96 @@
+// Builds an agenda from the open items, the people in the room and the meeting's length.
+import time
+import ./item { Minutes, Title }
+
+// An item as a meeting sees it. A meeting keeps these, so later edits don't rewrite its record.
+pub data Topic {
+  id: Text,
+  title: Title,
+  owner_id: Text,
+  due: time.Date,
+  needed_ids: List<Text>,
+  minutes: Minutes,
+  passed_over: Int,
+}
+
+pub type Reason = absence | no_time
+pub data LeftOut { topic: Topic, reason: Reason }
+pub data Agenda { topics: List<Topic> = [], left_out: List<LeftOut> = [] }
+
+pub fn Topic.has_its_people(self, present_ids: [Text]) -> Bool {
+  // The rules and the code both call this, so only this claim would notice a mistake in it.
+  claim result == every id in @needed_ids { present_ids.has(id) }
+
+  @needed_ids.all(id => present_ids.has(id))
+}
+
+pub fn total_minutes(topics: [Topic]) -> Int { topics.sum(topic => Int(topic.minutes)) }
+
+// Ids sort by age, so the oldest item wins a tie.
+fn ranked(topics: [Topic]) -> List<Topic> {
+  claim is_permutation(result, topics)
+  claim is_most_passed_over_first(result)
+
+  topics.sorted_by(topic => (-topic.passed_over, topic.due, topic.id[..]))
+}
+
+spec fn is_most_passed_over_first(topics: [Topic]) -> Bool {
+  every later in 0..topics.size {
+    every earlier in 0..later { topics[earlier].passed_over >= topics[later].passed_over }
+  }
+}
+
+// The time that goes to the topics which have been passed over at least this often.
+spec fn minutes_ahead(topics: [Topic], passed_over: Int) -> Int {
+  topics.sum(topic => if topic.passed_over >= passed_over { Int(topic.minutes) } else { 0 })
+}
+
+spec fn is_crowded_out(topic: Topic, topics: [Topic], length: Int) -> Bool {
+  minutes_ahead(topics, topic.passed_over) + topic.minutes > length
+}
+
+// Gives each candidate its turn, and takes it if its people are present and it still fits.
+pub fn build(candidates: [Topic], present_ids: [Text], length: Size) -> Agenda {
+  claim total_minutes(result.topics) <= length
+  claim every topic in result.topics { topic.has_its_people(present_ids) }
+  claim is_most_passed_over_first(result.topics)
+
+  // No item is lost, repeated or made up.
+  claim is_permutation(result.topics + result.left_out.map(left => left.topic), candidates)
+
+  // An absence is given as the reason exactly when someone is missing.
+  claim every left in result.left_out {
+    left.reason == if left.topic.has_its_people(present_ids) { :no_time } else { :absence }
+  }
+
+  // No item loses its place to one that has been passed over less often, or to empty time.
+  claim every left in result.left_out {
+    if left.reason is :no_time { is_crowded_out(left.topic, result.topics, length) }
+  }
+
+  var topics = List<Topic>(), left_out = List<LeftOut>(), minutes_left: Int = length
+  queue = ranked(candidates)
+  for turn, topic in queue {
+    invariant 0 <= minutes_left == length - total_minutes(topics)
+    invariant is_permutation(topics + left_out.map(left => left.topic), queue[..turn])
+    invariant every taken in topics {
+      every later in turn..queue.size { taken.passed_over >= queue[later].passed_over }
+    }
+
+    invariant every left in left_out {
+      if left.reason is :no_time { is_crowded_out(left.topic, topics, length) }
+    }
+
+    prove minutes_ahead(topics, topic.passed_over) == total_minutes(topics)
+    if not topic.has_its_people(present_ids) {
+      left_out.push(LeftOut { topic, reason: :absence })
+    } else if topic.minutes > minutes_left {
+      left_out.push(LeftOut { topic, reason: :no_time })
+    } else {
+      minutes_left -= topic.minutes
+      topics.push(topic)
+    }
+  }
+
+  Agenda { topics, left_out }
+}

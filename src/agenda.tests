@@ -1,0 +1,52 @@
+pub fn march(day: Int) -> time.Date { time.Date.parse("2027-03-{day.zero_pad(2)}") else never }
+
+pub fn sample_topic(
+  id: Str,
+  minutes: Minutes,
+  passed_over: Int = 0,
+  due: time.Date = march(10),
+  needs: List<Text> = [],
+) -> Topic {
+  Topic { id, title: "A topic", owner_id: "bo", due, needed_ids: needs, minutes, passed_over }
+}
+
+fn outline(agenda: Agenda) -> Text {
+  left_out = agenda.left_out.map(left => "{left.topic.id}:{left.reason.name}")
+  "{agenda.topics.map(topic => topic.id).join(" ")} | {left_out.join(" ")}"
+}
+
+expect build([], [], 30) == Agenda {}
+
+test "the most passed over goes first, then the first due, and then the oldest" {
+  far_off = time.Date.parse("9999-12-31") else never
+  topics = [
+    sample_topic("b", 5),
+    sample_topic("a", 5),
+    sample_topic("c", 5, due: march(2)),
+    sample_topic("d", 5, passed_over: 1),
+    sample_topic("e", 5, passed_over: 2, due: far_off),
+  ]
+
+  expect outline(build(topics, [], 60)) == "e d c a b | "
+}
+
+test "an agenda may fill its meeting, but not go a minute over" {
+  topics = [sample_topic("a", 20), sample_topic("b", 10)]
+  expect outline(build(topics, [], 30)) == "a b | "
+  expect outline(build(topics, [], 29)) == "a | b:no_time"
+}
+
+test "an item that's too long doesn't hold up the shorter ones behind it" {
+  topics = [sample_topic("a", 45, passed_over: 9), sample_topic("b", 10)]
+  expect outline(build(topics, [], 30)) == "b | a:no_time"
+}
+
+test "one missing person leaves an item out, and it then takes no time" {
+  topics = [
+    sample_topic("a", 30, needs: ["ann", "cy"]),
+    sample_topic("b", 30, needs: ["ann"]),
+    sample_topic("c", 99, needs: ["cy"]),
+  ]
+
+  expect outline(build(topics, ["ann"], 30)) == "b | a:absence c:absence"
+}
