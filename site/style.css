@@ -15,6 +15,13 @@ h1, h2, h3 { overflow-wrap: anywhere }
 .inline-form { display: flex; flex-flow: row wrap; align-items: end; gap: 0.5rem }
 .inline-form > div { flex: 1 1 12rem }
 
+/* A main column with a narrower one beside it, which goes below on a phone. */
+.with-aside { display: grid; grid-template-columns: minmax(0, 1fr); gap: 1.5rem; align-items: start }
+@media screen and (min-width: 56rem) {
+  .with-aside { grid-template-columns: minmax(0, 1fr) 21rem; gap: 2rem }
+}
+
+.applicants { border-color: var(--warning) }
 .team-cards { display: grid; gap: 0.75rem }
 .team-card { display: grid; gap: 0.35rem; color: inherit; text-decoration: none }
 a.team-card:hover { border-color: var(--primary) }

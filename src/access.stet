@@ -1,19 +1,32 @@
 // Who may see and do what. Queries and mutations get their rows from these functions, and don't
 // test the user themselves.
 import calls
-import server/backend { User }
-import ./state { State }
+import server/backend { Tx, User }
+import ./state { JoinRequest, State }
 import ./team { Team }
 
 // A caller who belongs to a team. Only this module can make one, so no export can skip the check.
 pub check Member { pub readonly id: Text, pub readonly team_id: Text, pub readonly team: Team }
 
-// A stranger gets the same answer whether or not the team exists.
-pub fn member(db: State, user: User, team_id: Str) -> Member {
-  claim succeeds == (db.teams.row(team_id) is some(saved) and saved.member_ids.has(user.id))
+pub fn member(db: State, user: User, team_id: Str) -> Member { find_member(db, user.id, team_id) }
 
-  if db.teams.get(team_id) is some(team) and team.member_ids.has(user.id) {
-    return Member { id: user.id, team_id, team }
+// The member that a change is made for.
+pub fn editor(db: State, tx: Tx, team_id: Str) -> Member { find_member(db, tx.user_id, team_id) }
+
+pub fn chair(db: State, tx: Tx, team_id: Str) -> Member {
+  claim succeeds == (db.teams.row(team_id) is some(saved) and saved.chair_id == tx.user_id)
+
+  found = editor(db, tx, team_id)
+  if not found.is_chair() { fail calls.forbidden("Only the team's chair can do that.") }
+  found
+}
+
+// A stranger gets the same answer whether or not the team exists.
+fn find_member(db: State, user_id: Str, team_id: Str) -> Member {
+  claim succeeds == (db.teams.row(team_id) is some(saved) and saved.member_ids.has(user_id))
+
+  if db.teams.get(team_id) is some(team) and team.member_ids.has(user_id) {
+    return Member { id: user_id, team_id, team }
   }
 
   fail calls.not_found("There's no such team, or you aren't in it.")
@@ -24,3 +37,29 @@ pub fn memberships(db: State, user: User) -> List<Member> {
 }
 
 pub fn Member.is_chair(self) -> Bool { @team.chair_id == @id }
+
+// ## Joining
+
+pub type Standing = stranger | asking | member
+
+// This is all that someone can see of a team by having its link.
+pub data Invitation { team_name: Text, standing: Standing }
+
+pub fn invitation(db: State, user: User, team_id: Str) -> Invitation {
+  team = db.teams.get(team_id) else fail calls.not_found("That link doesn't lead to a team.")
+  standing: Standing = if team.member_ids.has(user.id) {
+    :member
+  } else if db.requests.has((team_id, user.id)) {
+    :asking
+  } else {
+    :stranger
+  }
+
+  Invitation { team_name: team.name, standing }
+}
+
+// Gives each request with the id of whoever made it. Only the chair sees them.
+pub fn requests(db: State, viewer: Member) -> List<(Text, JoinRequest)> {
+  if not viewer.is_chair() { return [] }
+  db.requests.all().under(viewer.team_id).map(row => (row.key().1, row.value()))
+}

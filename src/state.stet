@@ -18,10 +18,14 @@ pub TeamIndexes is store.Indexes<Text, Team> {
   }
 }
 
+// Anyone can choose any name, so the chair goes by the address, which has been confirmed.
+pub data JoinRequest { email: Text }
+
 pub type State {
   // By user id. Show these to others, and not email addresses.
   pub names: store.Table<Text, UserName> = store.Table(),
   pub teams: store.Table<Text, Team, store.InMemory, TeamIndexes> = store.Table(),  // by id
+  pub requests: store.Table<(Text, Text), JoinRequest> = store.Table(),  // by team and user
 }
 
 pub State is store.Tables
@@ -48,7 +52,7 @@ pub State is saved_state.Stored {
   // nothing is saved. Each `proved require` also has `stet prove` show that no mutation breaks it.
   fn rules(before: State, after: State, edit tx: saved_state.Tx) {
     // A new table won't compile until it's listed here. Give it a rule, or write `name: _`.
-    State { names, teams } = after
+    State { names, teams, requests } = after
 
     only_own_name = names.all_changes(before.names, (member_id, _, _) => member_id == tx.user_id)
     tx.guard_rule(
@@ -62,5 +66,17 @@ pub State is saved_state.Stored {
 
     kept_teams = tx.keeps_rule("only its chair can change a team", by_chair)
     proved require kept_teams
+
+    own_requests = requests.all_changes(before.requests, (key, _, request) => {
+      if request is none { before.is_chair(tx.user_id, key.0) } else { key.1 == tx.user_id }
+    })
+
+    kept_requests =
+      tx.keeps_rule("people ask to join for themselves, and only the chair answers", own_requests)
+    proved require kept_requests
   }
+}
+
+fn State.is_chair(self, user_id: Str, team_id: Str) -> Bool {
+  @teams.get(team_id) is some(team) and team.chair_id == user_id
 }

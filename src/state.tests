@@ -8,6 +8,7 @@ const festival = Team { name: "Festival", member_ids: ["ann", "bo", "cy"], chair
 fn is_allowed(user_id: Str, role: Int = 0, make_edit: fn(edit State)) -> Bool {
   var before = State {}
   before.teams.insert("team", festival)
+  before.requests.insert(("team", "di"), JoinRequest { email: "di@example.com" })
   var after = copy before, tx = saved_state.fake_tx(user_id, Moment.epoch(), role)
   make_edit(edit after)
   saved_state.run_rules(before, after, edit tx)
@@ -29,4 +30,12 @@ test "only its chair can change a team" {
 test "nobody starts a team in someone else's name, or deletes one" {
   expect not is_allowed("bo", db => db.teams.put("another", festival))
   expect not is_allowed("ann", db => db.teams.remove("team"))
+}
+
+test "people ask to join for themselves, and only the chair answers" {
+  request = JoinRequest { email: "ed@example.com" }
+  expect is_allowed("ed", db => db.requests.put(("team", "ed"), request))
+  expect not is_allowed("ann", db => db.requests.put(("team", "ed"), request))
+  expect is_allowed("ann", db => db.requests.remove(("team", "di")))
+  expect not is_allowed("bo", db => db.requests.remove(("team", "di")))
 }

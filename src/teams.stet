@@ -2,6 +2,7 @@
 import server/backend { Tx, User }
 import ./access { Member }
 import ./account
+import ./roster { Teammate }
 import ./state { State }
 import ./team { Team, TeamName }
 
@@ -11,6 +12,15 @@ pub data TeamSummary {
   chair: Text,
   is_chair: Bool,
   member_count: Int,
+}
+
+pub data TeamView {
+  id: Text,
+  name: TeamName,
+  members: List<Teammate>,
+  chair: Teammate,
+  my_id: Text,
+  is_chair: Bool,
 }
 
 fn summary(db: State, member: Member) -> TeamSummary {
@@ -25,6 +35,18 @@ fn summary(db: State, member: Member) -> TeamSummary {
 
 export query mine(user: User, db: State) -> List<TeamSummary> {
   access.memberships(db, user).map(member => summary(db, member))
+}
+
+export query one(user: User, db: State, team_id: Text) -> TeamView {
+  viewer = access.member(db, user, team_id)
+  TeamView {
+    id: team_id,
+    name: viewer.team.name,
+    members: roster.teammates(db, viewer, viewer.team.member_ids),
+    chair: roster.teammate(db, viewer, viewer.team.chair_id),
+    my_id: viewer.id,
+    is_chair: viewer.is_chair(),
+  }
 }
 
 export mutation create(edit db: State, edit tx: Tx, name: TeamName) -> Text {

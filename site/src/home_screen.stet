@@ -1,4 +1,5 @@
 // The teams that someone is in, and a form to start another.
+import router
 import ../../src/teams { TeamSummary }
 import ./layout { Field, HomeLayout }
 
@@ -24,8 +25,8 @@ view HomeScreen() at "/" in HomeLayout {
     <form
       class="inline-form"
       on.submit={
-        _ = await Server.teams.create(form)
-        form.reset()
+        id = await Server.teams.create(form)
+        router.push("/teams/{id}/members")
       }
     >
       <Field label="Team name" name="name" required autocomplete="off"/>
@@ -37,8 +38,8 @@ view HomeScreen() at "/" in HomeLayout {
 view TeamCard(team: TeamSummary) {
   live chair = if team.is_chair { "You're the chair" } else { "Chaired by {team.chair}" }
 
-  <div class="card team-card">
+  <a class="card team-card" href="/teams/{team.id}/members">
     <h2>{team.name}</h2>
     <p class="muted">"{team.member_count.with_noun("member", "members")} · {@chair}"</p>
-  </div>
+  </a>
 }

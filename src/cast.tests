@@ -1,0 +1,44 @@
+// The team that the scenes are played with.
+import test_tabs { BrowserTab }
+import server/scenarios { TestClient }
+import ./account { joined }
+import ./requests
+import ./teams
+
+pub data Actor { client: TestClient, id: Text, team_id: Text }
+
+// Ann is the chair.
+pub data Cast { team_id: Text, ann: Actor, bo: Actor, cy: Actor }
+
+pub fn festival() -> Cast {
+  ann = founder("ann", "Festival")
+  (bo, cy) = (ann.recruit("bo"), ann.recruit("cy"))
+  Cast { team_id: ann.team_id, ann, bo, cy }
+}
+
+pub fn founder(name: Str, team_name: Str) -> Actor {
+  client = joined(name)
+  team_id = client.send(Server.teams.create(team_name))
+  id = client.send(Server.teams.one(team_id)).my_id
+  Actor { client, id, team_id }
+}
+
+// Has someone create an account and ask to join this chair's team.
+pub fn Actor.attract(self, name: Str) -> Actor {
+  client = joined(name)
+  client.send(Server.requests.ask(@team_id))
+  waiting = @client.send(Server.requests.waiting(@team_id))
+  id = (waiting.first_where(applicant => applicant.name == name) else never).id
+  Actor { client, id, team_id: @team_id }
+}
+
+pub fn Actor.recruit(self, name: Str) -> Actor {
+  newcomer = @attract(name)
+  @client.send(Server.requests.let_in(@team_id, newcomer.id))
+  newcomer
+}
+
+// Opens one of the team's screens, such as "/members".
+pub fn Actor.open(self, path: Str = "") -> BrowserTab {
+  @client.open_tab("/teams/{@team_id}{path}")
+}
