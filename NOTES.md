@@ -14,7 +14,7 @@ The brief is silent on these. Each says what the app does today.
 - **Anyone who is signed in** can start a team, and becomes its chair. With a team's link, they can see its name and ask to join.
 - **A member** sees the team's people, items and meetings, adds items for anyone in the team, and can leave.
 - **An item's owner, whoever added it and the chair** can edit, withdraw and reopen it.
-- **The chair** lets people in, removes them, renames the team, names a deputy, and plans, runs and closes meetings. They see the email address of someone who is asking to join.
+- **The chair** lets people in, removes them, renames the team, names a deputy, hands over the chair, and plans, runs and closes meetings. They see the email address of someone who is asking to join.
 - **The deputy** can take the chair, and the old chair then becomes the deputy.
 - **The site's staff and admins** look after accounts. That gives them nothing in any team.
 

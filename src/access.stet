@@ -21,6 +21,15 @@ pub fn chair(db: State, tx: Tx, team_id: Str) -> Member {
   found
 }
 
+pub fn deputy(db: State, tx: Tx, team_id: Str) -> Member {
+  found = editor(db, tx, team_id)
+  if found.team.deputy_id != found.id {
+    fail calls.forbidden("Only the team's deputy can do that.")
+  }
+
+  found
+}
+
 // A stranger gets the same answer whether or not the team exists.
 fn find_member(db: State, user_id: Str, team_id: Str) -> Member {
   claim succeeds == (db.teams.row(team_id) is some(saved) and saved.member_ids.has(user_id))

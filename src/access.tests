@@ -5,6 +5,7 @@ import ./account { joined, signed_in }
 import ./cast { founder }
 import ./main { play }
 import ./people { invited }
+import ./roster
 
 // This fails if a user can see or change what's another's, or use what's only for staff. It finds
 // each export by itself. Whatever the app is meant to share is listed here.
@@ -43,6 +44,9 @@ const only_for_admins = """
 fn set_up_users(name: Str) -> Customer {
   chair = founder(name, "{name}'s team")
   member = chair.recruit("member-{name}")
+  chair.client.send(Server.roster.set_deputy(chair.team_id, member.id))
+  member.client.send(Server.roster.take_chair(chair.team_id))
+  member.client.send(Server.roster.hand_over(chair.team_id, chair.id))
   _ = chair.attract("applicant-{name}")
   (signed_out, admin) = (joined("old-{name}"), signed_in("admin"))
   expect signed_out.post("/_calls/sign_out", "").status() == 204

@@ -1,8 +1,11 @@
-// The people in a team.
+// The people in a team, and who chairs it.
+import calls
 import unicode
+import server/backend { Tx }
 import ./access { Member }
 import ./account
 import ./state { State }
+import ./team { Team }
 
 // Items and meetings go on naming someone after they have left.
 pub data Teammate { key id: Text, name: Text, has_left: Bool }
@@ -14,4 +17,42 @@ pub fn teammate(db: State, viewer: Member, id: Str) -> Teammate {
 // Gives them in order of name.
 pub fn teammates(db: State, viewer: Member, ids: [Text]) -> List<Teammate> {
   ids.map(id => teammate(db, viewer, id)).sorted_by(person => unicode.name_key(person.name))
+}
+
+pub fn check_in_team(team: Team, person_id: Str) {
+  if not team.member_ids.has(person_id) { fail calls.invalid("That person isn't in the team.") }
+}
+
+export mutation set_deputy(edit db: State, edit tx: Tx, team_id: Text, deputy_id: Text?) {
+  team = access.chair(db, tx, team_id).team
+  if deputy_id is some(id) {
+    check_in_team(team, id)
+    if id == team.chair_id { fail calls.invalid("You can't be your own deputy.") }
+  }
+
+  db.teams.put(team_id, Team { ..team, deputy_id })
+}
+
+export mutation hand_over(edit db: State, edit tx: Tx, team_id: Text, person_id: Text) {
+  team = access.chair(db, tx, team_id).team
+  check_in_team(team, person_id)
+  if person_id != team.chair_id { db.teams.put(team_id, team.chaired_by(person_id)) }
+}
+
+export mutation take_chair(edit db: State, edit tx: Tx, team_id: Text) {
+  deputy = access.deputy(db, tx, team_id)
+  db.teams.put(team_id, deputy.team.chaired_by(deputy.id))
+}
+
+export mutation remove(edit db: State, edit tx: Tx, team_id: Text, person_id: Text) {
+  take_out(edit db, access.chair(db, tx, team_id), person_id)
+}
+
+export mutation leave(edit db: State, edit tx: Tx, team_id: Text) {
+  take_out(edit db, access.editor(db, tx, team_id), tx.user_id)
+}
+
+fn take_out(edit db: State, editor: Member, person_id: Str) {
+  if person_id == editor.team.chair_id { fail calls.invalid("Make someone else the chair first.") }
+  db.teams.put(editor.team_id, editor.team.without(person_id))
 }

@@ -61,10 +61,11 @@ pub State is saved_state.Stored {
     )
 
     by_chair = teams.all_changes(before.teams, (_, old_team, new_team) => {
-      new_team is some(team) and (old_team?.chair_id else team.chair_id) == tx.user_id
+      new_team is some(team) and may_change_team(tx.user_id, old_team, team)
     })
 
-    kept_teams = tx.keeps_rule("only its chair can change a team", by_chair)
+    kept_teams =
+      tx.keeps_rule("only its chair can change a team, but for leaving it or standing in", by_chair)
     proved require kept_teams
 
     own_requests = requests.all_changes(before.requests, (key, _, request) => {
@@ -79,4 +80,11 @@ pub State is saved_state.Stored {
 
 fn State.is_chair(self, user_id: Str, team_id: Str) -> Bool {
   @teams.get(team_id) is some(team) and team.chair_id == user_id
+}
+
+fn may_change_team(user_id: Str, old_team: Team?, team: Team) -> Bool {
+  was = old_team else return team.chair_id == user_id and team.member_ids.size == 1
+  if was.chair_id == user_id { return true }
+  if not was.member_ids.has(user_id) { return false }
+  team == was.without(user_id) or (was.deputy_id == user_id and team == was.chaired_by(user_id))
 }

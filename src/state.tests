@@ -1,7 +1,12 @@
 // These tests break each rule in `State.rules` on purpose. The mutations never do, so nothing else
 // would notice if a rule were weakened or removed.
 
-const festival = Team { name: "Festival", member_ids: ["ann", "bo", "cy"], chair_id: "ann" }
+const festival = Team {
+  name: "Festival",
+  member_ids: ["ann", "bo", "cy"],
+  chair_id: "ann",
+  deputy_id: "cy",
+}
 
 // Returns whether the rules let `user_id` make this edit, starting from a State in which Ann chairs
 // a team.
@@ -27,8 +32,15 @@ test "only its chair can change a team" {
   expect not is_allowed(each("bo", "cy", "mal"), db => db.teams.put("team", larger))
 }
 
-test "nobody starts a team in someone else's name, or deletes one" {
-  expect not is_allowed("bo", db => db.teams.put("another", festival))
+test "a member can take only themselves out, and only the deputy can take the chair" {
+  expect is_allowed("bo", db => db.teams.put("team", festival.without("bo")))
+  expect not is_allowed("bo", db => db.teams.put("team", festival.without("cy")))
+  expect is_allowed("cy", db => db.teams.put("team", festival.chaired_by("cy")))
+  expect not is_allowed(each("bo", "cy"), db => db.teams.put("team", festival.chaired_by("bo")))
+}
+
+test "nobody starts a team with someone else in it, or deletes one" {
+  expect not is_allowed(each("ann", "bo"), db => db.teams.put("another", festival))
   expect not is_allowed("ann", db => db.teams.remove("team"))
 }
 

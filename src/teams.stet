@@ -1,4 +1,5 @@
 // Starting a team, and the teams that someone is in.
+import calls { Edit }
 import server/backend { Tx, User }
 import ./access { Member }
 import ./account
@@ -19,6 +20,7 @@ pub data TeamView {
   name: TeamName,
   members: List<Teammate>,
   chair: Teammate,
+  deputy_id: Text?,
   my_id: Text,
   is_chair: Bool,
 }
@@ -44,6 +46,7 @@ export query one(user: User, db: State, team_id: Text) -> TeamView {
     name: viewer.team.name,
     members: roster.teammates(db, viewer, viewer.team.member_ids),
     chair: roster.teammate(db, viewer, viewer.team.chair_id),
+    deputy_id: viewer.team.deputy_id,
     my_id: viewer.id,
     is_chair: viewer.is_chair(),
   }
@@ -53,4 +56,16 @@ export mutation create(edit db: State, edit tx: Tx, name: TeamName) -> Text {
   id = tx.new_id()
   db.teams.insert(id, Team { name, member_ids: [tx.user_id], chair_id: tx.user_id })
   id
+}
+
+export mutation rename(
+  edit db: State,
+  edit tx: Tx,
+  team_id: Text,
+  change: Edit<TeamName>,
+) -> TeamName {
+  team = access.chair(db, tx, team_id).team
+  name = change.over(team.name)
+  db.teams.put(team_id, Team { ..team, name })
+  name
 }

@@ -6,6 +6,7 @@ import ../../src/roster { Teammate }
 import ../../src/teams { TeamView }
 import ./copying { copy_to_clipboard }
 import ./layout { Field }
+import ./team_controls { MemberMenu, YourPartCard }
 import ./team_layout { TeamLayout }
 
 view MembersScreen(team_id: Text) at "/teams/{team_id}/members" in TeamLayout {
@@ -32,6 +33,7 @@ view MembersScreen(team_id: Text) at "/teams/{team_id}/members" in TeamLayout {
     </div>
     <aside class="stack">
       <InviteCard team_id={team_id}/>
+      <YourPartCard team={@team}/>
     </aside>
   </div>
 }
@@ -66,14 +68,19 @@ view MemberRow(team: TeamView, person: Teammate) {
           {person.name} if person.id == team.my_id { <span class="muted">" (you)"</span> }
         </span>
         if person.id == team.chair.id { " " <span class="badge primary">"Chair"</span> }
+        if team.deputy_id == person.id { " " <span class="badge">"Deputy"</span> }
       </p>
     </div>
+    if team.is_chair and person.id != team.my_id { <MemberMenu team={team} person={person}/> }
   </li>
 }
 
 view InviteCard(team_id: Text) {
-  var origin = browser.window.origin
+  var origin = ""
   live link = "{@origin}/join/{team_id}"
+
+  // The server draws this screen first, and has no browser to ask.
+  task read_origin { @origin = browser.window.origin }
 
   <div class="card stack">
     <h2>"Invite people"</h2>
