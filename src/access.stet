@@ -2,11 +2,18 @@
 // test the user themselves.
 import calls
 import server/backend { Tx, User }
+import server/private_rows { Private, Reader }
+import ./item { Item, Status }
 import ./state { JoinRequest, State }
 import ./team { Team }
 
 // A caller who belongs to a team. Only this module can make one, so no export can skip the check.
-pub check Member { pub readonly id: Text, pub readonly team_id: Text, pub readonly team: Team }
+pub check Member {
+  pub readonly id: Text,
+  pub readonly team_id: Text,
+  pub readonly team: Team,
+  reader: Reader,
+}
 
 pub fn member(db: State, user: User, team_id: Str) -> Member { find_member(db, user.id, team_id) }
 
@@ -33,9 +40,10 @@ pub fn deputy(db: State, tx: Tx, team_id: Str) -> Member {
 // A stranger gets the same answer whether or not the team exists.
 fn find_member(db: State, user_id: Str, team_id: Str) -> Member {
   claim succeeds == (db.teams.row(team_id) is some(saved) and saved.member_ids.has(user_id))
+  claim if succeeds { result.reader.owner == team_id }
 
   if db.teams.get(team_id) is some(team) and team.member_ids.has(user_id) {
-    return Member { id: user_id, team_id, team }
+    return Member { id: user_id, team_id, team, reader: private_rows.read_as(team_id) }
   }
 
   fail calls.not_found("There's no such team, or you aren't in it.")
@@ -46,6 +54,10 @@ pub fn memberships(db: State, user: User) -> List<Member> {
 }
 
 pub fn Member.is_chair(self) -> Bool { @team.chair_id == @id }
+
+fn Member.open<T: Copy + Owned>(self, row: Private<T>) -> T {
+  row.read(@reader) else panic("a row is saved under the team that owns it")
+}
 
 // ## Joining
 
@@ -71,4 +83,30 @@ pub fn invitation(db: State, user: User, team_id: Str) -> Invitation {
 pub fn requests(db: State, viewer: Member) -> List<(Text, JoinRequest)> {
   if not viewer.is_chair() { return [] }
   db.requests.all().under(viewer.team_id).map(row => (row.key().1, row.value()))
+}
+
+// ## Items
+
+// Gives each item with its id, oldest first.
+pub fn items(db: State, viewer: Member, status: Status) -> List<(Text, Item)> {
+  rows = db.items.all_with_key(it => it.team_and_status, (viewer.team_id, status.name))
+  rows.map(row => (row.key().1, viewer.open(row.value())))
+}
+
+pub fn item(db: State, viewer: Member, id: Str) -> Item {
+  row = db.items.get((viewer.team_id, id)) else fail calls.not_found("There's no such item.")
+  viewer.open(row)
+}
+
+pub fn Member.may_change(self, saved: Item) -> Bool {
+  @is_chair() or @id == saved.details.owner_id or @id == saved.author_id
+}
+
+pub fn item_to_change(db: State, viewer: Member, id: Str) -> Item {
+  saved = item(db, viewer, id)
+  if not viewer.may_change(saved) {
+    fail calls.forbidden("Only its owner, whoever added it or the chair can change this item.")
+  }
+
+  saved
 }

@@ -6,6 +6,7 @@ import ./cast { founder }
 import ./main { play }
 import ./people { invited }
 import ./roster
+import ./items
 
 // This fails if a user can see or change what's another's, or use what's only for staff. It finds
 // each export by itself. Whatever the app is meant to share is listed here.
@@ -47,6 +48,9 @@ fn set_up_users(name: Str) -> Customer {
   chair.client.send(Server.roster.set_deputy(chair.team_id, member.id))
   member.client.send(Server.roster.take_chair(chair.team_id))
   member.client.send(Server.roster.hand_over(chair.team_id, chair.id))
+  id = member.add("{name}'s item", 10, needs: [chair, member])
+  member.client.send(Server.items.withdraw(chair.team_id, member.seen_item(id)))
+  member.client.send(Server.items.reopen(chair.team_id, member.seen_item(id)))
   _ = chair.attract("applicant-{name}")
   (signed_out, admin) = (joined("old-{name}"), signed_in("admin"))
   expect signed_out.post("/_calls/sign_out", "").status() == 204

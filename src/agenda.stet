@@ -10,7 +10,7 @@ pub data Topic {
   due: time.Date,
   needed_ids: List<Text>,
   minutes: Minutes,
-  passed_over: Int,
+  passed_over: Size,
 }
 
 pub type Reason = absence | no_time

@@ -1,7 +1,11 @@
 // The team that the scenes are played with.
+import calls { Seen }
 import test_tabs { BrowserTab }
 import server/scenarios { TestClient }
 import ./account { joined }
+import ./agenda { march }
+import ./item { Details, Minutes, Title }
+import ./items { ItemState, ItemView }
 import ./requests
 import ./teams
 
@@ -41,4 +45,33 @@ pub fn Actor.recruit(self, name: Str) -> Actor {
 // Opens one of the team's screens, such as "/members".
 pub fn Actor.open(self, path: Str = "") -> BrowserTab {
   @client.open_tab("/teams/{@team_id}{path}")
+}
+
+// ## Items
+
+// An item of their own, which needs nobody.
+pub fn Actor.details(self, title: Title, minutes: Minutes) -> Details {
+  Details { title, notes: "", owner_id: @id, due: march(10), needed_ids: [], minutes }
+}
+
+pub fn needing(details: Details, people: [Actor]) -> Details {
+  Details { ..details, needed_ids: people.map(person => person.id) }
+}
+
+pub fn Actor.add(
+  self,
+  title: Title,
+  minutes: Minutes,
+  needs: [Actor] = [],
+  due_day: Int = 10,
+) -> Text {
+  details = Details { ..needing(@details(title, minutes), needs), due: march(due_day) }
+  @client.send(Server.items.add(@team_id, details))
+}
+
+pub fn Actor.item(self, id: Str) -> ItemView { @client.send(Server.items.one(@team_id, id)) }
+
+pub fn Actor.seen_item(self, id: Str) -> Seen<ItemState> {
+  ItemView { details, status, .. } = @item(id)
+  Seen.of(ItemState { id, details, status })
 }

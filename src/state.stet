@@ -1,9 +1,12 @@
-// What the server saves, and the rules that it follows. Rows are held in memory, and each change is
-// synced to a log on disk before the reply is sent.
+// What the server saves. Rows are held in memory, and each change is synced to a log on disk before
+// the reply is sent.
 import server/members
+import server/private_rows { Private }
 import server/saved_state
 import server/store
+import ./item { Item }
 import ./roles { Role }
+import ./rules
 import ./team { Team }
 
 // A form shows the message that follows each `where`.
@@ -18,14 +21,26 @@ pub TeamIndexes is store.Indexes<Text, Team> {
   }
 }
 
+// Items are saved by team and id. With this, finding the open ones gets no slower over the years.
+pub data ItemIndexes { team_and_status: store.Index<(Text, Text)> }
+
+pub ItemIndexes is store.Indexes<(Text, Text), Private<Item>> {
+  fn add_keys(edit self, key: (Text, Text), row: Private<Item>) {
+    status = row.read_for_index(@team_and_status).status
+    @team_and_status.add((key.0, status.name))
+  }
+}
+
 // Anyone can choose any name, so the chair goes by the address, which has been confirmed.
 pub data JoinRequest { email: Text }
 
+// A private row belongs to its team, and access.stet opens it only for a member.
 pub type State {
   // By user id. Show these to others, and not email addresses.
   pub names: store.Table<Text, UserName> = store.Table(),
   pub teams: store.Table<Text, Team, store.InMemory, TeamIndexes> = store.Table(),  // by id
   pub requests: store.Table<(Text, Text), JoinRequest> = store.Table(),  // by team and user
+  pub items: store.Table<(Text, Text), Private<Item>, store.InMemory, ItemIndexes> = store.Table(),
 }
 
 pub State is store.Tables
@@ -48,11 +63,11 @@ pub State is saved_state.Stored {
   keeps_jobs = true
   staff_role = Role.staff.rank()  // The lowest rank for an export that takes `Staff`.
 
-  // This runs after every change, whichever mutation, job or sign-up made it. If a rule is broken,
-  // nothing is saved. Each `proved require` also has `stet prove` show that no mutation breaks it.
+  // This runs after every change, whichever mutation made it, and nothing is saved if a rule is
+  // broken. Each `proved require` also has `stet prove` show that no mutation can break its rule.
   fn rules(before: State, after: State, edit tx: saved_state.Tx) {
-    // A new table won't compile until it's listed here. Give it a rule, or write `name: _`.
-    State { names, teams, requests } = after
+    // A new table won't compile until it's listed here, as a reminder to give it a rule.
+    State { names, teams: _, requests: _, items: _ } = after
 
     only_own_name = names.all_changes(before.names, (member_id, _, _) => member_id == tx.user_id)
     tx.guard_rule(
@@ -60,31 +75,24 @@ pub State is saved_state.Stored {
       only_own_name or tx.role >= Role.staff.rank(),
     )
 
-    by_chair = teams.all_changes(before.teams, (_, old_team, new_team) => {
-      new_team is some(team) and may_change_team(tx.user_id, old_team, team)
-    })
-
-    kept_teams =
-      tx.keeps_rule("only its chair can change a team, but for leaving it or standing in", by_chair)
+    by_chair = rules.only_chair_changes_team(before, after, tx.user_id)
+    kept_teams = tx.keeps_rule("only its chair can change a team", by_chair)
     proved require kept_teams
 
-    own_requests = requests.all_changes(before.requests, (key, _, request) => {
-      if request is none { before.is_chair(tx.user_id, key.0) } else { key.1 == tx.user_id }
-    })
-
-    kept_requests =
-      tx.keeps_rule("people ask to join for themselves, and only the chair answers", own_requests)
+    by_asker = rules.only_chair_answers_requests(before, after, tx.user_id)
+    kept_requests = tx.keeps_rule("people ask for themselves, and the chair answers", by_asker)
     proved require kept_requests
+
+    by_keeper = rules.only_keepers_change_items(before, after, tx.user_id)
+    kept_items = tx.keeps_rule("only its owner, author or chair can change an item", by_keeper)
+    proved require kept_items
   }
 }
 
-fn State.is_chair(self, user_id: Str, team_id: Str) -> Bool {
-  @teams.get(team_id) is some(team) and team.chair_id == user_id
+pub fn State.add_item(edit self, team_id: Str, id: Str, take item: Item) {
+  @items.insert((team_id, id), Private(team_id, item))
 }
 
-fn may_change_team(user_id: Str, old_team: Team?, team: Team) -> Bool {
-  was = old_team else return team.chair_id == user_id and team.member_ids.size == 1
-  if was.chair_id == user_id { return true }
-  if not was.member_ids.has(user_id) { return false }
-  team == was.without(user_id) or (was.deputy_id == user_id and team == was.chaired_by(user_id))
+pub fn State.put_item(edit self, team_id: Str, id: Str, take item: Item) {
+  @items.put((team_id, id), Private(team_id, item))
 }

@@ -1,5 +1,7 @@
-// These tests break each rule in `State.rules` on purpose. The mutations never do, so nothing else
+// These tests break each rule on purpose. The mutations never do, so nothing else
 // would notice if a rule were weakened or removed.
+import ./agenda { march }
+import ./item { Details }
 
 const festival = Team {
   name: "Festival",
@@ -8,12 +10,27 @@ const festival = Team {
   deputy_id: "cy",
 }
 
+// Bo added this for himself.
+fn tents() -> Item {
+  details = Details {
+    title: "Tents",
+    notes: "",
+    owner_id: "bo",
+    due: march(10),
+    needed_ids: [],
+    minutes: 10,
+  }
+
+  Item { details, author_id: "bo" }
+}
+
 // Returns whether the rules let `user_id` make this edit, starting from a State in which Ann chairs
 // a team.
 fn is_allowed(user_id: Str, role: Int = 0, make_edit: fn(edit State)) -> Bool {
   var before = State {}
   before.teams.insert("team", festival)
   before.requests.insert(("team", "di"), JoinRequest { email: "di@example.com" })
+  before.add_item("team", "tents", tents())
   var after = copy before, tx = saved_state.fake_tx(user_id, Moment.epoch(), role)
   make_edit(edit after)
   saved_state.run_rules(before, after, edit tx)
@@ -50,4 +67,21 @@ test "people ask to join for themselves, and only the chair answers" {
   expect not is_allowed("ann", db => db.requests.put(("team", "ed"), request))
   expect is_allowed("ann", db => db.requests.remove(("team", "di")))
   expect not is_allowed("bo", db => db.requests.remove(("team", "di")))
+}
+
+test "only its owner, its author or the chair can change an item, and nobody deletes one" {
+  withdrawn = Item { ..tents(), status: :withdrawn }
+  expect is_allowed(each("ann", "bo"), db => db.put_item("team", "tents", withdrawn))
+  expect not is_allowed("cy", db => db.put_item("team", "tents", Item {
+    ..tents(),
+    author_id: "cy",
+  }))
+
+  expect not is_allowed("di", db => db.add_item("team", "more", Item {
+    ..tents(),
+    author_id: "di",
+  }))
+
+  expect not is_allowed("ann", db => db.items.remove(("team", "tents")))
+  expect not is_allowed("ann", db => db.items.put(("team", "tents"), Private("rivals", tents())))
 }
