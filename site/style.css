@@ -26,6 +26,17 @@ h1, h2, h3 { overflow-wrap: anywhere }
 .team-card { display: grid; gap: 0.35rem; color: inherit; text-decoration: none }
 a.team-card:hover { border-color: var(--primary) }
 
+/* Items. */
+.sections { --gap: 2rem }
+.sections > * { --gap: 0.75rem }
+.written { white-space: pre-wrap; overflow-wrap: anywhere }
+.item-dialog { width: 38rem }
+.field-row { display: grid; grid-template-columns: repeat(auto-fit, minmax(8.5rem, 1fr)); gap: 0.75rem }
+.needed-field { display: grid; gap: 0.375rem }
+.facts { display: grid; grid-template-columns: auto 1fr; gap: 0.75rem 1.25rem; margin: 0 }
+.facts dt { color: var(--muted-foreground) }
+.facts dd { margin: 0; overflow-wrap: anywhere }
+
 /* Signing in. */
 .public { max-width: 28rem; padding-top: 10vh }
 .public .brand { display: flex; align-items: center; gap: 0.6rem; font: 600 1.5rem var(--font-heading); color: var(--primary-text); text-decoration: none }

@@ -1,3 +1,4 @@
+import test_tabs { css }
 import server/scenarios { kill, start }
 import ./cast { Cast, festival, founder, needing }
 import ./main { play }
@@ -62,5 +63,81 @@ test "an item names only people who are in its team, and each of them once" {
       expect bo.client.send(Server.items.update(team_id, id, Edit.of(tents, details))) fails e
         and e.kind is :invalid
     }
+  })
+}
+
+// ## Through the page
+
+test "a member adds an item, and is told of a mistake without losing their typing" with test_tabs {
+  play(() => {
+    tab = festival().bo.open("/items")
+    expect tab.is_visible("0 open items")
+    tab.click("New item")
+    tab.type("Title", "Hire tents")
+    tab.type("Owner", "cy")
+    tab.type("People needed", "an")
+    tab.click(css("[role=option]", text: "ann"))
+    tab.click(css(".chip:first-child .chip-remove"))
+    tab.type("Minutes needed", "0")
+    tab.click("Add the item")
+    expect tab.is_visible("Enter from 1 to 480 minutes.")
+
+    tab.type("Minutes needed", "15")
+    tab.click("Add the item")
+    expect tab.texts(css("tbody td")) == ["Hire tents", "cy", "ann and cy", "Mar 8", "15", "0"]
+  })
+}
+
+test "the list adds up the open items, and marks only those that are past their day"
+    with test_tabs {
+  play(() => {
+    Cast { team_id, bo, .. } = festival()
+    _ = (bo.add("Today's", 5, due_day: 2), bo.add("Yesterday's", 20, due_day: 1))
+    dropped = bo.add("Dropped", 40, due_day: 1)
+    bo.client.send(Server.items.withdraw(team_id, bo.seen_item(dropped)))
+    scenarios.wait(24h)
+
+    tab = bo.open("/items")
+    expect tab.is_visible("2 open items, needing 25 min in all")
+    expect tab.texts(css(".row-link")) == ["Yesterday's", "Today's"]
+    expect tab.texts(css("td .danger")) == ["Mar 1, overdue"]
+    tab.click("Withdrawn")
+    expect tab.texts(css(".row-link")) == ["Dropped"] and tab.count(css("td .danger")) == 0
+  })
+}
+
+test "an owner edits, withdraws and reopens an item, which others can only read" with test_tabs {
+  play(() => {
+    Cast { bo, cy, .. } = festival()
+    id = bo.add("Tents", 10, needs: [cy])
+    expect not cy.open("/items/{id}").is_visible("Edit")
+    tab = bo.open("/items/{id}")
+    tab.click("Edit")
+    tab.type("Due date", "2026-12-24")
+    tab.type("Background (optional)", "We have two quotes.")
+    tab.click("Save")
+    expect tab.texts(css("dd")) == ["bo", "Dec 24, 2026, overdue", "cy", "10 min", "0 times"]
+    expect tab.is_visible("We have two quotes.")
+
+    tab.click("Withdraw")
+    expect tab.is_visible("Withdrawn · Added by bo")
+    tab.click("Reopen")
+    expect tab.is_visible("Open · Added by bo")
+  })
+}
+
+test "someone who has left stays on an item until an edit takes them off" with test_tabs {
+  play(() => {
+    Cast { team_id, bo, cy, .. } = festival()
+    id = bo.add("Tents", 10, needs: [cy])
+    cy.client.send(Server.roster.leave(team_id))
+    tab = bo.open("/items/{id}")
+    tab.click("Edit")
+    tab.click("Save")
+    expect tab.is_visible("This item needs someone who isn't in the team. Take them off it first.")
+    expect tab.is_visible(css(".chip", showing: "cy (left the team)"))
+    tab.click(css(".chip-remove"))
+    tab.click("Save")
+    expect tab.texts(css("dd"))[2] == "Anyone"
   })
 }

@@ -5,6 +5,8 @@ import site
 import ./layout { PublicLayout }
 import ./account_screen
 import ./home_screen
+import ./item_screen
+import ./items_screen
 import ./join_screen
 import ./members_screen
 import ./people_screen

@@ -1,0 +1,77 @@
+// One action item.
+import calls
+import icons { Icon }
+import ../../src/items { ItemState, ItemView }
+import ../../src/teams { TeamView }
+import ./item_forms { EditItemDialog }
+import ./item_parts { DueDate, name_of, names_of }
+import ./items_screen { status_label }
+import ./team_layout { TeamLayout }
+
+view ItemScreen(team_id: Text, id: Text) at "/teams/{team_id}/items/{id}" in TeamLayout {
+  live team = await Server.teams.one(team_id)
+  live item = await Server.items.one(team_id, id)
+
+  <title>{@item.details.title}</title>
+  <header>
+    <hgroup>
+      <h1>{@item.details.title}</h1>
+      <p>"{status_label(@item.status)} · Added by {name_of(@item.author)}"</p>
+    </hgroup>
+    if @item.may_change { <ItemButtons team={@team} item={@item}/> }
+  </header>
+  <div class="with-aside">
+    <div class="stack sections">
+      <div class="stack">
+        <h2>"Background"</h2>
+        if @item.details.notes.is_blank() {
+          <p class="muted">"None has been written."</p>
+        } else {
+          <p class="written">{@item.details.notes}</p>
+        }
+      </div>
+    </div>
+    <aside class="card"><Facts item={@item}/></aside>
+  </div>
+}
+
+view ItemButtons(team: TeamView, item: ItemView) {
+  live decision =
+    calls.deciding_on(ItemState { id: item.id, details: item.details, status: item.status })
+  var is_editing = false
+
+  <div class="row">
+    if item.status is :open {
+      <button
+        class="ghost"
+        data-tip="It no longer needs a meeting"
+        on.click={await Server.items.withdraw(team.id, @decision.seen)}
+      >
+        "Withdraw"
+      </button>
+      <button on.click={@is_editing = true}><Icon name={icons.pencil}/>"Edit"</button>
+    } else {
+      <button on.click={await Server.items.reopen(team.id, @decision.seen)}>"Reopen"</button>
+    }
+  </div>
+  if @is_editing {
+    <EditItemDialog team={team} item={item} on.close={@is_editing = false}/>
+  }
+}
+
+view Facts(item: ItemView) {
+  <dl class="facts">
+    <dt>"Owned by"</dt>
+    <dd>{name_of(item.owner)}</dd>
+    <dt>"Due"</dt>
+    <dd><DueDate due={item.details.due} is_open={item.status is :open}/></dd>
+    <dt>"Needs"</dt>
+    <dd>
+      if item.needed.is_empty() { "Anyone" } else { {names_of(item.needed)} }
+    </dd>
+    <dt>"Takes"</dt>
+    <dd>"{item.details.minutes} min"</dd>
+    <dt>"Passed over"</dt>
+    <dd>{item.passed_over.with_noun("time", "times")}</dd>
+  </dl>
+}
