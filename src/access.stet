@@ -4,6 +4,7 @@ import calls
 import server/backend { Tx, User }
 import server/private_rows { Private, Reader }
 import ./item { Item, Status }
+import ./meeting { Meeting }
 import ./state { JoinRequest, State }
 import ./team { Team }
 
@@ -109,4 +110,15 @@ pub fn item_to_change(db: State, viewer: Member, id: Str) -> Item {
   }
 
   saved
+}
+
+// ## Meetings
+
+pub fn open_meeting(db: State, viewer: Member) -> Meeting? {
+  viewer.open(try db.meetings.get(viewer.team_id))
+}
+
+pub fn meeting(db: State, viewer: Member, id: Str) -> Meeting {
+  if open_meeting(db, viewer) is some(found) and found.id == id { return found }
+  fail calls.not_found("That meeting has been closed or canceled.")
 }

@@ -51,6 +51,8 @@ fn set_up_users(name: Str) -> Customer {
   id = member.add("{name}'s item", 10, needs: [chair, member])
   member.client.send(Server.items.withdraw(chair.team_id, member.seen_item(id)))
   member.client.send(Server.items.reopen(chair.team_id, member.seen_item(id)))
+  _ = chair.plan(30, [chair, member])
+  chair.set_length(45)
   _ = chair.attract("applicant-{name}")
   (signed_out, admin) = (joined("old-{name}"), signed_in("admin"))
   expect signed_out.post("/_calls/sign_out", "").status() == 204

@@ -1,6 +1,6 @@
 // Builds an agenda from the open items, the people in the room and the meeting's length.
 import time
-import ./item { Minutes, Title }
+import ./item { Details, Item, Minutes, Title }
 
 // An item as a meeting sees it. A meeting keeps these, so later edits don't rewrite its record.
 pub data Topic {
@@ -16,6 +16,13 @@ pub data Topic {
 pub type Reason = absence | no_time
 pub data LeftOut { topic: Topic, reason: Reason }
 pub data Agenda { topics: List<Topic> = [], left_out: List<LeftOut> = [] }
+
+pub fn Agenda.candidates(self) -> List<Topic> { @topics + @left_out.map(left => left.topic) }
+
+pub fn Topic.new(id: Str, saved: Item) -> Topic {
+  Details { title, owner_id, due, needed_ids, minutes, .. } = saved.details
+  Topic { id, title, owner_id, due, needed_ids, minutes, passed_over: saved.passed_over }
+}
 
 pub fn Topic.has_its_people(self, present_ids: [Text]) -> Bool {
   // The rules and the code both call this, so only this claim would notice a mistake in it.

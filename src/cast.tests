@@ -1,11 +1,14 @@
 // The team that the scenes are played with.
-import calls { Seen }
+import calls { Edit, Seen }
 import test_tabs { BrowserTab }
 import server/scenarios { TestClient }
 import ./account { joined }
 import ./agenda { march }
 import ./item { Details, Minutes, Title }
 import ./items { ItemState, ItemView }
+import ./meeting { Timing }
+import ./meeting_view { MeetingView }
+import ./meetings
 import ./requests
 import ./teams
 
@@ -74,4 +77,31 @@ pub fn Actor.item(self, id: Str) -> ItemView { @client.send(Server.items.one(@te
 pub fn Actor.seen_item(self, id: Str) -> Seen<ItemState> {
   ItemView { details, status, .. } = @item(id)
   Seen.of(ItemState { id, details, status })
+}
+
+// ## Meetings
+
+pub fn timing_of(length: Minutes) -> Timing { Timing { date: march(1), length } }
+
+// Plans a meeting of this chair and the others, and returns its id.
+pub fn Actor.plan(self, length: Minutes, others: [Actor]) -> Text {
+  id = @client.send(Server.meetings.plan(@team_id, timing_of(length)))
+  @client.send(Server.meetings.set_present(@team_id, id, others.map(other => other.id), true))
+  id
+}
+
+pub fn Actor.meeting(self) -> MeetingView {
+  @client.send(Server.meetings.current(@team_id)) else never
+}
+
+pub fn Actor.set_length(self, length: Minutes) {
+  MeetingView { id, timing, .. } = @meeting()
+  _ = @client.send(Server.meetings.set_timing(@team_id, id, Edit.of(timing, timing_of(length))))
+}
+
+// The agenda and then what's left out, as in "Tents Posters | Budget:absence".
+pub fn Actor.outline(self) -> Text {
+  shown = @meeting()
+  left_out = shown.left_out.map(left => "{left.topic.title}:{left.reason.name}")
+  "{shown.slots.map(slot => slot.topic.title).join(" ")} | {left_out.join(" ")}"
 }

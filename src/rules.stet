@@ -42,6 +42,12 @@ fn is_keeper(user_id: Str, team: Team, item: Item) -> Bool {
     and (user_id == item.details.owner_id or user_id == item.author_id or user_id == team.chair_id)
 }
 
+// ## Meetings
+
+pub fn only_chair_runs_meetings(before: State, after: State, user_id: Str) -> Bool {
+  after.meetings.all_changes(before.meetings, (team_id, _, _) => is_chair(before, user_id, team_id))
+}
+
 // ## Reading rows
 
 fn is_chair(db: State, user_id: Str, team_id: Str) -> Bool {

@@ -5,6 +5,7 @@ import server/private_rows { Private }
 import server/saved_state
 import server/store
 import ./item { Item }
+import ./meeting { Meeting }
 import ./roles { Role }
 import ./rules
 import ./team { Team }
@@ -41,6 +42,7 @@ pub type State {
   pub teams: store.Table<Text, Team, store.InMemory, TeamIndexes> = store.Table(),  // by id
   pub requests: store.Table<(Text, Text), JoinRequest> = store.Table(),  // by team and user
   pub items: store.Table<(Text, Text), Private<Item>, store.InMemory, ItemIndexes> = store.Table(),
+  pub meetings: store.Table<Text, Private<Meeting>> = store.Table(),  // the open one, by team
 }
 
 pub State is store.Tables
@@ -67,7 +69,7 @@ pub State is saved_state.Stored {
   // broken. Each `proved require` also has `stet prove` show that no mutation can break its rule.
   fn rules(before: State, after: State, edit tx: saved_state.Tx) {
     // A new table won't compile until it's listed here, as a reminder to give it a rule.
-    State { names, teams: _, requests: _, items: _ } = after
+    State { names, teams: _, requests: _, items: _, meetings: _ } = after
 
     only_own_name = names.all_changes(before.names, (member_id, _, _) => member_id == tx.user_id)
     tx.guard_rule(
@@ -86,6 +88,10 @@ pub State is saved_state.Stored {
     by_keeper = rules.only_keepers_change_items(before, after, tx.user_id)
     kept_items = tx.keeps_rule("only its owner, author or chair can change an item", by_keeper)
     proved require kept_items
+
+    run_by_chair = rules.only_chair_runs_meetings(before, after, tx.user_id)
+    kept_meetings = tx.keeps_rule("only the chair can plan, run or close a meeting", run_by_chair)
+    proved require kept_meetings
   }
 }
 
@@ -95,4 +101,8 @@ pub fn State.add_item(edit self, team_id: Str, id: Str, take item: Item) {
 
 pub fn State.put_item(edit self, team_id: Str, id: Str, take item: Item) {
   @items.put((team_id, id), Private(team_id, item))
+}
+
+pub fn State.put_meeting(edit self, team_id: Str, take meeting: Meeting) {
+  @meetings.put(team_id, Private(team_id, meeting))
 }

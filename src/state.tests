@@ -2,6 +2,7 @@
 // would notice if a rule were weakened or removed.
 import ./agenda { march }
 import ./item { Details }
+import ./meeting { Timing }
 
 const festival = Team {
   name: "Festival",
@@ -84,4 +85,13 @@ test "only its owner, its author or the chair can change an item, and nobody del
 
   expect not is_allowed("ann", db => db.items.remove(("team", "tents")))
   expect not is_allowed("ann", db => db.items.put(("team", "tents"), Private("rivals", tents())))
+}
+
+fn planned() -> Meeting {
+  Meeting { id: "monday", timing: Timing { date: march(1), length: 30 }, present_ids: ["ann"] }
+}
+
+test "only the chair can plan or run a meeting" {
+  expect is_allowed("ann", db => db.put_meeting("team", planned()))
+  expect not is_allowed(each("bo", "cy", ""), db => db.put_meeting("team", planned()))
 }

@@ -1,0 +1,77 @@
+// A meeting, as the page shows it.
+import time
+import ./access { Member }
+import ./agenda { Reason, Topic, total_minutes }
+import ./meeting { Meeting, Timing }
+import ./roster { Teammate }
+import ./state { State }
+
+pub data TopicView {
+  id: Text,
+  title: Text,
+  owner: Teammate,
+  due: time.Date,
+  needed: List<Teammate>,
+  missing: List<Teammate>,
+  minutes: Int,
+  passed_over: Int,
+}
+
+// `start` is in minutes from the start of the meeting.
+pub data Slot { topic: TopicView, start: Int }
+pub data LeftOutView { topic: TopicView, reason: Reason }
+
+// `needed_for` counts the items that need them, whether or not those are on the agenda.
+pub data Attendee { person: Teammate, is_present: Bool, needed_for: Int }
+
+pub data MeetingView {
+  id: Text,
+  team_id: Text,
+  timing: Timing,
+  attendees: List<Attendee>,
+  slots: List<Slot>,
+  minutes_used: Int,
+  left_out: List<LeftOutView>,
+}
+
+pub fn MeetingView.new(db: State, viewer: Member, saved: Meeting) -> MeetingView {
+  topics = saved.agenda.topics
+  MeetingView {
+    id: saved.id,
+    team_id: viewer.team_id,
+    timing: saved.timing,
+    attendees: roster.teammates(db, viewer, viewer.team.member_ids)
+      .map(person => attendee(saved, person)),
+    slots: List.filled_by(topics.size, i => Slot {
+      topic: topic_view(db, viewer, saved, topics[i]),
+      start: total_minutes(topics[..i]),
+    }),
+    minutes_used: total_minutes(topics),
+    left_out: saved.agenda.left_out.map(left => LeftOutView {
+      topic: topic_view(db, viewer, saved, left.topic),
+      reason: left.reason,
+    }),
+  }
+}
+
+fn attendee(saved: Meeting, person: Teammate) -> Attendee {
+  Attendee {
+    person,
+    is_present: saved.present_ids.has(person.id),
+    needed_for: saved.agenda.candidates().count(topic => topic.needed_ids.has(person.id)),
+  }
+}
+
+fn topic_view(db: State, viewer: Member, saved: Meeting, topic: Topic) -> TopicView {
+  needed = roster.teammates(db, viewer, topic.needed_ids)
+  TopicView {
+    id: topic.id,
+    title: topic.title,
+    owner: roster.teammate(db, viewer, topic.owner_id),
+    due: topic.due,
+    needed,
+    missing: needed.filter(person => not saved.present_ids.has(person.id)),
+    minutes: topic.minutes,
+    passed_over: topic.passed_over,
+  }
+}
