@@ -37,6 +37,62 @@ a.team-card:hover { border-color: var(--primary) }
 .facts dt { color: var(--muted-foreground) }
 .facts dd { margin: 0; overflow-wrap: anywhere }
 
+/* Agendas. */
+.budget strong, .head-count strong { color: var(--foreground) }
+.time-bar {
+  position: relative;
+  display: flex;
+  height: 2rem;
+  overflow: hidden;
+  border-radius: 0.45rem;
+  background: repeating-linear-gradient(135deg, var(--muted) 0 6px, var(--border) 6px 7px);
+  print-color-adjust: exact;
+}
+.time-bar span {
+  display: grid;
+  place-items: center;
+  overflow: hidden;
+  box-shadow: inset -2px 0 var(--card);
+  background: var(--primary);
+  color: var(--primary-foreground);
+  font-size: 0.8rem;
+  font-weight: 600;
+}
+
+.topics { margin: 0; padding: 0; list-style: none }
+.topics > li { display: grid; grid-template-columns: auto minmax(0, 1fr) auto 4.75rem; gap: 0.6rem 0.85rem; align-items: start; margin: 0; padding-block: 0.9rem }
+.topics > li + li { border-top: 1px solid var(--border) }
+.topics > li:last-child { padding-bottom: 0 }
+.place { display: grid; flex: none; place-items: center; width: 1.75rem; height: 1.75rem; border-radius: 50%; background: var(--primary); color: var(--primary-foreground); font-size: 0.85rem; font-weight: 600; print-color-adjust: exact }
+.topic { display: grid; gap: 0.15rem; justify-items: start; overflow-wrap: anywhere }
+.topic > a { color: inherit; font-size: 1.05rem; font-weight: 600; text-decoration: none }
+.topic > a:hover { text-decoration: underline }
+.about, .reason { font-size: 0.875rem }
+.about strong { color: var(--primary-text); font-weight: 600; white-space: nowrap }
+.length { text-align: end; font-weight: 600; font-variant-numeric: tabular-nums }
+.length small { display: block; color: var(--muted-foreground); font-weight: 400 }
+.faces { display: flex; flex-wrap: wrap; justify-content: end; gap: 2px; max-width: 9rem }
+.faces .missing, .away .avatar { filter: grayscale(1); opacity: 0.5 }
+
+.left-out { border-style: dashed; background: none; box-shadow: none }
+.left-out .place { background: var(--muted); color: var(--muted-foreground) }
+
+.attendance ul { display: grid; margin: 0; padding: 0; list-style: none }
+.attendance li { margin: 0 }
+.attendee { display: flex; align-items: center; gap: 0.7rem; min-height: 2.9rem; font-weight: 400 }
+label.attendee { cursor: pointer }
+.who { flex: 1; line-height: 1.25; overflow-wrap: anywhere }
+.who small { display: block; color: var(--muted-foreground) }
+
+.how-it-works { display: grid; grid-template-columns: repeat(auto-fit, minmax(15rem, 1fr)); gap: 1.5rem; padding: 0; list-style: none; color: var(--muted-foreground) }
+.how-it-works li { display: flex; gap: 0.75rem; margin: 0 }
+
+@media (max-width: 40rem) {
+  .topics > li { grid-template-columns: auto minmax(0, 1fr) auto }
+  .faces { grid-area: 2 / 2; justify-content: start; max-width: none }
+  .faces:empty { display: none }
+}
+
 /* Signing in. */
 .public { max-width: 28rem; padding-top: 10vh }
 .public .brand { display: flex; align-items: center; gap: 0.6rem; font: 600 1.5rem var(--font-heading); color: var(--primary-text); text-decoration: none }

@@ -1,4 +1,5 @@
-import server/scenarios
+import test_tabs { css }
+import server/scenarios { becomes_true, wait }
 import ./cast { Cast, festival, timing_of }
 import ./items
 import ./main { play }
@@ -44,5 +45,58 @@ test "someone who leaves the team is no longer expected at its meeting" {
     expect ann.outline() == " | Tents:absence"
     expect ann.client.send(Server.meetings.set_present(team_id, id, [bo.id], true)) fails e
       and e.message == "That person isn't in the team."
+  })
+}
+
+// ## Through the page
+
+test "the chair ticks people and sets the length, and a member watches the agenda follow"
+    with test_tabs {
+  play(() => {
+    Cast { ann, bo, cy, .. } = festival()
+    _ = (
+      bo.add("Tents", 50, needs: [bo, cy]),
+      cy.add("Posters", 20, needs: [cy]),
+      ann.add("Budget", 15),
+    )
+    (tab, bos_tab) = (ann.open(), bo.open())
+    expect bos_tab.is_visible("3 items are waiting for the next one.")
+    expect not bos_tab.is_visible("Plan the meeting")
+    tab.type("Length in minutes", "80")
+    tab.click("Plan the meeting")
+    expect tab.texts(css("h1")) == ["Monday, March 1, 2027"]
+    expect tab.texts(css(".reason")) == ["Absent: bo and cy", "Absent: cy"]
+
+    tab.click("cy is present")
+    expect tab.texts(css(".agenda a")) == ["Posters", "Budget"]
+    expect tab.texts(css(".left-out a, .reason")) == ["Tents", "Absent: bo"]
+    expect tab.texts(css(".head-count")) == ["2 of 3"]
+    expect tab.texts(css(".who")) == ["ann", "bo Needed for 1 item", "cy Needed for 2 items"]
+
+    tab.click("Tick everyone")
+    expect tab.texts(css(".agenda .length")) == ["50 min 0:00–0:50", "20 min 0:50–1:10"]
+    expect tab.texts(css(".left-out a, .reason")) == ["Budget", "Not enough time"]
+    expect tab.texts(css(".budget")) == ["70 of 80 min"]
+    expect tab.attribute(css(".time-bar span", text: "1"), "style") is some(style)
+      and style.contains("62.5%")
+
+    tab.type("Length in minutes", "65")
+    tab.click("Update the agenda")
+    expect becomes_true(5s, () => bos_tab.texts(css(".agenda a")) == ["Tents", "Budget"])
+    expect bos_tab.count(css("input")) == 0
+  })
+}
+
+test "a tick shows at once, and goes back if it can't be saved" with test_tabs {
+  play(() => {
+    ann = festival().ann
+    _ = ann.plan(30, [])
+    tab = ann.open()
+    expect tab.is_visible("There are no open items to discuss.")
+    tab.set_network(:offline)
+    tab.click("bo is present")
+    expect tab.is_checked("bo is present") and not tab.is_checked("cy is present")
+    wait(1m)
+    expect not tab.is_checked("bo is present")
   })
 }

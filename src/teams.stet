@@ -21,6 +21,7 @@ pub data TeamView {
   members: List<Teammate>,
   chair: Teammate,
   deputy_id: Text?,
+  open_item_count: Int,
   my_id: Text,
   is_chair: Bool,
 }
@@ -47,6 +48,7 @@ export query one(user: User, db: State, team_id: Text) -> TeamView {
     members: roster.teammates(db, viewer, viewer.team.member_ids),
     chair: roster.teammate(db, viewer, viewer.team.chair_id),
     deputy_id: viewer.team.deputy_id,
+    open_item_count: access.items(db, viewer, :open).size,
     my_id: viewer.id,
     is_chair: viewer.is_chair(),
   }

@@ -8,6 +8,7 @@ import ./home_screen
 import ./item_screen
 import ./items_screen
 import ./join_screen
+import ./meeting_screen
 import ./members_screen
 import ./people_screen
 import ./reset_screens

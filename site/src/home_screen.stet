@@ -26,7 +26,7 @@ view HomeScreen() at "/" in HomeLayout {
       class="inline-form"
       on.submit={
         id = await Server.teams.create(form)
-        router.push("/teams/{id}/members")
+        router.push("/teams/{id}")
       }
     >
       <Field label="Team name" name="name" required autocomplete="off"/>
@@ -38,7 +38,7 @@ view HomeScreen() at "/" in HomeLayout {
 view TeamCard(team: TeamSummary) {
   live chair = if team.is_chair { "You're the chair" } else { "Chaired by {team.chair}" }
 
-  <a class="card team-card" href="/teams/{team.id}/members">
+  <a class="card team-card" href="/teams/{team.id}">
     <h2>{team.name}</h2>
     <p class="muted">"{team.member_count.with_noun("member", "members")} · {@chair}"</p>
   </a>

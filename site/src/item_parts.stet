@@ -1,4 +1,5 @@
 // The pieces that an item is shown with, wherever it appears.
+import avatar { Avatar }
 import locale
 import time
 import ../../src/roster { Teammate }
@@ -21,4 +22,19 @@ pub view DueDate(due: time.Date, is_open: Bool) {
   } else {
     <span>{short_date(due)}</span>
   }
+}
+
+// The people that an item needs.
+pub view Faces(people: List<Teammate>, missing: List<Teammate>) {
+  live label = if people.is_empty() {
+    "Needs nobody in particular"
+  } else {
+    "Needs {names_of(people)}"
+  }
+
+  <span class="faces" role="img" aria-label={@label} data-tip={@label}>
+    for person in people {
+      <Avatar name={person.name} class.missing={missing.has(person)}/>
+    }
+  </span>
 }

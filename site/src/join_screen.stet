@@ -18,7 +18,7 @@ view JoinScreen(team_id: Text) at "/join/{team_id}" in HomeLayout {
       </p>
       :member => {
         <p role="status">"You're in this team."</p>
-        <a class="button primary" href="/teams/{team_id}/members">"Go to the team"</a>
+        <a class="button primary" href="/teams/{team_id}">"Go to the team"</a>
       }
     }
   </div>

@@ -20,6 +20,9 @@ pub view TeamLayout(team_id: Text, children: view()) at "/teams/{team_id}" in La
         <Icon name={icons.list_ordered}/><span>{@team.name}</span>
       </a>
       <nav>
+        <a href="/teams/{team_id}" aria-current={if @section == "" { "page" }}>
+          <Icon name={icons.calendar_clock}/>"Meeting"
+        </a>
         <a href="/teams/{team_id}/items" aria-current={if @section == "items" { "page" }}>
           <Icon name={icons.list_checks}/>"Items"
         </a>

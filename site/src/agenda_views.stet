@@ -1,0 +1,100 @@
+// An agenda, and the items that it leaves out.
+import icons { Icon }
+import ../../src/meeting_view { LeftOutView, MeetingView, Slot, TopicView }
+import ./item_parts { DueDate, Faces, name_of, names_of }
+
+pub view AgendaCard(meeting: MeetingView) {
+  <div class="card stack agenda">
+    <div class="row">
+      <h2>"Agenda"</h2>
+      <p class="end muted budget">
+        <strong>{meeting.minutes_used}</strong>" of {meeting.timing.length} min"
+      </p>
+    </div>
+    <TimeBar meeting={meeting}/>
+    if meeting.slots.is_empty() {
+      <p class="empty">
+        if meeting.left_out.is_empty() {
+          "There are no open items to discuss."
+        } else {
+          "No item has both its people and enough time."
+        }
+      </p>
+    } else {
+      <ol class="topics">
+        for i, slot in meeting.slots key slot.topic.id {
+          <li>
+            <span class="place">{i + 1}</span>
+            <div class="topic"><TopicHeading team_id={meeting.team_id} topic={slot.topic}/></div>
+            <Faces people={slot.topic.needed} missing={slot.topic.missing}/>
+            <p class="length">"{slot.topic.minutes} min "<small>{time_span(slot)}</small></p>
+          </li>
+        }
+      </ol>
+    }
+  </div>
+}
+
+// Gives the hours and minutes from the meeting's start, as in "0:50–1:05".
+pub fn time_span(slot: Slot) -> Text {
+  [slot.start, slot.start + slot.topic.minutes]
+    .map(at => "{at / 60}:{(at % 60).zero_pad(2)}")
+    .join("–")
+}
+
+// The meeting's length, drawn to scale. The list below says the same in words.
+view TimeBar(meeting: MeetingView) {
+  <div class="time-bar" aria-hidden="true">
+    for i, slot in meeting.slots key slot.topic.id {
+      <span style.width="{percent_of(meeting, slot.topic.minutes)}%" data-tip={slot.topic.title}>
+        {i + 1}
+      </span>
+    }
+  </div>
+}
+
+fn percent_of(meeting: MeetingView, minutes: Int) -> F64 {
+  100.0 * F64(minutes) / F64(meeting.timing.length)
+}
+
+pub view LeftOutList(meeting: MeetingView) {
+  if not meeting.left_out.is_empty() {
+    <div class="card stack left-out">
+      <hgroup>
+        <h2>"Left out"</h2>
+        <p>"Each time an item is passed over, it moves up the queue."</p>
+      </hgroup>
+      <ul class="topics">
+        for left in meeting.left_out key left.topic.id {
+          <li>
+            <span class="place">
+              <Icon name={if left.reason is :absence { icons.user_x } else { icons.hourglass }}/>
+            </span>
+            <div class="topic">
+              <TopicHeading team_id={meeting.team_id} topic={left.topic}/>
+              <p class="reason warning">{reason_for(left)}</p>
+            </div>
+            <Faces people={left.topic.needed} missing={left.topic.missing}/>
+            <p class="length">"{left.topic.minutes} min"</p>
+          </li>
+        }
+      </ul>
+    </div>
+  }
+}
+
+pub fn reason_for(left: LeftOutView) -> Text {
+  match left.reason {
+    :absence => "Absent: {names_of(left.topic.missing)}"
+    :no_time => "Not enough time"
+  }
+}
+
+view TopicHeading(team_id: Text, topic: TopicView) {
+  <a href="/teams/{team_id}/items/{topic.id}">{topic.title}</a>
+  <p class="about muted">
+    "{name_of(topic.owner)} · Due "
+    <DueDate due={topic.due} is_open={true}/>
+    if topic.passed_over > 0 { " · " <strong>"Passed over {topic.passed_over}×"</strong> }
+  </p>
+}
