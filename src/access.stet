@@ -109,6 +109,11 @@ pub fn item_to_change(db: State, viewer: Member, id: Str) -> Item {
     fail calls.forbidden("Only its owner, whoever added it or the chair can change this item.")
   }
 
+  // An edit could make it need someone who is absent, or more time than the meeting has.
+  if open_meeting(db, viewer) is some(current) and current.agenda.includes(id) {
+    fail calls.invalid("This item is on the agenda of a meeting that's under way.")
+  }
+
   saved
 }
 

@@ -1,3 +1,4 @@
+import calls { Edit }
 import server/access_test { Customer }
 import server/scenarios { anonymous }
 import server/two_worlds
@@ -7,6 +8,7 @@ import ./main { play }
 import ./people { invited }
 import ./roster
 import ./items
+import ./running
 
 // This fails if a user can see or change what's another's, or use what's only for staff. It finds
 // each export by itself. Whatever the app is meant to share is listed here.
@@ -52,7 +54,14 @@ fn set_up_users(name: Str) -> Customer {
   member.client.send(Server.items.withdraw(chair.team_id, member.seen_item(id)))
   member.client.send(Server.items.reopen(chair.team_id, member.seen_item(id)))
   _ = chair.plan(30, [chair, member])
+  chair.client.send(Server.running.cancel(chair.team_id, chair.seen_meeting()))
+  meeting_id = chair.start(30, [member])
   chair.set_length(45)
+  chair.record(id, :continuing)
+  _ = chair.client.send(
+    Server.running.set_note(chair.team_id, meeting_id, id, Edit.of("", "{name}'s note"))
+  )
+  _ = member.add("{name}'s next item", 10)
   _ = chair.attract("applicant-{name}")
   (signed_out, admin) = (joined("old-{name}"), signed_in("admin"))
   expect signed_out.post("/_calls/sign_out", "").status() == 204

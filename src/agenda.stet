@@ -19,6 +19,12 @@ pub data Agenda { topics: List<Topic> = [], left_out: List<LeftOut> = [] }
 
 pub fn Agenda.candidates(self) -> List<Topic> { @topics + @left_out.map(left => left.topic) }
 
+pub fn Agenda.includes(self, item_id: Str) -> Bool { @topics.any(topic => topic.id == item_id) }
+
+pub fn Agenda.leaves_out(self, item_id: Str) -> Bool {
+  @left_out.any(left => left.topic.id == item_id)
+}
+
 pub fn Topic.new(id: Str, saved: Item) -> Topic {
   Details { title, owner_id, due, needed_ids, minutes, .. } = saved.details
   Topic { id, title, owner_id, due, needed_ids, minutes, passed_over: saved.passed_over }

@@ -6,10 +6,11 @@ import ./account { joined }
 import ./agenda { march }
 import ./item { Details, Minutes, Title }
 import ./items { ItemState, ItemView }
-import ./meeting { Timing }
+import ./meeting { Outcome, Progress, Timing }
 import ./meeting_view { MeetingView }
 import ./meetings
 import ./requests
+import ./running
 import ./teams
 
 pub data Actor { client: TestClient, id: Text, team_id: Text }
@@ -92,6 +93,18 @@ pub fn Actor.plan(self, length: Minutes, others: [Actor]) -> Text {
 
 pub fn Actor.meeting(self) -> MeetingView {
   @client.send(Server.meetings.current(@team_id)) else never
+}
+
+pub fn Actor.seen_meeting(self) -> Seen<Progress> { Seen.of(@meeting().progress) }
+
+pub fn Actor.start(self, length: Minutes, others: [Actor]) -> Text {
+  id = @plan(length, others)
+  @client.send(Server.running.start(@team_id, id))
+  id
+}
+
+pub fn Actor.record(self, item_id: Str, outcome: Outcome?) {
+  @client.send(Server.running.set_outcome(@team_id, @meeting().id, item_id, outcome))
 }
 
 pub fn Actor.set_length(self, length: Minutes) {

@@ -2,7 +2,8 @@
 import time
 import ./access { Member }
 import ./agenda { Reason, Topic, total_minutes }
-import ./meeting { Meeting, Timing }
+import ./item { Notes }
+import ./meeting { Meeting, Outcome, Progress, Timing }
 import ./roster { Teammate }
 import ./state { State }
 
@@ -18,7 +19,7 @@ pub data TopicView {
 }
 
 // `start` is in minutes from the start of the meeting.
-pub data Slot { topic: TopicView, start: Int }
+pub data Slot { topic: TopicView, start: Int, outcome: Outcome?, note: Notes }
 pub data LeftOutView { topic: TopicView, reason: Reason }
 
 // `needed_for` counts the items that need them, whether or not those are on the agenda.
@@ -28,6 +29,8 @@ pub data MeetingView {
   id: Text,
   team_id: Text,
   timing: Timing,
+  started_at: Moment?,
+  progress: Progress,
   attendees: List<Attendee>,
   slots: List<Slot>,
   minutes_used: Int,
@@ -35,16 +38,21 @@ pub data MeetingView {
 }
 
 pub fn MeetingView.new(db: State, viewer: Member, saved: Meeting) -> MeetingView {
+  absent_ids = viewer.team.member_ids.filter(id => not saved.present_ids.has(id))
   topics = saved.agenda.topics
   MeetingView {
     id: saved.id,
     team_id: viewer.team_id,
     timing: saved.timing,
-    attendees: roster.teammates(db, viewer, viewer.team.member_ids)
+    started_at: saved.started_at,
+    progress: saved.progress(),
+    attendees: roster.teammates(db, viewer, saved.present_ids + absent_ids)
       .map(person => attendee(saved, person)),
     slots: List.filled_by(topics.size, i => Slot {
       topic: topic_view(db, viewer, saved, topics[i]),
       start: total_minutes(topics[..i]),
+      outcome: saved.outcomes.get(topics[i].id),
+      note: saved.note_on(topics[i].id),
     }),
     minutes_used: total_minutes(topics),
     left_out: saved.agenda.left_out.map(left => LeftOutView {

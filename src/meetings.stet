@@ -1,5 +1,5 @@
-// Planning and running a team's meeting. Each change names its meeting, so one that comes from a
-// screen which is out of date can't land on the next.
+// Planning a team's meeting. Each change names its meeting, so one that comes from a screen which
+// is out of date can't land on the next.
 import calls { Edit }
 import server/backend { Tx, User }
 import ./access { Member }
@@ -12,10 +12,11 @@ import ./state { State }
 export query current(user: User, db: State, team_id: Text) -> MeetingView? {
   viewer = access.member(db, user, team_id)
   saved = try access.open_meeting(db, viewer)
+  if saved.has_started() { return MeetingView(db, viewer, saved) }
   MeetingView(db, viewer, saved.with_agenda(open_topics(db, viewer), viewer.team.member_ids))
 }
 
-fn open_topics(db: State, viewer: Member) -> List<Topic> {
+pub fn open_topics(db: State, viewer: Member) -> List<Topic> {
   access.items(db, viewer, :open).map(((id, item)) => Topic(id, item))
 }
 
@@ -34,9 +35,10 @@ export mutation set_timing(
   id: Text,
   change: Edit<Timing>,
 ) -> Timing {
-  saved = access.meeting(db, access.chair(db, tx, team_id), id)
+  chair = access.chair(db, tx, team_id)
+  saved = access.meeting(db, chair, id)
   timing = change.over(saved.timing)
-  db.put_meeting(team_id, Meeting { ..saved, timing })
+  db.put_meeting(team_id, saved.rearranged(timing, saved.present_ids, open_topics(db, chair)))
   timing
 }
 
@@ -56,5 +58,5 @@ export mutation set_present(
     present_ids += chair.team.member_ids.filter(other => person_ids.has(other))
   }
 
-  db.put_meeting(team_id, Meeting { ..saved, present_ids })
+  db.put_meeting(team_id, saved.rearranged(saved.timing, present_ids, open_topics(db, chair)))
 }

@@ -9,6 +9,7 @@ import ./people
 import ./requests
 import ./reset
 import ./roster
+import ./running
 import ./state { database }
 import ./teams
 
@@ -28,6 +29,7 @@ pub fn add(edit router: backend.Router) {
   requests.add_routes(edit router)
   reset.add_routes(edit router)
   roster.add_routes(edit router)
+  running.add_routes(edit router)
   teams.add_routes(edit router)
   backend.add_sign_out(edit router, database)
   router.background(() => account_mail.send_codes(database))

@@ -48,6 +48,13 @@ pub fn only_chair_runs_meetings(before: State, after: State, user_id: Str) -> Bo
   after.meetings.all_changes(before.meetings, (team_id, _, _) => is_chair(before, user_id, team_id))
 }
 
+pub fn items_on_agenda_stay_fixed(before: State, after: State) -> Bool {
+  after.items.all_changes(before.items, (key, old_row, _) => {
+    meeting = inside(after.meetings.get(key.0) else return true)
+    old_row is none or not meeting.agenda.topics.any(topic => topic.id == key.1)
+  })
+}
+
 // ## Reading rows
 
 fn is_chair(db: State, user_id: Str, team_id: Str) -> Bool {

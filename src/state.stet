@@ -92,6 +92,10 @@ pub State is saved_state.Stored {
     run_by_chair = rules.only_chair_runs_meetings(before, after, tx.user_id)
     kept_meetings = tx.keeps_rule("only the chair can plan, run or close a meeting", run_by_chair)
     proved require kept_meetings
+
+    are_fixed = rules.items_on_agenda_stay_fixed(before, after)
+    kept_fixed = tx.keeps_rule("an item doesn't change while it's on a started agenda", are_fixed)
+    proved require kept_fixed
   }
 }
 

@@ -1,6 +1,6 @@
 // These tests break each rule on purpose. The mutations never do, so nothing else
 // would notice if a rule were weakened or removed.
-import ./agenda { march }
+import ./agenda { Topic, march }
 import ./item { Details }
 import ./meeting { Timing }
 
@@ -94,4 +94,11 @@ fn planned() -> Meeting {
 test "only the chair can plan or run a meeting" {
   expect is_allowed("ann", db => db.put_meeting("team", planned()))
   expect not is_allowed(each("bo", "cy", ""), db => db.put_meeting("team", planned()))
+}
+
+test "an item doesn't change while it's on a started agenda" {
+  expect not is_allowed("ann", db => {
+    db.put_meeting("team", planned().with_agenda([Topic("tents", tents())], ["ann"]))
+    db.put_item("team", "tents", Item { ..tents(), status: :withdrawn })
+  })
 }

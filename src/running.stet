@@ -1,0 +1,67 @@
+// Starting a meeting, recording what it decides, and calling it off.
+import calls { Edit, Seen }
+import server/backend { Tx }
+import ./access { Member }
+import ./item { Notes }
+import ./meeting { Meeting, Outcome, Progress }
+import ./meetings { open_topics }
+import ./state { State }
+
+// From here on the agenda is saved, so a new item can't push off one that's being discussed.
+export mutation start(edit db: State, edit tx: Tx, team_id: Text, id: Text) {
+  chair = access.chair(db, tx, team_id)
+  saved = access.meeting(db, chair, id)
+  if saved.has_started() { return }
+  ready = saved.with_agenda(open_topics(db, chair), chair.team.member_ids)
+  if ready.present_ids.is_empty() { fail calls.invalid("Tick who is in the room first.") }
+  db.put_meeting(team_id, Meeting { ..ready, started_at: tx.now })
+}
+
+// An outcome can be changed or taken back, and does nothing to its item until the meeting closes.
+export mutation set_outcome(
+  edit db: State,
+  edit tx: Tx,
+  team_id: Text,
+  id: Text,
+  item_id: Text,
+  outcome: Outcome?,
+) {
+  saved = meeting_about(db, access.chair(db, tx, team_id), id, item_id)
+  var outcomes = saved.outcomes
+  if outcome is some(chosen) {
+    outcomes[item_id] = chosen
+  } else {
+    _ = outcomes.swap_remove(item_id)
+  }
+
+  db.put_meeting(team_id, Meeting { ..saved, outcomes })
+}
+
+export mutation set_note(
+  edit db: State,
+  edit tx: Tx,
+  team_id: Text,
+  id: Text,
+  item_id: Text,
+  change: Edit<Notes>,
+) -> Notes {
+  saved = meeting_about(db, access.chair(db, tx, team_id), id, item_id)
+  note = change.over(saved.note_on(item_id))
+  var notes = saved.notes
+  notes[item_id] = note
+  db.put_meeting(team_id, Meeting { ..saved, notes })
+  note
+}
+
+export mutation cancel(edit db: State, edit tx: Tx, team_id: Text, seen: Seen<Progress>) {
+  saved = access.meeting(db, access.chair(db, tx, team_id), seen.value.meeting_id)
+  seen.check_unchanged(saved.progress())
+  db.meetings.remove(team_id)
+}
+
+fn meeting_about(db: State, chair: Member, id: Str, item_id: Str) -> Meeting {
+  saved = access.meeting(db, chair, id)
+  saved.check_started()
+  if not saved.agenda.includes(item_id) { fail calls.invalid("That item isn't on the agenda.") }
+  saved
+}

@@ -1,0 +1,112 @@
+import server/scenarios
+import ./cast { Cast, festival, needing }
+import ./items
+import ./main { play }
+
+with scenarios
+
+test "a started agenda takes no new items, and those on it can't be changed" {
+  play(() => {
+    Cast { team_id, ann, bo, cy } = festival()
+    tents = bo.add("Tents", 20)
+    _ = ann.start(30, [bo])
+    _ = cy.add("Urgent", 5, due_day: 1)
+    ann.set_length(60)
+    expect bo.outline() == "Tents | "
+
+    was = bo.item(tents).details
+    expect bo.client.send(Server.items.update(team_id, tents, Edit.of(was, needing(was, [
+      cy,
+    ])))) fails e and e.message == "This item is on the agenda of a meeting that's under way."
+    expect bo.client.send(Server.items.withdraw(team_id, bo.seen_item(tents))) fails e
+      and e.kind is :invalid
+  })
+}
+
+test "a late arrival's item joins the agenda, after what has already been discussed" {
+  play(() => {
+    Cast { team_id, ann, bo, cy } = festival()
+    (tents, _) = (bo.add("Tents", 10), bo.add("Posters", 10))
+    _ = cy.add("Urgent", 20, needs: [cy], due_day: 1)
+    id = ann.start(30, [bo])
+    ann.record(tents, :finished)
+    ann.client.send(Server.meetings.set_present(team_id, id, [cy.id], true))
+    expect bo.outline() == "Tents Urgent | Posters:no_time"
+  })
+}
+
+test "an agenda that's built again goes by the left-out items as they are now" {
+  play(() => {
+    Cast { team_id, ann, bo, cy } = festival()
+    (tents, posters) = (bo.add("Tents", 40), bo.add("Posters", 40))
+    _ = ann.start(30, [bo])
+    was = bo.item(tents).details
+    _ = bo.client.send(Server.items.update(team_id, tents, Edit.of(was, needing(was, [cy]))))
+    bo.client.send(Server.items.withdraw(team_id, bo.seen_item(posters)))
+    ann.set_length(90)
+    expect bo.outline() == " | Tents:absence"
+  })
+}
+
+test "an item that has an outcome can't lose its people or its time" {
+  play(() => {
+    Cast { team_id, ann, bo, .. } = festival()
+    tents = bo.add("Tents", 20, needs: [bo])
+    unticking = Server.meetings.set_present(team_id, ann.start(30, [bo]), [bo.id], false)
+    ann.record(tents, :continuing)
+    expect ann.client.send(unticking) fails e and e.message.contains("“Tents”")
+    expect ann.set_length(19) fails e and e.message.contains("20 minutes")
+    ann.set_length(20)
+
+    ann.record(tents, none)
+    ann.client.send(unticking)
+    expect bo.outline() == " | Tents:absence"
+    expect ann.record(tents, :finished) fails e and e.message == "That item isn't on the agenda."
+  })
+}
+
+test "only the chair starts, records or cancels, and nothing is recorded before the start" {
+  play(() => {
+    Cast { team_id, ann, bo, .. } = festival()
+    (tents, id) = (bo.add("Tents", 20), ann.plan(30, []))
+    starting = Server.running.start(team_id, id)
+    expect ann.record(tents, :finished) fails e and e.message == "Start the meeting first."
+    expect bo.client.send(starting) fails e and e.kind is :forbidden
+    ann.client.send(Server.meetings.set_present(team_id, id, [ann.id], false))
+    expect ann.client.send(starting) fails e and e.message == "Tick who is in the room first."
+
+    ann.client.send(Server.meetings.set_present(team_id, id, [ann.id], true))
+    ann.client.send(starting)
+    expect bo.record(tents, :finished) fails e and e.kind is :forbidden
+    expect bo.client.send(Server.running.set_note(team_id, id, tents, Edit.of("", "Mine"))) fails e
+      and e.kind is :forbidden
+    expect bo.client.send(Server.running.cancel(team_id, bo.seen_meeting())) fails e
+      and e.kind is :forbidden
+  })
+}
+
+test "a meeting can be canceled before it starts" {
+  play(() => {
+    Cast { team_id, ann, bo, .. } = festival()
+    _ = (bo.add("Tents", 20), ann.plan(30, []))
+    ann.client.send(Server.running.cancel(team_id, ann.seen_meeting()))
+    expect bo.client.send(Server.meetings.current(team_id)) is none
+  })
+}
+
+test "a screen that's behind can't cancel a meeting that has moved on, or touch the next one" {
+  play(() => {
+    Cast { team_id, ann, bo, .. } = festival()
+    (tents, id) = (bo.add("Tents", 20), ann.start(30, []))
+    late_cancel = Server.running.cancel(team_id, ann.seen_meeting())
+    ann.record(tents, :finished)
+    expect ann.client.send(late_cancel) fails e and e.code == "changed_elsewhere"
+
+    ann.client.send(Server.running.cancel(team_id, ann.seen_meeting()))
+    _ = ann.plan(30, [])
+    for call in [late_cancel, Server.running.start(team_id, id)] {
+      expect ann.client.send(call) fails e
+        and e.message == "That meeting has been closed or canceled."
+    }
+  })
+}
