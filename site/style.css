@@ -59,6 +59,9 @@ a.team-card:hover { border-color: var(--primary) }
   font-weight: 600;
 }
 
+.time-bar .now { position: absolute; inset-block: 0; width: 4px; background: #f5a524; box-shadow: 0 0 0 1px var(--card) }
+.time-bar .discussed, .discussed .place { background: color-mix(in oklab, var(--primary) 22%, var(--card)); color: var(--foreground) }
+
 .topics { margin: 0; padding: 0; list-style: none }
 .topics > li { display: grid; grid-template-columns: auto minmax(0, 1fr) auto 4.75rem; gap: 0.6rem 0.85rem; align-items: start; margin: 0; padding-block: 0.9rem }
 .topics > li + li { border-top: 1px solid var(--border) }
@@ -73,6 +76,12 @@ a.team-card:hover { border-color: var(--primary) }
 .length small { display: block; color: var(--muted-foreground); font-weight: 400 }
 .faces { display: flex; flex-wrap: wrap; justify-content: end; gap: 2px; max-width: 9rem }
 .faces .missing, .away .avatar { filter: grayscale(1); opacity: 0.5 }
+
+.topic > p { margin: 0 }
+.topic > :is(.note, .outcome, .outcome-controls) { margin-top: 0.5rem }
+.note { padding-inline-start: 0.75rem; border-inline-start: 3px solid var(--border) }
+.outcome-controls { --gap: 0.4rem }
+.outcome-controls [aria-pressed=true] { background: var(--primary); color: var(--primary-foreground) }
 
 .left-out { border-style: dashed; background: none; box-shadow: none }
 .left-out .place { background: var(--muted); color: var(--muted-foreground) }

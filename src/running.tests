@@ -1,4 +1,5 @@
-import server/scenarios
+import test_tabs { css }
+import server/scenarios { wait }
 import ./cast { Cast, festival, needing }
 import ./items
 import ./main { play }
@@ -108,5 +109,46 @@ test "a screen that's behind can't cancel a meeting that has moved on, or touch 
       expect ann.client.send(call) fails e
         and e.message == "That meeting has been closed or canceled."
     }
+  })
+}
+
+// ## Through the page
+
+test "the chair starts a meeting and records an item, and a member sees both" with test_tabs {
+  play(() => {
+    Cast { ann, bo, .. } = festival()
+    _ = (bo.add("Tents", 5), bo.add("Posters", 2), ann.plan(8, [bo]))
+    tab = ann.open()
+    expect not tab.is_visible("Finished: Tents")
+    tab.click("Start meeting")
+    tab.click("Continuing: Tents")
+    tab.click("Note on Tents")
+    tab.type("What was decided?", "Get a third quote.")
+    tab.click("Save the note")
+    tab.click("Finished: Posters")
+    wait(150s)
+    tab.click("Finished: Posters")
+    expect tab.is_visible("Under way, with 6 min left.")
+    expect tab.attribute(css(".now"), "style") is some(style) and style.contains("25")
+
+    bos_tab = bo.open()
+    expect bos_tab.texts(css(".agenda a, .note, .outcome"))
+      == ["Tents", "Get a third quote.", "Continuing", "Posters"]
+    expect not bos_tab.is_visible("Finished: Tents") and not bos_tab.is_visible("Cancel meeting")
+    wait(6m)
+    expect tab.is_visible("The time is up. The chair has yet to close the meeting.")
+  })
+}
+
+test "canceling a meeting leaves every item as it was" with test_tabs {
+  play(() => {
+    Cast { ann, bo, .. } = festival()
+    (tents, posters, _) = (bo.add("Tents", 20), bo.add("Posters", 20), ann.start(30, [bo]))
+    ann.record(tents, :finished)
+    tab = ann.open()
+    tab.click("Cancel meeting")
+    tab.click("Cancel it")
+    expect tab.is_visible("No meeting is planned")
+    expect bo.item(tents).status is :open and bo.item(posters).passed_over == 0
   })
 }

@@ -2,8 +2,10 @@
 import icons { Icon }
 import ../../src/meeting_view { LeftOutView, MeetingView, Slot, TopicView }
 import ./item_parts { DueDate, Faces, name_of, names_of }
+import ./outcome_controls { OutcomeBadge, OutcomeControls }
 
-pub view AgendaCard(meeting: MeetingView) {
+// `minutes_gone` is none unless the meeting is under way.
+pub view AgendaCard(meeting: MeetingView, minutes_gone: Int? = none, may_record: Bool = false) {
   <div class="card stack agenda">
     <div class="row">
       <h2>"Agenda"</h2>
@@ -11,7 +13,7 @@ pub view AgendaCard(meeting: MeetingView) {
         <strong>{meeting.minutes_used}</strong>" of {meeting.timing.length} min"
       </p>
     </div>
-    <TimeBar meeting={meeting}/>
+    <TimeBar meeting={meeting} minutes_gone={minutes_gone}/>
     if meeting.slots.is_empty() {
       <p class="empty">
         if meeting.left_out.is_empty() {
@@ -23,16 +25,28 @@ pub view AgendaCard(meeting: MeetingView) {
     } else {
       <ol class="topics">
         for i, slot in meeting.slots key slot.topic.id {
-          <li>
-            <span class="place">{i + 1}</span>
-            <div class="topic"><TopicHeading team_id={meeting.team_id} topic={slot.topic}/></div>
-            <Faces people={slot.topic.needed} missing={slot.topic.missing}/>
-            <p class="length">"{slot.topic.minutes} min "<small>{time_span(slot)}</small></p>
-          </li>
+          <SlotRow meeting={meeting} slot={slot} place={i + 1} may_record={may_record}/>
         }
       </ol>
     }
   </div>
+}
+
+view SlotRow(meeting: MeetingView, slot: Slot, place: Int, may_record: Bool) {
+  <li class.discussed={slot.outcome is not none}>
+    <span class="place">{place}</span>
+    <div class="topic">
+      <TopicHeading team_id={meeting.team_id} topic={slot.topic}/>
+      if not slot.note.is_blank() { <p class="written note">{slot.note}</p> }
+      if may_record {
+        <OutcomeControls shown={meeting} slot={slot}/>
+      } else if slot.outcome is some(outcome) {
+        <OutcomeBadge outcome={outcome}/>
+      }
+    </div>
+    <Faces people={slot.topic.needed} missing={slot.topic.missing}/>
+    <p class="length">"{slot.topic.minutes} min "<small>{time_span(slot)}</small></p>
+  </li>
 }
 
 // Gives the hours and minutes from the meeting's start, as in "0:50–1:05".
@@ -43,12 +57,19 @@ pub fn time_span(slot: Slot) -> Text {
 }
 
 // The meeting's length, drawn to scale. The list below says the same in words.
-view TimeBar(meeting: MeetingView) {
+view TimeBar(meeting: MeetingView, minutes_gone: Int?) {
   <div class="time-bar" aria-hidden="true">
     for i, slot in meeting.slots key slot.topic.id {
-      <span style.width="{percent_of(meeting, slot.topic.minutes)}%" data-tip={slot.topic.title}>
+      <span
+        class.discussed={slot.outcome is not none}
+        style.width="{percent_of(meeting, slot.topic.minutes)}%"
+        data-tip={slot.topic.title}
+      >
         {i + 1}
       </span>
+    }
+    if minutes_gone is some(gone) and gone < meeting.timing.length {
+      <div class="now" style.left="{percent_of(meeting, gone)}%"></div>
     }
   </div>
 }

@@ -53,6 +53,7 @@ view NewItemDialog(team: TeamView, on.close) {
 pub view EditItemDialog(team: TeamView, item: ItemView, on.close) {
   var draft = Draft.of(item.details)
   live named = [item.owner] + item.needed.filter(person => person.id != item.owner.id)
+  live people = team.members + @named.filter(person => person.has_left)
 
   <dialog.Dialog aria-label="Edit the item" class="item-dialog" on.close={on.close()}>
     <form
@@ -64,10 +65,7 @@ pub view EditItemDialog(team: TeamView, item: ItemView, on.close) {
       }
     >
       <h2>"Edit the item"</h2>
-      <ItemFields
-        draft={edit @draft}
-        people={team.members + @named.filter(person => person.has_left)}
-      />
+      <ItemFields draft={edit @draft} people={@people}/>
       <footer>
         <button type="button" on.click={on.close()}>"Cancel"</button>
         <button class="primary">"Save"</button>

@@ -6,8 +6,10 @@ import ../../src/meetings
 import ../../src/teams { TeamView }
 import ./agenda_views { AgendaCard, LeftOutList }
 import ./item_forms { NewItemButton }
+import ./meeting_buttons { ChairButtons }
 import ./meeting_setup { AttendanceCard, PlanForm, TimingCard }
 import ./team_layout { TeamLayout }
+import ./wall_clock
 
 view MeetingScreen(team_id: Text) at "/teams/{team_id}" in TeamLayout {
   live team = await Server.teams.one(team_id)
@@ -58,16 +60,26 @@ view NoMeeting(team: TeamView) {
 }
 
 view OpenMeeting(team: TeamView, meeting: MeetingView) {
+  // This device's clock may be a little behind the server's.
+  live minutes_gone = meeting.started_at.map(at => max(0, (wall_clock.now - at).ms() / 60_000))
+
   <header>
     <hgroup>
       <h1>{locale.date(meeting.timing.date, :full)}</h1>
-      <p>"The agenda follows who is ticked, until the meeting starts."</p>
+      <p class="stage">{stage_text(@minutes_gone, meeting.timing.length)}</p>
     </hgroup>
-    <div class="row"><NewItemButton team={team}/></div>
+    <div class="row">
+      <NewItemButton team={team}/>
+      if team.is_chair { <ChairButtons meeting={meeting}/> }
+    </div>
   </header>
   <div class="with-aside">
     <div class="stack">
-      <AgendaCard meeting={meeting}/>
+      <AgendaCard
+        meeting={meeting}
+        minutes_gone={@minutes_gone}
+        may_record={team.is_chair and meeting.started_at is not none}
+      />
       <LeftOutList meeting={meeting}/>
     </div>
     <aside class="stack">
@@ -75,4 +87,13 @@ view OpenMeeting(team: TeamView, meeting: MeetingView) {
       if team.is_chair { <TimingCard shown={meeting}/> }
     </aside>
   </div>
+}
+
+fn stage_text(minutes_gone: Int?, length: Int) -> Text {
+  gone = minutes_gone else return "The agenda follows who is ticked, and every change to the items."
+  if gone < length {
+    "Under way, with {length - gone} min left."
+  } else {
+    "The time is up. The chair has yet to close the meeting."
+  }
 }

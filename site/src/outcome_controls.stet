@@ -1,0 +1,79 @@
+// What a meeting has decided about one item.
+import editing { Draft }
+import icons { Icon }
+import widgets/dialog
+import ../../src/meeting { Outcome }
+import ../../src/meeting_view { MeetingView, Slot }
+import ../../src/running
+
+pub table outcome_label(outcome: Outcome) -> Str {
+  :finished   => "Finished"
+  :continuing => "Continuing"
+}
+
+pub view OutcomeBadge(outcome: Outcome) {
+  <span
+    class="badge outcome"
+    class.success={outcome is :finished}
+    class.primary={outcome is :continuing}
+  >
+    {outcome_label(outcome)}
+  </span>
+}
+
+// Pressing the chosen outcome again takes it back.
+pub view OutcomeControls(shown: MeetingView, slot: Slot) {
+  var is_writing = false
+
+  <div class="row outcome-controls">
+    for outcome in Outcome.all {
+      is_chosen = slot.outcome == outcome
+      <button
+        class="small"
+        aria-label="{outcome_label(outcome)}: {slot.topic.title}"
+        aria-pressed={is_chosen}
+        on.click={
+          next: Outcome? = if is_chosen { none } else { outcome }
+          await Server.running.set_outcome(shown.team_id, shown.id, slot.topic.id, next)
+        }
+      >
+        <Icon name={if outcome is :finished { icons.check } else { icons.repeat }}/>
+        {outcome_label(outcome)}
+      </button>
+    }
+    <button
+      class="ghost small"
+      aria-label="Note on {slot.topic.title}"
+      on.click={@is_writing = true}
+    >
+      <Icon name={icons.pencil}/>"Note"
+    </button>
+  </div>
+  if @is_writing {
+    <NoteDialog shown={shown} slot={slot} on.close={@is_writing = false}/>
+  }
+}
+
+view NoteDialog(shown: MeetingView, slot: Slot, on.close) {
+  var draft = Draft.of(slot.note)
+
+  <dialog.Dialog aria-label="Write a note" class="item-dialog" on.close={on.close()}>
+    <form
+      edits={edit @draft}
+      key={slot.topic.id}
+      on.submit={
+        await Server.running.set_note(shown.team_id, shown.id, slot.topic.id, form)
+        on.close()
+      }
+    >
+      <h2>{slot.topic.title}</h2>
+      <div>
+        <label>"What was decided?" <textarea value={edit @draft} autofocus></textarea></label>
+      </div>
+      <footer>
+        <button type="button" on.click={on.close()}>"Cancel"</button>
+        <button class="primary">"Save the note"</button>
+      </footer>
+    </form>
+  </dialog.Dialog>
+}
