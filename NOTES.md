@@ -34,10 +34,10 @@ The brief is silent on these. Each says what the app does today.
 ## Other rules that you would notice
 - Among items that were passed over equally often, the one that is due first goes first, and then the oldest.
 - A team has one meeting open at a time. Until it starts, its agenda follows every change to the items.
-- Once a meeting has started, new items wait for the next one, and those on its agenda can't be edited or withdrawn.
+- Once a meeting has started, new items wait for the next one, and those on its agenda can't be edited or withdrawn. Those that it left out can be, but they stay left out, and are counted, unless its agenda is built again.
 - If the chair changes who is present or the length during a meeting, the items that have an outcome stay at the top, and the rest of the agenda is built again. A change that would push one of those off is refused.
 - If time runs out, the chair can close the meeting anyway. The items with no outcome are then left out as not reached, and count as passed over.
-- A canceled meeting leaves no record and counts nothing. Nor is an item counted if it was withdrawn before the meeting closed.
+- A canceled meeting leaves no record and counts nothing.
 - An item or a meeting takes from 1 to 480 minutes. A date may be in the past, and an item is overdue by the reader's own calendar.
 - When someone leaves, the items that name them stay as they are, and show that they have left. Whoever next edits one has to replace them.
 - A reopened item keeps its count.

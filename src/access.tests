@@ -3,12 +3,13 @@ import server/access_test { Customer }
 import server/scenarios { anonymous }
 import server/two_worlds
 import ./account { joined, signed_in }
-import ./cast { founder }
+import ./cast { Actor, founder }
 import ./main { play }
 import ./people { invited }
 import ./roster
 import ./items
 import ./running
+import ./meetings
 
 // This fails if a user can see or change what's another's, or use what's only for staff. It finds
 // each export by itself. Whatever the app is meant to share is listed here.
@@ -47,21 +48,7 @@ const only_for_admins = """
 fn set_up_users(name: Str) -> Customer {
   chair = founder(name, "{name}'s team")
   member = chair.recruit("member-{name}")
-  chair.client.send(Server.roster.set_deputy(chair.team_id, member.id))
-  member.client.send(Server.roster.take_chair(chair.team_id))
-  member.client.send(Server.roster.hand_over(chair.team_id, chair.id))
-  id = member.add("{name}'s item", 10, needs: [chair, member])
-  member.client.send(Server.items.withdraw(chair.team_id, member.seen_item(id)))
-  member.client.send(Server.items.reopen(chair.team_id, member.seen_item(id)))
-  _ = chair.plan(30, [chair, member])
-  chair.client.send(Server.running.cancel(chair.team_id, chair.seen_meeting()))
-  meeting_id = chair.start(30, [member])
-  chair.set_length(45)
-  chair.record(id, :continuing)
-  _ = chair.client.send(
-    Server.running.set_note(chair.team_id, meeting_id, id, Edit.of("", "{name}'s note"))
-  )
-  _ = member.add("{name}'s next item", 10)
+  use_every_feature(chair, member, name)
   _ = chair.attract("applicant-{name}")
   (signed_out, admin) = (joined("old-{name}"), signed_in("admin"))
   expect signed_out.post("/_calls/sign_out", "").status() == 204
@@ -74,4 +61,31 @@ fn set_up_users(name: Str) -> Customer {
     refused: [(signed_out, "/_calls/account/my_name"), (clerk, only_for_admins)],
     leavers: [(leaver, admin.new_call(Server.people.set_disabled(leaver_id, true)))],
   }
+}
+
+// This gives the test an example of each call that it couldn't make up.
+fn use_every_feature(chair: Actor, member: Actor, name: Str) {
+  team_id = chair.team_id
+  chair.client.send(Server.roster.set_deputy(team_id, member.id))
+  member.client.send(Server.roster.take_chair(team_id))
+  member.client.send(Server.roster.hand_over(team_id, chair.id))
+
+  discussed = member.add("{name}'s item", 10)
+  _ = chair.start(30, [chair, member])
+  chair.close()
+  _ = chair.plan(30, [])
+  chair.client.send(Server.running.cancel(team_id, chair.seen_meeting()))
+  id = chair.start(30, [member])
+  chair.set_length(45)
+  chair.client.send(Server.meetings.set_present(team_id, id, [member.id], false))
+  chair.record(discussed, :continuing)
+  _ = chair.client.send(
+    Server.running.set_note(team_id, id, discussed, Edit.of("", "{name}'s note"))
+  )
+
+  next = member.add("{name}'s next item", 10, needs: [chair, member])
+  member.client.send(Server.items.withdraw(team_id, member.seen_item(next)))
+  member.client.send(Server.items.reopen(team_id, member.seen_item(next)))
+  details = member.item(next).details
+  _ = member.client.send(Server.items.update(team_id, next, Edit.of(details, details)))
 }

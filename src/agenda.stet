@@ -13,7 +13,8 @@ pub data Topic {
   passed_over: Size,
 }
 
-pub type Reason = absence | no_time
+// An item is `not_reached` if it was on the agenda, but the meeting closed before its turn.
+pub type Reason = absence | no_time | not_reached
 pub data LeftOut { topic: Topic, reason: Reason }
 pub data Agenda { topics: List<Topic> = [], left_out: List<LeftOut> = [] }
 

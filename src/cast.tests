@@ -4,6 +4,7 @@ import test_tabs { BrowserTab }
 import server/scenarios { TestClient }
 import ./account { joined }
 import ./agenda { march }
+import ./closing
 import ./item { Details, Minutes, Title }
 import ./items { ItemState, ItemView }
 import ./meeting { Outcome, Progress, Timing }
@@ -105,6 +106,10 @@ pub fn Actor.start(self, length: Minutes, others: [Actor]) -> Text {
 
 pub fn Actor.record(self, item_id: Str, outcome: Outcome?) {
   @client.send(Server.running.set_outcome(@team_id, @meeting().id, item_id, outcome))
+}
+
+pub fn Actor.close(self) {
+  @client.send(Server.closing.close(@team_id, @seen_meeting()))
 }
 
 pub fn Actor.set_length(self, length: Minutes) {

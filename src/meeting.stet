@@ -1,7 +1,7 @@
 // A meeting, as it's saved, and the ways in which it can change.
 import calls
 import time
-import ./agenda { Agenda, Topic, total_minutes }
+import ./agenda { Agenda, LeftOut, Topic, total_minutes }
 import ./item { Minutes, Notes }
 
 pub data Timing { date: time.Date, length: Minutes }
@@ -19,6 +19,10 @@ pub data Meeting {
 }
   where total_minutes(agenda.topics) <= timing.length
     and agenda.topics.all(topic => topic.has_its_people(present_ids))
+
+// A meeting that has been closed.
+pub data Record { meeting: Meeting, chair_id: Text, absent_ids: List<Text> }
+  where meeting.agenda.topics.all(topic => meeting.outcomes.has(topic.id))
 
 // What the chair goes by when they close or cancel a meeting.
 pub data Progress { meeting_id: Text, has_started: Bool, outcomes: List<ItemOutcome> }
@@ -39,6 +43,10 @@ pub fn Meeting.check_started(self) {
 }
 
 pub fn Meeting.note_on(self, item_id: Str) -> Notes { @notes.get(item_id) else "" }
+
+pub fn Meeting.absent_among(self, ids: [Text]) -> List<Text> {
+  ids.filter(id => not @present_ids.has(id))
+}
 
 fn Meeting.discussed(self) -> List<Topic> {
   @agenda.topics.filter(topic => @outcomes.has(topic.id))
@@ -79,4 +87,11 @@ pub fn Meeting.rearranged(
     present_ids,
     agenda: Agenda { ..rest, topics: discussed + rest.topics },
   }
+}
+
+// The meeting as its record has it, in which an item with no outcome was left out.
+pub fn Meeting.ended(self) -> Meeting {
+  skipped = @agenda.topics.filter(topic => not @outcomes.has(topic.id))
+  left_out = skipped.map(topic => LeftOut { topic, reason: :not_reached }) + @agenda.left_out
+  Meeting { ..self, agenda: Agenda { topics: @discussed(), left_out } }
 }

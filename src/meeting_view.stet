@@ -18,8 +18,8 @@ pub data TopicView {
   passed_over: Int,
 }
 
-// `start` is in minutes from the start of the meeting.
-pub data Slot { topic: TopicView, start: Int, outcome: Outcome?, note: Notes }
+// `place` counts from 1, and `start` is in minutes from the start of the meeting.
+pub data Slot { topic: TopicView, place: Int, start: Int, outcome: Outcome?, note: Notes }
 pub data LeftOutView { topic: TopicView, reason: Reason }
 
 // `needed_for` counts the items that need them, whether or not those are on the agenda.
@@ -38,7 +38,7 @@ pub data MeetingView {
 }
 
 pub fn MeetingView.new(db: State, viewer: Member, saved: Meeting) -> MeetingView {
-  absent_ids = viewer.team.member_ids.filter(id => not saved.present_ids.has(id))
+  absent_ids = saved.absent_among(viewer.team.member_ids)
   topics = saved.agenda.topics
   MeetingView {
     id: saved.id,
@@ -50,6 +50,7 @@ pub fn MeetingView.new(db: State, viewer: Member, saved: Meeting) -> MeetingView
       .map(person => attendee(saved, person)),
     slots: List.filled_by(topics.size, i => Slot {
       topic: topic_view(db, viewer, saved, topics[i]),
+      place: i + 1,
       start: total_minutes(topics[..i]),
       outcome: saved.outcomes.get(topics[i].id),
       note: saved.note_on(topics[i].id),

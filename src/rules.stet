@@ -2,6 +2,7 @@
 // They don't call access.stet, so a mistake there can't also weaken a rule.
 import server/private_rows { Private }
 import ./item { Item }
+import ./meeting { Meeting }
 import ./state { State }
 import ./team { Team }
 
@@ -55,11 +56,62 @@ pub fn items_on_agenda_stay_fixed(before: State, after: State) -> Bool {
   })
 }
 
+// ## Closing
+
+// A record is added by the chair, under the id of the meeting that it replaces. It's never edited
+// or removed, so no meeting can be `just_closed` a second time.
+pub fn meetings_close_once(before: State, after: State, user_id: Str) -> Bool {
+  after.records.all_changes(before.records, (key, old_row, _) => {
+    meeting = inside(before.meetings.get(key.0) else return false)
+    old_row is none
+      and key.1 == meeting.id
+      and not after.meetings.has(key.0)
+      and is_chair(before, user_id, key.0)
+  })
+}
+
+pub fn only_closing_counts(before: State, after: State) -> Bool {
+  after.items.all_changes(before.items, (key, old_row, new_row) => {
+    (was, now) = (count_in(old_row), count_in(new_row))
+    if now == was { return true }
+    meeting = just_closed(before, after, key.0) else return false
+    now == was + 1 and meeting.agenda.left_out.any(left => left.topic.id == key.1)
+  })
+}
+
+pub fn closing_counts_all_left_out(before: State, after: State) -> Bool {
+  after.records.all_changes(before.records, (key, _, new_row) => {
+    inside(new_row else return true).meeting.agenda.left_out.all(left => {
+      item_key = (key.0, left.topic.id)
+      count_in(after.items.get(item_key)) == count_in(before.items.get(item_key)) + 1
+    })
+  })
+}
+
+pub fn only_closing_finishes(before: State, after: State) -> Bool {
+  after.items.all_changes(before.items, (key, old_row, new_row) => {
+    if is_finished(old_row) or not is_finished(new_row) { return true }
+    meeting = just_closed(before, after, key.0) else return false
+    meeting.outcomes.get(key.1) is some(:finished)
+  })
+}
+
+// The team's meeting, if this change is the one that gave it a record.
+fn just_closed(before: State, after: State, team_id: Str) -> Meeting? {
+  id = inside(try before.meetings.get(team_id)).id
+  if before.records.has((team_id, id)) { return none }
+  inside(try after.records.get((team_id, id))).meeting
+}
+
 // ## Reading rows
 
 fn is_chair(db: State, user_id: Str, team_id: Str) -> Bool {
   db.teams.get(team_id) is some(team) and team.chair_id == user_id
 }
+
+fn count_in(row: Private<Item>?) -> Int { inside(row else return 0).passed_over }
+
+fn is_finished(row: Private<Item>?) -> Bool { inside(row else return false).status is :finished }
 
 fn inside<T: Copy + Owned>(row: Private<T>) -> T {
   row.read(private_rows.read_as(row.owner)) else never

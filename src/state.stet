@@ -5,7 +5,7 @@ import server/private_rows { Private }
 import server/saved_state
 import server/store
 import ./item { Item }
-import ./meeting { Meeting }
+import ./meeting { Meeting, Record }
 import ./roles { Role }
 import ./rules
 import ./team { Team }
@@ -42,7 +42,8 @@ pub type State {
   pub teams: store.Table<Text, Team, store.InMemory, TeamIndexes> = store.Table(),  // by id
   pub requests: store.Table<(Text, Text), JoinRequest> = store.Table(),  // by team and user
   pub items: store.Table<(Text, Text), Private<Item>, store.InMemory, ItemIndexes> = store.Table(),
-  pub meetings: store.Table<Text, Private<Meeting>> = store.Table(),  // the open one, by team
+  pub meetings: store.Table<Text, Private<Meeting>> = store.Table(),        // the open one, by team
+  pub records: store.Table<(Text, Text), Private<Record>> = store.Table(),  // by team and meeting
 }
 
 pub State is store.Tables
@@ -69,7 +70,7 @@ pub State is saved_state.Stored {
   // broken. Each `proved require` also has `stet prove` show that no mutation can break its rule.
   fn rules(before: State, after: State, edit tx: saved_state.Tx) {
     // A new table won't compile until it's listed here, as a reminder to give it a rule.
-    State { names, teams: _, requests: _, items: _, meetings: _ } = after
+    State { names, teams: _, requests: _, items: _, meetings: _, records: _ } = after
 
     only_own_name = names.all_changes(before.names, (member_id, _, _) => member_id == tx.user_id)
     tx.guard_rule(
@@ -96,6 +97,22 @@ pub State is saved_state.Stored {
     are_fixed = rules.items_on_agenda_stay_fixed(before, after)
     kept_fixed = tx.keeps_rule("an item doesn't change while it's on a started agenda", are_fixed)
     proved require kept_fixed
+
+    closes_once = rules.meetings_close_once(before, after, tx.user_id)
+    kept_records = tx.keeps_rule("a meeting gets one record, which never changes", closes_once)
+    proved require kept_records
+
+    by_closing = rules.only_closing_counts(before, after)
+    kept_counts = tx.keeps_rule("only closing changes a count, and only by one", by_closing)
+    proved require kept_counts
+
+    counts_all = rules.closing_counts_all_left_out(before, after)
+    kept_left_out = tx.keeps_rule("closing counts every item that was left out", counts_all)
+    proved require kept_left_out
+
+    as_recorded = rules.only_closing_finishes(before, after)
+    kept_finished = tx.keeps_rule("an item is finished only as a meeting recorded", as_recorded)
+    proved require kept_finished
   }
 }
 
@@ -109,4 +126,8 @@ pub fn State.put_item(edit self, team_id: Str, id: Str, take item: Item) {
 
 pub fn State.put_meeting(edit self, team_id: Str, take meeting: Meeting) {
   @meetings.put(team_id, Private(team_id, meeting))
+}
+
+pub fn State.add_record(edit self, team_id: Str, record: Record) {
+  @records.insert((team_id, record.meeting.id), Private(team_id, record))
 }

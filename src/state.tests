@@ -25,13 +25,22 @@ fn tents() -> Item {
   Item { details, author_id: "bo" }
 }
 
-// Returns whether the rules let `user_id` make this edit, starting from a State in which Ann chairs
-// a team.
-fn is_allowed(user_id: Str, role: Int = 0, make_edit: fn(edit State)) -> Bool {
+// Ann chairs a team, whose open meeting has no time for Bo's item.
+fn sample_state() -> State {
   var before = State {}
   before.teams.insert("team", festival)
   before.requests.insert(("team", "di"), JoinRequest { email: "di@example.com" })
   before.add_item("team", "tents", tents())
+  before.put_meeting("team", without_tents())
+  before
+}
+
+// Returns whether the rules let `user_id` make this edit to the sample.
+fn is_allowed(user_id: Str, role: Int = 0, make_edit: fn(edit State)) -> Bool {
+  is_allowed_from(sample_state(), user_id, role, make_edit)
+}
+
+fn is_allowed_from(before: State, user_id: Str, role: Int = 0, make_edit: fn(edit State)) -> Bool {
   var after = copy before, tx = saved_state.fake_tx(user_id, Moment.epoch(), role)
   make_edit(edit after)
   saved_state.run_rules(before, after, edit tx)
@@ -91,6 +100,11 @@ fn planned() -> Meeting {
   Meeting { id: "monday", timing: Timing { date: march(1), length: 30 }, present_ids: ["ann"] }
 }
 
+fn without_tents() -> Meeting {
+  short = Meeting { ..planned(), timing: Timing { date: march(1), length: 5 } }
+  short.with_agenda([Topic("tents", tents())], ["ann"])
+}
+
 test "only the chair can plan or run a meeting" {
   expect is_allowed("ann", db => db.put_meeting("team", planned()))
   expect not is_allowed(each("bo", "cy", ""), db => db.put_meeting("team", planned()))
@@ -100,5 +114,47 @@ test "an item doesn't change while it's on a started agenda" {
   expect not is_allowed("ann", db => {
     db.put_meeting("team", planned().with_agenda([Topic("tents", tents())], ["ann"]))
     db.put_item("team", "tents", Item { ..tents(), status: :withdrawn })
+  })
+}
+
+// Closes a meeting with none of the mutation's checks, and leaves Bo's item as it's given.
+fn force_close(edit db: State, meeting: Meeting, item: Item) {
+  db.add_record("team", Record { meeting, chair_id: "ann", absent_ids: [] })
+  db.meetings.remove("team")
+  db.put_item("team", "tents", item)
+}
+
+fn counted(passed_over: Size) -> Item { Item { ..tents(), passed_over } }
+
+test "only the chair can close a meeting, and only the one that's open" {
+  expect is_allowed("ann", db => force_close(edit db, without_tents(), counted(1)))
+  expect not is_allowed("bo", db => force_close(edit db, without_tents(), counted(1)))
+  expect not is_allowed(
+    "ann",
+    db => force_close(edit db, Meeting { ..planned(), id: "other" }, tents()),
+  )
+}
+
+test "closing counts each left-out item exactly once, and nothing else counts" {
+  wrong_count = counted(each(0, 2))
+  expect not is_allowed("ann", db => force_close(edit db, without_tents(), wrong_count))
+  expect not is_allowed("ann", db => force_close(edit db, planned(), counted(1)))
+  expect not is_allowed("bo", db => db.put_item("team", each("tents", "new"), counted(1)))
+}
+
+test "an item is finished only as a meeting recorded" {
+  finished = Item { ..tents(), status: :finished }
+  expect not is_allowed("ann", db => db.put_item("team", "tents", finished))
+  expect not is_allowed("ann", db => force_close(edit db, planned(), finished))
+}
+
+test "a record never changes, and its meeting can't count again even if it's put back" {
+  var before = sample_state()
+  force_close(edit before, without_tents(), counted(1))
+  before.put_meeting("team", without_tents())
+  expect not is_allowed_from(before, "ann", db => db.records.remove(("team", "monday")))
+  expect not is_allowed_from(before, "ann", db => {
+    db.records.remove(("team", "monday"))
+    force_close(edit db, without_tents(), counted(2))
   })
 }

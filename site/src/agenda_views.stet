@@ -24,17 +24,17 @@ pub view AgendaCard(meeting: MeetingView, minutes_gone: Int? = none, may_record:
       </p>
     } else {
       <ol class="topics">
-        for i, slot in meeting.slots key slot.topic.id {
-          <SlotRow meeting={meeting} slot={slot} place={i + 1} may_record={may_record}/>
+        for slot in meeting.slots key slot.topic.id {
+          <SlotRow meeting={meeting} slot={slot} may_record={may_record}/>
         }
       </ol>
     }
   </div>
 }
 
-view SlotRow(meeting: MeetingView, slot: Slot, place: Int, may_record: Bool) {
+view SlotRow(meeting: MeetingView, slot: Slot, may_record: Bool) {
   <li class.discussed={slot.outcome is not none}>
-    <span class="place">{place}</span>
+    <span class="place">{slot.place}</span>
     <div class="topic">
       <TopicHeading team_id={meeting.team_id} topic={slot.topic}/>
       if not slot.note.is_blank() { <p class="written note">{slot.note}</p> }
@@ -59,13 +59,13 @@ pub fn time_span(slot: Slot) -> Text {
 // The meeting's length, drawn to scale. The list below says the same in words.
 view TimeBar(meeting: MeetingView, minutes_gone: Int?) {
   <div class="time-bar" aria-hidden="true">
-    for i, slot in meeting.slots key slot.topic.id {
+    for slot in meeting.slots key slot.topic.id {
       <span
         class.discussed={slot.outcome is not none}
         style.width="{percent_of(meeting, slot.topic.minutes)}%"
         data-tip={slot.topic.title}
       >
-        {i + 1}
+        {slot.place}
       </span>
     }
     if minutes_gone is some(gone) and gone < meeting.timing.length {
@@ -108,6 +108,7 @@ pub fn reason_for(left: LeftOutView) -> Text {
   match left.reason {
     :absence => "Absent: {names_of(left.topic.missing)}"
     :no_time => "Not enough time"
+    :not_reached => "Not reached before the meeting closed"
   }
 }
 

@@ -1,0 +1,105 @@
+import tasks
+import server/scenarios { kill, start }
+import ./cast { Cast, festival }
+import ./main { play }
+import ./roster
+import ./running
+
+with scenarios
+
+test "closing finishes what was finished, and moves what was left out up the next agenda" {
+  play(() => {
+    Cast { ann, bo, cy, .. } = festival()
+    (tents, rota) = (bo.add("Tents", 10), bo.add("Rota", 10))
+    ids = [
+      tents,
+      rota,
+      bo.add("Signs", 10),
+      bo.add("Posters", 10),
+      cy.add("Budget", 5, needs: [cy]),
+    ]
+    _ = ann.start(30, [bo])
+    latecomer = bo.add("Late", 5)
+    ann.record(tents, :finished)
+    ann.record(rota, :continuing)
+    ann.close()
+    expect ids.map(id => bo.item(id).passed_over) == [0, 0, 1, 1, 1]
+    expect ids.filter(id => bo.item(id).status is :finished) == [tents]
+    expect bo.item(latecomer).passed_over == 0
+
+    _ = ann.plan(35, [bo, cy])
+    expect bo.outline() == "Signs Posters Budget Rota | Late:no_time"
+  })
+}
+
+test "only whoever is the chair now can close a meeting" {
+  play(() => {
+    Cast { team_id, ann, bo, cy } = festival()
+    (tents, _) = (bo.add("Tents", 45), ann.start(30, [bo]))
+    ann.client.send(Server.roster.set_deputy(team_id, bo.id))
+    call = Server.closing.close(team_id, ann.seen_meeting())
+    expect ann.attract("mal").client.send(call) fails e and e.kind is :not_found
+    for other in [bo, cy] {
+      expect other.client.send(call) fails e and e.message == "Only the team's chair can do that."
+    }
+
+    bo.client.send(Server.roster.take_chair(team_id))
+    expect ann.client.send(call) fails e and e.kind is :forbidden
+    expect bo.item(tents).passed_over == 0
+    bo.client.send(call)
+    expect bo.item(tents).passed_over == 1
+  })
+}
+
+test "closing again counts nothing, even after a restart and during the next meeting" {
+  play(() => {
+    Cast { team_id, ann, bo, .. } = festival()
+    (tents, _) = (bo.add("Tents", 45), ann.start(30, [bo]))
+    call = Server.closing.close(team_id, ann.seen_meeting())
+    ann.client.send(call)
+    ann.client.send(call)
+    next_id = ann.start(30, [bo])
+    kill()
+    start([])
+    ann.client.send(call)
+    expect bo.item(tents).passed_over == 1 and bo.meeting().id == next_id
+  })
+}
+
+test "four closes at once count an item once" {
+  play(() => {
+    Cast { team_id, ann, bo, .. } = festival()
+    (tents, _) = (bo.add("Tents", 45), ann.start(30, [bo]))
+    call = Server.closing.close(team_id, ann.seen_meeting())
+    simulate(only: [], () => {
+      replies = tasks.map_index(4, _ => ann.client.post_call(call))
+      expect replies.all(reply => reply.status() == 200)
+    })
+
+    expect bo.item(tents).passed_over == 1
+  })
+}
+
+test "a close that's tried again after a crash or a disk fault counts an item once" {
+  play(() => {
+    Cast { team_id, ann, bo, .. } = festival()
+    (tents, _) = (bo.add("Tents", 45), ann.start(30, [bo]))
+    call = Server.closing.close(team_id, ann.seen_meeting())
+    _ = simulate(() => ann.client.post_call(call))
+    ann.client.send(call)
+    expect bo.item(tents).passed_over == 1
+  })
+}
+
+test "a meeting can't be closed before it starts, or on outcomes that have since changed" {
+  play(() => {
+    Cast { team_id, ann, bo, .. } = festival()
+    (tents, id) = (bo.add("Tents", 10), ann.plan(30, [bo]))
+    expect ann.close() fails e and e.message == "Start the meeting first."
+    ann.client.send(Server.running.start(team_id, id))
+    ann.record(tents, :continuing)
+    call = Server.closing.close(team_id, ann.seen_meeting())
+    ann.record(tents, :finished)
+    expect ann.client.send(call) fails e and e.code == "changed_elsewhere"
+  })
+}
