@@ -36,6 +36,8 @@ a.team-card:hover { border-color: var(--primary) }
 .facts { display: grid; grid-template-columns: auto 1fr; gap: 0.75rem 1.25rem; margin: 0 }
 .facts dt { color: var(--muted-foreground) }
 .facts dd { margin: 0; overflow-wrap: anywhere }
+.history li { flex-wrap: wrap; justify-content: space-between }
+.history .note { flex-basis: 100% }
 
 /* Agendas. */
 .budget strong, .head-count strong { color: var(--foreground) }

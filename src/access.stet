@@ -4,7 +4,7 @@ import calls
 import server/backend { Tx, User }
 import server/private_rows { Private, Reader }
 import ./item { Item, Status }
-import ./meeting { Meeting }
+import ./meeting { Meeting, Record }
 import ./state { JoinRequest, State }
 import ./team { Team }
 
@@ -126,4 +126,14 @@ pub fn open_meeting(db: State, viewer: Member) -> Meeting? {
 pub fn meeting(db: State, viewer: Member, id: Str) -> Meeting {
   if open_meeting(db, viewer) is some(found) and found.id == id { return found }
   fail calls.not_found("That meeting has been closed or canceled.")
+}
+
+// Gives the newest first.
+pub fn records(db: State, viewer: Member) -> List<Record> {
+  db.records.all().under(viewer.team_id).reversed().map(row => viewer.open(row.value()))
+}
+
+pub fn record(db: State, viewer: Member, id: Str) -> Record {
+  row = db.records.get((viewer.team_id, id)) else fail calls.not_found("There's no such meeting.")
+  viewer.open(row)
 }

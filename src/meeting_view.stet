@@ -3,7 +3,7 @@ import time
 import ./access { Member }
 import ./agenda { Reason, Topic, total_minutes }
 import ./item { Notes }
-import ./meeting { Meeting, Outcome, Progress, Timing }
+import ./meeting { Meeting, Outcome, Progress, Record, Timing }
 import ./roster { Teammate }
 import ./state { State }
 
@@ -30,6 +30,7 @@ pub data MeetingView {
   team_id: Text,
   timing: Timing,
   started_at: Moment?,
+  is_closed: Bool = false,
   progress: Progress,
   attendees: List<Attendee>,
   slots: List<Slot>,
@@ -37,8 +38,15 @@ pub data MeetingView {
   left_out: List<LeftOutView>,
 }
 
-pub fn MeetingView.new(db: State, viewer: Member, saved: Meeting) -> MeetingView {
-  absent_ids = saved.absent_among(viewer.team.member_ids)
+pub fn of_open(db: State, viewer: Member, saved: Meeting) -> MeetingView {
+  shown(db, viewer, saved, saved.absent_among(viewer.team.member_ids))
+}
+
+pub fn of_record(db: State, viewer: Member, record: Record) -> MeetingView {
+  MeetingView { ..shown(db, viewer, record.meeting, record.absent_ids), is_closed: true }
+}
+
+fn shown(db: State, viewer: Member, saved: Meeting, absent_ids: [Text]) -> MeetingView {
   topics = saved.agenda.topics
   MeetingView {
     id: saved.id,

@@ -12,8 +12,12 @@ import ./state { State }
 export query current(user: User, db: State, team_id: Text) -> MeetingView? {
   viewer = access.member(db, user, team_id)
   saved = try access.open_meeting(db, viewer)
-  if saved.has_started() { return MeetingView(db, viewer, saved) }
-  MeetingView(db, viewer, saved.with_agenda(open_topics(db, viewer), viewer.team.member_ids))
+  if saved.has_started() { return meeting_view.of_open(db, viewer, saved) }
+  meeting_view.of_open(
+    db,
+    viewer,
+    saved.with_agenda(open_topics(db, viewer), viewer.team.member_ids),
+  )
 }
 
 pub fn open_topics(db: State, viewer: Member) -> List<Topic> {

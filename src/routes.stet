@@ -7,6 +7,7 @@ import ./closing
 import ./items
 import ./meetings
 import ./people
+import ./records
 import ./requests
 import ./reset
 import ./roster
@@ -28,6 +29,7 @@ pub fn add(edit router: backend.Router) {
   items.add_routes(edit router)
   meetings.add_routes(edit router)
   people.add_routes(edit router)
+  records.add_routes(edit router)
   requests.add_routes(edit router)
   reset.add_routes(edit router)
   roster.add_routes(edit router)

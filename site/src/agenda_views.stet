@@ -36,7 +36,7 @@ view SlotRow(meeting: MeetingView, slot: Slot, may_record: Bool) {
   <li class.discussed={slot.outcome is not none}>
     <span class="place">{slot.place}</span>
     <div class="topic">
-      <TopicHeading team_id={meeting.team_id} topic={slot.topic}/>
+      <TopicHeading meeting={meeting} topic={slot.topic}/>
       if not slot.note.is_blank() { <p class="written note">{slot.note}</p> }
       if may_record {
         <OutcomeControls shown={meeting} slot={slot}/>
@@ -92,7 +92,7 @@ pub view LeftOutList(meeting: MeetingView) {
               <Icon name={if left.reason is :absence { icons.user_x } else { icons.hourglass }}/>
             </span>
             <div class="topic">
-              <TopicHeading team_id={meeting.team_id} topic={left.topic}/>
+              <TopicHeading meeting={meeting} topic={left.topic}/>
               <p class="reason warning">{reason_for(left)}</p>
             </div>
             <Faces people={left.topic.needed} missing={left.topic.missing}/>
@@ -112,11 +112,11 @@ pub fn reason_for(left: LeftOutView) -> Text {
   }
 }
 
-view TopicHeading(team_id: Text, topic: TopicView) {
-  <a href="/teams/{team_id}/items/{topic.id}">{topic.title}</a>
+view TopicHeading(meeting: MeetingView, topic: TopicView) {
+  <a href="/teams/{meeting.team_id}/items/{topic.id}">{topic.title}</a>
   <p class="about muted">
     "{name_of(topic.owner)} · Due "
-    <DueDate due={topic.due} is_open={true}/>
+    <DueDate due={topic.due} is_open={not meeting.is_closed}/>
     if topic.passed_over > 0 { " · " <strong>"Passed over {topic.passed_over}×"</strong> }
   </p>
 }

@@ -11,6 +11,7 @@ import ./join_screen
 import ./meeting_screen
 import ./members_screen
 import ./people_screen
+import ./record_screens
 import ./reset_screens
 import ./sign_in { SignInForm }
 

@@ -1,16 +1,21 @@
 // One action item.
 import calls
 import icons { Icon }
+import locale
+import ../../src/agenda { Reason }
 import ../../src/items { ItemState, ItemView }
+import ../../src/records { Appearance }
 import ../../src/teams { TeamView }
 import ./item_forms { EditItemDialog }
 import ./item_parts { DueDate, name_of, names_of }
 import ./items_screen { status_label }
+import ./outcome_controls { OutcomeBadge }
 import ./team_layout { TeamLayout }
 
 view ItemScreen(team_id: Text, id: Text) at "/teams/{team_id}/items/{id}" in TeamLayout {
   live team = await Server.teams.one(team_id)
   live item = await Server.items.one(team_id, id)
+  live history = await Server.records.history(team_id, id)
 
   <title>{@item.details.title}</title>
   <header>
@@ -30,6 +35,7 @@ view ItemScreen(team_id: Text, id: Text) at "/teams/{team_id}/items/{id}" in Tea
           <p class="written">{@item.details.notes}</p>
         }
       </div>
+      <History team_id={team_id} history={@history}/>
     </div>
     <aside class="card"><Facts item={@item}/></aside>
   </div>
@@ -74,4 +80,35 @@ view Facts(item: ItemView) {
     <dt>"Passed over"</dt>
     <dd>{item.passed_over.with_noun("time", "times")}</dd>
   </dl>
+}
+
+view History(team_id: Text, history: List<Appearance>) {
+  <div class="stack history">
+    <h2>"At meetings"</h2>
+    if history.is_empty() {
+      <p class="muted">"No meeting has discussed it or passed it over yet."</p>
+    }
+    <ul class="list">
+      for appearance in history {
+        <li>
+          <a href="/teams/{team_id}/past/{appearance.meeting_id}">
+            {locale.date(appearance.date, :full)}
+          </a>
+          match appearance.fate {
+            :discussed(outcome) => <OutcomeBadge outcome={outcome}/>
+            :passed_over(reason) => <span class="badge warning">
+              "Passed over: {in_brief(reason)}"
+            </span>
+          }
+          if not appearance.note.is_blank() { <p class="written note">{appearance.note}</p> }
+        </li>
+      }
+    </ul>
+  </div>
+}
+
+table in_brief(reason: Reason) -> Str {
+  :absence     => "someone was absent"
+  :no_time     => "not enough time"
+  :not_reached => "not reached"
 }

@@ -1,7 +1,9 @@
 // The buttons with which the chair moves a meeting on.
 import calls
 import icons { Icon }
+import router
 import widgets/dialog
+import ../../src/closing
 import ../../src/meeting_view { MeetingView }
 import ../../src/running
 
@@ -21,10 +23,41 @@ pub view ChairButtons(meeting: MeetingView) {
     }
   }
 
+  fn close() {
+    // This view goes as soon as the meeting has closed, so the address is worked out first.
+    record: Href = "/teams/{meeting.team_id}/past/{meeting.id}"
+    if await dialog.confirm(
+      closing_question(meeting),
+      detail: closing_effect(meeting),
+      accept: "Close it",
+      decline: "Not yet",
+    ) {
+      await Server.closing.close(meeting.team_id, @decision.seen)
+      router.push(record)
+    }
+  }
+
   <button on.click={await cancel()}>"Cancel meeting"</button>
   if meeting.started_at is none {
     <button class="primary" on.click={await Server.running.start(meeting.team_id, meeting.id)}>
       <Icon name={icons.play}/>"Start meeting"
     </button>
+  } else {
+    <button class="primary" on.click={await close()}>
+      <Icon name={icons.gavel}/>"Close meeting"
+    </button>
   }
+}
+
+fn closing_question(meeting: MeetingView) -> Text {
+  skipped = meeting.slots.count(slot => slot.outcome is none)
+  if skipped == 0 { return "Close this meeting?" }
+  "Close with {skipped.with_noun("item", "items")} not reached?"
+}
+
+fn closing_effect(meeting: MeetingView) -> Text {
+  finished = meeting.slots.count(slot => slot.outcome is some(:finished))
+  continuing = meeting.slots.count(slot => slot.outcome is some(:continuing))
+  passed_over = meeting.slots.count(slot => slot.outcome is none) + meeting.left_out.size
+  "That makes {finished} finished, {continuing} continuing and {passed_over} passed over. It can't be undone."
 }

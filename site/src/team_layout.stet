@@ -26,6 +26,9 @@ pub view TeamLayout(team_id: Text, children: view()) at "/teams/{team_id}" in La
         <a href="/teams/{team_id}/items" aria-current={if @section == "items" { "page" }}>
           <Icon name={icons.list_checks}/>"Items"
         </a>
+        <a href="/teams/{team_id}/past" aria-current={if @section == "past" { "page" }}>
+          <Icon name={icons.archive}/>"History"
+        </a>
         <a href="/teams/{team_id}/members" aria-current={if @section == "members" { "page" }}>
           <Icon name={icons.users}/>"Team"
           if not @applicants.is_empty() {

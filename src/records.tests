@@ -1,0 +1,99 @@
+import calls { Edit }
+import test_tabs { css }
+import server/scenarios { wait }
+import ./cast { Cast, festival }
+import ./items
+import ./main { play }
+import ./running
+
+with scenarios
+
+test "the chair closes early, and the record says what became of each item" with test_tabs {
+  play(() => {
+    Cast { ann, bo, cy, .. } = festival()
+    ids = ["Tents", "Rota", "Signs", "Bins"].map(title => bo.add(title, 5))
+    _ = (
+      bo.add("Posters", 20),
+      cy.add("Budget", 5, needs: [cy]),
+      cy.add("Bands", 60),
+      ann.start(30, [bo]),
+    )
+    ann.record(ids[0], :finished)
+    ann.record(ids[2], :continuing)
+    ann.record(ids[3], :continuing)
+    tab = ann.open()
+    tab.click("Close meeting")
+    expect tab.is_visible("Close with 1 item not reached?")
+    expect tab.has_text(css("dialog"), "1 finished, 2 continuing and 4 passed over.")
+    tab.click("Close it")
+
+    expect tab.texts(css(".agenda a, .outcome"))
+      == ["Tents", "Finished", "Signs", "Continuing", "Bins", "Continuing"]
+    expect tab.texts(css(".left-out a")) == ["Rota", "Posters", "Budget", "Bands"]
+    expect tab.texts(css(".reason")) == [
+      "Not reached before the meeting closed",
+      "Not enough time",
+      "Absent: cy",
+      "Not enough time",
+    ]
+    tab.click("History")
+    expect tab.texts(css("tbody td")) == ["Monday, March 1, 2027", "2", "15", "1", "2", "4"]
+    tab.click("Items")
+    expect tab.texts(css(".row-link")) == ["Rota", "Posters", "Budget", "Bands", "Signs", "Bins"]
+    expect tab.texts(css("tbody td:last-child")) == ["1", "1", "1", "1", "0", "0"]
+  })
+}
+
+test "a meeting is closed once, whatever the network does" with test_tabs {
+  play(() => {
+    Cast { ann, bo, .. } = festival()
+    (tents, _) = (bo.add("Tents", 45), ann.start(30, [bo]))
+    tab = ann.open()
+    tab.click("Close meeting")
+    tab.set_network(each(:lost_request(1), :lost_reply(1), :repeat(5s)))
+    tab.click("Close it")
+    wait(45s)
+    expect tab.is_visible("Closed by ann. This record is final.")
+    expect bo.item(tents).passed_over == 1
+  })
+}
+
+test "an item lists the meetings that it came before, newest first" with test_tabs {
+  play(() => {
+    Cast { team_id, ann, bo, .. } = festival()
+    _ = ann.start(30, [])
+    ann.close()
+    tents = bo.add("Tents", 45, needs: [bo])
+    _ = ann.start(60, [])
+    ann.close()
+    _ = ann.start(30, [bo])
+    ann.close()
+    id = ann.start(60, [bo])
+    expect bo.open().texts(css(".about")) == ["bo · Due Mar 10 · Passed over 2×"]
+    ann.record(tents, :finished)
+    _ = ann.client.send(Server.running.set_note(team_id, id, tents, Edit.of("", "Booked.")))
+    ann.close()
+
+    tab = bo.open("/items/{tents}")
+    expect tab.texts(css(".history .badge, .note"))
+      == ["Finished", "Booked.", "Passed over: not enough time", "Passed over: someone was absent"]
+    tab.click("Reopen")
+    expect tab.is_visible("2 times")
+  })
+}
+
+test "a record isn't rewritten by later edits, or by people coming and going" with test_tabs {
+  play(() => {
+    Cast { team_id, ann, bo, cy } = festival()
+    (tents, id) = (bo.add("Tents", 10), ann.start(30, [bo]))
+    ann.record(tents, :continuing)
+    ann.close()
+    change = Edit.of(bo.item(tents).details, bo.details("Marquee", 99))
+    _ = (bo.client.send(Server.items.update(team_id, tents, change)), ann.recruit("di"))
+    cy.client.send(Server.roster.leave(team_id))
+
+    tab = bo.open("/past/{id}")
+    expect tab.texts(css(".agenda a, .budget")) == ["10 of 30 min", "Tents"]
+    expect tab.texts(css(".head-count, .away .who")) == ["2 of 3", "cy (left the team)"]
+  })
+}
