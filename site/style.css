@@ -104,6 +104,11 @@ label.attendee { cursor: pointer }
   .faces:empty { display: none }
 }
 
+@media print {
+  .toolbar, .timing, .account-links, .attendance button, .outcome-controls .ghost { display: none }
+  .topics > li, .attendance { break-inside: avoid }
+}
+
 /* Signing in. */
 .public { max-width: 28rem; padding-top: 10vh }
 .public .brand { display: flex; align-items: center; gap: 0.6rem; font: 600 1.5rem var(--font-heading); color: var(--primary-text); text-decoration: none }

@@ -152,3 +152,29 @@ test "canceling a meeting leaves every item as it was" with test_tabs {
     expect bo.item(tents).status is :open and bo.item(posters).passed_over == 0
   })
 }
+
+test "anyone can copy the agenda as text" with test_tabs {
+  play(() => {
+    Cast { team_id, ann, bo, cy } = festival()
+    (tents, _, _) = (bo.add("Tents", 20), ann.add("Rota", 5), cy.add("Budget", 5, needs: [cy]))
+    id = ann.start(30, [bo])
+    ann.record(tents, :finished)
+    _ = ann.client.send(Server.running.set_note(team_id, id, tents, Edit.of("", "Booked.")))
+    tab = cy.open()
+    tab.click("Share")
+    tab.click("Copy as text")
+    expect tab.copied() == """
+      Monday, March 1, 2027 (30 min)
+      Present: ann and bo
+
+      1. Tents (bo, 20 min)
+         Finished
+         Booked.
+      2. Rota (ann, 5 min)
+
+      Left out:
+      - Budget (Absent: cy)
+
+      """
+  })
+}

@@ -8,6 +8,7 @@ import ./agenda_views { AgendaCard, LeftOutList }
 import ./item_forms { NewItemButton }
 import ./meeting_buttons { ChairButtons }
 import ./meeting_setup { AttendanceCard, PlanForm, TimingCard }
+import ./share_menu { ShareMenu }
 import ./team_layout { TeamLayout }
 import ./wall_clock
 
@@ -68,8 +69,9 @@ view OpenMeeting(team: TeamView, meeting: MeetingView) {
       <h1>{locale.date(meeting.timing.date, :full)}</h1>
       <p class="stage">{stage_text(@minutes_gone, meeting.timing.length)}</p>
     </hgroup>
-    <div class="row">
+    <div class="row toolbar">
       <NewItemButton team={team}/>
+      <ShareMenu meeting={meeting}/>
       if team.is_chair { <ChairButtons meeting={meeting}/> }
     </div>
   </header>

@@ -5,6 +5,7 @@ import ../../src/records
 import ./agenda_views { AgendaCard, LeftOutList }
 import ./item_parts { name_of }
 import ./meeting_setup { AttendanceCard }
+import ./share_menu { ShareMenu }
 import ./team_layout { TeamLayout }
 
 view RecordsScreen(team_id: Text) at "/teams/{team_id}/past" in TeamLayout {
@@ -48,6 +49,7 @@ view RecordScreen(team_id: Text, id: Text) at "/teams/{team_id}/past/{id}" in Te
     <hgroup>
       <h1>{@day}</h1><p>"Closed by {name_of(@record.chair)}. This record is final."</p>
     </hgroup>
+    <div class="toolbar"><ShareMenu meeting={@record.meeting}/></div>
   </header>
   <div class="with-aside">
     <div class="stack">

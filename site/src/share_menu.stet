@@ -1,0 +1,32 @@
+// Takes an agenda or a record out of the app, for a mail, a chat or the table.
+import icons { Icon }
+import locale
+import widgets/menus
+import ../../src/meeting_view { MeetingView }
+import ./agenda_views { reason_for }
+import ./copying { copy_to_clipboard }
+import ./item_parts { name_of, names_of }
+import ./outcome_controls { outcome_label }
+
+pub view ShareMenu(meeting: MeetingView) {
+  <menus.Menu>
+    view label() { <Icon name={icons.share}/>"Share" }
+    <menus.MenuItem on.click={await copy_to_clipboard(as_text(meeting), "agenda")}>"Copy as text"</menus.MenuItem>
+    <menus.MenuItem on.click={Window.print()}>"Print"</menus.MenuItem>
+  </menus.Menu>
+}
+
+fn as_text(meeting: MeetingView) -> Text {
+  present = meeting.attendees.filter(it => it.is_present).map(it => it.person)
+  var text = "{locale.date(meeting.timing.date, :full)} ({meeting.timing.length} min)\n"
+  text += "Present: {names_of(present)}\n\n"
+  for slot in meeting.slots {
+    text += "{slot.place}. {slot.topic.title} ({name_of(slot.topic.owner)}, {slot.topic.minutes} min)\n"
+    if slot.outcome is some(outcome) { text += "   {outcome_label(outcome)}\n" }
+    for line in slot.note.lines() { text += "   {line}\n" }
+  }
+
+  if not meeting.left_out.is_empty() { text += "\nLeft out:\n" }
+  for left in meeting.left_out { text += "- {left.topic.title} ({reason_for(left)})\n" }
+  text
+}
