@@ -23,8 +23,8 @@ h1, h2, h3 { overflow-wrap: anywhere }
 
 .applicants { border-color: var(--warning) }
 .team-cards { display: grid; gap: 0.75rem }
-.team-card { display: grid; gap: 0.35rem; color: inherit; text-decoration: none }
-a.team-card:hover { border-color: var(--primary) }
+.team-card a:not(:hover) { text-decoration: none }
+.team-card h2 a { color: inherit }
 
 /* Items. */
 .sections { --gap: 2rem }

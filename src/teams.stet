@@ -1,5 +1,6 @@
 // Starting a team, and the teams that someone is in.
 import calls { Edit }
+import time
 import server/backend { Tx, User }
 import ./access { Member }
 import ./account
@@ -7,12 +8,16 @@ import ./roster { Teammate }
 import ./state { State }
 import ./team { Team, TeamName }
 
+pub data OwnItem { key id: Text, title: Text, due: time.Date }
+
 pub data TeamSummary {
   key id: Text,
   name: TeamName,
   chair: Text,
   is_chair: Bool,
   member_count: Int,
+  next_meeting: time.Date?,
+  my_items: List<OwnItem>,
 }
 
 pub data TeamView {
@@ -33,7 +38,17 @@ fn summary(db: State, member: Member) -> TeamSummary {
     chair: account.name_of(db, member.team.chair_id),
     is_chair: member.is_chair(),
     member_count: member.team.member_ids.size,
+    next_meeting: access.open_meeting(db, member)?.timing.date,
+    my_items: own_items(db, member),
   }
+}
+
+// The open items that a member owns, with the most pressing first.
+fn own_items(db: State, member: Member) -> List<OwnItem> {
+  access.items(db, member, :open)
+    .filter(((_, item)) => item.details.owner_id == member.id)
+    .map(((id, item)) => OwnItem { id, title: item.details.title, due: item.details.due })
+    .sorted_by(item => item.due)
 }
 
 export query mine(user: User, db: State) -> List<TeamSummary> {

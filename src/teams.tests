@@ -1,6 +1,7 @@
 import test_tabs { css, open_tab }
 import server/scenarios
 import ./account { join_by_form, joined }
+import ./cast { Cast, festival }
 import ./main { play }
 
 with scenarios
@@ -20,6 +21,21 @@ test "whoever starts a team is its chair, and only they have it listed" with tes
     expect tab.texts(css(".team-card h2")) == ["Festival"]
     expect tab.is_visible("1 member · You're the chair")
     expect joined("bo").send(Server.teams.mine()).is_empty()
+  })
+}
+
+test "a team's card has its next meeting and the reader's open items, by due date" with test_tabs {
+  play(() => {
+    Cast { ann, bo, cy, .. } = festival()
+    _ = (bo.add("Tents", 5), bo.add("Rota", 5, due_day: 3), cy.add("Budget", 5, needs: [bo]))
+    (signs, _) = (bo.add("Signs", 5), ann.start(30, [bo]))
+    ann.record(signs, :finished)
+    ann.close()
+    _ = ann.plan(30, [])
+    tab = bo.client.open_tab("/")
+    expect tab.is_visible("3 members · Chaired by ann") and tab.is_visible("Agenda for Mar 1")
+    expect tab.texts(css("li a, li small"))
+      == ["Rota", "Yours, due Mar 3", "Tents", "Yours, due Mar 10"]
   })
 }
 

@@ -1,6 +1,7 @@
 // The teams that someone is in, and a form to start another.
 import router
 import ../../src/teams { TeamSummary }
+import ./item_parts { DueDate, short_date }
 import ./layout { Field, HomeLayout }
 
 view HomeScreen() at "/" in HomeLayout {
@@ -38,8 +39,27 @@ view HomeScreen() at "/" in HomeLayout {
 view TeamCard(team: TeamSummary) {
   live chair = if team.is_chair { "You're the chair" } else { "Chaired by {team.chair}" }
 
-  <a class="card team-card" href="/teams/{team.id}">
-    <h2>{team.name}</h2>
-    <p class="muted">"{team.member_count.with_noun("member", "members")} · {@chair}"</p>
-  </a>
+  <div class="card stack team-card">
+    <div class="row">
+      <hgroup>
+        <h2><a href="/teams/{team.id}">{team.name}</a></h2>
+        <p>"{team.member_count.with_noun("member", "members")} · {@chair}"</p>
+      </hgroup>
+      <a class="button end" href="/teams/{team.id}">
+        if team.next_meeting is some(day) { "Agenda for {short_date(day)}" } else { "Open the team" }
+      </a>
+    </div>
+    if team.my_items.is_empty() {
+      <p class="muted">"You own no open items here."</p>
+    } else {
+      <ul class="list" aria-label="Your items">
+        for item in team.my_items {
+          <li>
+            <div><a href="/teams/{team.id}/items/{item.id}">{item.title}</a></div>
+            <small class="muted">"Yours, due "<DueDate due={item.due} is_open={true}/></small>
+          </li>
+        }
+      </ul>
+    }
+  </div>
 }
