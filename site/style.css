@@ -8,12 +8,15 @@
 }
 
 h1, h2, h3 { overflow-wrap: anywhere }
+nav .badge { background: var(--primary); color: var(--primary-foreground) }
+.row-link { font-weight: 600 }
 .account-links { flex-wrap: nowrap }
 .account-links a { text-decoration: none }
 
 /* A field with its button beside it. */
 .inline-form { display: flex; flex-flow: row wrap; align-items: end; gap: 0.5rem }
 .inline-form > div { flex: 1 1 12rem }
+.inline-form > button { align-self: end }
 
 /* A main column with a narrower one beside it, which goes below on a phone. */
 .with-aside { display: grid; grid-template-columns: minmax(0, 1fr); gap: 1.5rem; align-items: start }
@@ -22,6 +25,7 @@ h1, h2, h3 { overflow-wrap: anywhere }
 }
 
 .applicants { border-color: var(--warning) }
+.members li { align-items: center; gap: 0.75rem }
 .team-cards { display: grid; gap: 0.75rem }
 .team-card a:not(:hover) { text-decoration: none }
 .team-card h2 a { color: inherit }
@@ -33,7 +37,7 @@ h1, h2, h3 { overflow-wrap: anywhere }
 .item-dialog { width: 38rem }
 .field-row { display: grid; grid-template-columns: repeat(auto-fit, minmax(8.5rem, 1fr)); gap: 0.75rem }
 .needed-field { display: grid; gap: 0.375rem }
-.facts { display: grid; grid-template-columns: auto 1fr; gap: 0.75rem 1.25rem; margin: 0 }
+.facts { display: grid; grid-template-columns: auto 1fr; align-items: baseline; gap: 0.75rem 1.25rem; margin: 0 }
 .facts dt { color: var(--muted-foreground) }
 .facts dd { margin: 0; overflow-wrap: anywhere }
 .history li { flex-wrap: wrap; justify-content: space-between }
@@ -74,13 +78,14 @@ h1, h2, h3 { overflow-wrap: anywhere }
 .topic > a:hover { text-decoration: underline }
 .about, .reason { font-size: 0.875rem }
 .about strong { color: var(--primary-text); font-weight: 600; white-space: nowrap }
+.topics .length { margin: 0 }
 .length { text-align: end; font-weight: 600; font-variant-numeric: tabular-nums }
 .length small { display: block; color: var(--muted-foreground); font-weight: 400 }
 .faces { display: flex; flex-wrap: wrap; justify-content: end; gap: 2px; max-width: 9rem }
 .faces .missing, .away .avatar { filter: grayscale(1); opacity: 0.5 }
 
 .topic > p { margin: 0 }
-.topic > :is(.note, .outcome, .outcome-controls) { margin-top: 0.5rem }
+.topics > li > :is(.note, .outcome, .outcome-controls) { grid-column: 2 / -1; justify-self: start; margin: 0 }
 .note { padding-inline-start: 0.75rem; border-inline-start: 3px solid var(--border) }
 .outcome-controls { --gap: 0.4rem }
 .outcome-controls [aria-pressed=true] { background: var(--primary); color: var(--primary-foreground) }
@@ -95,13 +100,19 @@ label.attendee { cursor: pointer }
 .who { flex: 1; line-height: 1.25; overflow-wrap: anywhere }
 .who small { display: block; color: var(--muted-foreground) }
 
-.how-it-works { display: grid; grid-template-columns: repeat(auto-fit, minmax(15rem, 1fr)); gap: 1.5rem; padding: 0; list-style: none; color: var(--muted-foreground) }
+.how-it-works { display: grid; grid-template-columns: repeat(auto-fit, minmax(15rem, 1fr)); gap: 1.5rem; margin-top: 2rem; padding: 0; list-style: none; color: var(--muted-foreground) }
 .how-it-works li { display: flex; gap: 0.75rem; margin: 0 }
 
 @media (max-width: 40rem) {
   .topics > li { grid-template-columns: auto minmax(0, 1fr) auto }
   .faces { grid-area: 2 / 2; justify-content: start; max-width: none }
   .faces:empty { display: none }
+  .toolbar, .toolbar > button { flex-grow: 1 }
+}
+
+/* On a phone, a chair who is planning ticks people before they read the agenda. */
+@media screen and (width < 56rem) {
+  .comes-first { order: -1 }
 }
 
 @media print {
@@ -110,9 +121,20 @@ label.attendee { cursor: pointer }
 }
 
 /* Signing in. */
-.public { max-width: 28rem; padding-top: 10vh }
-.public .brand { display: flex; align-items: center; gap: 0.6rem; font: 600 1.5rem var(--font-heading); color: var(--primary-text); text-decoration: none }
-.pitch { color: var(--muted-foreground); font-size: 1.05rem }
+.public { max-width: 30rem; margin-inline: auto; padding: 10vh 1rem 2rem }
+.welcome {
+  display: grid;
+  grid-template-columns: repeat(auto-fit, minmax(min(100%, 19rem), 1fr));
+  gap: 2rem 4rem;
+  place-content: center;
+  align-items: center;
+  max-width: 56rem;
+  min-height: 90dvh;
+  margin-inline: auto;
+  padding: 2rem 1rem;
+}
+main .brand { display: flex; align-items: center; gap: 0.6rem; font: 600 1.25rem var(--font-heading); text-decoration: none }
+.pitch { font: 600 clamp(1.75rem, 4vw, 2.5rem) / 1.15 var(--font-heading) }
 .sign-in { width: 100% }
 .signed-out { visibility: hidden }
 .sign-in-again { width: 26rem; border: 0; background: none; box-shadow: none }

@@ -3,6 +3,7 @@
 import calls
 import server/backend { Tx, User }
 import server/private_rows { Private, Reader }
+import ./agenda { Agenda }
 import ./item { Item, Status }
 import ./meeting { Meeting, Record }
 import ./state { JoinRequest, State }
@@ -110,7 +111,7 @@ pub fn item_to_change(db: State, viewer: Member, id: Str) -> Item {
   }
 
   // An edit could make it need someone who is absent, or more time than the meeting has.
-  if open_meeting(db, viewer) is some(current) and current.agenda.includes(id) {
+  if started_agenda(db, viewer).includes(id) {
     fail calls.invalid("This item is on the agenda of a meeting that's under way.")
   }
 
@@ -121,6 +122,11 @@ pub fn item_to_change(db: State, viewer: Member, id: Str) -> Item {
 
 pub fn open_meeting(db: State, viewer: Member) -> Meeting? {
   viewer.open(try db.meetings.get(viewer.team_id))
+}
+
+// This is empty unless a meeting is under way.
+pub fn started_agenda(db: State, viewer: Member) -> Agenda {
+  open_meeting(db, viewer)?.agenda else Agenda {}
 }
 
 pub fn meeting(db: State, viewer: Member, id: Str) -> Meeting {

@@ -2,6 +2,7 @@
 import calls { Edit, Seen }
 import server/backend { Tx, User }
 import ./access { Member }
+import ./agenda { Agenda }
 import ./item { Details, Item, Status }
 import ./roster { Teammate }
 import ./state { State }
@@ -19,9 +20,10 @@ pub data ItemView {
   author: Teammate,
   passed_over: Int,
   may_change: Bool,
+  is_on_agenda: Bool,  // of a meeting that has started
 }
 
-fn shown(db: State, viewer: Member, id: Str, item: Item) -> ItemView {
+fn shown(db: State, viewer: Member, started: Agenda, id: Str, item: Item) -> ItemView {
   ItemView {
     id,
     details: item.details,
@@ -31,17 +33,19 @@ fn shown(db: State, viewer: Member, id: Str, item: Item) -> ItemView {
     author: roster.teammate(db, viewer, item.author_id),
     passed_over: item.passed_over,
     may_change: viewer.may_change(item),
+    is_on_agenda: started.includes(id),
   }
 }
 
 export query list(user: User, db: State, team_id: Text, status: Status) -> List<ItemView> {
   viewer = access.member(db, user, team_id)
-  access.items(db, viewer, status).map(((id, item)) => shown(db, viewer, id, item))
+  started = access.started_agenda(db, viewer)
+  access.items(db, viewer, status).map(((id, item)) => shown(db, viewer, started, id, item))
 }
 
 export query one(user: User, db: State, team_id: Text, id: Text) -> ItemView {
   viewer = access.member(db, user, team_id)
-  shown(db, viewer, id, access.item(db, viewer, id))
+  shown(db, viewer, access.started_agenda(db, viewer), id, access.item(db, viewer, id))
 }
 
 export mutation add(edit db: State, edit tx: Tx, team_id: Text, details: Details) -> Text {

@@ -20,7 +20,7 @@ pub data TopicView {
 
 // `place` counts from 1, and `start` is in minutes from the start of the meeting.
 pub data Slot { topic: TopicView, place: Int, start: Int, outcome: Outcome?, note: Notes }
-pub data LeftOutView { topic: TopicView, reason: Reason }
+pub data LeftOutView { topic: TopicView, reason: Reason, note: Notes }
 
 // `needed_for` counts the items that need them, whether or not those are on the agenda.
 pub data Attendee { person: Teammate, is_present: Bool, needed_for: Int }
@@ -67,6 +67,7 @@ fn shown(db: State, viewer: Member, saved: Meeting, absent_ids: [Text]) -> Meeti
     left_out: saved.agenda.left_out.map(left => LeftOutView {
       topic: topic_view(db, viewer, saved, left.topic),
       reason: left.reason,
+      note: saved.note_on(left.topic.id),
     }),
   }
 }

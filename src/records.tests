@@ -54,6 +54,7 @@ test "a meeting is closed once, whatever the network does" with test_tabs {
     tab.click("Close it")
     wait(45s)
     expect tab.is_visible("Closed by ann. This record is final.")
+    expect tab.is_visible("Nothing was discussed.")
     expect bo.item(tents).passed_over == 1
   })
 }

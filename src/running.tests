@@ -135,6 +135,8 @@ test "the chair starts a meeting and records an item, and a member sees both" wi
     expect bos_tab.texts(css(".agenda a, .note, .outcome"))
       == ["Tents", "Get a third quote.", "Continuing", "Posters"]
     expect not bos_tab.is_visible("Finished: Tents") and not bos_tab.is_visible("Cancel meeting")
+    bos_tab.click("Tents")
+    expect bos_tab.is_visible("In the meeting that's under way") and not bos_tab.is_visible("Edit")
     wait(6m)
     expect tab.is_visible("The time is up. The chair has yet to close the meeting.")
   })

@@ -1,7 +1,7 @@
 // An agenda, and the items that it leaves out.
 import icons { Icon }
 import ../../src/meeting_view { LeftOutView, MeetingView, Slot, TopicView }
-import ./item_parts { DueDate, Faces, name_of, names_of }
+import ./item_parts { DueDate, Faces, Note, name_of, names_of }
 import ./outcome_controls { OutcomeBadge, OutcomeControls }
 
 // `minutes_gone` is none unless the meeting is under way.
@@ -16,7 +16,9 @@ pub view AgendaCard(meeting: MeetingView, minutes_gone: Int? = none, may_record:
     <TimeBar meeting={meeting} minutes_gone={minutes_gone}/>
     if meeting.slots.is_empty() {
       <p class="empty">
-        if meeting.left_out.is_empty() {
+        if meeting.is_closed {
+          "Nothing was discussed."
+        } else if meeting.left_out.is_empty() {
           "There are no open items to discuss."
         } else {
           "No item has both its people and enough time."
@@ -33,20 +35,23 @@ pub view AgendaCard(meeting: MeetingView, minutes_gone: Int? = none, may_record:
 }
 
 view SlotRow(meeting: MeetingView, slot: Slot, may_record: Bool) {
-  <li class.discussed={slot.outcome is not none}>
+  <li class.discussed={is_faded(meeting, slot)}>
     <span class="place">{slot.place}</span>
-    <div class="topic">
-      <TopicHeading meeting={meeting} topic={slot.topic}/>
-      if not slot.note.is_blank() { <p class="written note">{slot.note}</p> }
-      if may_record {
-        <OutcomeControls shown={meeting} slot={slot}/>
-      } else if slot.outcome is some(outcome) {
-        <OutcomeBadge outcome={outcome}/>
-      }
-    </div>
+    <div class="topic"><TopicHeading meeting={meeting} topic={slot.topic}/></div>
     <Faces people={slot.topic.needed} missing={slot.topic.missing}/>
     <p class="length">"{slot.topic.minutes} min "<small>{time_span(slot)}</small></p>
+    <Note text={slot.note}/>
+    if may_record {
+      <OutcomeControls shown={meeting} slot={slot}/>
+    } else if slot.outcome is some(outcome) {
+      <OutcomeBadge outcome={outcome}/>
+    }
   </li>
+}
+
+// During a meeting, what has been discussed fades, so that what's still to come stands out.
+fn is_faded(meeting: MeetingView, slot: Slot) -> Bool {
+  slot.outcome is not none and not meeting.is_closed
 }
 
 // Gives the hours and minutes from the meeting's start, as in "0:50–1:05".
@@ -61,7 +66,7 @@ view TimeBar(meeting: MeetingView, minutes_gone: Int?) {
   <div class="time-bar" aria-hidden="true">
     for slot in meeting.slots key slot.topic.id {
       <span
-        class.discussed={slot.outcome is not none}
+        class.discussed={is_faded(meeting, slot)}
         style.width="{percent_of(meeting, slot.topic.minutes)}%"
         data-tip={slot.topic.title}
       >
@@ -97,6 +102,7 @@ pub view LeftOutList(meeting: MeetingView) {
             </div>
             <Faces people={left.topic.needed} missing={left.topic.missing}/>
             <p class="length">"{left.topic.minutes} min"</p>
+            <Note text={left.note}/>
           </li>
         }
       </ul>

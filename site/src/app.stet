@@ -2,7 +2,7 @@
 // import that file here.
 import calls { CallError }
 import site
-import ./layout { PublicLayout }
+import ./layout { Brand, Layout }
 import ./account_screen
 import ./home_screen
 import ./item_screen
@@ -19,16 +19,33 @@ import ./sign_in { SignInForm }
 const config = site.Config {}
 
 // This takes a screen's place if there's no such address, or if a query that the screen awaits is
-// refused.
-view ErrorPage(error: CallError) at else in PublicLayout {
+// refused. It's drawn inside whichever of that screen's layouts did load.
+view ErrorPage(error: CallError) at else in Layout {
   // If a session has just ended, the layout is already offering a sign-in.
   if error.kind is :signed_out and not Server.session_ended {
-    <p class="pitch">
-      "Keep your team's action items in one list. Tick who is in the room, and get an agenda that fits the time, led by whatever has been passed over most."
-    </p>
-    <SignInForm/>
+    <Welcome/>
   } else {
-    <h1>{error.message}</h1>
-    <a href="/">"Go to your teams"</a>
+    <div class="stack public">
+      <h1>{error.message}</h1>
+      <a href="/">"Go to your teams"</a>
+    </div>
   }
+}
+
+view Welcome() {
+  <main class="welcome">
+    <div class="stack">
+      <Brand/>
+      <p class="pitch">"Tick who is in the room, and the agenda is done."</p>
+      <div class="time-bar" aria-hidden="true">
+        <span style.width="42%">"Budget"</span>
+        <span style.width="28%">"Venue"</span>
+        <span style.width="18%">"Rota"</span>
+      </div>
+      <p class="muted">
+        "Your team keeps one list of action items. Each meeting takes those whose people are present, as many as fit, starting with whatever has been passed over most."
+      </p>
+    </div>
+    <SignInForm/>
+  </main>
 }

@@ -46,7 +46,11 @@ view TeamCard(team: TeamSummary) {
         <p>"{team.member_count.with_noun("member", "members")} · {@chair}"</p>
       </hgroup>
       <a class="button end" href="/teams/{team.id}">
-        if team.next_meeting is some(day) { "Agenda for {short_date(day)}" } else { "Open the team" }
+        if team.next_meeting is some(day) {
+          "Agenda for {short_date(day)}"
+        } else {
+          "Open the team"
+        }
       </a>
     </div>
     if team.my_items.is_empty() {

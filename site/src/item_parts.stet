@@ -38,3 +38,8 @@ pub view Faces(people: List<Teammate>, missing: List<Teammate>) {
     }
   </span>
 }
+
+// What the chair wrote about an item at a meeting.
+pub view Note(text: Str) {
+  if not text.is_blank() { <p class="written note">{text}</p> }
+}

@@ -7,7 +7,7 @@ import ../../src/items { ItemState, ItemView }
 import ../../src/records { Appearance }
 import ../../src/teams { TeamView }
 import ./item_forms { EditItemDialog }
-import ./item_parts { DueDate, name_of, names_of }
+import ./item_parts { DueDate, Note, name_of, names_of }
 import ./items_screen { status_label }
 import ./outcome_controls { OutcomeBadge }
 import ./team_layout { TeamLayout }
@@ -23,7 +23,11 @@ view ItemScreen(team_id: Text, id: Text) at "/teams/{team_id}/items/{id}" in Tea
       <h1>{@item.details.title}</h1>
       <p>"{status_label(@item.status)} · Added by {name_of(@item.author)}"</p>
     </hgroup>
-    if @item.may_change { <ItemButtons team={@team} item={@item}/> }
+    if @item.is_on_agenda {
+      <a href="/teams/{team_id}">"In the meeting that's under way"</a>
+    } else if @item.may_change {
+      <ItemButtons team={@team} item={@item}/>
+    }
   </header>
   <div class="with-aside">
     <div class="stack sections">
@@ -100,7 +104,7 @@ view History(team_id: Text, history: List<Appearance>) {
               "Passed over: {in_brief(reason)}"
             </span>
           }
-          if not appearance.note.is_blank() { <p class="written note">{appearance.note}</p> }
+          <Note text={appearance.note}/>
         </li>
       }
     </ul>

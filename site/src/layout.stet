@@ -24,7 +24,7 @@ pub view Layout(children: view()) {
 
 // For the screens that a visitor can see.
 pub view PublicLayout(children: view()) in Layout {
-  <main class="flow narrow public">
+  <main class="stack public">
     <Brand/>
     children()
   </main>
@@ -42,7 +42,7 @@ pub view HomeLayout(children: view()) in Layout {
   </div>
 }
 
-view Brand() {
+pub view Brand() {
   <a class="brand" href="/"><Icon name={icons.list_ordered}/>"The Agenda Writes Itself"</a>
 }
 

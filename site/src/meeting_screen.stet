@@ -84,7 +84,7 @@ view OpenMeeting(team: TeamView, meeting: MeetingView) {
       />
       <LeftOutList meeting={meeting}/>
     </div>
-    <aside class="stack">
+    <aside class="stack" class.comes-first={team.is_chair and meeting.started_at is none}>
       <AttendanceCard shown={meeting} may_tick={team.is_chair}/>
       if team.is_chair { <TimingCard shown={meeting}/> }
     </aside>

@@ -14,7 +14,9 @@ view MembersScreen(team_id: Text) at "/teams/{team_id}/members" in TeamLayout {
   live applicants = await Server.requests.waiting(team_id)
 
   <title>"Team · {@team.name}"</title>
-  <hgroup><h1>"The team"</h1><p>{@team.members.size.with_noun("member", "members")}</p></hgroup>
+  <header>
+    <hgroup><h1>"The team"</h1><p>{@team.members.size.with_noun("member", "members")}</p></hgroup>
+  </header>
   <div class="with-aside">
     <div class="stack">
       if not @applicants.is_empty() {
@@ -63,13 +65,13 @@ view MemberRow(team: TeamView, person: Teammate) {
   <li>
     <Avatar name={person.name}/>
     <div>
-      <p class="row member">
+      <span class="row member">
         <span>
           {person.name} if person.id == team.my_id { <span class="muted">" (you)"</span> }
         </span>
         if person.id == team.chair.id { " " <span class="badge primary">"Chair"</span> }
         if team.deputy_id == person.id { " " <span class="badge">"Deputy"</span> }
-      </p>
+      </span>
     </div>
     if team.is_chair and person.id != team.my_id { <MemberMenu team={team} person={person}/> }
   </li>

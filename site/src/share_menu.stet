@@ -11,7 +11,9 @@ import ./outcome_controls { outcome_label }
 pub view ShareMenu(meeting: MeetingView) {
   <menus.Menu>
     view label() { <Icon name={icons.share}/>"Share" }
-    <menus.MenuItem on.click={await copy_to_clipboard(as_text(meeting), "agenda")}>"Copy as text"</menus.MenuItem>
+    <menus.MenuItem on.click={await copy_to_clipboard(as_text(meeting), "agenda")}>
+      "Copy as text"
+    </menus.MenuItem>
     <menus.MenuItem on.click={Window.print()}>"Print"</menus.MenuItem>
   </menus.Menu>
 }
