@@ -3,7 +3,7 @@ import server/access_test { Customer }
 import server/scenarios { anonymous }
 import server/two_worlds
 import ./account { joined, signed_in }
-import ./cast { Actor, founder }
+import ./cast { Actor, Cast, festival, founder }
 import ./main { play }
 import ./people { invited }
 import ./roster
@@ -34,6 +34,38 @@ test "only staff can tell what a member's email address is" with scenarios {
       () => admin.post_call(Server.people.invite("Ann", "ann@example.com", :member)),
       () => admin.post_call(Server.people.invite("Ann", "amy@example.com", :member)),
     )
+  })
+}
+
+test "what a team discusses is hidden from a leaver, an applicant and the site's admin"
+    with scenarios {
+  set_time_limit(5m)
+  two_worlds.run(play, worlds => {
+    Cast { team_id, ann, bo, cy } = festival()
+    ann.client.send(Server.roster.remove(team_id, cy.id))
+    _ = worlds.secretly_either(
+      owner: bo.client,
+      outsiders: [cy.client, ann.attract("mal").client, signed_in("admin")],
+      () => bo.client.post_call(Server.items.add(team_id, bo.details("Hire a band", 40))),
+      () => bo.client.post_call(Server.items.add(team_id, bo.details("Fire a band", 50))),
+    )
+
+    _ = ann.start(30, [bo])
+    ann.close()
+    _ = ann.start(60, [bo])
+  })
+}
+
+test "someone who has been removed can't change anything, even their own item" with scenarios {
+  play(() => {
+    Cast { team_id, ann, bo, .. } = festival()
+    id = bo.add("Tents", 10)
+    (seen, details) = (bo.seen_item(id), ann.details("Tents", 10))
+    ann.client.send(Server.roster.remove(team_id, bo.id))
+    editing = Server.items.update(team_id, id, Edit.of(seen.value.details, details))
+    expect bo.client.send(editing) fails e and e.kind is :not_found
+    expect bo.client.send(Server.items.withdraw(team_id, seen)) fails e and e.kind is :not_found
+    expect bo.client.send(Server.items.add(team_id, details)) fails e and e.kind is :not_found
   })
 }
 

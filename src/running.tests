@@ -1,3 +1,4 @@
+import tasks
 import test_tabs { css }
 import server/scenarios { wait }
 import ./cast { Cast, festival, needing }
@@ -21,6 +22,29 @@ test "a started agenda takes no new items, and those on it can't be changed" {
     ])))) fails e and e.message == "This item is on the agenda of a meeting that's under way."
     expect bo.client.send(Server.items.withdraw(team_id, bo.seen_item(tents))) fails e
       and e.kind is :invalid
+  })
+}
+
+test "an edit that races with the start never puts an absent person's item on the agenda" {
+  play(() => {
+    Cast { team_id, ann, bo, cy } = festival()
+    (tents, id) = (bo.add("Tents", 20), ann.plan(30, [bo]))
+    was = bo.item(tents).details
+    editing = Server.items.update(team_id, tents, Edit.of(was, needing(was, [cy])))
+    editors_turn = each(0, 1)
+    simulate(only: [], () => {
+      _ = tasks.map_index(2, turn => {
+        if turn == editors_turn {
+          bo.client.post_call(editing)
+        } else {
+          ann.client.post_call(Server.running.start(team_id, id))
+        }
+      })
+    })
+
+    expect bo.meeting().started_at is not none
+    expect bo.outline()
+      == if bo.item(tents).needed.is_empty() { "Tents | " } else { " | Tents:absence" }
   })
 }
 
