@@ -4,6 +4,9 @@ import time
 import ./agenda { Agenda, LeftOut, Topic, total_minutes }
 import ./item { Minutes, Notes }
 
+// This has the prover show that nothing here breaks the `where` on Meeting.
+must only panic explicitly
+
 pub data Timing { date: time.Date, length: Minutes }
 pub type Outcome = finished | continuing
 
