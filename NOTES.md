@@ -21,15 +21,15 @@ The brief is silent on these. Each says what the app does today.
 ## Rules that always hold
 1. An agenda never takes longer than its meeting.
 2. An agenda never has an item unless everyone it needs is present.
-3. An agenda starts with the items that were passed over most often.
-4. Every open item is either on the agenda or listed as left out, with the true reason.
+3. An agenda starts with the items that were passed over most often. Only what has already been discussed can stay ahead of them.
+4. Every item that is open when a meeting starts is either on the agenda or listed as left out, with the true reason.
 5. Only the chair can plan, run or close a meeting.
 6. Closing a meeting counts each item that it left out as passed over once. Closing it again counts nothing, and nothing else changes a count.
 7. An item is finished only when the chair closes a meeting that recorded it as finished.
 8. The record of a closed meeting never changes, and has an outcome for each item on its agenda.
 9. Only its owner, whoever added it or the chair can change an item, and nobody can delete one.
 10. Nobody outside a team sees its people, items or meetings, and only the chair lets someone in.
-11. A team has one chair, who is a member of it. Only the deputy can take their place.
+11. A team has one chair, who is a member of it. Unless they hand it over, only the deputy can take their place.
 
 ## Other rules that you would notice
 - Among items that were passed over equally often, the one that is due first goes first, and then the oldest.
@@ -40,4 +40,6 @@ The brief is silent on these. Each says what the app does today.
 - A canceled meeting leaves no record and counts nothing.
 - An item or a meeting takes from 1 to 480 minutes. A date may be in the past, and an item is overdue by the reader's own calendar.
 - When someone leaves, the items that name them stay as they are, and show that they have left. Whoever next edits one has to replace them.
+- A new meeting has only the chair ticked, and can't start with nobody ticked.
+- The chair can't leave without handing over, and a team can't be deleted.
 - A reopened item keeps its count.
