@@ -76,6 +76,7 @@ test "the chair ticks people and sets the length, and a member watches the agend
     tab.click("Tick everyone")
     expect tab.texts(css(".agenda .length")) == ["50 min 0:00–0:50", "20 min 0:50–1:10"]
     expect tab.texts(css(".left-out a, .reason")) == ["Budget", "Not enough time"]
+    expect tab.name_of(css(".agenda li:first-child .faces")) == "Needs bo and cy"
     expect tab.texts(css(".budget")) == ["70 of 80 min"]
     expect tab.attribute(css(".time-bar span", text: "1"), "style") is some(style)
       and style.contains("62.5%")

@@ -152,6 +152,7 @@ test "the chair starts a meeting and records an item, and a member sees both" wi
     tab.click("Finished: Posters")
     wait(150s)
     tab.click("Finished: Posters")
+    expect tab.texts(css("[aria-pressed=true]")) == ["Continuing"]
     expect tab.is_visible("Under way, with 6 min left.")
     expect tab.attribute(css(".now"), "style") is some(style) and style.contains("25")
 
