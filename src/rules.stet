@@ -1,5 +1,5 @@
 // The tests behind `State.rules`. Each compares the State before a change with the State after it.
-// They don't call access.stet, so a mistake there can't also weaken a rule.
+// They call nothing that the mutations call, so a mistake there can't also weaken a rule.
 import server/private_rows { Private }
 import ./item { Item }
 import ./meeting { Meeting }
@@ -19,7 +19,29 @@ fn may_change_team(user_id: Str, old_team: Team?, team: Team) -> Bool {
   was = old_team else return team.chair_id == user_id and team.member_ids.size == 1
   if was.chair_id == user_id { return true }
   if not was.member_ids.has(user_id) { return false }
-  team == was.without(user_id) or (was.deputy_id == user_id and team == was.chaired_by(user_id))
+  team.name == was.name and (has_only_left(user_id, was, team) or has_only_taken_chair(user_id, was, team))
+}
+
+fn has_only_left(user_id: Str, was: Team, team: Team) -> Bool {
+  team.member_ids == was.member_ids.filter(id => id != user_id)
+    and team.chair_id == was.chair_id
+    and if was.deputy_id == user_id { team.deputy_id is none } else { team.deputy_id == was.deputy_id }
+}
+
+fn has_only_taken_chair(user_id: Str, was: Team, team: Team) -> Bool {
+  was.deputy_id == user_id
+    and team.chair_id == user_id
+    and team.deputy_id == was.chair_id
+    and team.member_ids == was.member_ids
+}
+
+pub fn newcomers_asked_and_were_let_in(before: State, after: State, user_id: Str) -> Bool {
+  after.teams.all_changes(before.teams, (team_id, old_team, new_team) => {
+    (some(was), some(team)) = (old_team, new_team) else return true
+    team.member_ids.all(id => {
+      was.member_ids.has(id) or (was.chair_id == user_id and before.requests.has((team_id, id)))
+    })
+  })
 }
 
 pub fn only_chair_answers_requests(before: State, after: State, user_id: Str) -> Bool {

@@ -82,6 +82,10 @@ pub State is saved_state.Stored {
     kept_teams = tx.keeps_rule("only its chair can change a team", by_chair)
     proved require kept_teams
 
+    were_let_in = rules.newcomers_asked_and_were_let_in(before, after, tx.user_id)
+    kept_members = tx.keeps_rule("nobody joins unless they ask and the chair agrees", were_let_in)
+    proved require kept_members
+
     by_asker = rules.only_chair_answers_requests(before, after, tx.user_id)
     kept_requests = tx.keeps_rule("people ask for themselves, and the chair answers", by_asker)
     proved require kept_requests

@@ -54,9 +54,17 @@ test "only staff can set someone else's name" {
 }
 
 test "only its chair can change a team" {
-  larger = Team { ..festival, member_ids: ["ann", "bo", "cy", "mal"] }
+  larger = Team { ..festival, member_ids: ["ann", "bo", "cy", "di"] }
   expect is_allowed("ann", db => db.teams.put("team", larger))
-  expect not is_allowed(each("bo", "cy", "mal"), db => db.teams.put("team", larger))
+  expect not is_allowed(each("bo", "cy", "di", "mal"), db => db.teams.put("team", larger))
+  renamed = Team { ..festival, name: "Carnival" }
+  expect is_allowed("ann", db => db.teams.put("team", renamed))
+  expect not is_allowed("cy", db => db.teams.put("team", renamed))
+}
+
+test "not even the chair can add someone who hasn't asked" {
+  larger = Team { ..festival, member_ids: ["ann", "bo", "cy", "mal"] }
+  expect not is_allowed(each("ann", "bo", "cy", "mal"), db => db.teams.put("team", larger))
 }
 
 test "a member can take only themselves out, and only the deputy can take the chair" {
@@ -64,6 +72,40 @@ test "a member can take only themselves out, and only the deputy can take the ch
   expect not is_allowed("bo", db => db.teams.put("team", festival.without("cy")))
   expect is_allowed("cy", db => db.teams.put("team", festival.chaired_by("cy")))
   expect not is_allowed(each("bo", "cy"), db => db.teams.put("team", festival.chaired_by("bo")))
+}
+
+test "someone who leaves changes nothing else" {
+  left = Team { ..festival, member_ids: ["ann", "cy"] }
+  expect is_allowed("bo", db => db.teams.put("team", left))
+  for wrong in [
+    Team { ..left, name: "Mine" },
+    Team { ..left, chair_id: "cy" },
+    Team { ..left, deputy_id: none },
+    Team { ..left, member_ids: ["ann"] },
+    Team { ..left, member_ids: ["ann", "cy", "di"] },
+  ] {
+    expect not is_allowed("bo", db => db.teams.put("team", wrong))
+  }
+}
+
+test "a deputy who leaves stops being one, and names no successor" {
+  left = Team { ..festival, member_ids: ["ann", "bo"], deputy_id: none }
+  expect is_allowed("cy", db => db.teams.put("team", left))
+  wrong = Team { ..left, deputy_id: each("bo", "cy") }
+  expect not is_allowed("cy", db => db.teams.put("team", wrong))
+}
+
+test "a deputy who takes the chair only swaps places with the old one" {
+  taken = Team { ..festival, chair_id: "cy", deputy_id: "ann" }
+  expect is_allowed("cy", db => db.teams.put("team", taken))
+  for wrong in [
+    Team { ..taken, name: "Mine" },
+    Team { ..taken, deputy_id: none },
+    Team { ..taken, member_ids: ["ann", "cy"] },
+    Team { ..taken, member_ids: ["ann", "bo", "cy", "di"] },
+  ] {
+    expect not is_allowed("cy", db => db.teams.put("team", wrong))
+  }
 }
 
 test "nobody starts a team with someone else in it, or deletes one" {

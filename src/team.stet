@@ -10,11 +10,20 @@ pub data Team { name: TeamName, member_ids: List<Text>, chair_id: Text, deputy_i
 pub fn Team.chaired_by(self, id: Str) -> Team {
   require @member_ids.has(id)
 
+  claim result.chair_id == id and result.deputy_id == @chair_id
+  claim result.name == @name and result.member_ids == @member_ids
+
   Team { ..self, chair_id: id, deputy_id: @chair_id }
 }
 
 pub fn Team.without(self, id: Str) -> Team {
   require id != @chair_id
+
+  claim every other: Text { result.member_ids.has(other) == (@member_ids.has(other) and other != id) }
+  claim result.name == @name and result.chair_id == @chair_id
+
+  // A deputy who stayed one could take the chair as soon as they were let back in.
+  claim if @deputy_id == id { result.deputy_id is none } else { result.deputy_id == @deputy_id }
 
   deputy_id = if @deputy_id == id { none } else { @deputy_id }
   Team { ..self, member_ids: @member_ids.filter(other => other != id), deputy_id }
