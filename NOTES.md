@@ -35,7 +35,7 @@ The brief is silent on these. Each says what the app does today.
 - Among items that were passed over equally often, the one that is due first goes first, and then the oldest.
 - A team has one meeting open at a time. Until it starts, its agenda follows every change to the items.
 - Once a meeting has started, new items wait for the next one, and those on its agenda can't be edited or withdrawn. Those that it left out can be, but they stay left out, and are counted, unless its agenda is built again.
-- If the chair changes who is present or the length during a meeting, the items that have an outcome stay at the top, and the rest of the agenda is built again. A change that would push one of those off is refused.
+- If the chair changes who is present or the length during a meeting, or takes an outcome back, the items that have an outcome stay at the top, and the rest of the agenda is built again. A change that would push one of those off is refused.
 - If time runs out, the chair can close the meeting anyway. The items with no outcome are then left out as not reached, and count as passed over.
 - A canceled meeting leaves no record and counts nothing.
 - An item or a meeting takes from 1 to 480 minutes. A date may be in the past, and an item is overdue by the reader's own calendar.

@@ -92,6 +92,19 @@ pub fn Meeting.rearranged(
   }
 }
 
+pub fn Meeting.with_outcome(self, item_id: Str, outcome: Outcome) -> Meeting {
+  var outcomes = @outcomes
+  outcomes[item_id] = outcome
+  Meeting { ..self, outcomes }
+}
+
+// The item may have kept its place only because it was discussed, so the agenda is built again.
+pub fn Meeting.without_outcome(self, item_id: Str, open_topics: [Topic]) -> Meeting {
+  var outcomes = @outcomes
+  _ = outcomes.swap_remove(item_id)
+  Meeting { ..self, outcomes }.rearranged(@timing, @present_ids, open_topics)
+}
+
 // The meeting as its record has it, in which an item with no outcome was left out.
 pub fn Meeting.ended(self) -> Meeting {
   skipped = @agenda.topics.filter(topic => not @outcomes.has(topic.id))

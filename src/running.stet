@@ -26,15 +26,13 @@ export mutation set_outcome(
   item_id: Text,
   outcome: Outcome?,
 ) {
-  saved = meeting_about(db, access.chair(db, tx, team_id), id, item_id)
-  var outcomes = saved.outcomes
+  chair = access.chair(db, tx, team_id)
+  saved = meeting_about(db, chair, id, item_id)
   if outcome is some(chosen) {
-    outcomes[item_id] = chosen
-  } else {
-    _ = outcomes.swap_remove(item_id)
+    db.put_meeting(team_id, saved.with_outcome(item_id, chosen))
+  } else if saved.outcomes.has(item_id) {
+    db.put_meeting(team_id, saved.without_outcome(item_id, open_topics(db, chair)))
   }
-
-  db.put_meeting(team_id, Meeting { ..saved, outcomes })
 }
 
 export mutation set_note(

@@ -60,6 +60,20 @@ test "a late arrival's item joins the agenda, after what has already been discus
   })
 }
 
+test "an item whose outcome is taken back doesn't stay ahead of those passed over more" {
+  play(() => {
+    Cast { team_id, ann, bo, cy } = festival()
+    _ = (cy.add("Budget", 10, needs: [cy]), cy.add("Bands", 20, needs: [cy]), ann.start(30, [bo]))
+    ann.close()
+    (tents, id) = (bo.add("Tents", 10), ann.start(30, [bo]))
+    ann.record(tents, :finished)
+    ann.client.send(Server.meetings.set_present(team_id, id, [cy.id], true))
+    expect bo.outline() == "Tents Budget | Bands:no_time"
+    ann.record(tents, none)
+    expect bo.outline() == "Budget Bands | Tents:no_time"
+  })
+}
+
 test "an agenda that's built again goes by the left-out items as they are now" {
   play(() => {
     Cast { team_id, ann, bo, cy } = festival()
