@@ -5,6 +5,7 @@ The brief is silent on these. Each says what the app does today.
 
 - **Does discussing an item clear its count?** No. "Passed over most often" is read as a total, so a continuing item keeps its count, and the others overtake it as they are passed over in turn.
 - **Is an item passed over when someone it needs is away?** Yes, just as when there is no time for it.
+- **Is an item passed over if it's withdrawn during the meeting?** Yes, since it was open at the start (rule 4). That only matters if it's reopened.
 - **Is an item's owner always needed?** No. The form suggests them, and they can be taken off. An item that needs nobody can be discussed by whoever is there.
 - **May a short item go ahead of a longer one that has waited more?** Only when the longer one doesn't fit in the time that is left at its turn.
 - **Who runs a meeting when the chair is away?** The chair can name a deputy, who may take the chair at any time. A team whose chair has gone for good without naming one can't hold meetings. Should a site admin be able to appoint one?
@@ -34,7 +35,7 @@ The brief is silent on these. Each says what the app does today.
 ## Other rules that you would notice
 - Among items that were passed over equally often, the one that is due first goes first, and then the oldest.
 - A team has one meeting open at a time. Until it starts, its agenda follows every change to the items.
-- Once a meeting has started, new items wait for the next one, and those on its agenda can't be edited or withdrawn. Those that it left out can be, but they stay left out, and are counted, unless its agenda is built again.
+- Once a meeting has started, new items wait for the next one, and those on its agenda can't be edited or withdrawn. Those that it left out can be, but it only sees that when its agenda is built again. One that has been withdrawn is then listed as left out for that reason.
 - If the chair changes who is present or the length during a meeting, or takes an outcome back, the items that have an outcome stay at the top, and the rest of the agenda is built again. A change that would push one of those off is refused.
 - If time runs out, the chair can close the meeting anyway. The items with no outcome are then left out as not reached, and count as passed over.
 - A canceled meeting leaves no record and counts nothing.

@@ -13,8 +13,9 @@ pub data Topic {
   passed_over: Size,
 }
 
-// An item is `not_reached` if it was on the agenda, but the meeting closed before its turn.
-pub type Reason = absence | no_time | not_reached
+// An item is `not_reached` if it was on the agenda, but the meeting closed before its turn. One
+// that's `withdrawn` during a meeting stays listed, so that it isn't lost if it's reopened.
+pub type Reason = absence | no_time | not_reached | withdrawn
 pub data LeftOut { topic: Topic, reason: Reason }
 pub data Agenda { topics: List<Topic> = [], left_out: List<LeftOut> = [] }
 
@@ -107,4 +108,18 @@ pub fn build(candidates: [Topic], present_ids: [Text], length: Size) -> Agenda {
   }
 
   Agenda { topics, left_out }
+}
+
+// Builds an agenda from the same items as `waiting`, but as they are now in `open_topics`.
+pub fn rebuild(waiting: [Topic], open_topics: [Topic], present_ids: [Text], length: Size) -> Agenda {
+  var still_open = List<Topic>(), withdrawn = List<LeftOut>()
+  for topic in waiting {
+    match open_topics.first_where(latest => latest.id == topic.id) {
+      some(latest) => still_open.push(latest)
+      none => withdrawn.push(LeftOut { topic, reason: :withdrawn })
+    }
+  }
+
+  built = build(still_open, present_ids, length)
+  Agenda { topics: built.topics, left_out: built.left_out + withdrawn }
 }

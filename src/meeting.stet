@@ -62,7 +62,7 @@ pub fn Meeting.with_agenda(self, candidates: [Topic], member_ids: [Text]) -> Mee
 }
 
 // The meeting with another length, or other people. What has been discussed stays at the top, and
-// the rest is built again, from those of `open_topics` that the meeting started with.
+// the rest is built again from the items that the meeting started with.
 pub fn Meeting.rearranged(
   self,
   timing: Timing,
@@ -79,11 +79,8 @@ pub fn Meeting.rearranged(
     fail calls.invalid("They were needed for “{topic.title}”, which already has an outcome.")
   }
 
-  waiting = open_topics.filter(topic => {
-    (@agenda.includes(topic.id) or @agenda.leaves_out(topic.id)) and not @outcomes.has(topic.id)
-  })
-
-  rest = agenda.build(waiting, present_ids, timing.length - spent)
+  waiting = @agenda.candidates().filter(topic => not @outcomes.has(topic.id))
+  rest = agenda.rebuild(waiting, open_topics, present_ids, timing.length - spent)
   Meeting {
     ..self,
     timing,

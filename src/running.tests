@@ -83,7 +83,29 @@ test "an agenda that's built again goes by the left-out items as they are now" {
     _ = bo.client.send(Server.items.update(team_id, tents, Edit.of(was, needing(was, [cy]))))
     bo.client.send(Server.items.withdraw(team_id, bo.seen_item(posters)))
     ann.set_length(90)
-    expect bo.outline() == " | Tents:absence"
+    expect bo.outline() == " | Tents:absence Posters:withdrawn"
+  })
+}
+
+test "an item that's withdrawn and reopened during a meeting isn't lost from it" with test_tabs {
+  play(() => {
+    Cast { team_id, ann, bo, .. } = festival()
+    (tents, posters, _) = (bo.add("Tents", 40), bo.add("Posters", 40), ann.start(30, [bo]))
+    for id in [tents, posters] {
+      bo.client.send(Server.items.withdraw(team_id, bo.seen_item(id)))
+    }
+
+    ann.set_length(60)
+    bo.client.send(Server.items.reopen(team_id, bo.seen_item(tents)))
+    ann.set_length(90)
+    expect bo.open().texts(css(".agenda a, .left-out a, .reason"))
+      == ["Tents", "Posters", "Withdrawn during the meeting"]
+
+    bo.client.send(Server.items.reopen(team_id, bo.seen_item(posters)))
+    ann.close()
+    expect bo.item(posters).passed_over == 1
+    expect bo.open("/items/{posters}").texts(css(".history .badge"))
+      == ["Passed over: withdrawn during the meeting"]
   })
 }
 

@@ -94,7 +94,11 @@ pub view LeftOutList(meeting: MeetingView) {
         for left in meeting.left_out key left.topic.id {
           <li>
             <span class="place">
-              <Icon name={if left.reason is :absence { icons.user_x } else { icons.hourglass }}/>
+              <Icon name={match left.reason {
+                :absence => icons.user_x
+                :no_time | :not_reached => icons.hourglass
+                :withdrawn => icons.archive
+              }}/>
             </span>
             <div class="topic">
               <TopicHeading meeting={meeting} topic={left.topic}/>
@@ -115,6 +119,7 @@ pub fn reason_for(left: LeftOutView) -> Text {
     :absence => "Absent: {names_of(left.topic.missing)}"
     :no_time => "Not enough time"
     :not_reached => "Not reached before the meeting closed"
+    :withdrawn => "Withdrawn during the meeting"
   }
 }
 

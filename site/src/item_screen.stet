@@ -115,4 +115,5 @@ table in_brief(reason: Reason) -> Str {
   :absence     => "someone was absent"
   :no_time     => "not enough time"
   :not_reached => "not reached"
+  :withdrawn   => "withdrawn during the meeting"
 }
