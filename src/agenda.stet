@@ -27,6 +27,15 @@ pub fn Agenda.leaves_out(self, item_id: Str) -> Bool {
   @left_out.any(left => left.topic.id == item_id)
 }
 
+// How often an item is on the agenda or among those left out.
+pub spec fn Agenda.times_listed(self, item_id: Str) -> Int {
+  times_in(@topics, item_id) + @left_out.count(left => left.topic.id == item_id)
+}
+
+pub spec fn times_in(topics: [Topic], item_id: Str) -> Int {
+  topics.count(topic => topic.id == item_id)
+}
+
 pub fn Topic.new(id: Str, saved: Item) -> Topic {
   Details { title, owner_id, due, needed_ids, minutes, .. } = saved.details
   Topic { id, title, owner_id, due, needed_ids, minutes, passed_over: saved.passed_over }
@@ -56,7 +65,7 @@ spec fn is_most_passed_over_first(topics: [Topic]) -> Bool {
 }
 
 // The time that goes to the topics which have been passed over at least this often.
-spec fn minutes_ahead(topics: [Topic], passed_over: Int) -> Int {
+pub spec fn minutes_ahead(topics: [Topic], passed_over: Int) -> Int {
   topics.sum(topic => if topic.passed_over >= passed_over { Int(topic.minutes) } else { 0 })
 }
 
@@ -72,6 +81,9 @@ pub fn build(candidates: [Topic], present_ids: [Text], length: Size) -> Agenda {
 
   // No item is lost, repeated or made up.
   claim is_permutation(result.topics + result.left_out.map(left => left.topic), candidates)
+  claim every id: Text { result.times_listed(id) == times_in(candidates, id) }
+  claim every topic in result.topics { candidates.has(topic) }
+  claim every left in result.left_out { candidates.has(left.topic) }
 
   // An absence is given as the reason exactly when someone is missing.
   claim every left in result.left_out {
@@ -111,9 +123,39 @@ pub fn build(candidates: [Topic], present_ids: [Text], length: Size) -> Agenda {
 }
 
 // Builds an agenda from the same items as `waiting`, but as they are now in `open_topics`.
-pub fn rebuild(waiting: [Topic], open_topics: [Topic], present_ids: [Text], length: Size) -> Agenda {
+pub fn rebuild(
+  waiting: [Topic],
+  open_topics: [Topic],
+  present_ids: [Text],
+  length: Size,
+) -> Agenda {
+  claim total_minutes(result.topics) <= length
+  claim is_most_passed_over_first(result.topics)
+  claim every id: Text { result.times_listed(id) == times_in(waiting, id) }
+  claim every topic in result.topics {
+    open_topics.has(topic) and topic.has_its_people(present_ids)
+  }
+
+  claim every left in result.left_out {
+    if left.reason is :withdrawn {
+      waiting.has(left.topic) and times_in(open_topics, left.topic.id) == 0
+    } else {
+      open_topics.has(left.topic)
+        and left.reason == if left.topic.has_its_people(present_ids) { :no_time } else { :absence }
+    }
+  }
+
+  claim every left in result.left_out {
+    if left.reason is :no_time { is_crowded_out(left.topic, result.topics, length) }
+  }
+
   var still_open = List<Topic>(), withdrawn = List<LeftOut>()
-  for topic in waiting {
+  for done, topic in waiting {
+    invariant every id: Text {
+      times_in(still_open, id) + withdrawn.count(left => left.topic.id == id)
+        == times_in(waiting[..done], id)
+    }
+
     match open_topics.first_where(latest => latest.id == topic.id) {
       some(latest) => still_open.push(latest)
       none => withdrawn.push(LeftOut { topic, reason: :withdrawn })

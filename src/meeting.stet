@@ -55,8 +55,59 @@ fn Meeting.discussed(self) -> List<Topic> {
   @agenda.topics.filter(topic => @outcomes.has(topic.id))
 }
 
+fn Meeting.undiscussed(self) -> List<Topic> {
+  @agenda.topics.filter(topic => not @outcomes.has(topic.id))
+}
+
+// Only an item that has been discussed is ahead of one that was passed over more often.
+pub spec fn Meeting.is_in_order(self) -> Bool {
+  topics = @agenda.topics
+  every later in 0..topics.size {
+    every earlier in 0..later {
+      @outcomes.has(topics[earlier].id) or topics[earlier].passed_over >= topics[later].passed_over
+    }
+  }
+}
+
+pub spec fn Meeting.gives_true_reasons(self) -> Bool {
+  every left in @agenda.left_out {
+    match left.reason {
+      :absence => not left.topic.has_its_people(@present_ids)
+      :no_time => left.topic.has_its_people(@present_ids)
+        and minutes_ahead_of(left.topic, @agenda.topics, @outcomes) + left.topic.minutes
+          > @timing.length
+      :withdrawn => true     // Only the saved item can show that.
+      :not_reached => false  // Only a record can give this one.
+    }
+  }
+}
+
+// The time for what has been discussed, or has been passed over at least as often as `other`.
+spec fn minutes_ahead_of(other: Topic, topics: [Topic], outcomes: Map<Text, Outcome>) -> Int {
+  topics.sum(topic => {
+    if outcomes.has(topic.id) or topic.passed_over >= other.passed_over {
+      Int(topic.minutes)
+    } else {
+      0
+    }
+  })
+}
+
+pub spec fn Meeting.lists_same_items(self, other: Meeting) -> Bool {
+  every id: Text { @agenda.times_listed(id) == other.agenda.times_listed(id) }
+}
+
 // Someone may have been ticked and then have left the team, so only members count as present.
 pub fn Meeting.with_agenda(self, candidates: [Topic], member_ids: [Text]) -> Meeting {
+  claim result.is_in_order() and result.gives_true_reasons()
+  claim every id: Text {
+    result.agenda.times_listed(id) == agenda.times_in(candidates, id)
+  }
+
+  claim every id: Text {
+    result.present_ids.has(id) == (@present_ids.has(id) and member_ids.has(id))
+  }
+
   present_ids = @present_ids.filter(id => member_ids.has(id))
   Meeting { ..self, present_ids, agenda: agenda.build(candidates, present_ids, @timing.length) }
 }
@@ -69,6 +120,19 @@ pub fn Meeting.rearranged(
   present_ids: [Text],
   open_topics: [Topic],
 ) -> Meeting {
+  spec decided = @agenda.topics.filter(topic => @outcomes.has(topic.id))
+  claim succeeds
+    == (total_minutes(decided) <= timing.length
+      and decided.all(topic => topic.has_its_people(present_ids)))
+  claim if succeeds {
+    identical(result, Meeting { ..self, timing, present_ids, agenda: result.agenda })
+  }
+
+  claim if succeeds { result.agenda.topics[..decided.size] == decided }
+  claim if succeeds { result.lists_same_items(self) }
+  claim if succeeds { result.is_in_order() }
+  claim if succeeds { result.gives_true_reasons() }
+
   discussed = @discussed()
   spent = total_minutes(discussed)
   if spent > timing.length {
@@ -79,8 +143,23 @@ pub fn Meeting.rearranged(
     fail calls.invalid("They were needed for “{topic.title}”, which already has an outcome.")
   }
 
-  waiting = @agenda.candidates().filter(topic => not @outcomes.has(topic.id))
+  waiting = @undiscussed() + @agenda.left_out.map(left => left.topic)
   rest = agenda.rebuild(waiting, open_topics, present_ids, timing.length - spent)
+  prove every id: Text {
+    agenda.times_in(discussed, id) + agenda.times_in(@undiscussed(), id)
+      == agenda.times_in(@agenda.topics, id)
+  }
+
+  prove every id: Text {
+    agenda.times_in(discussed, id) + agenda.times_in(waiting, id) == @agenda.times_listed(id)
+  }
+
+  prove every left in rest.left_out { minutes_ahead_of(left.topic, discussed, @outcomes) == spent }
+  prove every left in rest.left_out {
+    minutes_ahead_of(left.topic, rest.topics, @outcomes)
+      >= agenda.minutes_ahead(rest.topics, left.topic.passed_over)
+  }
+
   Meeting {
     ..self,
     timing,
@@ -90,6 +169,14 @@ pub fn Meeting.rearranged(
 }
 
 pub fn Meeting.with_outcome(self, item_id: Str, outcome: Outcome) -> Meeting {
+  claim result.outcomes.get(item_id) == outcome
+  claim every id: Text {
+    id == item_id or result.outcomes.get(id) == @outcomes.get(id)
+  }
+
+  claim if @is_in_order() { result.is_in_order() }
+  claim if @gives_true_reasons() { result.gives_true_reasons() }
+
   var outcomes = @outcomes
   outcomes[item_id] = outcome
   Meeting { ..self, outcomes }
@@ -97,6 +184,11 @@ pub fn Meeting.with_outcome(self, item_id: Str, outcome: Outcome) -> Meeting {
 
 // The item may have kept its place only because it was discussed, so the agenda is built again.
 pub fn Meeting.without_outcome(self, item_id: Str, open_topics: [Topic]) -> Meeting {
+  claim succeeds and not result.outcomes.has(item_id)
+  claim succeeds and every id: Text {
+    id == item_id or result.outcomes.get(id) == @outcomes.get(id)
+  }
+
   var outcomes = @outcomes
   _ = outcomes.swap_remove(item_id)
   Meeting { ..self, outcomes }.rearranged(@timing, @present_ids, open_topics)
@@ -104,7 +196,17 @@ pub fn Meeting.without_outcome(self, item_id: Str, open_topics: [Topic]) -> Meet
 
 // The meeting as its record has it, in which an item with no outcome was left out.
 pub fn Meeting.ended(self) -> Meeting {
-  skipped = @agenda.topics.filter(topic => not @outcomes.has(topic.id))
-  left_out = skipped.map(topic => LeftOut { topic, reason: :not_reached }) + @agenda.left_out
+  claim identical(result, Meeting { ..self, agenda: result.agenda })
+  claim result.lists_same_items(self)
+  claim result.agenda.topics == @agenda.topics.filter(topic => @outcomes.has(topic.id))
+
+  spec skipped = @agenda.topics.filter(topic => not @outcomes.has(topic.id))
+  claim every at, topic in skipped {
+    result.agenda.left_out[at] == LeftOut { topic, reason: :not_reached }
+  }
+
+  claim result.agenda.left_out[skipped.size..] == @agenda.left_out
+
+  left_out = @undiscussed().map(topic => LeftOut { topic, reason: :not_reached }) + @agenda.left_out
   Meeting { ..self, agenda: Agenda { topics: @discussed(), left_out } }
 }

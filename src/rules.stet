@@ -19,13 +19,18 @@ fn may_change_team(user_id: Str, old_team: Team?, team: Team) -> Bool {
   was = old_team else return team.chair_id == user_id and team.member_ids.size == 1
   if was.chair_id == user_id { return true }
   if not was.member_ids.has(user_id) { return false }
-  team.name == was.name and (has_only_left(user_id, was, team) or has_only_taken_chair(user_id, was, team))
+  team.name == was.name
+    and (has_only_left(user_id, was, team) or has_only_taken_chair(user_id, was, team))
 }
 
 fn has_only_left(user_id: Str, was: Team, team: Team) -> Bool {
   team.member_ids == was.member_ids.filter(id => id != user_id)
     and team.chair_id == was.chair_id
-    and if was.deputy_id == user_id { team.deputy_id is none } else { team.deputy_id == was.deputy_id }
+    and if was.deputy_id == user_id {
+      team.deputy_id is none
+    } else {
+      team.deputy_id == was.deputy_id
+    }
 }
 
 fn has_only_taken_chair(user_id: Str, was: Team, team: Team) -> Bool {

@@ -19,7 +19,10 @@ pub fn Team.chaired_by(self, id: Str) -> Team {
 pub fn Team.without(self, id: Str) -> Team {
   require id != @chair_id
 
-  claim every other: Text { result.member_ids.has(other) == (@member_ids.has(other) and other != id) }
+  claim every other: Text {
+    result.member_ids.has(other) == (@member_ids.has(other) and other != id)
+  }
+
   claim result.name == @name and result.chair_id == @chair_id
 
   // A deputy who stayed one could take the chair as soon as they were let back in.

@@ -94,11 +94,13 @@ pub view LeftOutList(meeting: MeetingView) {
         for left in meeting.left_out key left.topic.id {
           <li>
             <span class="place">
-              <Icon name={match left.reason {
-                :absence => icons.user_x
-                :no_time | :not_reached => icons.hourglass
-                :withdrawn => icons.archive
-              }}/>
+              <Icon
+                name={match left.reason {
+                  :absence => icons.user_x
+                  :no_time | :not_reached => icons.hourglass
+                  :withdrawn => icons.archive
+                }}
+              />
             </span>
             <div class="topic">
               <TopicHeading meeting={meeting} topic={left.topic}/>
