@@ -1,6 +1,7 @@
 // The tests behind `State.rules`. Each compares the State before a change with the State after it.
 // They call nothing that the mutations call, so a mistake there can't also weaken a rule.
 import server/private_rows { Private }
+import ./agenda { LeftOut }
 import ./item { Item }
 import ./meeting { Meeting }
 import ./state { State }
@@ -95,6 +96,40 @@ pub fn meetings_close_once(before: State, after: State, user_id: Str) -> Bool {
       and not after.meetings.has(key.0)
       and is_chair(before, user_id, key.0)
   })
+}
+
+pub fn records_match_their_meetings(before: State, after: State, user_id: Str) -> Bool {
+  after.records.all_changes(before.records, (key, _, new_row) => {
+    row = new_row else return true
+    team = before.teams.get(key.0) else return false
+    held = inside(before.meetings.get(key.0) else return false)
+    record = inside(row)
+    row.owner == key.0
+      and held.started_at is not none
+      and record.chair_id == user_id
+      and record.absent_ids == team.member_ids.filter(id => not held.present_ids.has(id))
+      and keeps_what_was_entered(record.meeting, held)
+      and keeps_the_agenda(record.meeting, held)
+  })
+}
+
+fn keeps_what_was_entered(recorded: Meeting, held: Meeting) -> Bool {
+  // A new field won't compile until it's listed here.
+  Meeting { id, timing, present_ids, started_at, outcomes, notes, agenda: _ } = recorded
+  id == held.id
+    and timing == held.timing
+    and present_ids == held.present_ids
+    and started_at == held.started_at
+    and outcomes == held.outcomes
+    and notes == held.notes
+}
+
+// The only difference is that the items with no outcome have moved to those that were left out.
+fn keeps_the_agenda(recorded: Meeting, held: Meeting) -> Bool {
+  skipped = held.agenda.topics.filter(topic => not held.outcomes.has(topic.id))
+  not_reached = skipped.map(topic => LeftOut { topic, reason: :not_reached })
+  recorded.agenda.topics == held.agenda.topics.filter(topic => held.outcomes.has(topic.id))
+    and recorded.agenda.left_out == not_reached + held.agenda.left_out
 }
 
 pub fn only_closing_counts(before: State, after: State) -> Bool {

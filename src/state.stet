@@ -117,6 +117,10 @@ pub State is saved_state.Stored {
     as_recorded = rules.only_closing_finishes(before, after)
     kept_finished = tx.keeps_rule("an item is finished only as a meeting recorded", as_recorded)
     proved require kept_finished
+
+    as_held = rules.records_match_their_meetings(before, after, tx.user_id)
+    kept_as_held = tx.keeps_rule("a record has its meeting as the chair left it", as_held)
+    proved require kept_as_held
   }
 }
 

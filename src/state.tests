@@ -4,7 +4,7 @@ import ./agenda { Topic, march }
 import ./item { Details }
 import ./meeting { Timing }
 
-const festival = Team {
+pub const festival = Team {
   name: "Festival",
   member_ids: ["ann", "bo", "cy"],
   chair_id: "ann",
@@ -12,7 +12,7 @@ const festival = Team {
 }
 
 // Bo added this for himself.
-fn tents() -> Item {
+pub fn tents() -> Item {
   details = Details {
     title: "Tents",
     notes: "",
@@ -41,10 +41,15 @@ fn is_allowed(user_id: Str, role: Int = 0, make_edit: fn(edit State)) -> Bool {
 }
 
 fn is_allowed_from(before: State, user_id: Str, role: Int = 0, make_edit: fn(edit State)) -> Bool {
+  broken_rule(before, user_id, role, make_edit) is none
+}
+
+// Names the first rule that the edit breaks, so that a test can't pass because of another.
+pub fn broken_rule(before: State, user_id: Str, role: Int = 0, make_edit: fn(edit State)) -> Text? {
   var after = copy before, tx = saved_state.fake_tx(user_id, Moment.epoch(), role)
   make_edit(edit after)
   saved_state.run_rules(before, after, edit tx)
-  tx.broken_rule is none  // It's an Error, whose text() is the rule's message, or else its name.
+  tx.broken_rule.map(error => "{error.text()}")
 }
 
 test "only staff can set someone else's name" {
@@ -143,7 +148,12 @@ fn planned() -> Meeting {
 }
 
 fn without_tents() -> Meeting {
-  short = Meeting { ..planned(), timing: Timing { date: march(1), length: 5 } }
+  short = Meeting {
+    ..planned(),
+    timing: Timing { date: march(1), length: 5 },
+    started_at: Moment.epoch(),
+  }
+
   short.with_agenda([Topic("tents", tents())], ["ann"])
 }
 
@@ -161,33 +171,39 @@ test "an item doesn't change while it's on a started agenda" {
 
 // Closes a meeting with none of the mutation's checks, and leaves Bo's item as it's given.
 fn force_close(edit db: State, meeting: Meeting, item: Item) {
-  db.add_record("team", Record { meeting, chair_id: "ann", absent_ids: [] })
+  db.add_record("team", Record { meeting, chair_id: "ann", absent_ids: ["bo", "cy"] })
   db.meetings.remove("team")
   db.put_item("team", "tents", item)
 }
 
 fn counted(passed_over: Size) -> Item { Item { ..tents(), passed_over } }
 
+const closes_once = "a meeting gets one record, which never changes"
+const only_closing_counts = "only closing changes a count, and only by one"
+
+fn rule_broken_by_closing(meeting: Meeting, item: Item) -> Text? {
+  broken_rule(sample_state(), "ann", db => force_close(edit db, meeting, item))
+}
+
 test "only the chair can close a meeting, and only the one that's open" {
   expect is_allowed("ann", db => force_close(edit db, without_tents(), counted(1)))
   expect not is_allowed("bo", db => force_close(edit db, without_tents(), counted(1)))
-  expect not is_allowed(
-    "ann",
-    db => force_close(edit db, Meeting { ..planned(), id: "other" }, tents()),
-  )
+  expect rule_broken_by_closing(Meeting { ..planned(), id: "other" }, tents()) == closes_once
 }
 
 test "closing counts each left-out item exactly once, and nothing else counts" {
-  wrong_count = counted(each(0, 2))
-  expect not is_allowed("ann", db => force_close(edit db, without_tents(), wrong_count))
-  expect not is_allowed("ann", db => force_close(edit db, planned(), counted(1)))
+  expect rule_broken_by_closing(without_tents(), counted(0))
+    == "closing counts every item that was left out"
+  expect rule_broken_by_closing(without_tents(), counted(2)) == only_closing_counts
+  expect rule_broken_by_closing(planned(), counted(1)) == only_closing_counts
   expect not is_allowed("bo", db => db.put_item("team", each("tents", "new"), counted(1)))
 }
 
 test "an item is finished only as a meeting recorded" {
   finished = Item { ..tents(), status: :finished }
   expect not is_allowed("ann", db => db.put_item("team", "tents", finished))
-  expect not is_allowed("ann", db => force_close(edit db, planned(), finished))
+  expect rule_broken_by_closing(planned(), finished)
+    == "an item is finished only as a meeting recorded"
 }
 
 test "a record never changes, and its meeting can't count again even if it's put back" {

@@ -1,0 +1,115 @@
+// These tests close one meeting by hand, and then get one thing wrong at a time.
+import ./agenda { Agenda, Topic, march }
+import ./meeting { Outcome, Record, Timing }
+import ./state { broken_rule, festival, tents }
+
+fn topic_for(id: Str) -> Topic { Topic(id, tents()) }
+
+// "done" is finished and "ongoing" continues. "skipped" wasn't reached, and "extra" didn't fit.
+fn monday() -> Meeting {
+  var held = Meeting {
+    id: "monday",
+    timing: Timing { date: march(1), length: 30 },
+    present_ids: ["ann", "bo"],
+    started_at: Moment.epoch(),
+    agenda: Agenda {
+      topics: ["done", "skipped", "ongoing"].map(id => topic_for(id)),
+      left_out: [LeftOut { topic: topic_for("extra"), reason: :no_time }],
+    },
+  }
+
+  held.outcomes["done"] = :finished
+  held.outcomes["ongoing"] = :continuing
+  held.notes["done"] = "Booked."
+  held
+}
+
+// "late" was added after the start.
+fn under_way() -> State {
+  var db = State {}
+  db.teams.insert("team", festival)
+  for id in ["done", "skipped", "ongoing", "extra", "late"] { db.add_item("team", id, tents()) }
+  db.put_meeting("team", monday())
+  db
+}
+
+fn true_record() -> Record {
+  recorded = Agenda {
+    topics: [topic_for("done"), topic_for("ongoing")],
+    left_out: [
+      LeftOut { topic: topic_for("skipped"), reason: :not_reached },
+      LeftOut { topic: topic_for("extra"), reason: :no_time },
+    ],
+  }
+
+  Record { meeting: Meeting { ..monday(), agenda: recorded }, chair_id: "ann", absent_ids: ["cy"] }
+}
+
+fn close_with(edit db: State, record: Record) {
+  db.add_record("team", record)
+  db.meetings.remove("team")
+  db.put_item("team", "done", Item { ..tents(), status: :finished })
+  for left in record.meeting.agenda.left_out {
+    db.put_item("team", left.topic.id, Item { ..tents(), passed_over: 1 })
+  }
+}
+
+const untrue_record = "a record has its meeting as the chair left it"
+
+expect broken_rule(under_way(), "ann", db => close_with(edit db, true_record())) is none
+
+test "a record has the length, people, outcomes, notes and items of its meeting" {
+  right = true_record().meeting
+  Agenda { topics, left_out } = right.agenda
+  for wrong in [
+    Meeting { ..right, timing: Timing { date: march(1), length: 20 } },
+    Meeting { ..right, timing: Timing { date: march(2), length: 30 } },
+    Meeting { ..right, present_ids: ["ann"] },
+    Meeting { ..right, started_at: Moment.epoch() + 1h },
+    Meeting { ..right, outcomes: Map.of(topics, topic => (topic.id, Outcome.finished)) },
+    Meeting { ..right, notes: Map() },
+    Meeting { ..right, agenda: Agenda { topics: topics.reversed(), left_out } },
+    Meeting { ..right, agenda: Agenda { topics: topics[..1], left_out } },
+    Meeting { ..right, agenda: Agenda { topics, left_out: left_out[..1] } },
+    Meeting { ..right, agenda: Agenda { topics, left_out: left_out[1..] } },
+    Meeting {
+      ..right,
+      agenda: Agenda {
+        topics,
+        left_out: left_out.map(left => LeftOut { ..left, reason: :absence }),
+      },
+    },
+  ] {
+    record = Record { ..true_record(), meeting: wrong }
+    expect broken_rule(under_way(), "ann", db => close_with(edit db, record)) == untrue_record
+  }
+}
+
+test "a record names who closed it and who was absent, and belongs to their team" {
+  for wrong in [
+    Record { ..true_record(), chair_id: "bo" },
+    Record { ..true_record(), absent_ids: [] },
+  ] {
+    expect broken_rule(under_way(), "ann", db => close_with(edit db, wrong)) == untrue_record
+  }
+
+  given_away = broken_rule(under_way(), "ann", db => {
+    close_with(edit db, true_record())
+    db.records.put(("team", "monday"), Private("rivals", true_record()))
+  })
+
+  expect given_away == untrue_record
+}
+
+test "a meeting that never started gets no record" {
+  var before = under_way()
+  planned = Meeting { id: "monday", timing: monday().timing, present_ids: ["ann", "bo"] }
+  before.put_meeting("team", planned)
+  record = Record { ..true_record(), meeting: planned }
+  broken = broken_rule(before, "ann", db => {
+    db.add_record("team", record)
+    db.meetings.remove("team")
+  })
+
+  expect broken == untrue_record
+}
