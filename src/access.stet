@@ -4,6 +4,7 @@ import calls
 import server/backend { Tx, User }
 import server/private_rows { Private, Reader }
 import ./agenda { Agenda }
+import ./integrity { saved_item }
 import ./item { Item, Status }
 import ./meeting { Meeting, Record }
 import ./state { JoinRequest, State }
@@ -91,8 +92,27 @@ pub fn requests(db: State, viewer: Member) -> List<(Text, JoinRequest)> {
 
 // Gives each item with its id, oldest first.
 pub fn items(db: State, viewer: Member, status: Status) -> List<(Text, Item)> {
-  rows = db.items.all_with_key(it => it.team_and_status, (viewer.team_id, status.name))
-  rows.map(row => (row.key().1, viewer.open(row.value())))
+  claim every (id, found) in result {
+    identical(saved_item(db.items, viewer.team_id, id), some(found)) and found.status == status
+  }
+
+  claim result.all_distinct(entry => entry.0)
+  claim every id: Text {
+    if saved_item(db.items, viewer.team_id, id) is some(found) and found.status == status {
+      any entry in result { entry.0 == id }
+    }
+  }
+
+  rows = db.items.all_with_key(it => it.team_and_status, (viewer.team_id, status.name)).to_list()
+  prove every (key, _) in rows { key.0 == viewer.team_id }
+  prove rows.all_distinct(entry => entry.0)
+  prove every id: Text {
+    if saved_item(db.items, viewer.team_id, id) is some(found) and found.status == status {
+      any entry in rows { entry.0 == (viewer.team_id, id) }
+    }
+  }
+
+  rows.map(((key, row)) => (key.1, viewer.open(row)))
 }
 
 pub fn item(db: State, viewer: Member, id: Str) -> Item {

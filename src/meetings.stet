@@ -4,6 +4,7 @@ import calls { Edit }
 import server/backend { Tx, User }
 import ./access { Member }
 import ./agenda { Topic }
+import ./integrity
 import ./meeting { Meeting, Timing }
 import ./meeting_view { MeetingView }
 import ./roster
@@ -21,6 +22,14 @@ export query current(user: User, db: State, team_id: Text) -> MeetingView? {
 }
 
 pub fn open_topics(db: State, viewer: Member) -> List<Topic> {
+  claim every topic in result {
+    integrity.is_copy_of_open_item(db.items, viewer.team_id, topic)
+  }
+
+  claim every id: Text {
+    agenda.times_in(result, id) == Int(integrity.is_open(db.items, viewer.team_id, id))
+  }
+
   access.items(db, viewer, :open).map(((id, item)) => Topic(id, item))
 }
 

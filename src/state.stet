@@ -32,6 +32,8 @@ pub ItemIndexes is store.Indexes<(Text, Text), Private<Item>> {
   }
 }
 
+pub type Items = store.Table<(Text, Text), Private<Item>, store.InMemory, ItemIndexes>
+
 // Anyone can choose any name, so the chair goes by the address, which has been confirmed.
 pub data JoinRequest { email: Text }
 
@@ -41,7 +43,7 @@ pub type State {
   pub names: store.Table<Text, UserName> = store.Table(),
   pub teams: store.Table<Text, Team, store.InMemory, TeamIndexes> = store.Table(),  // by id
   pub requests: store.Table<(Text, Text), JoinRequest> = store.Table(),  // by team and user
-  pub items: store.Table<(Text, Text), Private<Item>, store.InMemory, ItemIndexes> = store.Table(),
+  pub items: Items = store.Table(),
   pub meetings: store.Table<Text, Private<Meeting>> = store.Table(),        // the open one, by team
   pub records: store.Table<(Text, Text), Private<Record>> = store.Table(),  // by team and meeting
 }
