@@ -1,8 +1,82 @@
 // How an open meeting agrees with its team's items. This is only for proofs, and never runs.
 import server/private_rows { Private }
-import ./agenda { Topic }
+import ./agenda { Agenda, Topic }
 import ./item { Item }
-import ./state { Items }
+import ./meeting { Meeting }
+import ./state { Items, State }
+
+// ## What's true between any two changes
+
+pub spec fn is_sound(db: State) -> Bool {
+  every team_id: Text {
+    if saved_meeting(db, team_id) is some(meeting) {
+      meeting.is_consistent() and agrees_with_items(db.items, team_id, meeting.agenda)
+    }
+  }
+}
+
+pub proof fn new_server_is_sound() { claim is_sound(State {}) }
+
+// An item that's left out may have been edited or withdrawn since the agenda was built.
+pub spec fn agrees_with_items(items: Items, team_id: Str, built: Agenda) -> Bool {
+  (every topic in built.topics { is_copy_of_open_item(items, team_id, topic) })
+    and every left in built.left_out {
+      saved_item(items, team_id, left.topic.id) is some(item)
+        and item.passed_over == left.topic.passed_over
+        and item.status is not :finished
+    }
+}
+
+// ## What each change does
+
+// A meeting starts with each of the open items, and keeps just those for as long as it's open.
+pub spec fn loses_no_item(before: State, after: State) -> Bool {
+  every team_id: Text {
+    if saved_meeting(after, team_id) is some(meeting) {
+      if saved_meeting(before, team_id) is some(was) and was.started_at is not none {
+        meeting.id == was.id
+          and meeting.started_at == was.started_at
+          and meeting.lists_same_items(was)
+      } else if meeting.started_at is not none {
+        every id: Text {
+          meeting.agenda.times_listed(id) == Int(is_open(after.items, team_id, id))
+        }
+      }
+    }
+  }
+}
+
+// Whenever an agenda is built, even its left-out items are as they're saved.
+pub spec fn builds_from_saved_items(before: State, after: State) -> Bool {
+  every team_id: Text {
+    if saved_meeting(after, team_id) is some(meeting) {
+      (saved_meeting(before, team_id) is some(was) and is_arranged_alike(was, meeting))
+        or is_up_to_date(after.items, team_id, meeting.agenda)
+    }
+  }
+}
+
+spec fn is_arranged_alike(a: Meeting, b: Meeting) -> Bool {
+  identical(a.agenda, b.agenda)
+    and identical(a.timing, b.timing)
+    and identical(a.present_ids, b.present_ids)
+}
+
+// Each copy is the item as it's saved now, and only an item that's withdrawn is listed as that.
+pub spec fn is_up_to_date(items: Items, team_id: Str, built: Agenda) -> Bool {
+  (every topic in built.topics { is_copy_of_open_item(items, team_id, topic) })
+    and every left in built.left_out {
+      if left.reason is :withdrawn {
+        saved_item(items, team_id, left.topic.id) is some(item)
+          and item.passed_over == left.topic.passed_over
+          and item.status is :withdrawn
+      } else {
+        is_copy_of_open_item(items, team_id, left.topic)
+      }
+    }
+}
+
+// ## Reading rows
 
 pub spec fn is_copy_of_open_item(items: Items, team_id: Str, topic: Topic) -> Bool {
   item = saved_item(items, team_id, topic.id) else return false
@@ -22,6 +96,8 @@ pub spec fn is_open(items: Items, team_id: Str, id: Str) -> Bool {
 pub spec fn saved_item(items: Items, team_id: Str, id: Str) -> Item? {
   inside(items.row((team_id, id)))
 }
+
+pub spec fn saved_meeting(db: State, team_id: Str) -> Meeting? { inside(db.meetings.row(team_id)) }
 
 spec fn inside<T: Copy + Owned>(found: Private<T>?) -> T? {
   row = try found

@@ -1,4 +1,6 @@
 // A meeting, as it's saved, and the ways in which it can change.
+part meeting_spec
+
 import calls
 import time
 import ./agenda { Agenda, LeftOut, Topic, total_minutes }
@@ -59,47 +61,14 @@ fn Meeting.undiscussed(self) -> List<Topic> {
   @agenda.topics.filter(topic => not @outcomes.has(topic.id))
 }
 
-// Only an item that has been discussed is ahead of one that was passed over more often.
-pub spec fn Meeting.is_in_order(self) -> Bool {
-  topics = @agenda.topics
-  every later in 0..topics.size {
-    every earlier in 0..later {
-      @outcomes.has(topics[earlier].id) or topics[earlier].passed_over >= topics[later].passed_over
-    }
-  }
-}
-
-pub spec fn Meeting.gives_true_reasons(self) -> Bool {
-  every left in @agenda.left_out {
-    match left.reason {
-      :absence => not left.topic.has_its_people(@present_ids)
-      :no_time => left.topic.has_its_people(@present_ids)
-        and minutes_ahead_of(left.topic, @agenda.topics, @outcomes) + left.topic.minutes
-          > @timing.length
-      :withdrawn => true     // Only the saved item can show that.
-      :not_reached => false  // Only a record can give this one.
-    }
-  }
-}
-
-// The time for what has been discussed, or has been passed over at least as often as `other`.
-spec fn minutes_ahead_of(other: Topic, topics: [Topic], outcomes: Map<Text, Outcome>) -> Int {
-  topics.sum(topic => {
-    if outcomes.has(topic.id) or topic.passed_over >= other.passed_over {
-      Int(topic.minutes)
-    } else {
-      0
-    }
-  })
-}
-
-pub spec fn Meeting.lists_same_items(self, other: Meeting) -> Bool {
-  every id: Text { @agenda.times_listed(id) == other.agenda.times_listed(id) }
-}
-
 // Someone may have been ticked and then have left the team, so only members count as present.
 pub fn Meeting.with_agenda(self, candidates: [Topic], member_ids: [Text]) -> Meeting {
   claim result.is_in_order() and result.gives_true_reasons()
+  claim every topic in result.agenda.topics { candidates.has(topic) }
+  claim every left in result.agenda.left_out {
+    candidates.has(left.topic) and left.reason is not :withdrawn
+  }
+
   claim every id: Text {
     result.agenda.times_listed(id) == agenda.times_in(candidates, id)
   }
@@ -110,6 +79,13 @@ pub fn Meeting.with_agenda(self, candidates: [Topic], member_ids: [Text]) -> Mee
 
   present_ids = @present_ids.filter(id => member_ids.has(id))
   Meeting { ..self, present_ids, agenda: agenda.build(candidates, present_ids, @timing.length) }
+}
+
+pub fn Meeting.started(self, now: Moment) -> Meeting {
+  claim result.is_in_order() == @is_in_order()
+  claim result.gives_true_reasons() == @gives_true_reasons()
+
+  Meeting { ..self, started_at: now }
 }
 
 // The meeting with another length, or other people. What has been discussed stays at the top, and
@@ -132,6 +108,22 @@ pub fn Meeting.rearranged(
   claim if succeeds { result.lists_same_items(self) }
   claim if succeeds { result.is_in_order() }
   claim if succeeds { result.gives_true_reasons() }
+  claim if succeeds and @has_no_stray_outcome() { result.has_no_stray_outcome() }
+  claim if succeeds {
+    every topic in result.agenda.topics { @agenda.topics.has(topic) or open_topics.has(topic) }
+  }
+
+  claim if succeeds {
+    every left in result.agenda.left_out {
+      if left.reason is :withdrawn {
+        agenda.times_in(open_topics, left.topic.id) == 0
+          and (@agenda.topics.has(left.topic)
+            or any was in @agenda.left_out { was.topic == left.topic })
+      } else {
+        open_topics.has(left.topic)
+      }
+    }
+  }
 
   discussed = @discussed()
   spent = total_minutes(discussed)
@@ -174,24 +166,24 @@ pub fn Meeting.with_outcome(self, item_id: Str, outcome: Outcome) -> Meeting {
     id == item_id or result.outcomes.get(id) == @outcomes.get(id)
   }
 
-  claim if @is_in_order() { result.is_in_order() }
-  claim if @gives_true_reasons() { result.gives_true_reasons() }
+  claim if @is_consistent() and @agenda.includes(item_id) { result.is_consistent() }
 
   var outcomes = @outcomes
   outcomes[item_id] = outcome
   Meeting { ..self, outcomes }
 }
 
-// The item may have kept its place only because it was discussed, so the agenda is built again.
-pub fn Meeting.without_outcome(self, item_id: Str, open_topics: [Topic]) -> Meeting {
-  claim succeeds and not result.outcomes.has(item_id)
-  claim succeeds and every id: Text {
+pub fn Meeting.without_outcome(self, item_id: Str) -> Meeting {
+  claim not result.outcomes.has(item_id)
+  claim every id: Text {
     id == item_id or result.outcomes.get(id) == @outcomes.get(id)
   }
 
+  claim if @has_no_stray_outcome() { result.has_no_stray_outcome() }
+
   var outcomes = @outcomes
   _ = outcomes.swap_remove(item_id)
-  Meeting { ..self, outcomes }.rearranged(@timing, @present_ids, open_topics)
+  Meeting { ..self, outcomes }
 }
 
 // The meeting as its record has it, in which an item with no outcome was left out.

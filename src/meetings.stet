@@ -14,14 +14,23 @@ export query current(user: User, db: State, team_id: Text) -> MeetingView? {
   viewer = access.member(db, user, team_id)
   saved = try access.open_meeting(db, viewer)
   if saved.has_started() { return meeting_view.of_open(db, viewer, saved) }
-  meeting_view.of_open(
-    db,
-    viewer,
-    saved.with_agenda(open_topics(db, viewer), viewer.team.member_ids),
-  )
+  meeting_view.of_open(db, viewer, drafted(db, viewer, saved))
 }
 
-pub fn open_topics(db: State, viewer: Member) -> List<Topic> {
+// A planned meeting, with the agenda that it would start with now.
+pub fn drafted(db: State, viewer: Member, planned: Meeting) -> Meeting {
+  claim result.is_in_order() and result.gives_true_reasons()
+  claim every id: Text {
+    result.agenda.times_listed(id) == Int(integrity.is_open(db.items, viewer.team_id, id))
+  }
+
+  claim integrity.is_up_to_date(db.items, viewer.team_id, result.agenda)
+  claim integrity.agrees_with_items(db.items, viewer.team_id, result.agenda)
+
+  planned.with_agenda(open_topics(db, viewer), viewer.team.member_ids)
+}
+
+fn open_topics(db: State, viewer: Member) -> List<Topic> {
   claim every topic in result {
     integrity.is_copy_of_open_item(db.items, viewer.team_id, topic)
   }
@@ -51,7 +60,7 @@ export mutation set_timing(
   chair = access.chair(db, tx, team_id)
   saved = access.meeting(db, chair, id)
   timing = change.over(saved.timing)
-  db.put_meeting(team_id, saved.rearranged(timing, saved.present_ids, open_topics(db, chair)))
+  db.put_meeting(team_id, rebuilt(db, chair, saved, timing, saved.present_ids))
   timing
 }
 
@@ -71,5 +80,25 @@ export mutation set_present(
     present_ids += chair.team.member_ids.filter(other => person_ids.has(other))
   }
 
-  db.put_meeting(team_id, saved.rearranged(saved.timing, present_ids, open_topics(db, chair)))
+  db.put_meeting(team_id, rebuilt(db, chair, saved, saved.timing, present_ids))
+}
+
+// The meeting with its agenda built again, from its items as they're saved now.
+pub fn rebuilt(
+  db: State,
+  chair: Member,
+  saved: Meeting,
+  timing: Timing,
+  present_ids: [Text],
+) -> Meeting {
+  claim if succeeds and saved.lists_items_once() and saved.has_no_stray_outcome() {
+    result.is_consistent()
+  }
+
+  claim if succeeds and integrity.agrees_with_items(db.items, chair.team_id, saved.agenda) {
+    integrity.is_up_to_date(db.items, chair.team_id, result.agenda)
+      and integrity.agrees_with_items(db.items, chair.team_id, result.agenda)
+  }
+
+  saved.rearranged(timing, present_ids, open_topics(db, chair))
 }

@@ -4,7 +4,7 @@ import server/backend { Tx }
 import ./access { Member }
 import ./item { Notes }
 import ./meeting { Meeting, Outcome, Progress }
-import ./meetings { open_topics }
+import ./meetings { drafted, rebuilt }
 import ./state { State }
 
 // From here on the agenda is saved, so a new item can't push off one that's being discussed.
@@ -12,9 +12,10 @@ export mutation start(edit db: State, edit tx: Tx, team_id: Text, id: Text) {
   chair = access.chair(db, tx, team_id)
   saved = access.meeting(db, chair, id)
   if saved.has_started() { return }
-  ready = saved.with_agenda(open_topics(db, chair), chair.team.member_ids)
+  proof meeting.no_outcome_before_start(saved)
+  ready = drafted(db, chair, saved)
   if ready.present_ids.is_empty() { fail calls.invalid("Tick who is in the room first.") }
-  db.put_meeting(team_id, Meeting { ..ready, started_at: tx.now })
+  db.put_meeting(team_id, ready.started(tx.now))
 }
 
 // An outcome can be changed or taken back, and does nothing to its item until the meeting closes.
@@ -31,7 +32,11 @@ export mutation set_outcome(
   if outcome is some(chosen) {
     db.put_meeting(team_id, saved.with_outcome(item_id, chosen))
   } else if saved.outcomes.has(item_id) {
-    db.put_meeting(team_id, saved.without_outcome(item_id, open_topics(db, chair)))
+    // The item may have kept its place only because it was discussed.
+    db.put_meeting(
+      team_id,
+      rebuilt(db, chair, saved.without_outcome(item_id), saved.timing, saved.present_ids),
+    )
   }
 }
 

@@ -4,6 +4,7 @@ import server/members
 import server/private_rows { Private }
 import server/saved_state
 import server/store
+import ./integrity
 import ./item { Item }
 import ./meeting { Meeting, Record }
 import ./roles { Role }
@@ -123,6 +124,15 @@ pub State is saved_state.Stored {
     as_held = rules.records_match_their_meetings(before, after, tx.user_id)
     kept_as_held = tx.keeps_rule("a record has its meeting as the chair left it", as_held)
     proved require kept_as_held
+
+    // These are about every item, so they're proved and never run.
+    if not tx.skips_proof {
+      proved require if integrity.is_sound(before) { integrity.is_sound(after) }
+      proved require if integrity.is_sound(before) { integrity.loses_no_item(before, after) }
+      proved require if integrity.is_sound(before) {
+        integrity.builds_from_saved_items(before, after)
+      }
+    }
   }
 }
 
