@@ -5,8 +5,9 @@ import server/private_rows { Private }
 import ./access { Member }
 import ./item { Item }
 import ./meeting { Meeting, Progress, Record }
+import ./rules
 import ./state { State }
-import ./agenda
+import ./team { Team }
 
 export mutation close(edit db: State, edit tx: Tx, team_id: Text, seen: Seen<Progress>) {
   chair = access.chair(db, tx, team_id)
@@ -19,17 +20,33 @@ export mutation close(edit db: State, edit tx: Tx, team_id: Text, seen: Seen<Pro
   saved.check_started()
   seen.check_unchanged(saved.progress())
 
-  ended = saved.ended()
-  settle_items(edit db, chair, ended)
-  absent_ids = ended.absent_among(chair.team.member_ids)
-  db.add_record(team_id, Record { meeting: ended, chair_id: chair.id, absent_ids })
+  record = record_of(saved, chair.team)
+  settle_items(edit db, chair, record.meeting)
+  db.add_record(team_id, record)
   db.meetings.remove(team_id)
+}
+
+fn record_of(held: Meeting, team: Team) -> Record {
+  claim rules.is_record_of(result, held, team)
+
+  Record {
+    meeting: held.ended(),
+    chair_id: team.chair_id,
+    absent_ids: held.absent_among(team.member_ids),
+  }
 }
 
 fn settle_items(edit db: State, chair: Member, ended: Meeting) {
   claim identical(db, State { ..old db, items: db.items })
+  claim if succeeds { has_only_settled(old db, db, chair.team_id, ended) }
   claim if succeeds {
-    has_settled(old db, db, chair.team_id, ended, ended.agenda.candidates())
+    every topic in ended.agenda.topics { is_settled(old db, db, (chair.team_id, topic.id), ended) }
+  }
+
+  claim if succeeds {
+    every left in ended.agenda.left_out {
+      is_settled(old db, db, (chair.team_id, left.topic.id), ended)
+    }
   }
 
   // Each item is read as it was before the loop, so even one that's listed twice counts once.
@@ -37,32 +54,33 @@ fn settle_items(edit db: State, chair: Member, ended: Meeting) {
   topics = ended.agenda.candidates()
   for done, topic in topics {
     invariant identical(db, State { ..original, items: db.items })
-    invariant has_settled(original, db, chair.team_id, ended, topics[..done])
+    invariant has_only_settled(original, db, chair.team_id, ended)
+    invariant every earlier in topics[..done] {
+      is_settled(original, db, (chair.team_id, earlier.id), ended)
+    }
 
     item = access.item(original, chair, topic.id)
     db.put_item(chair.team_id, topic.id, settled(item, topic.id, ended))
   }
+
+  prove every at, topic in ended.agenda.topics { identical(topics[at], topic) }
+  prove every at, left in ended.agenda.left_out {
+    identical(topics[ended.agenda.topics.size + at], left.topic)
+  }
 }
 
 fn settled(item: Item, id: Str, ended: Meeting) -> Item {
-  if ended.agenda.leaves_out(id) { return Item { ..item, passed_over: item.passed_over + 1 } }
-  if ended.outcomes.get(id) is some(:finished) { return Item { ..item, status: :finished } }
-  item
+  passed_over = item.passed_over + (if ended.agenda.leaves_out(id) { 1 } else { 0 })
+  is_finished = ended.outcomes.get(id) is some(:finished)
+  Item { ..item, passed_over, status: if is_finished { :finished } else { item.status } }
 }
 
-// These topics' items have been settled, and no item has changed in any other way.
-spec fn has_settled(
-  before: State,
-  after: State,
-  team_id: Str,
-  ended: Meeting,
-  topics: [agenda.Topic],
-) -> Bool {
-  (every topic in topics { is_settled(before, after, (team_id, topic.id), ended) })
-    and every key: (Text, Text) {
-      identical(after.items.row(key), before.items.row(key))
-        or (key.0 == team_id and is_settled(before, after, key, ended))
-    }
+// No item has changed, except by being settled.
+spec fn has_only_settled(before: State, after: State, team_id: Str, ended: Meeting) -> Bool {
+  every key: (Text, Text) {
+    identical(after.items.row(key), before.items.row(key))
+      or (key.0 == team_id and is_settled(before, after, key, ended))
+  }
 }
 
 spec fn is_settled(before: State, after: State, key: (Text, Text), ended: Meeting) -> Bool {
@@ -71,5 +89,8 @@ spec fn is_settled(before: State, after: State, key: (Text, Text), ended: Meetin
   was = old_row.read(private_rows.read_as(old_row.owner)) else return false
   now = new_row.read(private_rows.read_as(key.0)) else return false
   now.passed_over == was.passed_over + (if ended.agenda.leaves_out(key.1) { 1 } else { 0 })
-    and (now.status == was.status or ended.outcomes.get(key.1) is some(:finished))
+    and now.status
+      == (if ended.outcomes.get(key.1) is some(:finished) { :finished } else { was.status })
+    and now.details == was.details
+    and now.author_id == was.author_id
 }

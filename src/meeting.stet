@@ -190,14 +190,11 @@ pub fn Meeting.without_outcome(self, item_id: Str) -> Meeting {
 pub fn Meeting.ended(self) -> Meeting {
   claim identical(result, Meeting { ..self, agenda: result.agenda })
   claim result.lists_same_items(self)
-  claim result.agenda.topics == @agenda.topics.filter(topic => @outcomes.has(topic.id))
+  claim identical(result.agenda.topics, @agenda.topics.filter(topic => @outcomes.has(topic.id)))
 
   spec skipped = @agenda.topics.filter(topic => not @outcomes.has(topic.id))
-  claim every at, topic in skipped {
-    result.agenda.left_out[at] == LeftOut { topic, reason: :not_reached }
-  }
-
-  claim result.agenda.left_out[skipped.size..] == @agenda.left_out
+  spec not_reached = skipped.map(topic => LeftOut { topic, reason: :not_reached })
+  claim identical(result.agenda.left_out, not_reached + @agenda.left_out)
 
   left_out = @undiscussed().map(topic => LeftOut { topic, reason: :not_reached }) + @agenda.left_out
   Meeting { ..self, agenda: Agenda { topics: @discussed(), left_out } }

@@ -3,7 +3,7 @@
 import server/private_rows { Private }
 import ./agenda { LeftOut }
 import ./item { Item }
-import ./meeting { Meeting }
+import ./meeting { Meeting, Record }
 import ./state { State }
 import ./team { Team }
 
@@ -98,19 +98,20 @@ pub fn meetings_close_once(before: State, after: State, user_id: Str) -> Bool {
   })
 }
 
-pub fn records_match_their_meetings(before: State, after: State, user_id: Str) -> Bool {
+pub fn records_match_their_meetings(before: State, after: State) -> Bool {
   after.records.all_changes(before.records, (key, _, new_row) => {
     row = new_row else return true
     team = before.teams.get(key.0) else return false
     held = inside(before.meetings.get(key.0) else return false)
-    record = inside(row)
-    row.owner == key.0
-      and held.started_at is not none
-      and record.chair_id == user_id
-      and record.absent_ids == team.member_ids.filter(id => not held.present_ids.has(id))
-      and keeps_what_was_entered(record.meeting, held)
-      and keeps_the_agenda(record.meeting, held)
+    row.owner == key.0 and held.started_at is not none and is_record_of(inside(row), held, team)
   })
+}
+
+pub fn is_record_of(record: Record, held: Meeting, team: Team) -> Bool {
+  record.chair_id == team.chair_id
+    and record.absent_ids == team.member_ids.filter(id => not held.present_ids.has(id))
+    and keeps_what_was_entered(record.meeting, held)
+    and keeps_the_agenda(record.meeting, held)
 }
 
 fn keeps_what_was_entered(recorded: Meeting, held: Meeting) -> Bool {
@@ -155,6 +156,30 @@ pub fn only_closing_finishes(before: State, after: State) -> Bool {
     if is_finished(old_row) or not is_finished(new_row) { return true }
     meeting = just_closed(before, after, key.0) else return false
     meeting.outcomes.get(key.1) is some(:finished)
+  })
+}
+
+// The items on an agenda are open (integrity.stet), so one that continues stays open.
+pub fn closing_follows_outcomes(before: State, after: State) -> Bool {
+  after.records.all_changes(before.records, (key, _, new_row) => {
+    meeting = inside(new_row else return true).meeting
+    meeting.agenda.topics.all(topic => {
+      was = inside(before.items.get((key.0, topic.id)) else return false)
+      now = inside(after.items.get((key.0, topic.id)) else return false)
+      now.status
+        == if meeting.outcomes.get(topic.id) is some(:finished) { :finished } else { was.status }
+    })
+  })
+}
+
+// The chair may edit any item, so no other rule would stop closing or canceling from doing it.
+pub fn ending_rewrites_no_item(before: State, after: State) -> Bool {
+  after.items.all_changes(before.items, (key, old_row, new_row) => {
+    if not before.meetings.has(key.0) or after.meetings.has(key.0) { return true }
+    (was, now) = (inside(old_row else return false), inside(new_row else return false))
+    now.details == was.details
+      and now.author_id == was.author_id
+      and (now.status == was.status or now.status is :finished)
   })
 }
 

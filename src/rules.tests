@@ -1,6 +1,7 @@
 // These tests close one meeting by hand, and then get one thing wrong at a time.
 import ./agenda { Agenda, Topic, march }
-import ./meeting { Outcome, Record, Timing }
+import ./item { Details }
+import ./meeting { Outcome, Timing }
 import ./state { broken_rule, festival, tents }
 
 fn topic_for(id: Str) -> Topic { Topic(id, tents()) }
@@ -112,4 +113,38 @@ test "a meeting that never started gets no record" {
   })
 
   expect broken == untrue_record
+}
+
+// Closes the meeting as it should be, except for what's saved as one item.
+fn rule_broken_by_saving(id: Str, item: Item) -> Text? {
+  broken_rule(under_way(), "ann", db => {
+    close_with(edit db, true_record())
+    db.put_item("team", id, item)
+  })
+}
+
+const rewritten = "closing or canceling a meeting edits no item"
+
+test "closing has to finish what was finished, and leave open what continues" {
+  expect rule_broken_by_saving("done", tents()) == "closing gives each item its recorded outcome"
+  expect rule_broken_by_saving("ongoing", tents()) is none
+  expect rule_broken_by_saving("ongoing", Item { ..tents(), status: :finished })
+    == "an item is finished only as a meeting recorded"
+}
+
+test "closing or canceling a meeting edits no item, whether or not it was in the meeting" {
+  id = each("ongoing", "late")
+  for wrong in [
+    Item { ..tents(), status: :withdrawn },
+    Item { ..tents(), author_id: "ann" },
+    Item { ..tents(), details: Details { ..tents().details, due: march(17) } },
+  ] {
+    expect rule_broken_by_saving(id, wrong) == rewritten
+    by_canceling = broken_rule(under_way(), "ann", db => {
+      db.meetings.remove("team")
+      db.put_item("team", id, wrong)
+    })
+
+    expect by_canceling == rewritten
+  }
 }

@@ -121,9 +121,17 @@ pub State is saved_state.Stored {
     kept_finished = tx.keeps_rule("an item is finished only as a meeting recorded", as_recorded)
     proved require kept_finished
 
-    as_held = rules.records_match_their_meetings(before, after, tx.user_id)
+    as_held = rules.records_match_their_meetings(before, after)
     kept_as_held = tx.keeps_rule("a record has its meeting as the chair left it", as_held)
     proved require kept_as_held
+
+    as_written = rules.ending_rewrites_no_item(before, after)
+    kept_as_written = tx.keeps_rule("closing or canceling a meeting edits no item", as_written)
+    proved require kept_as_written
+
+    as_decided = rules.closing_follows_outcomes(before, after)
+    kept_outcomes = tx.keeps_rule("closing gives each item its recorded outcome", as_decided)
+    proved require kept_outcomes
 
     // These are about every item, so they're proved and never run.
     if not tx.skips_proof {
