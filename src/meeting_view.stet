@@ -39,11 +39,34 @@ pub data MeetingView {
 }
 
 pub fn of_open(db: State, viewer: Member, saved: Meeting) -> MeetingView {
+  claim shows_meeting(result, saved)
+
   shown(db, viewer, saved, saved.absent_among(viewer.team.member_ids))
 }
 
 pub fn of_record(db: State, viewer: Member, record: Record) -> MeetingView {
+  claim shows_meeting(result, record.meeting)
+
   MeetingView { ..shown(db, viewer, record.meeting, record.absent_ids), is_closed: true }
+}
+
+// The page is sent the very agenda that the other claims are about.
+spec fn shows_meeting(sent: MeetingView, saved: Meeting) -> Bool {
+  sent.timing == saved.timing
+    and sent.minutes_used == total_minutes(saved.agenda.topics)
+    and sent.slots.size == saved.agenda.topics.size
+    and sent.left_out.size == saved.agenda.left_out.size
+    and (every at, topic in saved.agenda.topics {
+      shows_topic(sent.slots[at].topic, topic)
+        and sent.slots[at].outcome == saved.outcomes.get(topic.id)
+    })
+    and every at, left in saved.agenda.left_out {
+      shows_topic(sent.left_out[at].topic, left.topic) and sent.left_out[at].reason == left.reason
+    }
+}
+
+spec fn shows_topic(sent: TopicView, topic: Topic) -> Bool {
+  sent.id == topic.id and sent.minutes == topic.minutes and sent.passed_over == topic.passed_over
 }
 
 fn shown(db: State, viewer: Member, saved: Meeting, absent_ids: [Text]) -> MeetingView {

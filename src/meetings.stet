@@ -9,6 +9,7 @@ import ./meeting { Meeting, Timing }
 import ./meeting_view { MeetingView }
 import ./roster
 import ./state { State }
+import ./team { Team }
 
 export query current(user: User, db: State, team_id: Text) -> MeetingView? {
   viewer = access.member(db, user, team_id)
@@ -74,13 +75,27 @@ export mutation set_present(
 ) {
   chair = access.chair(db, tx, team_id)
   saved = access.meeting(db, chair, id)
-  var present_ids = saved.present_ids.filter(other => not person_ids.has(other))
-  if is_present {
-    for person_id in person_ids { roster.check_in_team(chair.team, person_id) }
-    present_ids += chair.team.member_ids.filter(other => person_ids.has(other))
+  present_ids = ticked(chair.team, saved.present_ids, person_ids, is_present)
+  db.put_meeting(team_id, rebuilt(db, chair, saved, saved.timing, present_ids))
+}
+
+// Who is present once `person_ids` have been ticked or unticked.
+fn ticked(team: Team, present_ids: [Text], person_ids: [Text], is_present: Bool) -> List<Text> {
+  claim if succeeds {
+    every id: Text {
+      result.has(id) == if person_ids.has(id) { is_present } else { present_ids.has(id) }
+    }
   }
 
-  db.put_meeting(team_id, rebuilt(db, chair, saved, saved.timing, present_ids))
+  others = present_ids.filter(id => not person_ids.has(id))
+  if not is_present { return others }
+  for done, id in person_ids {
+    invariant every checked in person_ids[..done] { team.member_ids.has(checked) }
+
+    roster.check_in_team(team, id)
+  }
+
+  others + team.member_ids.filter(id => person_ids.has(id))
 }
 
 // The meeting with its agenda built again, from its items as they're saved now.
