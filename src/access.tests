@@ -10,6 +10,7 @@ import ./roster
 import ./items
 import ./running
 import ./meetings
+import ./teams
 
 // This fails if a user can see or change what's another's, or use what's only for staff. It finds
 // each export by itself. Whatever the app is meant to share is listed here.
@@ -53,6 +54,24 @@ test "what a team discusses is hidden from a leaver, an applicant and the site's
     _ = ann.start(30, [bo])
     ann.close()
     _ = ann.start(60, [bo])
+  })
+}
+
+test "what a meeting notes is hidden from a leaver who chairs another team" with scenarios {
+  set_time_limit(5m)
+  two_worlds.run(play, worlds => {
+    Cast { team_id, ann, bo, cy } = festival()
+    (tents, id) = (cy.add("Tents", 10), ann.start(30, [bo, cy]))
+    ann.client.send(Server.roster.remove(team_id, cy.id))
+    _ = cy.client.send(Server.teams.create("Rivals"))
+    _ = worlds.secretly_either(
+      owner: ann.client,
+      outsiders: [cy.client],
+      () => ann.client.post_call(Server.running.set_note(team_id, id, tents, Edit.of("", "Buy."))),
+      () => ann.client.post_call(Server.running.set_note(team_id, id, tents, Edit.of("", "Hire."))),
+    )
+
+    ann.close()
   })
 }
 
