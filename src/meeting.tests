@@ -1,0 +1,225 @@
+// Takes the real mutations and a plain model of NOTES.md through the same long run of steps. The
+// proofs would pass a server that refused too much, or broke ties wrongly, and this wouldn't.
+import calls { Edit, Seen }
+import random
+import server/backend { Tx }
+import server/saved_state
+import ./agenda { march }
+import ./closing
+import ./item { Details, Status }
+import ./items { ItemState }
+import ./meeting_view { MeetingView }
+import ./meetings
+import ./running
+import ./state { State, festival }
+
+// An item is named by its position, oldest first.
+type Step =
+  | add(Details)
+  | change(Int, Details)
+  | withdraw(Int)
+  | reopen(Int)
+  | plan(Minutes)
+  | set_length(Minutes)
+  | tick(Text, Bool)
+  | start
+  | record(Int, Outcome?)
+  | cancel
+  | close
+
+// ## The model
+
+data ModelItem { at: Int, details: Details, status: Status = :open, count: Int = 0 }
+
+// `place` is "on" the agenda, or else the reason why the item is left out.
+data Line { item: ModelItem, place: Text, outcome: Outcome? = none }
+type Stage = idle | planned | started
+
+data Model {
+  items: List<ModelItem> = [],
+  stage: Stage = :idle,
+  length: Int = 0,
+  present: List<Text> = [],
+  lines: List<Line> = [],
+}
+
+fn Model.has_people_for(self, item: ModelItem) -> Bool {
+  item.details.needed_ids.all(id => @present.has(id))
+}
+
+// Returns false if what has been discussed no longer fits.
+fn Model.arrange(edit self) -> Bool {
+  waiting = if @stage is :started {
+    @lines.filter(line => line.outcome is none).map(line => @items[line.item.at])
+  } else {
+    @items.filter(item => item.status is :open)
+  }
+
+  @lines.retain(line => line.outcome is not none)
+  var used = @lines.sum(line => Int(line.item.details.minutes))
+  if used > @length or not @lines.all(line => @has_people_for(line.item)) { return false }
+
+  for item in waiting.sorted_by(item => (-item.count, item.details.due, item.at)) {
+    var place = "on"
+    if used + item.details.minutes > @length { place = "no_time" }
+    if not @has_people_for(item) { place = "absence" }
+    if item.status is :withdrawn { place = "withdrawn" }
+    if place == "on" { used += item.details.minutes }
+    @lines.push(Line { item, place })
+  }
+
+  true
+}
+
+fn Model.is_on_started_agenda(self, at: Int) -> Bool {
+  @stage is :started and @lines.any(line => line.item.at == at and line.place == "on")
+}
+
+fn Model.allows(self, step: Step) -> Bool {
+  match step {
+    :add(_) => true
+    :change(at, _) => not @is_on_started_agenda(at) and @items[at].status is :open
+    :withdraw(at) => not @is_on_started_agenda(at) and @items[at].status is not :finished
+    :reopen(at) => not @is_on_started_agenda(at)
+    :plan(_) => @stage is :idle
+    :set_length(_) | :tick(_, _) | :cancel => @stage is not :idle
+    :start => @stage is :started or (@stage is :planned and not @present.is_empty())
+    :record(at, _) => @is_on_started_agenda(at)
+    :close => @stage is :started
+  }
+}
+
+// This is none if the step is refused.
+fn Model.after(self, step: Step) -> Model? {
+  if not @allows(step) { return none }
+  var next = copy self, builds_again = step is :set_length(_) | :tick(_, _)
+  match step {
+    :add(details) => next.items.push(ModelItem { at: @items.size, details })
+    :change(at, details) => next.items[at].details = details
+    :withdraw(at) => next.items[at].status = :withdrawn
+    :reopen(at) => next.items[at].status = :open
+    :plan(length) => next = Model { items: @items, stage: :planned, length, present: ["ann"] }
+    :set_length(length) => next.length = length
+    :tick(person, true) => next.present.push(person)
+    :tick(person, false) => next.present.retain(other => other != person)
+    :start => next.stage = :started
+    :record(at, outcome) => for edit line in next.lines {
+      if line.item.at != at { continue }
+      builds_again = outcome is none and line.outcome is not none
+      line.outcome = outcome
+    }
+    :cancel => next = Model { items: @items }
+    :close => {
+      next = Model { items: @items }
+      for line in @lines {
+        if line.outcome is none { next.items[line.item.at].count += 1 }
+        if line.outcome is some(:finished) { next.items[line.item.at].status = :finished }
+      }
+    }
+  }
+
+  if (builds_again or next.stage is :planned) and not next.arrange() { return none }
+  next
+}
+
+// ## The real thing
+
+fn current(db: State) -> MeetingView? { meetings.current(backend.fake_user("bo"), db, "team") }
+
+fn state_of(db: State, id: Text) -> ItemState {
+  item = items.one(backend.fake_user("bo"), db, "team", id)
+  ItemState { id, details: item.details, status: item.status }
+}
+
+fn send(edit db: State, edit tx: Tx, edit ids: List<Text>, step: Step) {
+  shown = current(db)
+  id = shown?.id else ""
+  timing = shown?.timing else Timing { date: march(1), length: 1 }
+  progress = shown?.progress else Progress { meeting_id: "", has_started: false, outcomes: [] }
+  match step {
+    :add(details) => ids.push(items.add(edit db, edit tx, "team", details))
+    :change(at, details) => {
+      change = Edit.of(state_of(db, ids[at]).details, details)
+      _ = items.update(edit db, edit tx, "team", ids[at], change)
+    }
+    :withdraw(at) => items.withdraw(edit db, edit tx, "team", Seen.of(state_of(db, ids[at])))
+    :reopen(at) => items.reopen(edit db, edit tx, "team", Seen.of(state_of(db, ids[at])))
+    :plan(length) => _ = meetings.plan(edit db, edit tx, "team", Timing { ..timing, length })
+    :set_length(length) => {
+      change = Edit.of(timing, Timing { ..timing, length })
+      _ = meetings.set_timing(edit db, edit tx, "team", id, change)
+    }
+    :tick(person, is_present) =>
+      meetings.set_present(edit db, edit tx, "team", id, [person], is_present)
+    :start => running.start(edit db, edit tx, "team", id)
+    :record(at, outcome) => running.set_outcome(edit db, edit tx, "team", id, ids[at], outcome)
+    :cancel => running.cancel(edit db, edit tx, "team", Seen.of(progress))
+    :close => closing.close(edit db, edit tx, "team", Seen.of(progress))
+  }
+}
+
+// ## Comparing them
+
+// There are few values, so that items often tie and fill a meeting exactly.
+fn random_step(edit rng: random.Rng, item_count: Int) -> Step {
+  people = festival.member_ids
+  details = Details {
+    title: "Item {rng.below(99)}",
+    notes: "",
+    owner_id: people[rng.below(3)],
+    due: march(1 + rng.below(2)),
+    needed_ids: people[rng.below(4)..],
+    minutes: 5 + 5 * rng.below(3),
+  }
+
+  if item_count < 4 { return :add(details) }
+  (at, length) = (rng.below(item_count), 5 + 5 * rng.below(8))
+  match rng.below(30) {
+    0 => :add(details)
+    1 | 2 => :change(at, details)
+    3 | 4 => :withdraw(at)
+    5..=7 => :reopen(at)
+    8 | 9 => :plan(length)
+    10 | 11 => :set_length(length)
+    12..=16 => :tick(people[rng.below(3)], rng.below(4) > 0)
+    17..=19 => :start
+    20..=22 => :record(at, none)
+    23..=27 => :record(at, Outcome.all[rng.below(2)])
+    else => if rng.below(4) == 0 { :cancel } else { :close }
+  }
+}
+
+test "a team's meetings agree with a plain model" (seed: u32) {
+  set_time_limit(2m)
+  var db = State {}, model = Model {}, ids = List<Text>(), rng = random.new(seed)
+  var tx = saved_state.fake_tx("ann", Moment.epoch())
+  db.teams.insert("team", festival)
+  for _ in 0..200 {
+    step = random_step(edit rng, ids.size)
+    var draft = copy db
+    model = model.after(step) else {
+      expect send(edit draft, edit tx, edit ids, step) fails _
+      continue
+    }
+
+    send(edit draft, edit tx, edit ids, step)
+    saved_state.run_rules(db, draft, edit tx)
+    expect tx.broken_rule is none
+    db = draft
+
+    for item in model.items {
+      saved = items.one(backend.fake_user("bo"), db, "team", ids[item.at])
+      expect (saved.details, saved.status, saved.passed_over)
+        == (item.details, item.status, item.count)
+    }
+
+    expect (current(db) is none) == (model.stage is :idle)
+    shown = current(db) else continue
+    on_agenda = model.lines.filter(line => line.place == "on")
+    left_out = model.lines.filter(line => line.place != "on")
+    expect shown.slots.map(slot => (slot.topic.id, slot.outcome))
+      == on_agenda.map(line => (ids[line.item.at], line.outcome))
+    expect shown.left_out.map(left => "{left.topic.id} {left.reason.name}").sorted()
+      == left_out.map(line => "{ids[line.item.at]} {line.place}").sorted()
+  }
+}
