@@ -1,10 +1,11 @@
 // Proves that a meeting saves what its chair enters, and changes nothing else that they entered. A
 // rule can't say that, since it doesn't see the request. Nothing calls this code.
-import calls { Edit }
+import calls { Edit, Seen }
 import server/backend { Tx }
+import ./closing
 import ./integrity { saved_meeting }
 import ./item { Notes }
-import ./meeting { Outcome, Timing }
+import ./meeting { Outcome, Progress, Timing }
 import ./meetings
 import ./running
 import ./state { State }
@@ -160,6 +161,21 @@ pub fn note_is_saved(
         other == item_id or now.notes.get(other) == was.notes.get(other)
       }
   )
+}
+
+// The rules say what comes with a record, so they would pass a close that made none.
+pub fn close_is_saved_once(
+  edit db: State,
+  edit tx: Tx,
+  team_id: Text,
+  seen: Seen<Progress>,
+) -> ProofOnly<Bool> {
+  claim result
+
+  key = (team_id, seen.value.meeting_id)
+  was_closed = db.records.has(key)
+  closing.close(edit db, edit tx, team_id, seen) catch _ { return proof_only(true) }
+  proof_only(db.records.row(key) is not none and if was_closed { identical(db, old db) })
 }
 
 spec fn is_chair(db: State, user_id: Str, team_id: Str) -> Bool {
