@@ -74,7 +74,10 @@ fn is_keeper(user_id: Str, team: Team, item: Item) -> Bool {
 // ## Meetings
 
 pub fn only_chair_runs_meetings(before: State, after: State, user_id: Str) -> Bool {
-  after.meetings.all_changes(before.meetings, (team_id, _, _) => is_chair(before, user_id, team_id))
+  after.meetings.all_changes(before.meetings, (team_id, _, new_row) => {
+    if new_row is some(row) and row.owner != team_id { return false }
+    is_chair(before, user_id, team_id)
+  })
 }
 
 pub fn items_on_agenda_stay_fixed(before: State, after: State) -> Bool {

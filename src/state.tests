@@ -160,6 +160,7 @@ fn without_tents() -> Meeting {
 test "only the chair can plan or run a meeting" {
   expect is_allowed("ann", db => db.put_meeting("team", planned()))
   expect not is_allowed(each("bo", "cy", ""), db => db.put_meeting("team", planned()))
+  expect not is_allowed("ann", db => db.meetings.put("team", Private("rivals", planned())))
 }
 
 test "an item doesn't change while it's on a started agenda" {
