@@ -48,7 +48,12 @@ pub fn Topic.has_its_people(self, present_ids: [Text]) -> Bool {
   @needed_ids.all(id => present_ids.has(id))
 }
 
-pub fn total_minutes(topics: [Topic]) -> Int { topics.sum(topic => Int(topic.minutes)) }
+pub fn total_minutes(topics: [Topic]) -> Int {
+  // The rules and the code both call this too.
+  claim result == topics.sum(topic => Int(topic.minutes))
+
+  topics.sum(topic => Int(topic.minutes))
+}
 
 // Ids sort by age, so the oldest item wins a tie.
 fn ranked(topics: [Topic]) -> List<Topic> {

@@ -109,6 +109,8 @@ pub fn Meeting.rearranged(
   claim if succeeds { result.is_in_order() }
   claim if succeeds { result.gives_true_reasons() }
   claim if succeeds and @has_no_stray_outcome() { result.has_no_stray_outcome() }
+
+  // Each copy is an old one or comes from `open_topics`. An item that's not there was withdrawn.
   claim if succeeds {
     every topic in result.agenda.topics { @agenda.topics.has(topic) or open_topics.has(topic) }
   }
@@ -137,6 +139,8 @@ pub fn Meeting.rearranged(
 
   waiting = @undiscussed() + @agenda.left_out.map(left => left.topic)
   rest = agenda.rebuild(waiting, open_topics, present_ids, timing.length - spent)
+
+  // Each item is either discussed or waiting.
   prove every id: Text {
     agenda.times_in(discussed, id) + agenda.times_in(@undiscussed(), id)
       == agenda.times_in(@agenda.topics, id)
@@ -146,6 +150,7 @@ pub fn Meeting.rearranged(
     agenda.times_in(discussed, id) + agenda.times_in(waiting, id) == @agenda.times_listed(id)
   }
 
+  // What crowds an item out of the rest also crowds it out of the whole.
   prove every left in rest.left_out { minutes_ahead_of(left.topic, discussed, @outcomes) == spent }
   prove every left in rest.left_out {
     minutes_ahead_of(left.topic, rest.topics, @outcomes)
