@@ -40,7 +40,7 @@ The brief is silent on these. Each says what the app does today.
 - If time runs out, the chair can close the meeting anyway. The items with no outcome are then left out as not reached, and count as passed over.
 - A canceled meeting leaves no record and counts nothing.
 - An item or a meeting takes from 1 to 480 minutes. A date may be in the past, and an item is overdue by the reader's own calendar.
-- When someone leaves, the items that name them stay as they are, and show that they have left. Whoever next edits one has to replace them.
+- When someone leaves, the items that name them stay as they are, and show that they have left. Whoever next edits one has to replace them. If a meeting is under way, they stay ticked until the chair unticks them.
 - A new meeting has only the chair ticked, and can't start with nobody ticked.
 - The chair can't leave without handing over, and a team can't be deleted.
 - A reopened item keeps its count.

@@ -14,25 +14,33 @@ The tests and `stet run --watch` need Node 22.15 or later. A built server starts
 
 ## What's proved, and what's only tested
 
-| Rule | How we know |
-|-|-|
-| An agenda never takes longer than its meeting, or has an item whose people aren't all present | Proved for building, rearranging and ending an agenda, and no Meeting can be made that breaks it. That goes by the meeting's copy of each item. It's proved that an item can't change while it's on a started agenda, but making the copy is only tested |
-| The most passed over go first, and no item loses its place to empty time or to one that was passed over less | Proved for `agenda.build`. Breaking ties is only tested, and so is the order after a change during a meeting |
-| Each item is on the agenda or is left out, with the true reason | Proved for the items that `agenda.build` is given. Finding the open ones is only tested, as is leaving out those that weren't reached |
-| Only the chair can plan, run or close a meeting | Proved for every mutation |
-| Closing adds exactly one to each item that the record leaves out, a meeting gets only one record, and nothing else changes a count or a record | Proved for every mutation |
-| An item is finished only by closing a meeting that recorded it so | Proved for every mutation. That closing does finish it is only tested |
-| Only its owner, its author or the chair can change an item, and nobody can delete one | Proved for every mutation |
-| Only the chair can change a team, except that a member can leave and the deputy can take the chair | Proved for every mutation. What those two exceptions do to the team is only tested |
-| Nobody outside a team sees its people, items or meetings | Items and meetings are private rows, and it's proved that only a member gets the key to them. That no reply gives a team away is only tested |
+The numbers are those of the rules in NOTES.md. Unless a row names what it covers, its proof is for every mutation, including any that's added later.
 
-That each person can do what they're allowed to is only tested, and nothing about the page is proved. The tests include stale screens, races, lost replies, crashes and disk faults.
+| Rule | What's proved | Where the proof stops |
+|-|-|-|
+| 1, 2 | An agenda fits its meeting, and everyone that its items need is present. Each item on it is open, with the minutes, people and count that are saved for it | "Present" means ticked by the chair |
+| 3 | Only an item with an outcome is ever ahead of one that was passed over more, or takes the time that it needed | Breaking ties is only tested |
+| 4 | A meeting starts with each open item exactly once, and never loses or gains one. An absence, a lack of time or a withdrawal is only given as the reason when it's true | A left-out item can be edited, withdrawn or reopened, so its reason is true of the item as it was when the agenda was last built |
+| 5 | Only the chair can plan, run or close a meeting | |
+| 6 | Closing adds exactly one to each item that the meeting left out or didn't reach, and nothing else changes a count. A second close changes nothing | |
+| 7 | Closing finishes each item that was recorded as finished, and nothing else finishes one. A continuing item stays open. Closing or canceling edits no item's details | |
+| 8 | Closing leaves one record, which never changes. It has the meeting's date, length, people, outcomes, notes and items, and those with no outcome are left out as not reached | |
+| 9 | Only its owner, its author or the chair can change an item, and nobody can delete one | That an item is saved as it was typed is only tested |
+| 10 | Nobody joins a team unless they asked and its chair let them in. Items, meetings and records are private to their team, and only a member gets the key. An outsider gets the same refusal from each call that names the team, whatever it holds, apart from the two behind its link | The refusals cover the calls that src/privacy.stet lists, so add each new one there. That no other reply gives a team away is only tested, and how long a reply takes isn't checked |
+| 11 | Only the chair can change a team, with two exceptions. A member who leaves takes out only themselves, and stops being the deputy. A deputy who takes the chair only swaps places with the old one | That the chair is a member is checked at run time. That the chair's own changes do what they asked is only tested |
+
+It's also proved that today's mutations save the date, length, ticks, outcomes and notes just as the chair enters them, that the preview before the start keeps rules 1 to 4, and that a meeting's view has its items, order, outcomes and reasons. That a query picks the right meeting to show is only tested, and nothing about the page is proved. Who may set a person's name is checked at run time.
+
+The chair is proved never to be refused when planning a meeting if none is open, or when recording an outcome for an item on a started agenda. That other valid requests are accepted is only tested. The tests include long runs against a plain model, stale screens, races, lost replies, crashes and disk faults.
+
+The proofs trust Stet's store and sign-in. The rules in src/rules.stet are also checked at each change. Those in src/integrity.stet, which give rows 3 and 4 and tie an agenda to the saved items, never run. They hold for a server that began empty, and say nothing of a meeting that an earlier release left under way.
 
 ## Reading the code
 - src/agenda.stet builds an agenda. src/team.stet, item.stet and meeting.stet are what's saved.
-- src/state.stet has the tables and lists the rules, which are spelled out in rules.stet. src/access.stet says who may see and do what.
+- src/state.stet has the tables and lists the rules, which are spelled out in rules.stet and integrity.stet. src/access.stet says who may see and do what.
+- src/meeting_spec.stet, entering.stet and privacy.stet are only for proofs.
 - The files that src/routes.stet names export what the screens in site/src/ call.
-- The .tests files mostly play scenes, with the team in src/cast.tests.
+- The .tests files mostly play scenes, with the team in src/cast.tests. state.tests and rules.tests break each rule on purpose, and meeting.tests has the model.
 - Accounts are the starter's. People join with a mailed code. At /people, the site's staff invite and disable them, and admins give those roles and can demote or disable each other.
 
 The page uses Stet's look, data table, dialogs, toasts, tabs, menus, tooltips, MultiSelect, avatars and icons. It leaves out extra/sortable, since an agenda's order is worked out and not dragged, and shortcuts, since no screen has more than a few commands. An agenda is a numbered list and not a data table, since it mustn't be sorted.
