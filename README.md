@@ -26,14 +26,14 @@ The numbers are those of the rules in NOTES.md. Unless a row names what it cover
 | 7 | Closing finishes each item that was recorded as finished, and nothing else finishes one. A continuing item stays open. Closing or canceling edits no item's details | |
 | 8 | Closing leaves one record, which never changes. It has the meeting's date, length, people, outcomes, notes and items, and those with no outcome are left out as not reached | |
 | 9 | Only its owner, its author or the chair can change an item, and nobody can delete one | That an item is saved as it was typed is only tested |
-| 10 | Nobody joins a team unless they asked and its chair let them in. Items, meetings and records are private to their team, and only a member gets the key. An outsider gets the same refusal from each call that names the team, whatever it holds, apart from the two behind its link | The refusals cover the calls that src/privacy.stet lists, so add each new one there. That no other reply gives a team away is only tested, and how long a reply takes isn't checked |
+| 10 | Nobody but its founder joins a team unless they asked and its chair let them in. Items, meetings and records are private to their team, and only a member gets the key. An outsider gets the same refusal from each call that names the team, whatever it holds, apart from the two behind its link | The refusals cover the calls that src/privacy.stet lists, so add each new one there. That no other reply gives a team away is only tested, and how long a reply takes isn't checked |
 | 11 | Only the chair can change a team, with two exceptions. A member who leaves takes out only themselves, and stops being the deputy. A deputy who takes the chair only swaps places with the old one | That the chair is a member is checked at run time. That the chair's own changes do what they asked is only tested |
 
 It's also proved that today's mutations save the date, length, ticks, outcomes and notes just as the chair enters them, that the preview before the start keeps rules 1 to 4, and that a meeting's view has its items, order, outcomes and reasons. That a query picks the right meeting to show is only tested, and nothing about the page is proved. Who may set a person's name is checked at run time.
 
-The chair is proved never to be refused when planning a meeting if none is open, or when recording an outcome for an item on a started agenda. That other valid requests are accepted is only tested. The tests include long runs against a plain model, stale screens, races, lost replies, crashes and disk faults.
+It's proved that the app's own checks always let the chair plan a meeting if none is open, and record an outcome for an item on a started agenda. That other valid requests are accepted is only tested. The tests include long runs against a plain model, stale screens, races, lost replies, crashes and disk faults.
 
-The proofs trust Stet's store and sign-in. The rules in src/rules.stet are also checked at each change. Those in src/integrity.stet, which give rows 3 and 4 and tie an agenda to the saved items, never run. They hold for a server that began empty, and say nothing of a meeting that an earlier release left under way.
+The proofs trust Stet's store and sign-in. The rules in src/rules.stet are also checked at each change. Those in src/integrity.stet never run. They give rows 3 and 4, and that an agenda's items are open and match the saved ones. They're proved of an empty server and of each change from there, so they don't cover one on which an earlier release left a meeting under way.
 
 ## Reading the code
 - src/agenda.stet builds an agenda. src/team.stet, item.stet and meeting.stet are what's saved.
