@@ -1,41 +1,8 @@
 #!/usr/bin/env python3
 """Takes the built server through a year of weekly meetings, with 1,000 of the largest items."""
-import json
-import os
-import re
-import subprocess
-import time
-import urllib.request
-from pathlib import Path
+from harness import call, signed_in
 
 ITEMS, MEETINGS = 1000, 52
-LOG = Path("server.log")
-cookies = []
-
-
-def call(export, **arguments):
-    request = urllib.request.Request(
-        f"{os.environ['URL'].rstrip('/')}/_calls/{export}",
-        json.dumps(arguments).encode(),
-        {"content-type": "application/json", "cookie": "; ".join(cookies)},
-    )
-    with urllib.request.urlopen(request, timeout=60) as reply:
-        cookies.extend(line.split(";")[0] for line in reply.headers.get_all("set-cookie", []))
-        return json.loads(reply.read() or "null")
-
-
-def wait_for_log(pattern):
-    for _ in range(600):
-        if found := re.search(pattern, LOG.read_text(), re.MULTILINE):
-            return found
-        time.sleep(0.1)
-    raise SystemExit(f"The server never logged {pattern}:\n{LOG.read_text()}")
-
-
-def join():
-    account = {"name": "Ann", "email": "ann@example.com", "password": "a-long-password"}
-    call("account/join", **account)
-    call("account/join", **account, code=wait_for_log(r"mail: +(\w+-\w+-\w+)$")[1])
 
 
 def hold_meeting(team_id):
@@ -48,8 +15,6 @@ def hold_meeting(team_id):
 
 
 def main():
-    wait_for_log("^ready")
-    join()
     team_id = call("teams/create", name="Festival")
     me = call("teams/one", team_id=team_id)["my_id"]
     details = {
@@ -71,11 +36,5 @@ def main():
     assert len(call("records/history", team_id=team_id, item_id=ids[0])) == MEETINGS
 
 
-with LOG.open("w") as log:
-    settings = {**os.environ, "SMTP": "log"}
-    server = subprocess.Popen([os.environ["PROGRAM"]], env=settings, stdout=log, stderr=log)
-    try:
-        main()
-    finally:
-        server.terminate()
-        server.wait()
+with signed_in():
+    main()
