@@ -1,5 +1,6 @@
-"""What the scripts share: the built server, and one person who is signed in to it."""
+"""What the scripts share: the built server, and people who are signed in to it."""
 import contextlib
+import functools
 import json
 import os
 import re
@@ -9,10 +10,9 @@ import urllib.request
 from pathlib import Path
 
 LOG = Path("server.log")
-cookies = []
 
 
-def call(export, **arguments):
+def send(cookies, export, **arguments):
     request = urllib.request.Request(
         f"{os.environ['URL'].rstrip('/')}/_calls/{export}",
         json.dumps(arguments).encode(),
@@ -23,28 +23,30 @@ def call(export, **arguments):
         return json.loads(reply.read() or "null")
 
 
-def wait_for_log(pattern):
-    for _ in range(600):
-        if found := re.search(pattern, LOG.read_text(), re.MULTILINE):
+def wait_for_log(pattern, start=0):
+    for _ in range(3000):
+        if found := re.search(pattern, LOG.read_text()[start:], re.MULTILINE):
             return found
-        time.sleep(0.1)
+        time.sleep(0.02)
     raise SystemExit(f"The server never logged {pattern}:\n{LOG.read_text()}")
 
 
-def join():
-    account = {"name": "Ann", "email": "ann@example.com", "password": "a-long-password"}
+def join(name):
+    """Creates an account, and returns a function that calls an export as that person."""
+    call, start = functools.partial(send, []), len(LOG.read_text())
+    account = {"name": name, "email": f"{name}@example.com", "password": "a-long-password"}
     call("account/join", **account)
-    call("account/join", **account, code=wait_for_log(r"mail: +(\w+-\w+-\w+)$")[1])
+    call("account/join", **account, code=wait_for_log(r"mail: +(\w+-\w+-\w+)$", start)[1])
+    return call
 
 
 @contextlib.contextmanager
-def signed_in():
+def serving():
     with LOG.open("w") as log:
         settings = {**os.environ, "SMTP": "log"}
         server = subprocess.Popen([os.environ["PROGRAM"]], env=settings, stdout=log, stderr=log)
         try:
             wait_for_log("^ready")
-            join()
             yield
         finally:
             server.terminate()

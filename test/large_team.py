@@ -1,11 +1,11 @@
 #!/usr/bin/env python3
 """Takes the built server through a year of weekly meetings, with 1,000 of the largest items."""
-from harness import call, signed_in
+from harness import join, serving
 
 ITEMS, MEETINGS = 1000, 52
 
 
-def hold_meeting(team_id):
+def hold_meeting(call, team_id):
     meeting_id = call("meetings/plan", team_id=team_id, timing={"date": "2027-03-01", "length": 480})
     call("running/start", team_id=team_id, id=meeting_id)
     meeting = call("meetings/current", team_id=team_id)
@@ -15,6 +15,7 @@ def hold_meeting(team_id):
 
 
 def main():
+    call = join("ann")
     team_id = call("teams/create", name="Festival")
     me = call("teams/one", team_id=team_id)["my_id"]
     details = {
@@ -27,7 +28,7 @@ def main():
     }
     ids = [call("items/add", team_id=team_id, details=details) for _ in range(ITEMS)]
     for _ in range(MEETINGS):
-        hold_meeting(team_id)
+        hold_meeting(call, team_id)
 
     # No outcome was recorded, so each meeting passed over every item.
     listed = call("items/list", team_id=team_id, status="open")
@@ -36,5 +37,5 @@ def main():
     assert len(call("records/history", team_id=team_id, item_id=ids[0])) == MEETINGS
 
 
-with signed_in():
+with serving():
     main()

@@ -1,19 +1,85 @@
 #!/usr/bin/env python3
-"""Takes the built server through a meeting of a team that has a very long action list."""
-from harness import call, signed_in
+"""Checks that no call's time grows much faster than its team, since other teams wait for it.
 
-ITEMS = 16_000
+It holds the same meetings in a small team and a large one, on one server, and compares each call's
+best times. So it doesn't depend on how fast the machine is.
+"""
+import time
 
-with signed_in():
-    team_id = call("teams/create", name="Festival")
-    me = call("teams/one", team_id=team_id)["my_id"]
-    details = dict(title="Tents", notes="", owner_id=me, due="2027-03-10", needed_ids=[me], minutes=1)
-    for _ in range(ITEMS):
-        call("items/add", team_id=team_id, details=details)
+from harness import join, serving
 
-    meeting_id = call("meetings/plan", team_id=team_id, timing={"date": "2027-03-01", "length": 60})
-    call("running/start", team_id=team_id, id=meeting_id)
-    meeting = call("meetings/current", team_id=team_id)
-    call("closing/close", team_id=team_id, seen=meeting["progress"])
-    listed = call("items/list", team_id=team_id, status="open")
-    assert [item["passed_over"] for item in listed] == [1] * ITEMS
+PEOPLE, ITEMS, SCALE, ROUNDS = 4, 600, 25, 5
+
+# Work in proportion to the team takes 25 times as long, and to its square, 625 times.
+MOST_GROWTH = 4 * SCALE
+
+
+class Team:
+    def __init__(self, chair, others, item_count):
+        self.chair, self.best_times = chair, {}
+        self.id = chair("teams/create", name="Festival")
+        for other in others:
+            other("requests/ask", team_id=self.id)
+        for applicant in self.call("requests/waiting"):
+            self.call("requests/let_in", person_id=applicant["id"])
+
+        self.member_ids = [member["id"] for member in self.call("teams/one")["members"]]
+        for number in range(item_count):
+            owner_id = self.member_ids[number % len(self.member_ids)]
+            people = {"owner_id": owner_id, "needed_ids": [owner_id]}
+            details = {"title": "Tents", "notes": "", "due": "2027-03-10", "minutes": 5, **people}
+            self.call("items/add", details=details)
+
+        self.best_times.clear()  # The team was still small when those were taken.
+
+    def call(self, export, **arguments):
+        start = time.perf_counter()
+        result = self.chair(export, team_id=self.id, **arguments)
+        taken = time.perf_counter() - start
+        self.best_times[export] = min(taken, self.best_times.get(export, taken))
+        return result
+
+    def hold_meeting(self):
+        timing = {"date": "2027-03-01", "length": 60}
+        meeting_id = self.call("meetings/plan", timing=timing)
+        self.call("running/start", id=meeting_id)
+        self.call("meetings/set_present", id=meeting_id, person_ids=self.member_ids, is_present=True)
+        longer = {"was": timing, "now": {**timing, "length": 90}}
+        self.call("meetings/set_timing", id=meeting_id, change=longer)
+
+        meeting = self.call("meetings/current")
+        first = {"id": meeting_id, "item_id": meeting["slots"][0]["topic"]["id"]}
+        self.call("running/set_outcome", **first, outcome="finished")
+        self.call("running/set_note", **first, change={"was": "", "now": "Booked."})
+        last_id = meeting["left_out"][-1]["topic"]["id"]
+        self.change_item(last_id)
+
+        self.call("closing/close", seen=self.call("meetings/current")["progress"])
+        self.call("records/list")
+        self.call("records/one", id=meeting_id)
+        self.call("records/history", item_id=last_id)
+
+    def change_item(self, item_id):
+        details = self.call("items/one", id=item_id)["details"]
+        self.call("items/withdraw", seen={"id": item_id, "details": details, "status": "open"})
+        self.call("items/reopen", seen={"id": item_id, "details": details, "status": "withdrawn"})
+        longer = {**details, "minutes": details["minutes"] + 1}
+        self.call("items/update", id=item_id, change={"was": details, "now": longer})
+
+
+with serving():
+    ann, *others = [join(f"person-{number}") for number in range(PEOPLE * SCALE)]
+    small, large = Team(ann, others[: PEOPLE - 1], ITEMS), Team(ann, others, ITEMS * SCALE)
+    for held in range(1, ROUNDS + 1):
+        for team, item_count in [(small, ITEMS), (large, ITEMS * SCALE)]:
+            team.hold_meeting()
+
+            # Each meeting finishes one item, and passes over all the rest.
+            counts = [item["passed_over"] for item in team.call("items/list", status="open")]
+            assert counts == [held] * (item_count - held)
+            assert team.call("teams/one")["open_item_count"] == item_count - held
+
+growth = {export: taken / small.best_times[export] for export, taken in large.best_times.items()}
+for export, times in growth.items():
+    print(f"{export} took {large.best_times[export] * 1000:.0f} ms, {times:.0f} times as long")
+assert max(growth.values()) <= MOST_GROWTH
