@@ -23,7 +23,7 @@ pub fn Agenda.candidates(self) -> List<Topic> { @topics + @left_out.map(left => 
 
 pub fn Agenda.includes(self, item_id: Str) -> Bool { @topics.any(topic => topic.id == item_id) }
 
-pub fn Agenda.leaves_out(self, item_id: Str) -> Bool {
+pub spec fn Agenda.leaves_out(self, item_id: Str) -> Bool {
   @left_out.any(left => left.topic.id == item_id)
 }
 
@@ -154,6 +154,7 @@ pub fn rebuild(
     if left.reason is :no_time { is_crowded_out(left.topic, result.topics, length) }
   }
 
+  latest_by_id = Map.of(open_topics, topic => (topic.id, topic))
   var still_open = List<Topic>(), withdrawn = List<LeftOut>()
   for done, topic in waiting {
     invariant every id: Text {
@@ -161,7 +162,7 @@ pub fn rebuild(
         == times_in(waiting[..done], id)
     }
 
-    match open_topics.first_where(latest => latest.id == topic.id) {
+    match latest_by_id.get(topic.id) {
       some(latest) => still_open.push(latest)
       none => withdrawn.push(LeftOut { topic, reason: :withdrawn })
     }

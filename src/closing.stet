@@ -4,7 +4,7 @@ import server/backend { Tx }
 import server/private_rows { Private }
 import ./access { Member }
 import ./item { Item }
-import ./meeting { Meeting, Progress, Record }
+import ./meeting { Meeting, Outcome, Progress, Record }
 import ./rules
 import ./state { State }
 import ./team { Team }
@@ -52,6 +52,7 @@ fn settle_items(edit db: State, chair: Member, ended: Meeting) {
   // Each item is read as it was before the loop, so even one that's listed twice counts once.
   original = copy db
   topics = ended.agenda.candidates()
+  left_out_ids = Set.of(ended.agenda.left_out.map(left => left.topic.id))
   for done, topic in topics {
     invariant identical(db, State { ..original, items: db.items })
     invariant has_only_settled(original, db, chair.team_id, ended)
@@ -60,7 +61,8 @@ fn settle_items(edit db: State, chair: Member, ended: Meeting) {
     }
 
     item = access.item(original, chair, topic.id)
-    db.put_item(chair.team_id, topic.id, settled(item, topic.id, ended))
+    (is_left_out, outcome) = (left_out_ids.has(topic.id), ended.outcomes.get(topic.id))
+    db.put_item(chair.team_id, topic.id, settled(item, is_left_out, outcome))
   }
 
   prove every at, topic in ended.agenda.topics { identical(topics[at], topic) }
@@ -69,9 +71,9 @@ fn settle_items(edit db: State, chair: Member, ended: Meeting) {
   }
 }
 
-fn settled(item: Item, id: Str, ended: Meeting) -> Item {
-  passed_over = item.passed_over + (if ended.agenda.leaves_out(id) { 1 } else { 0 })
-  is_finished = ended.outcomes.get(id) is some(:finished)
+fn settled(item: Item, is_left_out: Bool, outcome: Outcome?) -> Item {
+  passed_over = item.passed_over + (if is_left_out { 1 } else { 0 })
+  is_finished = outcome is some(:finished)
   Item { ..item, passed_over, status: if is_finished { :finished } else { item.status } }
 }
 

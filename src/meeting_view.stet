@@ -77,8 +77,7 @@ fn shown(db: State, viewer: Member, saved: Meeting, absent_ids: [Text]) -> Meeti
     timing: saved.timing,
     started_at: saved.started_at,
     progress: saved.progress(),
-    attendees: roster.teammates(db, viewer, saved.present_ids + absent_ids)
-      .map(person => attendee(saved, person)),
+    attendees: attendees(saved, roster.teammates(db, viewer, saved.present_ids + absent_ids)),
     slots: List.filled_by(topics.size, i => Slot {
       topic: topic_view(db, viewer, saved, topics[i]),
       place: i + 1,
@@ -95,12 +94,17 @@ fn shown(db: State, viewer: Member, saved: Meeting, absent_ids: [Text]) -> Meeti
   }
 }
 
-fn attendee(saved: Meeting, person: Teammate) -> Attendee {
-  Attendee {
+fn attendees(saved: Meeting, people: [Teammate]) -> List<Attendee> {
+  var needed_for = Map<Text, Int>()
+  for topic in saved.agenda.candidates() {
+    for id in topic.needed_ids { needed_for.get_or_insert(id, 0) += 1 }
+  }
+
+  people.map(person => Attendee {
     person,
     is_present: saved.present_ids.has(person.id),
-    needed_for: saved.agenda.candidates().count(topic => topic.needed_ids.has(person.id)),
-  }
+    needed_for: needed_for.get(person.id) else 0,
+  })
 }
 
 fn topic_view(db: State, viewer: Member, saved: Meeting, topic: Topic) -> TopicView {

@@ -137,11 +137,21 @@ fn keeps_the_agenda(recorded: Meeting, held: Meeting) -> Bool {
 }
 
 pub fn only_closing_counts(before: State, after: State) -> Bool {
-  after.items.all_changes(before.items, (key, old_row, new_row) => {
+  goes_up_at_a_close = after.items.all_changes(before.items, (key, old_row, new_row) => {
     (was, now) = (count_in(old_row), count_in(new_row))
-    if now == was { return true }
-    meeting = just_closed(before, after, key.0) else return false
-    now == was + 1 and meeting.agenda.left_out.any(left => left.topic.id == key.1)
+    now == was or (now == was + 1 and just_closed(before, after, key.0) is not none)
+  })
+
+  goes_up_at_a_close and closing_counts_only_left_out(before, after)
+}
+
+fn closing_counts_only_left_out(before: State, after: State) -> Bool {
+  after.records.all_changes(before.records, (record_key, _, record) => {
+    meeting = inside(record else return true).meeting
+    left_out_ids = Set.of(meeting.agenda.left_out.map(left => left.topic.id))
+    after.items.all_changes(before.items, (key, old_row, new_row) => {
+      key.0 != record_key.0 or count_in(new_row) == count_in(old_row) or left_out_ids.has(key.1)
+    })
   })
 }
 
@@ -157,8 +167,11 @@ pub fn closing_counts_all_left_out(before: State, after: State) -> Bool {
 pub fn only_closing_finishes(before: State, after: State) -> Bool {
   after.items.all_changes(before.items, (key, old_row, new_row) => {
     if is_finished(old_row) or not is_finished(new_row) { return true }
-    meeting = just_closed(before, after, key.0) else return false
-    meeting.outcomes.get(key.1) is some(:finished)
+    id = just_closed(before, after, key.0) else return false
+    after.records.read(
+      (key.0, id),
+      row => inside(row).meeting.outcomes.get(key.1) is some(:finished),
+    ) else false
   })
 }
 
@@ -186,11 +199,12 @@ pub fn ending_rewrites_no_item(before: State, after: State) -> Bool {
   })
 }
 
-// The team's meeting, if this change is the one that gave it a record.
-fn just_closed(before: State, after: State, team_id: Str) -> Meeting? {
-  id = inside(try before.meetings.get(team_id)).id
-  if before.records.has((team_id, id)) { return none }
-  inside(try after.records.get((team_id, id))).meeting
+// The id of the team's meeting, if this change is the one that gave it a record. This is called for
+// each item, so it uses `read`, where `get` would copy the whole agenda.
+fn just_closed(before: State, after: State, team_id: Str) -> Text? {
+  id = try before.meetings.read(team_id, row => copy inside(row).id)
+  if before.records.has((team_id, id)) or not after.records.has((team_id, id)) { return none }
+  id
 }
 
 // ## Reading rows
@@ -203,6 +217,6 @@ fn count_in(row: Private<Item>?) -> Int { inside(row else return 0).passed_over 
 
 fn is_finished(row: Private<Item>?) -> Bool { inside(row else return false).status is :finished }
 
-fn inside<T: Copy + Owned>(row: Private<T>) -> T {
+fn inside<T: Copy + Owned>(row: Private<T>) -> read T {
   row.read(private_rows.read_as(row.owner)) else never
 }
