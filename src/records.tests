@@ -1,9 +1,12 @@
 import calls { Edit }
+import tasks
 import test_tabs { css }
 import server/scenarios { wait }
+import ./agenda { Agenda, LeftOut, Topic }
 import ./cast { Cast, festival }
 import ./items
 import ./main { play }
+import ./meeting { Record }
 import ./running
 
 with scenarios
@@ -97,4 +100,37 @@ test "a record isn't rewritten by later edits, or by people coming and going" wi
     expect tab.texts(css(".agenda a, .budget")) == ["10 of 30 min", "Tents"]
     expect tab.texts(css(".head-count, .away .who")) == ["2 of 3", "cy (left the team)"]
   })
+}
+
+// ## A long history
+
+// A team with a meeting under way, whose 200 records hold about 6 MB of copies of one item.
+fn old_team() -> State {
+  left_out = List.filled(200, LeftOut { topic: Topic("tents", state.tents()), reason: :no_time })
+  held = Meeting {
+    id: "open",
+    timing: cast.timing_of(5),
+    present_ids: ["ann"],
+    started_at: Moment.epoch(),
+    agenda: Agenda { left_out },
+  }
+
+  var db = State {}
+  db.teams.insert("team", state.festival)
+  db.add_item("team", "tents", state.tents())
+  for number in 0..200 {
+    meeting = Meeting { ..held, id: "{number}" }
+    db.add_record("team", Record { meeting, chair_id: "ann", absent_ids: [] })
+  }
+
+  db.put_meeting("team", held)
+  db
+}
+
+// This stands in for the 256 MiB that the server allows a request.
+const little_memory = tasks.Limits { memory: 1 << 20 }
+
+test "a team's history can be listed when it's larger than a request's memory" {
+  (db, bo) = (old_team(), backend.fake_user("bo"))
+  expect tasks.isolated(limits: little_memory, () => list(bo, db, "team").size) == 200
 }
