@@ -76,7 +76,7 @@ fn tells_nothing(refusal: CallError) -> Bool {
   refusal == calls.not_found("There's no such team, or you aren't in it.")
 }
 
-fn ask(db: State, user: User, team_id: Text, asked: Query) {
+pub fn ask(db: State, user: User, team_id: Text, asked: Query) {
   match asked {
     :team => _ = teams.one(user, db, team_id)
     :requests => _ = requests.waiting(user, db, team_id)

@@ -7,6 +7,7 @@ import ./cast { Cast, festival }
 import ./items
 import ./main { play }
 import ./meeting { Record }
+import ./privacy
 import ./running
 
 with scenarios
@@ -133,4 +134,16 @@ const little_memory = tasks.Limits { memory: 1 << 20 }
 test "a team's history can be listed when it's larger than a request's memory" {
   (db, bo) = (old_team(), backend.fake_user("bo"))
   expect tasks.isolated(limits: little_memory, () => list(bo, db, "team").size) == 200
+}
+
+test "no query needs memory for a team's whole history" (asked: privacy.Query) {
+  (db, bo) = (old_team(), backend.fake_user("bo"))
+  is_there = match asked {
+    :item(id) => db.items.has(("team", id))
+    :record(id) => db.records.has(("team", id))
+    else => true
+  }
+
+  expect is_there
+    != (tasks.isolated(limits: little_memory, () => privacy.ask(db, bo, "team", asked)) fails _)
 }
