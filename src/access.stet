@@ -58,7 +58,9 @@ pub fn memberships(db: State, user: User) -> List<Member> {
 
 pub fn Member.is_chair(self) -> Bool { @team.chair_id == @id }
 
-fn Member.open<T: Copy + Owned>(self, row: Private<T>) -> T {
+fn Member.open<T: Copy + Owned>(self, row: Private<T>) -> read T {
+  from row
+
   row.read(@reader) else panic("a row is saved under the team that owns it")
 }
 
@@ -154,9 +156,10 @@ pub fn meeting(db: State, viewer: Member, id: Str) -> Meeting {
   fail calls.not_found("That meeting has been closed or canceled.")
 }
 
-// Gives the newest first.
-pub fn records(db: State, viewer: Member) -> List<Record> {
-  db.records.all().under(viewer.team_id).reversed().map(row => viewer.open(row.value()))
+// Gives what `pick` takes from each record, newest first. Copies of them all might not fit in
+// memory.
+pub fn map_records<T: Owned>(db: State, viewer: Member, pick: fn(Record) -> T) -> List<T> {
+  db.records.all().under(viewer.team_id).reversed().map(row => pick(viewer.open(row.value())))
 }
 
 pub fn record(db: State, viewer: Member, id: Str) -> Record {

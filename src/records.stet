@@ -28,7 +28,7 @@ pub data Appearance { key meeting_id: Text, date: time.Date, fate: Fate, note: T
 pub type Fate = discussed(Outcome) | passed_over(Reason)
 
 export query list(user: User, db: State, team_id: Text) -> List<RecordSummary> {
-  access.records(db, access.member(db, user, team_id)).map(record => summary(record.meeting))
+  access.map_records(db, access.member(db, user, team_id), record => summary(record.meeting))
 }
 
 fn summary(closed: Meeting) -> RecordSummary {
@@ -54,8 +54,8 @@ export query one(user: User, db: State, team_id: Text, id: Text) -> RecordView {
 }
 
 export query history(user: User, db: State, team_id: Text, item_id: Text) -> List<Appearance> {
-  records = access.records(db, access.member(db, user, team_id))
-  records.filter_map(record => appearance(record.meeting, item_id))
+  viewer = access.member(db, user, team_id)
+  access.map_records(db, viewer, record => appearance(record.meeting, item_id)).filter_map(it => it)
 }
 
 fn appearance(closed: Meeting, item_id: Str) -> Appearance? {
