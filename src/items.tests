@@ -141,3 +141,17 @@ test "someone who has left stays on an item until an edit takes them off" with t
     expect tab.texts(css("dd"))[2] == "Anyone"
   })
 }
+
+test "a member can finish a new item that they began before the meeting closed" with test_tabs {
+  play(() => {
+    Cast { ann, bo, .. } = festival()
+    _ = ann.start(30, [bo])
+    tab = bo.open()
+    tab.click("New item")
+    tab.type("Title", "Hire tents")
+    ann.close()
+    scenarios.wait(5s)
+    tab.click("Add the item")
+    expect tab.is_visible("1 item is waiting for the next one.")
+  })
+}
