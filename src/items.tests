@@ -2,6 +2,7 @@ import test_tabs { css }
 import server/scenarios { kill, start }
 import ./cast { Cast, festival, founder, needing }
 import ./main { play }
+import ./running
 
 with scenarios
 
@@ -153,5 +154,41 @@ test "a member can finish a new item that they began before the meeting closed" 
     scenarios.wait(5s)
     tab.click("Add the item")
     expect tab.is_visible("1 item is waiting for the next one.")
+  })
+}
+
+test "each item form keeps what was entered, whatever the chair does meanwhile" with test_tabs {
+  play(() => {
+    Cast { team_id, ann, bo, cy } = festival()
+    tents = bo.add("Tents", 10)
+    (path, opener, saver) = each(
+      ("", "New item", "Add the item"),
+      ("/items", "New item", "Add the item"),
+      ("/items/{tents}", "Edit", "Save"),
+    )
+
+    tab = bo.open(path)
+    tab.click(opener)
+    tab.type("Title", "Marquee")
+    tab.type("Owner", "cy")
+    tab.type("Minutes needed", "25")
+    for step in 0..8 {
+      match step {
+        0 => _ = ann.plan(30, [bo])
+        1 => ann.client.send(Server.running.cancel(team_id, ann.seen_meeting()))
+        2 => _ = ann.start(30, [bo])
+        3 => ann.record(tents, :finished)
+        4 => ann.close()
+        6 => ann.client.send(Server.items.withdraw(team_id, ann.seen_item(tents)))
+        else => ann.client.send(Server.items.reopen(team_id, ann.seen_item(tents)))
+      }
+
+      scenarios.wait(5s)
+      expect tab.is_visible(saver)
+    }
+
+    tab.click(saver)
+    saved = (bo.client.send(Server.items.list(team_id, :open)).last() else never).details
+    expect (saved.title, saved.owner_id, saved.minutes) == ("Marquee", cy.id, 25)
   })
 }
