@@ -1,4 +1,5 @@
-// The dialogs that add an item and edit one.
+// The dialogs that add an item and edit one. Draw them at the top of a screen, since a part of one
+// can go at any time, when someone else changes the meeting.
 import editing { Draft }
 import icons { Icon }
 import text_search
@@ -13,16 +14,9 @@ import ./item_parts { name_of }
 import ./layout { Field }
 import ./wall_clock
 
-pub view NewItemButton(team: TeamView, is_primary: Bool = false) {
-  var is_open = false
+pub view NewItemButton(...button) {<button ...><Icon name={icons.plus}/>"New item"</button>}
 
-  <button class.primary={is_primary} on.click={@is_open = true}>
-    <Icon name={icons.plus}/>"New item"
-  </button>
-  if @is_open { <NewItemDialog team={team} on.close={@is_open = false}/> }
-}
-
-view NewItemDialog(team: TeamView, on.close) {
+pub view NewItemDialog(team: TeamView, on.close) {
   var draft = Draft<Details>.blank().preset((edit new) => {
     new.owner_id.set(team.my_id)
     new.needed_ids.set([team.my_id])

@@ -16,6 +16,7 @@ view ItemScreen(team_id: Text, id: Text) at "/teams/{team_id}/items/{id}" in Tea
   live team = await Server.teams.one(team_id)
   live item = await Server.items.one(team_id, id)
   live history = await Server.records.history(team_id, id)
+  var is_editing = false
 
   <title>{@item.details.title}</title>
   <header>
@@ -26,7 +27,7 @@ view ItemScreen(team_id: Text, id: Text) at "/teams/{team_id}/items/{id}" in Tea
     if @item.is_on_agenda {
       <a href="/teams/{team_id}">"In the meeting that's under way"</a>
     } else if @item.may_change {
-      <ItemButtons team={@team} item={@item}/>
+      <ItemButtons team={@team} item={@item} on.revise={@is_editing = true}/>
     }
   </header>
   <div class="with-aside">
@@ -43,12 +44,14 @@ view ItemScreen(team_id: Text, id: Text) at "/teams/{team_id}/items/{id}" in Tea
     </div>
     <aside class="card"><Facts item={@item}/></aside>
   </div>
+  if @is_editing {
+    <EditItemDialog team={@team} item={@item} on.close={@is_editing = false}/>
+  }
 }
 
-view ItemButtons(team: TeamView, item: ItemView) {
+view ItemButtons(team: TeamView, item: ItemView, on.revise) {
   live decision =
     calls.deciding_on(ItemState { id: item.id, details: item.details, status: item.status })
-  var is_editing = false
 
   <div class="row">
     if item.status is :open {
@@ -59,14 +62,11 @@ view ItemButtons(team: TeamView, item: ItemView) {
       >
         "Withdraw"
       </button>
-      <button on.click={@is_editing = true}><Icon name={icons.pencil}/>"Edit"</button>
+      <button on.click={on.revise()}><Icon name={icons.pencil}/>"Edit"</button>
     } else {
       <button on.click={await Server.items.reopen(team.id, @decision.seen)}>"Reopen"</button>
     }
   </div>
-  if @is_editing {
-    <EditItemDialog team={team} item={item} on.close={@is_editing = false}/>
-  }
 }
 
 view Facts(item: ItemView) {

@@ -6,7 +6,7 @@ import widgets/tabs
 import ../../src/item { Status }
 import ../../src/items { ItemView }
 import ../../src/teams
-import ./item_forms { NewItemButton }
+import ./item_forms { NewItemButton, NewItemDialog }
 import ./item_parts { DueDate, name_of, names_of }
 import ./team_layout { TeamLayout }
 
@@ -16,11 +16,12 @@ view ItemsScreen(
 ) at "/teams/{team_id}/items" in TeamLayout {
   live team = await Server.teams.one(team_id)
   live listed = await Server.items.list(team_id, @status)
+  var is_adding = false
 
   <title>"Action items · {@team.name}"</title>
   <header>
     <hgroup><h1>"Action items"</h1><p>{summary(@listed, @status)}</p></hgroup>
-    <NewItemButton team={@team} is_primary={true}/>
+    <NewItemButton class="primary" on.click={@is_adding = true}/>
   </header>
   <tabs.Tabs
     id="status"
@@ -34,6 +35,9 @@ view ItemsScreen(
   <tabs.Panel id="status">
     <ItemTable team_id={team_id} listed={@listed} status={@status}/>
   </tabs.Panel>
+  if @is_adding {
+    <NewItemDialog team={@team} on.close={@is_adding = false}/>
+  }
 }
 
 pub table status_label(status: Status) -> Str {

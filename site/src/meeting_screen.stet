@@ -5,7 +5,7 @@ import ../../src/meeting_view { MeetingView }
 import ../../src/meetings
 import ../../src/teams { TeamView }
 import ./agenda_views { AgendaCard, LeftOutList }
-import ./item_forms { NewItemButton }
+import ./item_forms { NewItemButton, NewItemDialog }
 import ./meeting_buttons { ChairButtons }
 import ./meeting_setup { AttendanceCard, PlanForm, TimingCard }
 import ./share_menu { ShareMenu }
@@ -15,22 +15,26 @@ import ./wall_clock
 view MeetingScreen(team_id: Text) at "/teams/{team_id}" in TeamLayout {
   live team = await Server.teams.one(team_id)
   live current = await Server.meetings.current(team_id)
+  var is_adding = false
 
   <title>"Meeting · {@team.name}"</title>
   if @current is some(meeting) {
-    <OpenMeeting team={@team} meeting={meeting} key={meeting.id}/>
+    <OpenMeeting team={@team} meeting={meeting} key={meeting.id} on.add={@is_adding = true}/>
   } else {
-    <NoMeeting team={@team}/>
+    <NoMeeting team={@team} on.add={@is_adding = true}/>
+  }
+  if @is_adding {
+    <NewItemDialog team={@team} on.close={@is_adding = false}/>
   }
 }
 
-view NoMeeting(team: TeamView) {
+view NoMeeting(team: TeamView, on.add) {
   <header>
     <hgroup>
       <h1>"No meeting is planned"</h1>
       <p>"{team.open_item_count.with_noun("item is", "items are")} waiting for the next one."</p>
     </hgroup>
-    <NewItemButton team={team}/>
+    <NewItemButton on.click={on.add()}/>
   </header>
   if team.is_chair {
     <div class="card stack"><h2>"The next meeting"</h2><PlanForm team_id={team.id}/></div>
@@ -60,7 +64,7 @@ view NoMeeting(team: TeamView) {
   </ol>
 }
 
-view OpenMeeting(team: TeamView, meeting: MeetingView) {
+view OpenMeeting(team: TeamView, meeting: MeetingView, on.add) {
   // This device's clock may be a little behind the server's.
   live minutes_gone = meeting.started_at.map(at => max(0, (wall_clock.now - at).ms() / 60_000))
 
@@ -70,7 +74,7 @@ view OpenMeeting(team: TeamView, meeting: MeetingView) {
       <p class="stage">{stage_text(@minutes_gone, meeting.timing.length)}</p>
     </hgroup>
     <div class="row toolbar">
-      <NewItemButton team={team}/>
+      <NewItemButton on.click={on.add()}/>
       <ShareMenu meeting={meeting}/>
       if team.is_chair { <ChairButtons meeting={meeting}/> }
     </div>
