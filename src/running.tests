@@ -241,3 +241,20 @@ test "anyone can copy the agenda as text" with test_tabs {
       """
   })
 }
+
+test "a copied record has the note on an item that wasn't reached" with test_tabs {
+  play(() => {
+    Cast { team_id, ann, bo, .. } = festival()
+    (tents, id) = (bo.add("Tents", 20), ann.start(30, [bo]))
+    _ = ann.client.send(Server.running.set_note(team_id, id, tents, Edit.of("", "Ask Di.")))
+    ann.close()
+    expect copied_from(bo.open("/past/{id}"))
+      .ends_with("- Tents (Not reached before the meeting closed)\n   Ask Di.\n")
+  })
+}
+
+fn copied_from(tab: test_tabs.BrowserTab) -> Text {
+  tab.click("Share")
+  tab.click("Copy as text")
+  tab.copied() else never
+}
