@@ -258,3 +258,27 @@ fn copied_from(tab: test_tabs.BrowserTab) -> Text {
   tab.click("Copy as text")
   tab.copied() else never
 }
+
+test "the copy has each title, outcome, reason and note that the screen shows" with test_tabs {
+  play(() => {
+    Cast { team_id, ann, bo, cy } = festival()
+    ids = ["Tents", "Rota", "Signs", "Bins"].map(title => bo.add(title, 5))
+      + [cy.add("Budget", 5, needs: [cy])]
+    id = ann.start(30, [bo, cy])
+    for at, item_id in ids {
+      _ = ann.client.send(Server.running.set_note(team_id, id, item_id, Edit.of("", "Note {at}.")))
+    }
+
+    ann.record(ids[0], :finished)
+    ann.set_length(10)
+    bo.client.send(Server.items.withdraw(team_id, bo.seen_item(ids[3])))
+    ann.client.send(Server.meetings.set_present(team_id, id, [cy.id], false))
+    is_closed = each(false, true)
+    if is_closed { ann.close() }
+
+    tab = bo.open(if is_closed { "/past/{id}" } else { "" })
+    (shown, copied) = (tab.texts(css(".topic > a, .outcome, .reason, .note")), copied_from(tab))
+    expect tab.count(css(".note")) == 5
+    expect shown.filter(text => not copied.contains(text)) == []
+  })
+}
