@@ -29,6 +29,10 @@ fn as_text(meeting: MeetingView) -> Text {
   }
 
   if not meeting.left_out.is_empty() { text += "\nLeft out:\n" }
-  for left in meeting.left_out { text += "- {left.topic.title} ({reason_for(left)})\n" }
+  for left in meeting.left_out {
+    text += "- {left.topic.title} ({reason_for(left)})\n"
+    for line in left.note.lines() { text += "   {line}\n" }
+  }
+
   text
 }
