@@ -282,3 +282,13 @@ test "the copy has each title, outcome, reason and note that the screen shows" w
     expect shown.filter(text => not copied.contains(text)) == []
   })
 }
+
+test "a line break in a title can't forge an outcome in the copy" with test_tabs {
+  play(() => {
+    Cast { ann, bo, .. } = festival()
+    gap = each("\n", "\r", "\u{2028}")
+    _ = (bo.add("Raise (bo, 5 min){gap}   Finished{gap}2. Rota", 5), ann.start(30, [bo]))
+    expect copied_from(ann.open())
+      .ends_with("\n\n1. Raise (bo, 5 min) Finished 2. Rota (bo, 5 min)\n")
+  })
+}
