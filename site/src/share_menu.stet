@@ -1,6 +1,7 @@
 // Takes an agenda or a record out of the app, for a mail, a chat or the table.
 import icons { Icon }
 import locale
+import unicode
 import widgets/menus
 import ../../src/meeting_view { MeetingView }
 import ./agenda_views { reason_for }
@@ -21,18 +22,22 @@ pub view ShareMenu(meeting: MeetingView) {
 fn as_text(meeting: MeetingView) -> Text {
   present = meeting.attendees.filter(it => it.is_present).map(it => it.person)
   var text = "{locale.date(meeting.timing.date, :full)} ({meeting.timing.length} min)\n"
-  text += "Present: {names_of(present)}\n\n"
+  text += one_line("Present: {names_of(present)}") + "\n"
   for slot in meeting.slots {
-    text += "{slot.place}. {slot.topic.title} ({name_of(slot.topic.owner)}, {slot.topic.minutes} min)\n"
+    topic = slot.topic
+    text += one_line("{slot.place}. {topic.title} ({name_of(topic.owner)}, {topic.minutes} min)")
     if slot.outcome is some(outcome) { text += "   {outcome_label(outcome)}\n" }
     for line in slot.note.lines() { text += "   {line}\n" }
   }
 
   if not meeting.left_out.is_empty() { text += "\nLeft out:\n" }
   for left in meeting.left_out {
-    text += "- {left.topic.title} ({reason_for(left)})\n"
+    text += one_line("- {left.topic.title} ({reason_for(left)})")
     for line in left.note.lines() { text += "   {line}\n" }
   }
 
   text
 }
+
+// A title or a name may have a line break in it, and what follows could then pass for an outcome.
+fn one_line(text: Str) -> Text { unicode.words(text).join(" ") + "\n" }
