@@ -103,6 +103,18 @@ test "a record isn't rewritten by later edits, or by people coming and going" wi
   })
 }
 
+test "a record shows the keyboard who was needed for an item" with test_tabs {
+  play(() => {
+    Cast { ann, bo, cy, .. } = festival()
+    (_, id) = (bo.add("Tents", 10, needs: [bo, cy]), ann.start(30, [bo, cy]))
+    ann.close()
+    tab = bo.open("/past/{id}")
+    tab.press_in("Tents", "tab")
+    wait(1s)
+    expect tab.texts(css("[role=tooltip]")) == ["Needs bo and cy"]
+  })
+}
+
 // ## A long history
 
 // A team with a meeting under way, whose 200 records hold about 6 MB of copies of one item.
