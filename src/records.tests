@@ -115,6 +115,22 @@ test "a record shows the keyboard who was needed for an item" with test_tabs {
   })
 }
 
+// The time bar is left out, since the list below it has the same titles.
+test "every tooltip on a team's screens is on something that takes the focus" with test_tabs {
+  play(() => {
+    Cast { ann, bo, cy, .. } = festival()
+    (tents, _) = (bo.add("Tents", 10, needs: [bo]), cy.add("Budget", 5, needs: [cy]))
+    (_, id) = (ann.add("Rota", 5), ann.start(30, [bo]))
+    ann.close()
+    _ = ann.start(30, [bo])
+    for path in ["", "/items", "/items/{tents}", "/past", "/past/{id}", "/members"] {
+      tab = ann.open(path)
+      expect tab.count(css("[data-tip]")) - tab.count(css(".time-bar [data-tip]"))
+        == tab.count(css(`a[data-tip], button[data-tip], [tabindex="0"][data-tip]`))
+    }
+  })
+}
+
 // ## A long history
 
 // A team with a meeting under way, whose 200 records hold about 6 MB of copies of one item.
