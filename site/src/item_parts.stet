@@ -32,7 +32,13 @@ pub view Faces(people: List<Teammate>, missing: List<Teammate>) {
     "Needs {names_of(people)}"
   }
 
-  <span class="faces" role="img" aria-label={@label} data-tip={if not people.is_empty() { @label }} tabindex={if not people.is_empty() { 0 }}>
+  <span
+    class="faces"
+    role="img"
+    aria-label={@label}
+    data-tip={if not people.is_empty() { @label }}
+    tabindex={if not people.is_empty() { 0 }}
+  >
     for person in people {
       <Avatar name={person.name} class.missing={missing.has(person)}/>
     }
