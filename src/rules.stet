@@ -71,6 +71,14 @@ fn is_keeper(user_id: Str, team: Team, item: Item) -> Bool {
     and (user_id == item.details.owner_id or user_id == item.author_id or user_id == team.chair_id)
 }
 
+// The rule above trusts `author_id`, so a change that could set it could let anyone edit the item.
+pub fn authors_are_true(before: State, after: State, user_id: Str) -> Bool {
+  after.items.all_changes(before.items, (_, old_row, new_row) => {
+    author_id = inside(new_row else return true).author_id
+    if old_row is some(was) { author_id == inside(was).author_id } else { author_id == user_id }
+  })
+}
+
 // ## Meetings
 
 pub fn only_chair_runs_meetings(before: State, after: State, user_id: Str) -> Bool {

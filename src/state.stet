@@ -133,6 +133,10 @@ pub State is saved_state.Stored {
     kept_outcomes = tx.keeps_rule("closing gives each item its recorded outcome", as_decided)
     proved require kept_outcomes
 
+    as_added = rules.authors_are_true(before, after, tx.user_id)
+    kept_authors = tx.keeps_rule("an item's author is whoever added it", as_added)
+    proved require kept_authors
+
     // These are about every item, so they're proved and never run.
     if not tx.skips_proof {
       proved require if integrity.is_sound(before) { integrity.is_sound(after) }

@@ -143,6 +143,14 @@ test "only its owner, its author or the chair can change an item, and nobody del
   expect not is_allowed("ann", db => db.items.put(("team", "tents"), Private("rivals", tents())))
 }
 
+test "an item's author is whoever added it, and never changes" {
+  (mine, theirs) = (Item { ..tents(), author_id: "ann" }, Item { ..tents(), author_id: "cy" })
+  expect is_allowed("ann", db => db.add_item("team", "more", mine))
+  expect not is_allowed(each("ann", "bo"), db => db.add_item("team", "more", theirs))
+  expect not is_allowed("ann", db => db.put_item("team", "tents", mine))
+  expect not is_allowed("bo", db => db.put_item("team", "tents", theirs))
+}
+
 fn planned() -> Meeting {
   Meeting { id: "monday", timing: Timing { date: march(1), length: 30 }, present_ids: ["ann"] }
 }
