@@ -3,6 +3,11 @@
 ## Open questions
 The brief is silent on these. Each says what the app does today.
 
+- **How much may one account store? Decide this before strangers can sign up.** There's no limit, and nothing is deleted. Each record copies every open item, so a script that closes meetings can add over 10 MB a second until nobody can save. One member can also add so many items that their team's meeting is too large to close, which takes about 8,000 of the longest. The alternative is a quota on teams, items and meetings, or joining by invitation only.
+- **Can someone leave the room once one of their items has an outcome?** The chair can't untick them, so their other items stay on the agenda without them, and take time from items that could be discussed. The alternative is to mark them as having left early, so that rule 2 asks only that people were present when an item was discussed.
+- **Is someone who leaves the team during a meeting still present?** Yes, until the chair unticks them, so a longer meeting can even gain items that need them. The alternative is to untick them at once, which depends on the question above.
+- **Should a started agenda follow an edit to a left-out item?** It doesn't until it's built again, as by "Update the agenda". So the screen and the record can say "Absent" of an item that no longer needs that person. The alternative is to build it at each edit, which would let a member push off the item being discussed.
+- **Should starting or closing use a length or date that's typed but not saved?** Neither does, so a chair who types 20 and presses "Start meeting" gets the saved length. The alternative is to save it first, or to refuse.
 - **Does discussing an item clear its count?** No. "Passed over most often" is read as a total, so a continuing item keeps its count, and the others overtake it as they are passed over in turn.
 - **Is an item passed over when someone it needs is away?** Yes, just as when there is no time for it.
 - **Is an item passed over if it's withdrawn during the meeting?** Yes, since it was open at the start (rule 4). That only matters if it's reopened.
@@ -38,9 +43,11 @@ The brief is silent on these. Each says what the app does today.
 - Once a meeting has started, new items wait for the next one, and those on its agenda can't be edited or withdrawn. Those that it left out can be, but it only sees that when its agenda is built again. One that has been withdrawn is then listed as left out for that reason.
 - If the chair changes who is present or the length during a meeting, or takes an outcome back, the items that have an outcome stay at the top, and the rest of the agenda is built again. A change that would push one of those off is refused.
 - If time runs out, the chair can close the meeting anyway. The items with no outcome are then left out as not reached, and count as passed over.
-- A canceled meeting leaves no record and counts nothing.
+- A canceled meeting leaves no record and counts nothing, and its notes are lost.
+- Closing or canceling is refused if the started agenda or an outcome has changed since the chair's screen showed it. A change to anything else, such as a note, doesn't stop it.
+- An item's form stays open whatever happens to the meeting. If the item can't be changed just then, saving it says why.
 - An item or a meeting takes from 1 to 480 minutes. A date may be in the past, and an item is overdue by the reader's own calendar.
-- When someone leaves, the items that name them stay as they are, and show that they have left. Whoever next edits one has to replace them. If a meeting is under way, they stay ticked until the chair unticks them.
+- When someone leaves, the items that name them stay as they are, and show that they have left. Whoever next edits one has to replace them. A planned meeting drops them, but has their tick again if they rejoin before it starts.
 - A new meeting has only the chair ticked, and can't start with nobody ticked.
 - The chair can't leave without handing over, and a team can't be deleted.
 - A reopened item keeps its count.
