@@ -157,6 +157,7 @@ pub fn rebuild(
   latest_by_id = Map.of(open_topics, topic => (topic.id, topic))
   var still_open = List<Topic>(), withdrawn = List<LeftOut>()
   for done, topic in waiting {
+    invariant every kept in still_open { open_topics.has(kept) }
     invariant every id: Text {
       times_in(still_open, id) + withdrawn.count(left => left.topic.id == id)
         == times_in(waiting[..done], id)
