@@ -112,6 +112,10 @@ pub fn Actor.close(self) {
   @client.send(Server.closing.close(@team_id, @seen_meeting()))
 }
 
+pub fn Actor.set_present(self, person: Actor, is_present: Bool) {
+  @client.send(Server.meetings.set_present(@team_id, @meeting().id, [person.id], is_present))
+}
+
 pub fn Actor.set_length(self, length: Minutes) {
   MeetingView { id, timing, .. } = @meeting()
   _ = @client.send(Server.meetings.set_timing(@team_id, id, Edit.of(timing, timing_of(length))))
@@ -122,4 +126,10 @@ pub fn Actor.outline(self) -> Text {
   shown = @meeting()
   left_out = shown.left_out.map(left => "{left.topic.title}:{left.reason.name}")
   "{shown.slots.map(slot => slot.topic.title).join(" ")} | {left_out.join(" ")}"
+}
+
+pub fn copied_from(tab: BrowserTab) -> Text {
+  tab.click("Share")
+  tab.click("Copy as text")
+  tab.copied() else never
 }

@@ -1,7 +1,7 @@
 import tasks
 import test_tabs { css }
 import server/scenarios { wait }
-import ./cast { Cast, festival, needing }
+import ./cast { Cast, copied_from, festival, needing }
 import ./items
 import ./main { play }
 
@@ -251,12 +251,6 @@ test "a copied record has the note on an item that wasn't reached" with test_tab
     expect copied_from(bo.open("/past/{id}"))
       .ends_with("- Tents (Not reached before the meeting closed)\n   Ask Di.\n")
   })
-}
-
-fn copied_from(tab: test_tabs.BrowserTab) -> Text {
-  tab.click("Share")
-  tab.click("Copy as text")
-  tab.copied() else never
 }
 
 test "the copy has each title, outcome, reason and note that the screen shows" with test_tabs {

@@ -1,0 +1,83 @@
+// Scenes in which someone goes before the meeting is over.
+import calls { Edit }
+import test_tabs { css }
+import server/scenarios { kill, start }
+import ./cast { Actor, Cast, copied_from, festival }
+import ./main { play }
+import ./running
+
+with scenarios
+
+data Midway { id: Text, tents: Text, budget: Text, posters: Text }
+
+// Tents is finished. Budget also needs Bo, and leaves no time for Posters.
+fn midway(ann: Actor, bo: Actor) -> Midway {
+  (tents, budget) = (ann.add("Tents", 10, needs: [bo]), ann.add("Budget", 10, needs: [bo]))
+  (posters, id) = (ann.add("Posters", 10), ann.start(20, [bo]))
+  ann.record(tents, :finished)
+  expect ann.outline() == "Tents Budget | Posters:no_time"
+  Midway { id, tents, budget, posters }
+}
+
+test "someone who leaves early is unticked, and the record and its copy say so" with test_tabs {
+  play(() => {
+    Cast { ann, bo, cy, .. } = festival()
+    Midway { id, tents, budget, posters } = midway(ann, bo)
+    tab = ann.open()
+    tab.click("bo is present")
+    expect ann.outline() == "Tents Posters | Budget:absence"
+    expect tab.texts(css(".reason, .attendee .badge")) == ["Absent: bo", "Left early"]
+    expect cy.open().texts(css(".attendee .badge")) == ["Left early", "Absent"]
+
+    ann.record(posters, :continuing)
+    ann.close()
+    if each(false, true) {
+      kill()
+      start([])
+    }
+
+    expect ann.item(tents).status is :finished
+    expect (ann.item(budget).passed_over, ann.item(posters).passed_over) == (1, 0)
+    record = cy.open("/past/{id}")
+    expect record.texts(css(".head-count, .who, .attendee .badge"))
+      == ["1 of 3", "ann", "bo Needed for 2 items", "Left early", "cy", "Absent"]
+
+    // Bo was there for Tents, so his face is only grayed beside Budget.
+    expect (record.count(css(".agenda .missing")), record.count(css(".left-out .missing")))
+      == (0, 1)
+    expect copied_from(record) == """
+      Monday, March 1, 2027 (20 min)
+      Present: ann
+      Left early: bo
+      Absent: cy
+
+      1. Tents (ann, 10 min)
+         Finished
+      2. Posters (ann, 10 min)
+         Continuing
+
+      Left out:
+      - Budget (Absent: bo)
+
+      """
+  })
+}
+
+test "an outcome can be changed after its people have left, until it's taken back" with test_tabs {
+  play(() => {
+    Cast { team_id, ann, bo, cy } = festival()
+    Midway { id, tents, .. } = midway(ann, bo)
+    ann.set_present(bo, false)
+    ann.record(tents, :continuing)
+    _ = ann.client.send(Server.running.set_note(team_id, id, tents, Edit.of("", "Ask Di.")))
+    expect cy.open().texts(css(".note, .outcome")) == ["Ask Di.", "Continuing"]
+
+    ann.record(tents, none)
+    expect ann.outline() == "Posters | Tents:absence Budget:absence"
+    expect cy.open().texts(css(".attendee .badge")) == ["Absent", "Absent"]
+    expect ann.record(tents, :finished) fails e and e.message == "That item isn't on the agenda."
+
+    ann.set_present(bo, true)
+    expect ann.outline() == "Tents Budget | Posters:no_time"
+  })
+}
