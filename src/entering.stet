@@ -59,6 +59,7 @@ pub fn timing_is_saved(
   )
 }
 
+// The chair can always untick anyone, and tick any member.
 pub fn ticks_are_saved(
   edit db: State,
   edit tx: Tx,
@@ -70,7 +71,11 @@ pub fn ticks_are_saved(
   claim result
 
   meetings.set_present(edit db, edit tx, team_id, id, person_ids, is_present) catch _ {
-    return proof_only(true)
+    return proof_only(
+      not is_chair(old db, tx.user_id, team_id)
+        or saved_meeting(old db, team_id)?.id != id
+        or (is_present and any person_id in person_ids { not is_member(old db, person_id, team_id) })
+    )
   }
 
   proof_only(
@@ -180,6 +185,10 @@ pub fn close_is_saved_once(
 
 spec fn is_chair(db: State, user_id: Str, team_id: Str) -> Bool {
   db.teams.row(team_id) is some(team) and team.chair_id == user_id
+}
+
+spec fn is_member(db: State, user_id: Str, team_id: Str) -> Bool {
+  db.teams.row(team_id) is some(team) and team.member_ids.has(user_id)
 }
 
 spec fn is_on_agenda(db: State, team_id: Str, id: Str, item_id: Str) -> Bool {

@@ -57,7 +57,7 @@ fn Model.arrange(edit self) -> Bool {
 
   @lines.retain(line => line.outcome is not none)
   var used = @lines.sum(line => Int(line.item.details.minutes))
-  if used > @length or not @lines.all(line => @has_people_for(line.item)) { return false }
+  if used > @length { return false }
 
   for item in waiting.sorted_by(item => (-item.count, item.details.due, item.at)) {
     var place = "on"
@@ -161,7 +161,7 @@ fn send(edit db: State, edit tx: Tx, edit ids: List<Text>, step: Step) {
 // ## Comparing them
 
 // There are few values, so that items often tie and fill a meeting exactly.
-fn random_step(edit rng: random.Rng, item_count: Int) -> Step {
+fn random_step(edit rng: random.Rng, model: Model) -> Step {
   people = festival.member_ids
   details = Details {
     title: "Item {rng.below(99)}",
@@ -172,8 +172,12 @@ fn random_step(edit rng: random.Rng, item_count: Int) -> Step {
     minutes: 5 + 5 * rng.below(3),
   }
 
-  if item_count < 4 { return :add(details) }
-  (at, length) = (rng.below(item_count), 5 + 5 * rng.below(8))
+  if model.items.size < 4 { return :add(details) }
+  (at, length) = (rng.below(model.items.size), 5 + 5 * rng.below(8))
+
+  // Most outcomes are aimed at the agenda, or else few would be accepted.
+  aims = [at] + model.lines.filter(line => line.place == "on").map(line => line.item.at)
+  aim = aims[rng.below(aims.size)]
   match rng.below(30) {
     0 => :add(details)
     1 | 2 => :change(at, details)
@@ -183,8 +187,8 @@ fn random_step(edit rng: random.Rng, item_count: Int) -> Step {
     10 | 11 => :set_length(length)
     12..=16 => :tick(people[rng.below(3)], rng.below(4) > 0)
     17..=19 => :start
-    20..=22 => :record(at, none)
-    23..=27 => :record(at, Outcome.all[rng.below(2)])
+    20..=22 => :record(aim, none)
+    23..=27 => :record(aim, Outcome.all[rng.below(2)])
     else => if rng.below(4) == 0 { :cancel } else { :close }
   }
 }
@@ -195,7 +199,7 @@ test "a team's meetings agree with a plain model" (seed: u32) {
   var tx = saved_state.fake_tx("ann", Moment.epoch())
   db.teams.insert("team", festival)
   for _ in 0..200 {
-    step = random_step(edit rng, ids.size)
+    step = random_step(edit rng, model)
     var draft = copy db
     model = model.after(step) else {
       expect send(edit draft, edit tx, edit ids, step) fails _
