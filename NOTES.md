@@ -4,8 +4,7 @@
 The brief is silent on these. Each says what the app does today.
 
 - **How much may one account store? Decide this before strangers can sign up.** There's no limit, and nothing is deleted. Each record copies every open item, so a script that closes meetings can add over 10 MB a second until nobody can save. One member can also add so many items that their team's meeting is too large to close, which takes about 8,000 of the longest. The alternative is a quota on teams, items and meetings, or joining by invitation only.
-- **Can someone leave the room once one of their items has an outcome?** The chair can't untick them, so their other items stay on the agenda without them, and take time from items that could be discussed. The alternative is to mark them as having left early, so that rule 2 asks only that people were present when an item was discussed.
-- **Is someone who leaves the team during a meeting still present?** Yes, until the chair unticks them, so a longer meeting can even gain items that need them. The alternative is to untick them at once, which depends on the question above.
+- **Is someone who leaves the team during a meeting still present?** Yes, until the chair unticks them, so a longer meeting can even gain items that need them. The alternative is to untick them at once.
 - **Should a started agenda follow an edit to a left-out item?** It doesn't until it's built again, as by "Update the agenda". So the screen and the record can say "Absent" of an item that no longer needs that person. The alternative is to build it at each edit, which would let a member push off the item being discussed.
 - **Should starting or closing use a length or date that's typed but not saved?** Neither does, so a chair who types 20 and presses "Start meeting" gets the saved length. The alternative is to save it first, or to refuse.
 - **Does discussing an item clear its count?** No. "Passed over most often" is read as a total, so a continuing item keeps its count, and the others overtake it as they are passed over in turn.
@@ -26,7 +25,7 @@ The brief is silent on these. Each says what the app does today.
 
 ## Rules that always hold
 1. An agenda never takes longer than its meeting.
-2. An agenda never has an item unless everyone it needs is present.
+2. An item with no outcome is on an agenda, and can be given an outcome, only while everyone it needs is ticked.
 3. An agenda starts with the items that were passed over most often. Only what has already been discussed can stay ahead of them.
 4. Every item that is open when a meeting starts is either on the agenda or listed as left out, with the true reason.
 5. Only the chair can plan, run or close a meeting.
@@ -41,7 +40,9 @@ The brief is silent on these. Each says what the app does today.
 - Among items that were passed over equally often, the one that is due first goes first, and then the oldest.
 - A team has one meeting open at a time. Until it starts, its agenda follows every change to the items.
 - Once a meeting has started, new items wait for the next one, and those on its agenda can't be edited or withdrawn. Those that it left out can be, but it only sees that when its agenda is built again. One that has been withdrawn is then listed as left out for that reason.
-- If the chair changes who is present or the length during a meeting, or takes an outcome back, the items that have an outcome stay at the top, and the rest of the agenda is built again. A change that would push one of those off is refused.
+- If the chair changes who is present or the length during a meeting, or takes an outcome back, the items that have an outcome stay at the top, and the rest of the agenda is built again. A length that's too short for those is refused.
+- The chair can untick anyone during a meeting. An item of theirs that has an outcome stays, and its outcome and note can still be changed. If the outcome is taken back, it's left out for the absence.
+- Someone who isn't ticked, but is needed by an item with an outcome, shows as "Left early" on the meeting's screen, in its record and in the copied text. Any other unticked member is absent. Only those who are ticked count in the number present.
 - If time runs out, the chair can close the meeting anyway. The items with no outcome are then left out as not reached, and count as passed over.
 - A canceled meeting leaves no record and counts nothing, and its notes are lost.
 - Closing or canceling is refused if the started agenda or an outcome has changed since the chair's screen showed it. A change to anything else, such as a note, doesn't stop it.

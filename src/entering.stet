@@ -74,7 +74,8 @@ pub fn ticks_are_saved(
     return proof_only(
       not is_chair(old db, tx.user_id, team_id)
         or saved_meeting(old db, team_id)?.id != id
-        or (is_present and any person_id in person_ids { not is_member(old db, person_id, team_id) })
+        or (is_present
+          and any person_id in person_ids { not is_member(old db, person_id, team_id) })
     )
   }
 

@@ -23,7 +23,7 @@ pub data Meeting {
   notes: Map<Text, Notes> = Map(),       // by item
 }
   where total_minutes(agenda.topics) <= timing.length
-    and agenda.topics.all(topic => topic.has_its_people(present_ids))
+    and agenda.topics.all(topic => outcomes.has(topic.id) or topic.has_its_people(present_ids))
 
 // A meeting that has been closed.
 pub data Record { meeting: Meeting, chair_id: Text, absent_ids: List<Text> }
@@ -53,12 +53,17 @@ pub fn Meeting.absent_among(self, ids: [Text]) -> List<Text> {
   ids.filter(id => not @present_ids.has(id))
 }
 
-fn Meeting.discussed(self) -> List<Topic> {
-  @agenda.topics.filter(topic => @outcomes.has(topic.id))
+// Those who aren't ticked, but were needed for an item that has an outcome.
+pub fn Meeting.early_leaver_ids(self) -> List<Text> {
+  @absent_among(Set.of(@discussed(@outcomes).flat_map(topic => topic.needed_ids)).keys())
 }
 
-fn Meeting.undiscussed(self) -> List<Topic> {
-  @agenda.topics.filter(topic => not @outcomes.has(topic.id))
+fn Meeting.discussed(self, outcomes: Map<Text, Outcome>) -> List<Topic> {
+  @agenda.topics.filter(topic => outcomes.has(topic.id))
+}
+
+fn Meeting.undiscussed(self, outcomes: Map<Text, Outcome>) -> List<Topic> {
+  @agenda.topics.filter(topic => not outcomes.has(topic.id))
 }
 
 // Someone may have been ticked and then have left the team, so only members count as present.
@@ -88,27 +93,26 @@ pub fn Meeting.started(self, now: Moment) -> Meeting {
   Meeting { ..self, started_at: now }
 }
 
-// The meeting with another length, or other people. What has been discussed stays at the top, and
-// the rest is built again from the items that the meeting started with.
+// The meeting with another length, other people or fewer outcomes. What has been discussed stays at
+// the top, and the rest is built again from the items that the meeting started with.
 pub fn Meeting.rearranged(
   self,
   timing: Timing,
   present_ids: [Text],
+  outcomes: Map<Text, Outcome>,
   open_topics: [Topic],
 ) -> Meeting {
-  spec decided = @agenda.topics.filter(topic => @outcomes.has(topic.id))
-  claim succeeds
-    == (total_minutes(decided) <= timing.length
-      and decided.all(topic => topic.has_its_people(present_ids)))
+  spec decided = @agenda.topics.filter(topic => outcomes.has(topic.id))
+  claim succeeds == (total_minutes(decided) <= timing.length)
   claim if succeeds {
-    identical(result, Meeting { ..self, timing, present_ids, agenda: result.agenda })
+    identical(result, Meeting { ..self, timing, present_ids, outcomes, agenda: result.agenda })
   }
 
   claim if succeeds { result.agenda.topics[..decided.size] == decided }
   claim if succeeds { result.lists_same_items(self) }
   claim if succeeds { result.is_in_order() }
   claim if succeeds { result.gives_true_reasons() }
-  claim if succeeds and @has_no_stray_outcome() { result.has_no_stray_outcome() }
+  claim if succeeds and @has_items_for(outcomes) { result.has_items_for(outcomes) }
 
   // Each copy is an old one or comes from `open_topics`. An item that's not there was withdrawn.
   claim if succeeds {
@@ -127,22 +131,18 @@ pub fn Meeting.rearranged(
     }
   }
 
-  discussed = @discussed()
+  discussed = @discussed(outcomes)
   spent = total_minutes(discussed)
   if spent > timing.length {
     fail calls.invalid("The items that have an outcome already take {spent} minutes.")
   }
 
-  if discussed.first_where(topic => not topic.has_its_people(present_ids)) is some(topic) {
-    fail calls.invalid("They were needed for “{topic.title}”, which already has an outcome.")
-  }
-
-  waiting = @undiscussed() + @agenda.left_out.map(left => left.topic)
+  waiting = @undiscussed(outcomes) + @agenda.left_out.map(left => left.topic)
   rest = agenda.rebuild(waiting, open_topics, present_ids, timing.length - spent)
 
   // Each item is either discussed or waiting.
   prove every id: Text {
-    agenda.times_in(discussed, id) + agenda.times_in(@undiscussed(), id)
+    agenda.times_in(discussed, id) + agenda.times_in(@undiscussed(outcomes), id)
       == agenda.times_in(@agenda.topics, id)
   }
 
@@ -151,9 +151,9 @@ pub fn Meeting.rearranged(
   }
 
   // What crowds an item out of the rest also crowds it out of the whole.
-  prove every left in rest.left_out { minutes_ahead_of(left.topic, discussed, @outcomes) == spent }
+  prove every left in rest.left_out { minutes_ahead_of(left.topic, discussed, outcomes) == spent }
   prove every left in rest.left_out {
-    minutes_ahead_of(left.topic, rest.topics, @outcomes)
+    minutes_ahead_of(left.topic, rest.topics, outcomes)
       >= agenda.minutes_ahead(rest.topics, left.topic.passed_over)
   }
 
@@ -161,6 +161,7 @@ pub fn Meeting.rearranged(
     ..self,
     timing,
     present_ids,
+    outcomes,
     agenda: Agenda { ..rest, topics: discussed + rest.topics },
   }
 }
@@ -178,17 +179,15 @@ pub fn Meeting.with_outcome(self, item_id: Str, outcome: Outcome) -> Meeting {
   Meeting { ..self, outcomes }
 }
 
-pub fn Meeting.without_outcome(self, item_id: Str) -> Meeting {
-  claim not result.outcomes.has(item_id)
-  claim every id: Text {
-    id == item_id or result.outcomes.get(id) == @outcomes.get(id)
-  }
+pub fn Meeting.outcomes_without(self, item_id: Str) -> Map<Text, Outcome> {
+  claim not result.has(item_id)
+  claim every id: Text { id == item_id or result.get(id) == @outcomes.get(id) }
 
-  claim if @has_no_stray_outcome() { result.has_no_stray_outcome() }
+  claim if @has_items_for(@outcomes) { @has_items_for(result) }
 
   var outcomes = @outcomes
   _ = outcomes.swap_remove(item_id)
-  Meeting { ..self, outcomes }
+  outcomes
 }
 
 // The meeting as its record has it, in which an item with no outcome was left out.
@@ -201,6 +200,7 @@ pub fn Meeting.ended(self) -> Meeting {
   spec not_reached = skipped.map(topic => LeftOut { topic, reason: :not_reached })
   claim identical(result.agenda.left_out, not_reached + @agenda.left_out)
 
-  left_out = @undiscussed().map(topic => LeftOut { topic, reason: :not_reached }) + @agenda.left_out
-  Meeting { ..self, agenda: Agenda { topics: @discussed(), left_out } }
+  left_out =
+    @undiscussed(@outcomes).map(topic => LeftOut { topic, reason: :not_reached }) + @agenda.left_out
+  Meeting { ..self, agenda: Agenda { topics: @discussed(@outcomes), left_out } }
 }

@@ -71,6 +71,16 @@ fn Model.arrange(edit self) -> Bool {
   true
 }
 
+fn Model.attendance(self, person: Text) -> Text {
+  if @present.has(person) { return "present" }
+  discussed = @lines.filter(line => line.outcome is not none)
+  if discussed.any(line => line.item.details.needed_ids.has(person)) {
+    "left_early"
+  } else {
+    "absent"
+  }
+}
+
 fn Model.is_on_started_agenda(self, at: Int) -> Bool {
   @stage is :started and @lines.any(line => line.item.at == at and line.place == "on")
 }
@@ -219,6 +229,8 @@ test "a team's meetings agree with a plain model" (seed: u32) {
 
     expect (current(db) is none) == (model.stage is :idle)
     shown = current(db) else continue
+    expect shown.attendees.map(it => "{it.person.id} {it.attendance.name}").sorted()
+      == festival.member_ids.map(person => "{person} {model.attendance(person)}")
     on_agenda = model.lines.filter(line => line.place == "on")
     left_out = model.lines.filter(line => line.place != "on")
     expect shown.slots.map(slot => (slot.topic.id, slot.outcome))

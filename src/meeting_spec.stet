@@ -3,16 +3,16 @@ part of meeting
 
 // What's true of a meeting for as long as it's open.
 pub spec fn Meeting.is_consistent(self) -> Bool {
-  @lists_items_once() and @has_no_stray_outcome() and @is_in_order() and @gives_true_reasons()
+  @lists_items_once() and @has_items_for(@outcomes) and @is_in_order() and @gives_true_reasons()
 }
 
 pub spec fn Meeting.lists_items_once(self) -> Bool {
   every id: Text { @agenda.times_listed(id) <= Int(@started_at is not none) }
 }
 
-pub spec fn Meeting.has_no_stray_outcome(self) -> Bool {
+pub spec fn Meeting.has_items_for(self, outcomes: Map<Text, Outcome>) -> Bool {
   every id: Text {
-    if @outcomes.has(id) {
+    if outcomes.has(id) {
       any topic in @agenda.topics { topic.id == id }
     }
   }

@@ -22,8 +22,10 @@ pub data TopicView {
 pub data Slot { topic: TopicView, place: Int, start: Int, outcome: Outcome?, note: Notes }
 pub data LeftOutView { topic: TopicView, reason: Reason, note: Notes }
 
+pub type Attendance = present | left_early | absent
+
 // `needed_for` counts the items that need them, whether or not those are on the agenda.
-pub data Attendee { person: Teammate, is_present: Bool, needed_for: Int }
+pub data Attendee { person: Teammate, attendance: Attendance, needed_for: Int }
 
 pub data MeetingView {
   id: Text,
@@ -77,7 +79,7 @@ fn shown(db: State, viewer: Member, saved: Meeting, absent_ids: [Text]) -> Meeti
     timing: saved.timing,
     started_at: saved.started_at,
     progress: saved.progress(),
-    attendees: attendees(saved, roster.teammates(db, viewer, saved.present_ids + absent_ids)),
+    attendees: attendees(db, viewer, saved, absent_ids),
     slots: List.filled_by(topics.size, i => Slot {
       topic: topic_view(db, viewer, saved, topics[i]),
       place: i + 1,
@@ -94,15 +96,24 @@ fn shown(db: State, viewer: Member, saved: Meeting, absent_ids: [Text]) -> Meeti
   }
 }
 
-fn attendees(saved: Meeting, people: [Teammate]) -> List<Attendee> {
+fn attendees(db: State, viewer: Member, saved: Meeting, absent_ids: [Text]) -> List<Attendee> {
   var needed_for = Map<Text, Int>()
   for topic in saved.agenda.candidates() {
     for id in topic.needed_ids { needed_for.get_or_insert(id, 0) += 1 }
   }
 
-  people.map(person => Attendee {
+  // Someone who left early is listed even if they have also left the team.
+  early_ids = saved.early_leaver_ids()
+  ids = saved.present_ids + absent_ids + early_ids.filter(id => not absent_ids.has(id))
+  roster.teammates(db, viewer, ids).map(person => Attendee {
     person,
-    is_present: saved.present_ids.has(person.id),
+    attendance: if saved.present_ids.has(person.id) {
+      :present
+    } else if early_ids.has(person.id) {
+      :left_early
+    } else {
+      :absent
+    },
     needed_for: needed_for.get(person.id) else 0,
   })
 }

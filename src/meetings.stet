@@ -5,7 +5,7 @@ import server/backend { Tx, User }
 import ./access { Member }
 import ./agenda { Topic }
 import ./integrity
-import ./meeting { Meeting, Timing }
+import ./meeting { Meeting, Outcome, Timing }
 import ./meeting_view { MeetingView }
 import ./roster
 import ./state { State }
@@ -61,7 +61,7 @@ export mutation set_timing(
   chair = access.chair(db, tx, team_id)
   saved = access.meeting(db, chair, id)
   timing = change.over(saved.timing)
-  db.put_meeting(team_id, rebuilt(db, chair, saved, timing, saved.present_ids))
+  db.put_meeting(team_id, rebuilt(db, chair, saved, timing, saved.present_ids, saved.outcomes))
   timing
 }
 
@@ -76,7 +76,7 @@ export mutation set_present(
   chair = access.chair(db, tx, team_id)
   saved = access.meeting(db, chair, id)
   present_ids = ticked(chair.team, saved.present_ids, person_ids, is_present)
-  db.put_meeting(team_id, rebuilt(db, chair, saved, saved.timing, present_ids))
+  db.put_meeting(team_id, rebuilt(db, chair, saved, saved.timing, present_ids, saved.outcomes))
 }
 
 // Who is present once `person_ids` have been ticked or unticked.
@@ -105,8 +105,9 @@ pub fn rebuilt(
   saved: Meeting,
   timing: Timing,
   present_ids: [Text],
+  outcomes: Map<Text, Outcome>,
 ) -> Meeting {
-  claim if succeeds and saved.lists_items_once() and saved.has_no_stray_outcome() {
+  claim if succeeds and saved.lists_items_once() and saved.has_items_for(outcomes) {
     result.is_consistent()
   }
 
@@ -115,5 +116,5 @@ pub fn rebuilt(
       and integrity.agrees_with_items(db.items, chair.team_id, result.agenda)
   }
 
-  saved.rearranged(timing, present_ids, open_topics(db, chair))
+  saved.rearranged(timing, present_ids, outcomes, open_topics(db, chair))
 }

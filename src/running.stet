@@ -33,10 +33,8 @@ export mutation set_outcome(
     db.put_meeting(team_id, saved.with_outcome(item_id, chosen))
   } else if saved.outcomes.has(item_id) {
     // The item may have kept its place only because it was discussed.
-    db.put_meeting(
-      team_id,
-      rebuilt(db, chair, saved.without_outcome(item_id), saved.timing, saved.present_ids),
-    )
+    outcomes = saved.outcomes_without(item_id)
+    db.put_meeting(team_id, rebuilt(db, chair, saved, saved.timing, saved.present_ids, outcomes))
   }
 }
 

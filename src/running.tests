@@ -109,13 +109,12 @@ test "an item that's withdrawn and reopened during a meeting isn't lost from it"
   })
 }
 
-test "an item that has an outcome can't lose its people or its time" {
+test "an item that has an outcome can't lose its time" {
   play(() => {
     Cast { team_id, ann, bo, .. } = festival()
     tents = bo.add("Tents", 20, needs: [bo])
     unticking = Server.meetings.set_present(team_id, ann.start(30, [bo]), [bo.id], false)
     ann.record(tents, :continuing)
-    expect ann.client.send(unticking) fails e and e.message.contains("“Tents”")
     expect ann.set_length(19) fails e and e.message.contains("20 minutes")
     ann.set_length(20)
 
@@ -229,6 +228,7 @@ test "anyone can copy the agenda as text" with test_tabs {
     expect tab.copied() == """
       Monday, March 1, 2027 (30 min)
       Present: ann and bo
+      Absent: cy
 
       1. Tents (bo, 20 min)
          Finished

@@ -38,7 +38,7 @@ view SlotRow(meeting: MeetingView, slot: Slot, may_record: Bool) {
   <li class.discussed={is_faded(meeting, slot)}>
     <span class="place">{slot.place}</span>
     <div class="topic"><TopicHeading meeting={meeting} topic={slot.topic}/></div>
-    <Faces people={slot.topic.needed} missing={slot.topic.missing}/>
+    <Faces people={slot.topic.needed}/>
     <p class="length">"{slot.topic.minutes} min "<small>{time_span(slot)}</small></p>
     <Note text={slot.note}/>
     if may_record {

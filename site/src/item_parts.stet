@@ -25,7 +25,7 @@ pub view DueDate(due: time.Date, is_open: Bool) {
 }
 
 // The people that an item needs.
-pub view Faces(people: List<Teammate>, missing: List<Teammate>) {
+pub view Faces(people: List<Teammate>, missing: List<Teammate> = []) {
   live label = if people.is_empty() {
     "Needs nobody in particular"
   } else {

@@ -2,7 +2,7 @@
 import avatar { Avatar }
 import editing { Draft }
 import ../../src/meeting { Timing }
-import ../../src/meeting_view { Attendee, MeetingView }
+import ../../src/meeting_view { Attendance, Attendee, MeetingView }
 import ../../src/meetings
 import ./item_parts { name_of }
 import ./layout { Field }
@@ -45,27 +45,35 @@ view TimingFields(edit draft: Draft<Timing>) {
   <Field label="Length in minutes" type="number" value={edit @draft.length} required/>
 }
 
+pub table attendance_label(attendance: Attendance) -> Str {
+  :present    => "Present"
+  :left_early => "Left early"
+  :absent     => "Absent"
+}
+
 pub view AttendanceCard(shown: MeetingView, may_tick: Bool) {
-  live absent_ids = shown.attendees.filter(it => not it.is_present).map(it => it.person.id)
+  live away = shown.attendees.filter(it => it.attendance is not :present)
+  live tickable_ids = @away.filter(it => not it.person.has_left).map(it => it.person.id)
 
   <div class="card stack attendance">
     <div class="row">
       <h2>"In the room"</h2>
       <p class="end muted head-count">
-        <strong>{shown.attendees.size - @absent_ids.size}</strong>" of {shown.attendees.size}"
+        <strong>{shown.attendees.size - @away.size}</strong>" of {shown.attendees.size}"
       </p>
     </div>
     <ul>
       for attendee in shown.attendees key attendee.person.id {
-        <li class.away={not attendee.is_present}>
+        <li class.away={attendee.attendance is not :present}>
           if may_tick {
             <label class="attendee">
               <PresentBox shown={shown} attendee={attendee}/><AttendeeName attendee={attendee}/>
+              if attendee.attendance is :left_early { <AttendanceBadge attendee={attendee}/> }
             </label>
           } else {
             <div class="attendee">
               <AttendeeName attendee={attendee}/>
-              if not attendee.is_present { <span class="badge">"Absent"</span> }
+              if attendee.attendance is not :present { <AttendanceBadge attendee={attendee}/> }
             </div>
           }
         </li>
@@ -73,8 +81,8 @@ pub view AttendanceCard(shown: MeetingView, may_tick: Bool) {
     </ul>
     if may_tick {
       <button
-        disabled={@absent_ids.is_empty()}
-        on.click={Server.meetings.set_present(shown.team_id, shown.id, @absent_ids, true)}
+        disabled={@tickable_ids.is_empty()}
+        on.click={Server.meetings.set_present(shown.team_id, shown.id, @tickable_ids, true)}
       >
         "Tick everyone"
       </button>
@@ -90,7 +98,7 @@ view PresentBox(shown: MeetingView, attendee: Attendee) {
   <input
     type="checkbox"
     aria-label="{attendee.person.name} is present"
-    checked={@unsaved.last()?.args.is_present else attendee.is_present}
+    checked={@unsaved.last()?.args.is_present else (attendee.attendance is :present)}
     on.change={Server.meetings.set_present(shown.team_id, shown.id, [@id], checked)}
   />
 }
@@ -103,4 +111,8 @@ view AttendeeName(attendee: Attendee) {
       " " <small>"Needed for {attendee.needed_for.with_noun("item", "items")}"</small>
     }
   </span>
+}
+
+view AttendanceBadge(attendee: Attendee) {
+  <span class="badge">{attendance_label(attendee.attendance)}</span>
 }

@@ -3,10 +3,11 @@ import icons { Icon }
 import locale
 import unicode
 import widgets/menus
-import ../../src/meeting_view { MeetingView }
+import ../../src/meeting_view { Attendance, MeetingView }
 import ./agenda_views { reason_for }
 import ./copying { copy_to_clipboard }
 import ./item_parts { name_of, names_of }
+import ./meeting_setup { attendance_label }
 import ./outcome_controls { outcome_label }
 
 pub view ShareMenu(meeting: MeetingView) {
@@ -20,9 +21,15 @@ pub view ShareMenu(meeting: MeetingView) {
 }
 
 fn as_text(meeting: MeetingView) -> Text {
-  present = meeting.attendees.filter(it => it.is_present).map(it => it.person)
   var text = "{locale.date(meeting.timing.date, :full)} ({meeting.timing.length} min)\n"
-  text += one_line("Present: {names_of(present)}") + "\n"
+  for attendance in Attendance.all {
+    people = meeting.attendees.filter(it => it.attendance == attendance).map(it => it.person)
+    if attendance is :present or not people.is_empty() {
+      text += one_line("{attendance_label(attendance)}: {names_of(people)}")
+    }
+  }
+
+  text += "\n"
   for slot in meeting.slots {
     topic = slot.topic
     text += one_line("{slot.place}. {topic.title} ({name_of(topic.owner)}, {topic.minutes} min)")
