@@ -1,9 +1,10 @@
 // Scenes in which someone goes before the meeting is over.
 import calls { Edit }
 import test_tabs { css }
-import server/scenarios { kill, start }
+import server/scenarios { becomes_true, kill, start }
 import ./cast { Actor, Cast, copied_from, festival }
 import ./main { play }
+import ./roster
 import ./running
 
 with scenarios
@@ -79,5 +80,35 @@ test "an outcome can be changed after its people have left, until it's taken bac
 
     ann.set_present(bo, true)
     expect ann.outline() == "Tents Budget | Posters:no_time"
+  })
+}
+
+// ## Out of the team
+
+test "someone who leaves the team during a meeting is unticked at once" with test_tabs {
+  play(() => {
+    Cast { team_id, ann, bo, cy } = festival()
+    (id, tab) = (midway(ann, bo).id, ann.open())
+    bo.client.send(Server.roster.leave(team_id))
+    expect ann.outline() == "Tents Posters | Budget:absence"
+    expect becomes_true(5s, () => tab.is_visible("Left early"))
+    expect ann.set_present(bo, true) fails e and e.message == "That person isn't in the team."
+
+    tab.click("Tick everyone")
+    expect tab.is_checked("cy is present") and not tab.is_checked("bo is present")
+    expect tab.is_disabled("Tick everyone")
+    ann.close()
+    expect copied_from(cy.open("/past/{id}"))
+      .contains("\nPresent: ann and cy\nLeft early: bo (left the team)\n\n")
+  })
+}
+
+test "a longer meeting gains no item that needs someone who has been removed" {
+  play(() => {
+    Cast { team_id, ann, bo, .. } = festival()
+    _ = (ann.add("Tents", 20), ann.add("Budget", 10, needs: [bo]), ann.start(20, [bo]))
+    ann.client.send(Server.roster.remove(team_id, bo.id))
+    ann.set_length(30)
+    expect ann.outline() == "Tents | Budget:absence"
   })
 }
