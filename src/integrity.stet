@@ -15,7 +15,20 @@ pub spec fn is_sound(db: State) -> Bool {
   }
 }
 
-pub proof fn new_server_is_sound() { claim is_sound(State {}) }
+// With the `where` on Meeting, an item with no outcome therefore needs only members.
+pub spec fn has_only_members_in_rooms(db: State) -> Bool {
+  every team_id: Text {
+    if saved_meeting(db, team_id) is some(meeting) and meeting.started_at is not none {
+      db.teams.row(team_id) is some(team)
+        and every id in meeting.present_ids { team.member_ids.has(id) }
+    }
+  }
+}
+
+pub proof fn new_server_is_sound() {
+  claim is_sound(State {})
+  claim has_only_members_in_rooms(State {})
+}
 
 // An item that's left out may have been edited or withdrawn since the agenda was built.
 pub spec fn agrees_with_items(items: Items, team_id: Str, built: Agenda) -> Bool {

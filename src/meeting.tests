@@ -10,8 +10,10 @@ import ./item { Details, Status }
 import ./items { ItemState }
 import ./meeting_view { MeetingView }
 import ./meetings
+import ./requests
+import ./roster
 import ./running
-import ./state { State, festival }
+import ./state { JoinRequest, State, festival }
 
 // An item is named by its position, oldest first.
 type Step =
@@ -26,6 +28,9 @@ type Step =
   | record(Int, Outcome?)
   | cancel
   | close
+  | leave(Text)
+  | remove(Text)
+  | let_in(Text)
 
 // ## The model
 
@@ -36,6 +41,7 @@ data Line { item: ModelItem, place: Text, outcome: Outcome? = none }
 type Stage = idle | planned | started
 
 data Model {
+  members: List<Text>,
   items: List<ModelItem> = [],
   stage: Stage = :idle,
   length: Int = 0,
@@ -43,8 +49,10 @@ data Model {
   lines: List<Line> = [],
 }
 
+fn Model.is_there(self, person: Text) -> Bool { @present.has(person) and @members.has(person) }
+
 fn Model.has_people_for(self, item: ModelItem) -> Bool {
-  item.details.needed_ids.all(id => @present.has(id))
+  item.details.needed_ids.all(id => @is_there(id))
 }
 
 // Returns false if what has been discussed no longer fits.
@@ -71,31 +79,37 @@ fn Model.arrange(edit self) -> Bool {
   true
 }
 
-fn Model.attendance(self, person: Text) -> Text {
-  if @present.has(person) { return "present" }
+// This is none if they aren't listed.
+fn Model.attendance(self, person: Text) -> Text? {
+  if @is_there(person) { return "present" }
   discussed = @lines.filter(line => line.outcome is not none)
-  if discussed.any(line => line.item.details.needed_ids.has(person)) {
-    "left_early"
-  } else {
-    "absent"
-  }
+  if discussed.any(line => line.item.details.needed_ids.has(person)) { return "left_early" }
+  if @members.has(person) { "absent" } else { none }
 }
 
 fn Model.is_on_started_agenda(self, at: Int) -> Bool {
   @stage is :started and @lines.any(line => line.item.at == at and line.place == "on")
 }
 
+fn Model.has_members_for(self, details: Details) -> Bool {
+  @members.has(details.owner_id) and details.needed_ids.all(id => @members.has(id))
+}
+
 fn Model.allows(self, step: Step) -> Bool {
   match step {
-    :add(_) => true
-    :change(at, _) => not @is_on_started_agenda(at) and @items[at].status is :open
+    :add(details) => @has_members_for(details)
+    :change(at, details) =>
+      not @is_on_started_agenda(at) and @items[at].status is :open and @has_members_for(details)
     :withdraw(at) => not @is_on_started_agenda(at) and @items[at].status is not :finished
     :reopen(at) => not @is_on_started_agenda(at)
     :plan(_) => @stage is :idle
-    :set_length(_) | :tick(_, _) | :cancel => @stage is not :idle
+    :tick(person, true) => @stage is not :idle and @members.has(person)
+    :set_length(_) | :tick(_, false) | :cancel => @stage is not :idle
     :start => @stage is :started or (@stage is :planned and not @present.is_empty())
     :record(at, _) => @is_on_started_agenda(at)
     :close => @stage is :started
+    :remove(_) | :let_in(_) => true
+    :leave(person) => @members.has(person)
   }
 }
 
@@ -108,19 +122,34 @@ fn Model.after(self, step: Step) -> Model? {
     :change(at, details) => next.items[at].details = details
     :withdraw(at) => next.items[at].status = :withdrawn
     :reopen(at) => next.items[at].status = :open
-    :plan(length) => next = Model { items: @items, stage: :planned, length, present: ["ann"] }
+    :plan(length) => next = Model {
+      members: @members,
+      items: @items,
+      stage: :planned,
+      length,
+      present: ["ann"],
+    }
     :set_length(length) => next.length = length
     :tick(person, true) => next.present.push(person)
     :tick(person, false) => next.present.retain(other => other != person)
-    :start => next.stage = :started
+    :start => {
+      next.stage = :started
+      next.present.retain(person => @members.has(person))
+    }
+    :leave(person) | :remove(person) => {
+      next.members.retain(other => other != person)
+      builds_again = @stage is :started and @present.has(person)
+      if builds_again { next.present.retain(other => other != person) }
+    }
+    :let_in(person) => next.members.push(person)
     :record(at, outcome) => for edit line in next.lines {
       if line.item.at != at { continue }
       builds_again = outcome is none and line.outcome is not none
       line.outcome = outcome
     }
-    :cancel => next = Model { items: @items }
+    :cancel => next = Model { members: @members, items: @items }
     :close => {
-      next = Model { items: @items }
+      next = Model { members: @members, items: @items }
       for line in @lines {
         if line.outcome is none { next.items[line.item.at].count += 1 }
         if line.outcome is some(:finished) { next.items[line.item.at].status = :finished }
@@ -134,10 +163,10 @@ fn Model.after(self, step: Step) -> Model? {
 
 // ## The real thing
 
-fn current(db: State) -> MeetingView? { meetings.current(backend.fake_user("bo"), db, "team") }
+fn current(db: State) -> MeetingView? { meetings.current(backend.fake_user("ann"), db, "team") }
 
 fn state_of(db: State, id: Text) -> ItemState {
-  item = items.one(backend.fake_user("bo"), db, "team", id)
+  item = items.one(backend.fake_user("ann"), db, "team", id)
   ItemState { id, details: item.details, status: item.status }
 }
 
@@ -165,6 +194,9 @@ fn send(edit db: State, edit tx: Tx, edit ids: List<Text>, step: Step) {
     :record(at, outcome) => running.set_outcome(edit db, edit tx, "team", id, ids[at], outcome)
     :cancel => running.cancel(edit db, edit tx, "team", Seen.of(progress))
     :close => closing.close(edit db, edit tx, "team", Seen.of(progress))
+    :leave(_) => roster.leave(edit db, edit tx, "team")
+    :remove(person) => roster.remove(edit db, edit tx, "team", person)
+    :let_in(person) => requests.let_in(edit db, edit tx, "team", person)
   }
 }
 
@@ -187,8 +219,8 @@ fn random_step(edit rng: random.Rng, model: Model) -> Step {
 
   // Most outcomes are aimed at the agenda, or else few would be accepted.
   aims = [at] + model.lines.filter(line => line.place == "on").map(line => line.item.at)
-  aim = aims[rng.below(aims.size)]
-  match rng.below(30) {
+  (aim, not_chair) = (aims[rng.below(aims.size)], people[1 + rng.below(2)])
+  match rng.below(35) {
     0 => :add(details)
     1 | 2 => :change(at, details)
     3 | 4 => :withdraw(at)
@@ -199,18 +231,25 @@ fn random_step(edit rng: random.Rng, model: Model) -> Step {
     17..=19 => :start
     20..=22 => :record(aim, none)
     23..=27 => :record(aim, Outcome.all[rng.below(2)])
+    28 => if rng.below(2) == 0 { :leave(not_chair) } else { :remove(not_chair) }
+    29..=32 => :let_in(not_chair)
     else => if rng.below(4) == 0 { :cancel } else { :close }
   }
 }
 
 test "a team's meetings agree with a plain model" (seed: u32) {
   set_time_limit(2m)
-  var db = State {}, model = Model {}, ids = List<Text>(), rng = random.new(seed)
-  var tx = saved_state.fake_tx("ann", Moment.epoch())
+  var db = State {}, model = Model { members: festival.member_ids }
+  var ids = List<Text>(), rng = random.new(seed)
+  var chairs_tx = saved_state.fake_tx("ann", Moment.epoch())
   db.teams.insert("team", festival)
   for _ in 0..200 {
     step = random_step(edit rng, model)
+    if step is :let_in(person) { db.requests.put(("team", person), JoinRequest { email: "" }) }
     var draft = copy db
+    var own_tx =
+      saved_state.fake_tx(if step is :leave(person) { person } else { "" }, Moment.epoch())
+    edit tx = if step is :leave(_) { own_tx } else { chairs_tx }
     model = model.after(step) else {
       expect send(edit draft, edit tx, edit ids, step) fails _
       continue
@@ -222,7 +261,7 @@ test "a team's meetings agree with a plain model" (seed: u32) {
     db = draft
 
     for item in model.items {
-      saved = items.one(backend.fake_user("bo"), db, "team", ids[item.at])
+      saved = items.one(backend.fake_user("ann"), db, "team", ids[item.at])
       expect (saved.details, saved.status, saved.passed_over)
         == (item.details, item.status, item.count)
     }
@@ -230,7 +269,7 @@ test "a team's meetings agree with a plain model" (seed: u32) {
     expect (current(db) is none) == (model.stage is :idle)
     shown = current(db) else continue
     expect shown.attendees.map(it => "{it.person.id} {it.attendance.name}").sorted()
-      == festival.member_ids.map(person => "{person} {model.attendance(person)}")
+      == festival.member_ids.filter_map(person => "{person} {try model.attendance(person)}")
     on_agenda = model.lines.filter(line => line.place == "on")
     left_out = model.lines.filter(line => line.place != "on")
     expect shown.slots.map(slot => (slot.topic.id, slot.outcome))

@@ -95,6 +95,19 @@ pub fn items_on_agenda_stay_fixed(before: State, after: State) -> Bool {
   })
 }
 
+// An outcome that's already there may be changed after its people have gone.
+pub fn outcomes_need_their_people(before: State, after: State) -> Bool {
+  after.meetings.all_changes(before.meetings, (team_id, old_row, new_row) => {
+    meeting = inside(new_row else return true)
+    team = after.teams.get(team_id) else return false
+    meeting.agenda.topics.all(topic => {
+      not meeting.outcomes.has(topic.id)
+        or (old_row is some(was) and inside(was).outcomes.has(topic.id))
+        or topic.needed_ids.all(id => meeting.present_ids.has(id) and team.member_ids.has(id))
+    })
+  })
+}
+
 // ## Closing
 
 // A record is added by the chair, under the id of the meeting that it replaces. It's never edited

@@ -1,4 +1,4 @@
-// These tests close one meeting by hand, and then get one thing wrong at a time.
+// These tests run and close one meeting by hand, and then get one thing wrong at a time.
 import ./agenda { Agenda, Topic, march }
 import ./item { Details }
 import ./meeting { Outcome, Timing }
@@ -147,4 +147,19 @@ test "closing or canceling a meeting edits no item, whether or not it was in the
 
     expect by_canceling == rewritten
   }
+}
+
+// ## During the meeting
+
+test "an item gets no outcome if it needs someone who is out of the team, even if they're ticked" {
+  needs_bo = Topic { ..topic_for("skipped"), needed_ids: ["bo"] }
+  held = Meeting { ..monday(), agenda: Agenda { topics: [needs_bo] }, outcomes: Map() }
+  decided = held.with_outcome("skipped", :finished)
+  var before = under_way()
+  before.put_meeting("team", held)
+  expect broken_rule(before, "ann", db => db.put_meeting("team", decided)) is none
+
+  before.teams.put("team", festival.without("bo"))
+  expect broken_rule(before, "ann", db => db.put_meeting("team", decided))
+    == "an item gets an outcome only while its people are there"
 }

@@ -105,6 +105,10 @@ pub State is saved_state.Stored {
     kept_fixed = tx.keeps_rule("an item doesn't change while it's on a started agenda", are_fixed)
     proved require kept_fixed
 
+    were_there = rules.outcomes_need_their_people(before, after)
+    kept_people = tx.keeps_rule("an item gets an outcome only while its people are there", were_there)
+    proved require kept_people
+
     closes_once = rules.meetings_close_once(before, after, tx.user_id)
     kept_records = tx.keeps_rule("a meeting gets one record, which never changes", closes_once)
     proved require kept_records
@@ -143,6 +147,10 @@ pub State is saved_state.Stored {
       proved require if integrity.is_sound(before) { integrity.loses_no_item(before, after) }
       proved require if integrity.is_sound(before) {
         integrity.builds_from_saved_items(before, after)
+      }
+
+      proved require if integrity.has_only_members_in_rooms(before) {
+        integrity.has_only_members_in_rooms(after)
       }
     }
   }
