@@ -4,7 +4,6 @@
 The brief is silent on these. Each says what the app does today.
 
 - **How much may one account store? Decide this before strangers can sign up.** There's no limit, and nothing is deleted. Each record copies every open item, so a script that closes meetings can add over 10 MB a second until nobody can save. One member can also add so many items that their team's meeting is too large to close, which takes about 8,000 of the longest. The alternative is a quota on teams, items and meetings, or joining by invitation only.
-- **Is someone who leaves the team during a meeting still present?** Yes, until the chair unticks them, so a longer meeting can even gain items that need them. The alternative is to untick them at once.
 - **Should a started agenda follow an edit to a left-out item?** It doesn't until it's built again, as by "Update the agenda". So the screen and the record can say "Absent" of an item that no longer needs that person. The alternative is to build it at each edit, which would let a member push off the item being discussed.
 - **Should starting or closing use a length or date that's typed but not saved?** Neither does, so a chair who types 20 and presses "Start meeting" gets the saved length. The alternative is to save it first, or to refuse.
 - **Does discussing an item clear its count?** No. "Passed over most often" is read as a total, so a continuing item keeps its count, and the others overtake it as they are passed over in turn.
@@ -25,10 +24,10 @@ The brief is silent on these. Each says what the app does today.
 
 ## Rules that always hold
 1. An agenda never takes longer than its meeting.
-2. An item with no outcome is on an agenda, and can be given an outcome, only while everyone it needs is ticked.
+2. An item with no outcome is on an agenda, and can be given an outcome, only while everyone it needs is ticked and in the team.
 3. An agenda starts with the items that were passed over most often. Only what has already been discussed can stay ahead of them.
 4. Every item that is open when a meeting starts is either on the agenda or listed as left out, with the true reason.
-5. Only the chair can plan, run or close a meeting.
+5. Only the chair can plan, run or close a meeting. Leaving the team is the only way in which anyone else can change a started agenda.
 6. Closing a meeting counts each item that it left out as passed over once. Closing it again counts nothing, and nothing else changes a count.
 7. An item is finished only when the chair closes a meeting that recorded it as finished.
 8. The record of a closed meeting never changes, and has an outcome for each item on its agenda.
@@ -42,6 +41,8 @@ The brief is silent on these. Each says what the app does today.
 - Once a meeting has started, new items wait for the next one, and those on its agenda can't be edited or withdrawn. Those that it left out can be, but it only sees that when its agenda is built again. One that has been withdrawn is then listed as left out for that reason.
 - If the chair changes who is present or the length during a meeting, or takes an outcome back, the items that have an outcome stay at the top, and the rest of the agenda is built again. A length that's too short for those is refused.
 - The chair can untick anyone during a meeting. An item of theirs that has an outcome stays, and its outcome and note can still be changed. If the outcome is taken back, it's left out for the absence.
+- Someone who is removed or leaves the team during a meeting is unticked at once, and stays so if they rejoin. If they weren't ticked, the agenda doesn't move.
+- If an earlier release left a meeting under way with such a person ticked, they're unticked when its agenda is next built. Until then, their items can't be given an outcome.
 - Someone who isn't ticked, but is needed by an item with an outcome, shows as "Left early" on the meeting's screen, in its record and in the copied text. Any other unticked member is absent. Only those who are ticked count in the number present.
 - If time runs out, the chair can close the meeting anyway. The items with no outcome are then left out as not reached, and count as passed over.
 - A canceled meeting leaves no record and counts nothing, and its notes are lost.

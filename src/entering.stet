@@ -5,8 +5,9 @@ import server/backend { Tx }
 import ./closing
 import ./integrity { saved_meeting }
 import ./item { Notes }
-import ./meeting { Outcome, Progress, Timing }
+import ./meeting { Meeting, Outcome, Progress, Timing }
 import ./meetings
+import ./roster
 import ./running
 import ./state { State }
 
@@ -52,10 +53,8 @@ pub fn timing_is_saved(
     saved_meeting(old db, team_id) is some(was)
       and saved_meeting(db, team_id) is some(now)
       and now.timing == timing
-      and identical(
-        (now.present_ids, now.outcomes, now.notes),
-        (was.present_ids, was.outcomes, was.notes),
-      )
+      and identical((now.outcomes, now.notes), (was.outcomes, was.notes))
+      and keeps_ticks(db, team_id, was, now)
   )
 }
 
@@ -85,7 +84,8 @@ pub fn ticks_are_saved(
       and identical((now.timing, now.outcomes, now.notes), (was.timing, was.outcomes, was.notes))
       and every person_id: Text {
         now.present_ids.has(person_id)
-          == if person_ids.has(person_id) { is_present } else { was.present_ids.has(person_id) }
+          == (may_stay_ticked(db, person_id, team_id, now)
+            and if person_ids.has(person_id) { is_present } else { was.present_ids.has(person_id) })
       }
   )
 }
@@ -98,13 +98,12 @@ pub fn start_is_saved(edit db: State, edit tx: Tx, team_id: Text, id: Text) -> P
   proof_only(
     saved_meeting(old db, team_id) is some(was)
       and saved_meeting(db, team_id) is some(now)
-      and db.teams.row(team_id) is some(team)
       and now.started_at is not none
       and identical((now.timing, now.outcomes, now.notes), (was.timing, was.outcomes, was.notes))
-      and every person_id: Text {
-        now.present_ids.has(person_id)
-          == (was.present_ids.has(person_id)
-            and (was.started_at is not none or team.member_ids.has(person_id)))
+      and if was.started_at is none {
+        keeps_ticks(db, team_id, was, now)
+      } else {
+        identical(now, was)
       }
   )
 }
@@ -122,7 +121,9 @@ pub fn outcome_is_saved(
 
   running.set_outcome(edit db, edit tx, team_id, id, item_id, outcome) catch _ {
     return proof_only(
-      not is_chair(old db, tx.user_id, team_id) or not is_on_agenda(old db, team_id, id, item_id)
+      not is_chair(old db, tx.user_id, team_id)
+        or not is_on_agenda(old db, team_id, id, item_id)
+        or any person_id: Text { integrity.is_outsider_in_room(old db, team_id, person_id) }
     )
   }
 
@@ -130,10 +131,8 @@ pub fn outcome_is_saved(
     saved_meeting(old db, team_id) is some(was)
       and saved_meeting(db, team_id) is some(now)
       and now.outcomes.get(item_id) == outcome
-      and identical(
-        (now.timing, now.present_ids, now.notes),
-        (was.timing, was.present_ids, was.notes),
-      )
+      and identical((now.timing, now.notes), (was.timing, was.notes))
+      and (now.present_ids == was.present_ids or keeps_ticks(db, team_id, was, now))
       and every other: Text {
         other == item_id or now.outcomes.get(other) == was.outcomes.get(other)
       }
@@ -182,6 +181,29 @@ pub fn close_is_saved_once(
   was_closed = db.records.has(key)
   closing.close(edit db, edit tx, team_id, seen) catch _ { return proof_only(true) }
   proof_only(db.records.row(key) is not none and if was_closed { identical(db, old db) })
+}
+
+// No meeting can keep a member in the team.
+pub fn leaving_is_saved(edit db: State, edit tx: Tx, team_id: Text) -> ProofOnly<Bool> {
+  claim result
+
+  roster.leave(edit db, edit tx, team_id) catch _ {
+    return proof_only(
+      is_chair(old db, tx.user_id, team_id) or not is_member(old db, tx.user_id, team_id)
+    )
+  }
+
+  proof_only(not is_member(db, tx.user_id, team_id))
+}
+
+spec fn keeps_ticks(db: State, team_id: Str, was: Meeting, now: Meeting) -> Bool {
+  every id: Text {
+    now.present_ids.has(id) == (was.present_ids.has(id) and may_stay_ticked(db, id, team_id, now))
+  }
+}
+
+spec fn may_stay_ticked(db: State, person_id: Str, team_id: Str, held: Meeting) -> Bool {
+  held.started_at is none or is_member(db, person_id, team_id)
 }
 
 spec fn is_chair(db: State, user_id: Str, team_id: Str) -> Bool {

@@ -15,20 +15,7 @@ pub spec fn is_sound(db: State) -> Bool {
   }
 }
 
-// With the `where` on Meeting, an item with no outcome therefore needs only members.
-pub spec fn has_only_members_in_rooms(db: State) -> Bool {
-  every team_id: Text {
-    if saved_meeting(db, team_id) is some(meeting) and meeting.started_at is not none {
-      db.teams.row(team_id) is some(team)
-        and every id in meeting.present_ids { team.member_ids.has(id) }
-    }
-  }
-}
-
-pub proof fn new_server_is_sound() {
-  claim is_sound(State {})
-  claim has_only_members_in_rooms(State {})
-}
+pub proof fn new_server_is_sound() { claim is_sound(State {}) }
 
 // An item that's left out may have been edited or withdrawn since the agenda was built.
 pub spec fn agrees_with_items(items: Items, team_id: Str, built: Agenda) -> Bool {
@@ -57,6 +44,22 @@ pub spec fn loses_no_item(before: State, after: State) -> Bool {
       }
     }
   }
+}
+
+// With the `where` on Meeting, this means that an item with no outcome needs only members.
+pub spec fn puts_no_outsider_in_room(before: State, after: State) -> Bool {
+  every team_id: Text {
+    every id: Text {
+      if is_outsider_in_room(after, team_id, id) { is_outsider_in_room(before, team_id, id) }
+    }
+  }
+}
+
+// Whether someone is ticked in a started meeting, but isn't in its team.
+pub spec fn is_outsider_in_room(db: State, team_id: Text, id: Text) -> Bool {
+  meeting = saved_meeting(db, team_id) else return false
+  is_member = db.teams.row(team_id) is some(team) and team.member_ids.has(id)
+  meeting.started_at is not none and meeting.present_ids.has(id) and not is_member
 }
 
 // Whenever an agenda is built, even its left-out items are as they're saved.

@@ -1,11 +1,18 @@
 // Scenes in which someone goes before the meeting is over.
 import calls { Edit }
+import tasks
 import test_tabs { css }
+import server/backend
+import server/saved_state
 import server/scenarios { becomes_true, kill, start }
 import ./cast { Actor, Cast, copied_from, festival }
+import ./item { Details }
+import ./items
 import ./main { play }
+import ./meetings
 import ./roster
 import ./running
+import ./state { State }
 
 with scenarios
 
@@ -111,4 +118,52 @@ test "a longer meeting gains no item that needs someone who has been removed" {
     ann.set_length(30)
     expect ann.outline() == "Tents | Budget:absence"
   })
+}
+
+test "someone who leaves the team but wasn't in the room doesn't move the agenda" {
+  play(() => {
+    Cast { team_id, ann, bo, cy } = festival()
+    (_, urgent, _) = (ann.add("Tents", 20), cy.add("Urgent", 30, due_day: 1), ann.start(20, [bo]))
+    shorter = Edit.of(cy.item(urgent).details, Details { ..cy.item(urgent).details, minutes: 20 })
+    _ = cy.client.send(Server.items.update(team_id, urgent, shorter))
+    cy.client.send(Server.roster.leave(team_id))
+    expect ann.outline() == "Tents | Urgent:no_time"
+  })
+}
+
+test "an outcome that races with someone's leaving is saved only if it comes first" {
+  play(() => {
+    Cast { team_id, ann, bo, .. } = festival()
+    Midway { id, budget, .. } = midway(ann, bo)
+    chairs_turn = each(0, 1)
+    replies = simulate(only: [], () => tasks.map_index(2, turn => {
+      if turn == chairs_turn {
+        ann.client.post_call(Server.running.set_outcome(team_id, id, budget, :finished))
+      } else {
+        bo.client.post_call(Server.roster.leave(team_id))
+      }
+    }))
+
+    expect replies[1 - chairs_turn].status() == 200
+    expect (replies[chairs_turn].status(), ann.outline()) is (200, "Tents Budget | Posters:no_time")
+      | (400, "Tents Posters | Budget:absence")
+  })
+}
+
+test "a leaver whom an earlier release left ticked gets no outcome, and goes at the next build" {
+  var db = State {}, tx = saved_state.fake_tx("ann", Moment.epoch())
+  db.teams.insert("team", state.festival)
+  details = Details { ..state.tents().details, needed_ids: ["bo"] }
+  (tents, timing) = (items.add(edit db, edit tx, "team", details), cast.timing_of(30))
+  id = meetings.plan(edit db, edit tx, "team", timing)
+  meetings.set_present(edit db, edit tx, "team", id, ["bo"], true)
+  running.start(edit db, edit tx, "team", id)
+  db.teams.put("team", state.festival.without("bo"))
+
+  expect running.set_outcome(edit db, edit tx, "team", id, tents, :finished) fails calls.CallError(
+    e
+  ) and e.message == "That item needs someone who has left the team. Update the agenda first."
+  _ = meetings.set_timing(edit db, edit tx, "team", id, Edit.of(timing, timing))
+  shown = meetings.current(backend.fake_user("ann"), db, "team") else never
+  expect shown.slots.is_empty() and not shown.attendees.any(it => it.person.id == "bo")
 }

@@ -98,23 +98,54 @@ fn ticked(team: Team, present_ids: [Text], person_ids: [Text], is_present: Bool)
   others + team.member_ids.filter(id => person_ids.has(id))
 }
 
+// For someone who is going out of the team. If they aren't in the room, the agenda stays as it is.
+pub fn untick_leaver(edit db: State, editor: Member, person_id: Str) {
+  saved = access.open_meeting(db, editor) else return
+  if not saved.has_started() or not saved.present_ids.has(person_id) { return }
+  others = saved.present_ids.filter(id => id != person_id)
+  prove every id: Text {
+    others.has(id) == (saved.present_ids.has(id) and id != person_id)
+  }
+
+  db.put_meeting(editor.team_id, rebuilt(db, editor, saved, saved.timing, others, saved.outcomes))
+}
+
 // The meeting with its agenda built again, from its items as they're saved now.
 pub fn rebuilt(
   db: State,
-  chair: Member,
+  editor: Member,
   saved: Meeting,
   timing: Timing,
-  present_ids: [Text],
+  ticked_ids: [Text],
   outcomes: Map<Text, Outcome>,
 ) -> Meeting {
   claim if succeeds and saved.lists_items_once() and saved.has_items_for(outcomes) {
     result.is_consistent()
   }
 
-  claim if succeeds and integrity.agrees_with_items(db.items, chair.team_id, saved.agenda) {
-    integrity.is_up_to_date(db.items, chair.team_id, result.agenda)
-      and integrity.agrees_with_items(db.items, chair.team_id, result.agenda)
+  claim if succeeds and integrity.agrees_with_items(db.items, editor.team_id, saved.agenda) {
+    integrity.is_up_to_date(db.items, editor.team_id, result.agenda)
+      and integrity.agrees_with_items(db.items, editor.team_id, result.agenda)
   }
 
-  saved.rearranged(timing, present_ids, outcomes, open_topics(db, chair))
+  claim if succeeds {
+    identical(result, Meeting {
+      ..saved,
+      timing,
+      outcomes,
+      present_ids: result.present_ids,
+      agenda: result.agenda,
+    })
+  }
+
+  claim if succeeds {
+    every id: Text {
+      result.present_ids.has(id)
+        == (ticked_ids.has(id) and (saved.started_at is none or editor.team.member_ids.has(id)))
+    }
+  }
+
+  // In a meeting that an earlier release started, someone who is out of the team may be ticked.
+  present_ids = ticked_ids.filter(id => not saved.has_started() or editor.team.member_ids.has(id))
+  saved.rearranged(timing, present_ids, outcomes, open_topics(db, editor))
 }

@@ -4,6 +4,7 @@ import unicode
 import server/backend { Tx }
 import ./access { Member }
 import ./account
+import ./meetings
 import ./state { State }
 import ./team { Team }
 
@@ -54,5 +55,6 @@ export mutation leave(edit db: State, edit tx: Tx, team_id: Text) {
 
 fn take_out(edit db: State, editor: Member, person_id: Str) {
   if person_id == editor.team.chair_id { fail calls.invalid("Make someone else the chair first.") }
+  meetings.untick_leaver(edit db, editor, person_id)
   db.teams.put(editor.team_id, editor.team.without(person_id))
 }

@@ -84,8 +84,33 @@ pub fn authors_are_true(before: State, after: State, user_id: Str) -> Bool {
 pub fn only_chair_runs_meetings(before: State, after: State, user_id: Str) -> Bool {
   after.meetings.all_changes(before.meetings, (team_id, _, new_row) => {
     if new_row is some(row) and row.owner != team_id { return false }
-    is_chair(before, user_id, team_id)
+    is_chair(before, user_id, team_id) or has_only_left_the_room(before, after, user_id, team_id)
   })
+}
+
+// Someone who leaves the team is unticked. integrity.stet says what the new agenda has to be.
+fn has_only_left_the_room(before: State, after: State, user_id: Str, team_id: Str) -> Bool {
+  old_team = before.teams.get(team_id) else return false
+  team = after.teams.get(team_id) else return false
+  was = inside(before.meetings.get(team_id) else return false)
+  now = inside(after.meetings.get(team_id) else return false)
+  old_team.member_ids.has(user_id)
+    and not team.member_ids.has(user_id)
+    and was.started_at is not none
+    and was.present_ids.has(user_id)
+    and now.present_ids.all(id => was.present_ids.has(id))
+    and was.present_ids.all(id => now.present_ids.has(id) == team.member_ids.has(id))
+    and keeps_all_but_ticks_and_agenda(now, was)
+}
+
+fn keeps_all_but_ticks_and_agenda(now: Meeting, was: Meeting) -> Bool {
+  // A new field won't compile until it's listed here.
+  Meeting { id, timing, started_at, outcomes, notes, present_ids: _, agenda: _ } = now
+  id == was.id
+    and timing == was.timing
+    and started_at == was.started_at
+    and outcomes == was.outcomes
+    and notes == was.notes
 }
 
 pub fn items_on_agenda_stay_fixed(before: State, after: State) -> Bool {
@@ -134,19 +159,9 @@ pub fn records_match_their_meetings(before: State, after: State) -> Bool {
 pub fn is_record_of(record: Record, held: Meeting, team: Team) -> Bool {
   record.chair_id == team.chair_id
     and record.absent_ids == team.member_ids.filter(id => not held.present_ids.has(id))
-    and keeps_what_was_entered(record.meeting, held)
+    and record.meeting.present_ids == held.present_ids
+    and keeps_all_but_ticks_and_agenda(record.meeting, held)
     and keeps_the_agenda(record.meeting, held)
-}
-
-fn keeps_what_was_entered(recorded: Meeting, held: Meeting) -> Bool {
-  // A new field won't compile until it's listed here.
-  Meeting { id, timing, present_ids, started_at, outcomes, notes, agenda: _ } = recorded
-  id == held.id
-    and timing == held.timing
-    and present_ids == held.present_ids
-    and started_at == held.started_at
-    and outcomes == held.outcomes
-    and notes == held.notes
 }
 
 // The only difference is that the items with no outcome have moved to those that were left out.

@@ -163,3 +163,28 @@ test "an item gets no outcome if it needs someone who is out of the team, even i
   expect broken_rule(before, "ann", db => db.put_meeting("team", decided))
     == "an item gets an outcome only while its people are there"
 }
+
+const run_by_chair = "only the chair can plan, run or close a meeting"
+
+fn rule_broken_by_leaving(user_id: Str, held: Meeting) -> Text? {
+  broken_rule(under_way(), user_id, db => {
+    db.teams.put("team", festival.without(user_id))
+    db.put_meeting("team", held)
+  })
+}
+
+test "a member changes a meeting only by leaving the team, and then only unticks themselves" {
+  left = Meeting { ..monday(), present_ids: ["ann"] }
+  expect rule_broken_by_leaving("bo", left) is none
+  expect broken_rule(under_way(), "bo", db => db.put_meeting("team", left)) == run_by_chair
+  expect rule_broken_by_leaving("cy", Meeting { ..monday(), agenda: Agenda {} }) == run_by_chair
+  for wrong in [
+    Meeting { ..left, present_ids: [] },
+    Meeting { ..left, present_ids: ["ann", "cy"] },
+    Meeting { ..left, timing: Timing { date: march(1), length: 60 } },
+    Meeting { ..left, outcomes: Map() },
+    Meeting { ..left, notes: Map() },
+  ] {
+    expect rule_broken_by_leaving("bo", wrong) == run_by_chair
+  }
+}

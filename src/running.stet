@@ -30,6 +30,7 @@ export mutation set_outcome(
   chair = access.chair(db, tx, team_id)
   saved = meeting_about(db, chair, id, item_id)
   if outcome is some(chosen) {
+    if not saved.outcomes.has(item_id) { check_needs_only_members(chair, saved, item_id) }
     db.put_meeting(team_id, saved.with_outcome(item_id, chosen))
   } else if saved.outcomes.has(item_id) {
     // The item may have kept its place only because it was discussed.
@@ -65,4 +66,14 @@ fn meeting_about(db: State, chair: Member, id: Str, item_id: Str) -> Meeting {
   saved.check_started()
   if not saved.agenda.includes(item_id) { fail calls.invalid("That item isn't on the agenda.") }
   saved
+}
+
+// Only a meeting that an earlier release left under way can fail this.
+fn check_needs_only_members(chair: Member, saved: Meeting, item_id: Str) {
+  member_ids = chair.team.member_ids
+  if saved.agenda.topics.any(
+    topic => topic.id == item_id and not topic.has_its_people(member_ids)
+  ) {
+    fail calls.invalid("That item needs someone who has left the team. Update the agenda first.")
+  }
 }

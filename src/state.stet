@@ -106,7 +106,8 @@ pub State is saved_state.Stored {
     proved require kept_fixed
 
     were_there = rules.outcomes_need_their_people(before, after)
-    kept_people = tx.keeps_rule("an item gets an outcome only while its people are there", were_there)
+    kept_people =
+      tx.keeps_rule("an item gets an outcome only while its people are there", were_there)
     proved require kept_people
 
     closes_once = rules.meetings_close_once(before, after, tx.user_id)
@@ -149,9 +150,7 @@ pub State is saved_state.Stored {
         integrity.builds_from_saved_items(before, after)
       }
 
-      proved require if integrity.has_only_members_in_rooms(before) {
-        integrity.has_only_members_in_rooms(after)
-      }
+      proved require integrity.puts_no_outsider_in_room(before, after)
     }
   }
 }
