@@ -101,3 +101,33 @@ test "a tick shows at once, and goes back if it can't be saved" with test_tabs {
     expect not tab.is_checked("bo is present")
   })
 }
+
+// ## A date or a length that isn't saved
+
+const update_first = "The date or length has an unsaved change. Update the agenda first."
+
+test "a meeting doesn't start or close while its length or date is unsaved" with test_tabs {
+  play(() => {
+    Cast { ann, bo, .. } = festival()
+    _ = (ann.add("Tents", 20), ann.add("Posters", 20), ann.plan(45, [bo]))
+    tab = ann.open()
+    tab.type("Length in minutes", "20")
+    tab.click("Start meeting")
+    expect ann.meeting().started_at is none
+    expect tab.screen().contains(update_first) and tab.value("Length in minutes") == "20"
+
+    tab.click("Update the agenda")
+    tab.click("Start meeting")
+    expect ann.meeting().started_at is not none and ann.outline() == "Tents | Posters:no_time"
+    expect not tab.screen().contains(update_first)
+
+    tab.type("Date", "2027-03-02")
+    tab.click("Close meeting")
+    expect tab.screen().contains(update_first) and not tab.is_visible("Close it")
+    tab.type("Date", "2027-03-01")
+    tab.click("Close meeting")
+    tab.click("Close it")
+    expect tab.is_visible("Closed by ann. This record is final.")
+    expect not tab.screen().contains(update_first)
+  })
+}
