@@ -131,3 +131,67 @@ test "a meeting doesn't start or close while its length or date is unsaved" with
     expect not tab.screen().contains(update_first)
   })
 }
+
+type TypedLength = twenty | forty_five | too_short | blank
+type Fiddle = length(TypedLength) | date(Bool) | save | save_elsewhere(Bool) | reload
+
+table as_typed(length: TypedLength) -> Str {
+  :twenty     => "20"
+  :forty_five => "45"
+  :too_short  => "0"
+  :blank      => ""
+}
+
+test "a meeting starts or closes exactly when its fields show what's saved" (
+  fiddles: (Fiddle, Fiddle, Fiddle, Fiddle),
+  has_started: Bool,
+) with test_tabs {
+  set_time_limit(2m)
+  play(() => {
+    ann = cast.founder("ann", "Festival")
+    _ = if has_started { ann.start(45, []) } else { ann.plan(45, []) }
+    tab = ann.open()
+    for fiddle in [fiddles.0, fiddles.1, fiddles.2, fiddles.3] {
+      match fiddle {
+        :length(length) => tab.type("Length in minutes", as_typed(length))
+        :date(is_first) => tab.type("Date", if is_first { "2027-03-01" } else { "2027-03-02" })
+        :save => tab.click("Update the agenda")
+        :save_elsewhere(is_short) => ann.set_length(if is_short { 20 } else { 45 })
+        :reload => tab.reload()
+      }
+
+      wait(5s)
+    }
+
+    (typed, saved) = ([tab.value("Date"), tab.value("Length in minutes")], ann.meeting().timing)
+    is_saved = typed == ["{saved.date}", "{saved.length}"]
+    tab.click(if has_started { "Close meeting" } else { "Start meeting" })
+    went_ahead = if has_started {
+      tab.is_visible("Close it")
+    } else {
+      ann.meeting().started_at is not none
+    }
+
+    expect went_ahead == is_saved and tab.screen().contains(update_first) != is_saved
+    if not is_saved {
+      expect [tab.value("Date"), tab.value("Length in minutes")] == typed
+    }
+  })
+}
+
+test "a meeting can be canceled while its length is unsaved" with test_tabs {
+  play(() => {
+    ann = festival().ann
+    _ = ann.plan(45, [])
+    tab = ann.open()
+    tab.type("Length in minutes", "20")
+    tab.click("Cancel meeting")
+    tab.click("Cancel it")
+    expect tab.is_visible("No meeting is planned")
+
+    // What was typed for that meeting doesn't hold up the next.
+    tab.click("Plan the meeting")
+    tab.click("Start meeting")
+    expect ann.meeting().started_at is not none
+  })
+}
