@@ -5,7 +5,6 @@ The brief is silent on these. Each says what the app does today.
 
 - **How much may one account store? Decide this before strangers can sign up.** There's no limit, and nothing is deleted. Each record copies every open item, so a script that closes meetings can add over 10 MB a second until nobody can save. One member can also add so many items that their team's meeting is too large to close, which takes about 8,000 of the longest. The alternative is a quota on teams, items and meetings, or joining by invitation only.
 - **Should a started agenda follow an edit to a left-out item?** It doesn't until it's built again, as by "Update the agenda". So the screen and the record can say "Absent" of an item that no longer needs that person. The alternative is to build it at each edit, which would let a member push off the item being discussed.
-- **Should starting or closing use a length or date that's typed but not saved?** Neither does, so a chair who types 20 and presses "Start meeting" gets the saved length. The alternative is to save it first, or to refuse.
 - **Does discussing an item clear its count?** No. "Passed over most often" is read as a total, so a continuing item keeps its count, and the others overtake it as they are passed over in turn.
 - **Is an item passed over when someone it needs is away?** Yes, just as when there is no time for it.
 - **Is an item passed over if it's withdrawn during the meeting?** Yes, since it was open at the start (rule 4). That only matters if it's reopened.
@@ -44,6 +43,7 @@ The brief is silent on these. Each says what the app does today.
 - Someone who is removed or leaves the team during a meeting is unticked at once, and stays so if they rejoin. If they weren't ticked, the agenda doesn't move.
 - If an earlier release left a meeting under way with such a person ticked, they're unticked when its agenda is next built. Until then, their items can't be given an outcome.
 - Someone who isn't ticked, but is needed by an item with an outcome, shows as "Left early" on the meeting's screen, in its record and in the copied text. Any other unticked member is absent. Only those who are ticked count in the number present.
+- While the date or length on the chair's screen has an unsaved change, starting and closing from that screen are refused, and what was typed stays. Canceling still works.
 - If time runs out, the chair can close the meeting anyway. The items with no outcome are then left out as not reached, and count as passed over.
 - A canceled meeting leaves no record and counts nothing, and its notes are lost.
 - Closing or canceling is refused if the started agenda or an outcome has changed since the chair's screen showed it. A change to anything else, such as a note, doesn't stop it.

@@ -195,3 +195,18 @@ test "a meeting can be canceled while its length is unsaved" with test_tabs {
     expect ann.meeting().started_at is not none
   })
 }
+
+test "a length is unsaved if it differs from what another screen has since saved" with test_tabs {
+  play(() => {
+    ann = cast.founder("ann", "Festival")
+    _ = ann.plan(45, [])
+    tab = ann.open()
+    tab.type("Length in minutes", "20")
+    (saved, retyped) = (each(20, 30), each(20, 30, 45))
+    ann.set_length(saved)
+    wait(5s)
+    if retyped != 20 { tab.type("Length in minutes", "{retyped}") }
+    tab.click("Start meeting")
+    expect (ann.meeting().started_at is not none) == (retyped == saved)
+  })
+}

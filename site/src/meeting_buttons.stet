@@ -6,6 +6,7 @@ import widgets/dialog
 import ../../src/closing
 import ../../src/meeting_view { MeetingView }
 import ../../src/running
+import ./meeting_setup { check_timing_is_saved }
 
 pub view ChairButtons(meeting: MeetingView) {
   live decision = calls.deciding_on(meeting.progress)
@@ -23,7 +24,14 @@ pub view ChairButtons(meeting: MeetingView) {
     }
   }
 
+  fn start() {
+    check_timing_is_saved()
+    await Server.running.start(meeting.team_id, meeting.id)
+  }
+
   fn close() {
+    check_timing_is_saved()
+
     // This view goes as soon as the meeting has closed, so the address is worked out first.
     record: Href = "/teams/{meeting.team_id}/past/{meeting.id}"
     if await dialog.confirm(
@@ -39,7 +47,7 @@ pub view ChairButtons(meeting: MeetingView) {
 
   <button on.click={await cancel()}>"Cancel meeting"</button>
   if meeting.started_at is none {
-    <button class="primary" on.click={await Server.running.start(meeting.team_id, meeting.id)}>
+    <button class="primary" on.click={await start()}>
       <Icon name={icons.play}/>"Start meeting"
     </button>
   } else {

@@ -1,6 +1,8 @@
 // What the chair tells the agenda: who is in the room, and how long they have.
 import avatar { Avatar }
+import calls
 import editing { Draft }
+import form_state
 import ../../src/meeting { Timing }
 import ../../src/meeting_view { Attendance, Attendee, MeetingView }
 import ../../src/meetings
@@ -29,6 +31,7 @@ pub view TimingCard(shown: MeetingView) {
   var draft = Draft.of(shown.timing)
 
   <form
+    id="timing"
     class="card timing"
     edits={edit @draft}
     key={shown.id}
@@ -38,6 +41,13 @@ pub view TimingCard(shown: MeetingView) {
     <div class="field-row"><TimingFields draft={edit @draft}/></div>
     <button>"Update the agenda"</button>
   </form>
+}
+
+// Starting and closing go by what's saved, so the card mustn't show anything else.
+pub fn check_timing_is_saved() {
+  if form_state.is_dirty("timing") {
+    fail calls.invalid("The date or length has an unsaved change. Update the agenda first.")
+  }
 }
 
 view TimingFields(edit draft: Draft<Timing>) {
