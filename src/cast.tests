@@ -76,6 +76,11 @@ pub fn Actor.add(
 
 pub fn Actor.item(self, id: Str) -> ItemView { @client.send(Server.items.one(@team_id, id)) }
 
+pub fn Actor.revise(self, id: Str, revised: fn(Details) -> Details) {
+  was = @item(id).details
+  _ = @client.send(Server.items.update(@team_id, id, Edit.of(was, revised(was))))
+}
+
 pub fn Actor.seen_item(self, id: Str) -> Seen<ItemState> {
   ItemView { details, status, .. } = @item(id)
   Seen.of(ItemState { id, details, status })
