@@ -4,7 +4,6 @@
 The brief is silent on these. Each says what the app does today.
 
 - **How much may one account store? Decide this before strangers can sign up.** There's no limit, and nothing is deleted. Each record copies every open item, so a script that closes meetings can add over 10 MB a second until nobody can save. One member can also add so many items that their team's meeting is too large to close, which takes about 8,000 of the longest. The alternative is a quota on teams, items and meetings, or joining by invitation only.
-- **Should a started agenda follow an edit to a left-out item?** It doesn't until it's built again, as by "Update the agenda". So the screen and the record can say "Absent" of an item that no longer needs that person. The alternative is to build it at each edit, which would let a member push off the item being discussed.
 - **Does discussing an item clear its count?** No. "Passed over most often" is read as a total, so a continuing item keeps its count, and the others overtake it as they are passed over in turn.
 - **Is an item passed over when someone it needs is away?** Yes, just as when there is no time for it.
 - **Is an item passed over if it's withdrawn during the meeting?** Yes, since it was open at the start (rule 4). That only matters if it's reopened.
@@ -38,6 +37,7 @@ The brief is silent on these. Each says what the app does today.
 - Among items that were passed over equally often, the one that is due first goes first, and then the oldest.
 - A team has one meeting open at a time. Until it starts, its agenda follows every change to the items.
 - Once a meeting has started, new items wait for the next one, and those on its agenda can't be edited or withdrawn. Those that it left out can be, but it only sees that when its agenda is built again. One that has been withdrawn is then listed as left out for that reason.
+- The meeting's screen marks a left-out item "Changed since the agenda was built" while its people, minutes or due date, or whether it's withdrawn, differ from what the agenda went by. Of an item that it lists as withdrawn, the agenda went by nothing else. The mark doesn't stop a close, and isn't in the record or the copied text.
 - If the chair changes who is present or the length during a meeting, or takes an outcome back, the items that have an outcome stay at the top, and the rest of the agenda is built again. A length that's too short for those is refused.
 - The chair can untick anyone during a meeting. An item of theirs that has an outcome stays, and its outcome and note can still be changed. If the outcome is taken back, it's left out for the absence.
 - Someone who is removed or leaves the team during a meeting is unticked at once, and stays so if they rejoin. If they weren't ticked, the agenda doesn't move.

@@ -76,7 +76,8 @@ nav .badge { background: var(--primary); color: var(--primary-foreground) }
 .topic { display: grid; gap: 0.15rem; justify-items: start; overflow-wrap: anywhere }
 .topic > a { color: inherit; font-size: 1.05rem; font-weight: 600; text-decoration: none }
 .topic > a:hover { text-decoration: underline }
-.about, .reason { font-size: 0.875rem }
+.about, .reason, .changed { font-size: 0.875rem }
+.changed { color: var(--primary-text); font-weight: 600 }
 .about strong { color: var(--primary-text); font-weight: 600; white-space: nowrap }
 .topics .length { margin: 0 }
 .length { text-align: end; font-weight: 600; font-variant-numeric: tabular-nums }

@@ -122,6 +122,11 @@ pub fn item(db: State, viewer: Member, id: Str) -> Item {
   viewer.open(row)
 }
 
+// Gives what `pick` takes from an item, without copying the rest.
+pub fn read_item<T: Owned>(db: State, viewer: Member, id: Str, pick: fn(Item) -> T) -> T? {
+  db.items.read((viewer.team_id, id), row => pick(viewer.open(row)))
+}
+
 pub fn Member.may_change(self, saved: Item) -> Bool {
   @is_chair() or @id == saved.details.owner_id or @id == saved.author_id
 }

@@ -48,6 +48,16 @@ pub fn Topic.has_its_people(self, present_ids: [Text]) -> Bool {
   @needed_ids.all(id => present_ids.has(id))
 }
 
+// Whether an item is no longer what the agenda went by when it left it out.
+pub fn LeftOut.differs_from(self, saved: Item) -> Bool {
+  // An agenda goes by nothing else about a withdrawn item.
+  if @reason is :withdrawn { return saved.status is not :withdrawn }
+  saved.status is :withdrawn
+    or saved.details.minutes != @topic.minutes
+    or saved.details.due != @topic.due
+    or saved.details.needed_ids.sorted() != @topic.needed_ids.sorted()
+}
+
 pub fn total_minutes(topics: [Topic]) -> Int {
   // The rules and the code both call this too.
   claim result == topics.sum(topic => Int(topic.minutes))

@@ -87,6 +87,13 @@ fn Model.attendance(self, person: Text) -> Text? {
   if @members.has(person) { "absent" } else { none }
 }
 
+fn Model.has_changed(self, line: Line) -> Bool {
+  (was, now) = (line.item, @items[line.item.at])
+  if was.status is :withdrawn and now.status is :withdrawn { return false }
+  (was.status, was.details.needed_ids, was.details.minutes, was.details.due)
+    != (now.status, now.details.needed_ids, now.details.minutes, now.details.due)
+}
+
 fn Model.is_on_started_agenda(self, at: Int) -> Bool {
   @stage is :started and @lines.any(line => line.item.at == at and line.place == "on")
 }
@@ -274,7 +281,9 @@ test "a team's meetings agree with a plain model" (seed: u32) {
     left_out = model.lines.filter(line => line.place != "on")
     expect shown.slots.map(slot => (slot.topic.id, slot.outcome))
       == on_agenda.map(line => (ids[line.item.at], line.outcome))
-    expect shown.left_out.map(left => "{left.topic.id} {left.reason.name}").sorted()
-      == left_out.map(line => "{ids[line.item.at]} {line.place}").sorted()
+    expect shown.left_out
+        .map(left => "{left.topic.id} {left.reason.name} {left.has_changed}")
+        .sorted()
+      == left_out.map(line => "{ids[line.item.at]} {line.place} {model.has_changed(line)}").sorted()
   }
 }

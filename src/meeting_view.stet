@@ -1,7 +1,7 @@
 // A meeting, as the page shows it.
 import time
 import ./access { Member }
-import ./agenda { Reason, Topic, total_minutes }
+import ./agenda { LeftOut, Reason, Topic, total_minutes }
 import ./item { Notes }
 import ./meeting { Meeting, Outcome, Progress, Record, Timing }
 import ./roster { Teammate }
@@ -20,7 +20,9 @@ pub data TopicView {
 
 // `place` counts from 1, and `start` is in minutes from the start of the meeting.
 pub data Slot { topic: TopicView, place: Int, start: Int, outcome: Outcome?, note: Notes }
-pub data LeftOutView { topic: TopicView, reason: Reason, note: Notes }
+
+// `has_changed` says that the item has, since the agenda was built. It's false in a record.
+pub data LeftOutView { topic: TopicView, reason: Reason, note: Notes, has_changed: Bool }
 
 pub type Attendance = present | left_early | absent
 
@@ -32,7 +34,7 @@ pub data MeetingView {
   team_id: Text,
   timing: Timing,
   started_at: Moment?,
-  is_closed: Bool = false,
+  is_closed: Bool,
   progress: Progress,
   attendees: List<Attendee>,
   slots: List<Slot>,
@@ -49,7 +51,7 @@ pub fn of_open(db: State, viewer: Member, saved: Meeting) -> MeetingView {
 pub fn of_record(db: State, viewer: Member, record: Record) -> MeetingView {
   claim shows_meeting(result, record.meeting)
 
-  MeetingView { ..shown(db, viewer, record.meeting, record.absent_ids), is_closed: true }
+  shown(db, viewer, record.meeting, record.absent_ids, is_closed: true)
 }
 
 // The page is sent the very agenda that the other claims are about.
@@ -71,13 +73,21 @@ spec fn shows_topic(sent: TopicView, topic: Topic) -> Bool {
   sent.id == topic.id and sent.minutes == topic.minutes and sent.passed_over == topic.passed_over
 }
 
-fn shown(db: State, viewer: Member, saved: Meeting, absent_ids: [Text]) -> MeetingView {
+fn shown(
+  db: State,
+  viewer: Member,
+  saved: Meeting,
+  absent_ids: [Text],
+  is_closed: Bool = false,
+) -> MeetingView {
+  is_under_way = saved.has_started() and not is_closed
   topics = saved.agenda.topics
   MeetingView {
     id: saved.id,
     team_id: viewer.team_id,
     timing: saved.timing,
     started_at: saved.started_at,
+    is_closed,
     progress: saved.progress(),
     attendees: attendees(db, viewer, saved, absent_ids),
     slots: List.filled_by(topics.size, i => Slot {
@@ -92,8 +102,14 @@ fn shown(db: State, viewer: Member, saved: Meeting, absent_ids: [Text]) -> Meeti
       topic: topic_view(db, viewer, saved, left.topic),
       reason: left.reason,
       note: saved.note_on(left.topic.id),
+      has_changed: is_under_way and has_changed(db, viewer, left),
     }),
   }
+}
+
+fn has_changed(db: State, viewer: Member, left: LeftOut) -> Bool {
+  differs = access.read_item(db, viewer, left.topic.id, saved => left.differs_from(saved))
+  differs else panic("no item is ever deleted")
 }
 
 fn attendees(db: State, viewer: Member, saved: Meeting, absent_ids: [Text]) -> List<Attendee> {

@@ -105,6 +105,7 @@ pub view LeftOutList(meeting: MeetingView) {
             <div class="topic">
               <TopicHeading meeting={meeting} topic={left.topic}/>
               <p class="reason warning">{reason_for(left)}</p>
+              if left.has_changed { <p class="changed">"Changed since the agenda was built"</p> }
             </div>
             <Faces people={left.topic.needed} missing={left.topic.missing}/>
             <p class="length">"{left.topic.minutes} min"</p>
