@@ -1,4 +1,4 @@
-// Closing a meeting, which is the only thing that finishes an item or counts it as passed over.
+// Closing a meeting, which is the only thing that finishes an item or changes its count.
 import calls { Seen }
 import server/backend { Tx }
 import server/private_rows { Private }
@@ -71,8 +71,9 @@ fn settle_items(edit db: State, chair: Member, ended: Meeting) {
   }
 }
 
+// An item that a meeting ended with was either left out or discussed.
 fn settled(item: Item, is_left_out: Bool, outcome: Outcome?) -> Item {
-  passed_over = item.passed_over + (if is_left_out { 1 } else { 0 })
+  passed_over = if is_left_out { item.passed_over + 1 } else { 0 }
   is_finished = outcome is some(:finished)
   Item { ..item, passed_over, status: if is_finished { :finished } else { item.status } }
 }
@@ -90,7 +91,13 @@ spec fn is_settled(before: State, after: State, key: (Text, Text), ended: Meetin
   new_row = after.items.row(key) else return false
   was = old_row.read(private_rows.read_as(old_row.owner)) else return false
   now = new_row.read(private_rows.read_as(key.0)) else return false
-  now.passed_over == was.passed_over + (if ended.agenda.leaves_out(key.1) { 1 } else { 0 })
+  is_counted = if ended.agenda.leaves_out(key.1) {
+    now.passed_over == was.passed_over + 1
+  } else {
+    now.passed_over == 0 and ended.agenda.includes(key.1)
+  }
+
+  is_counted
     and now.status
       == (if ended.outcomes.get(key.1) is some(:finished) { :finished } else { was.status })
     and now.details == was.details

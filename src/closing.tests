@@ -32,6 +32,56 @@ test "closing finishes what was finished, and moves what was left out up the nex
   })
 }
 
+test "an item's count runs from when it was last discussed" {
+  play(() => {
+    Cast { team_id, ann, bo, .. } = festival()
+    tents = ann.add("Tents", 45)
+    for _ in 0..2 {
+      _ = ann.start(30, [bo])
+      ann.close()
+    }
+
+    _ = ann.start(60, [bo])
+    ann.record(tents, :continuing)
+    ann.client.send(Server.running.cancel(team_id, ann.seen_meeting()))
+    _ = ann.start(60, [bo])
+    ann.record(tents, :continuing)
+    expect ann.item(tents).passed_over == 2
+    third_close = Server.closing.close(team_id, ann.seen_meeting())
+    ann.client.send(third_close)
+    expect ann.item(tents).passed_over == 0
+
+    _ = ann.start(30, [bo])
+    ann.close()
+    expect ann.item(tents).passed_over == 1
+    ann.client.send(third_close)
+    expect ann.item(tents).passed_over == 1
+  })
+}
+
+test "a new overdue item waits for just one meeting, however long the others have continued" {
+  set_time_limit(2m)
+  play(() => {
+    Cast { ann, bo, .. } = festival()
+    for number in 0..8 { _ = ann.add("Item {number}", 15) }
+    for _ in 0..20 {
+      _ = ann.start(60, [bo])
+      continue_everything(ann)
+    }
+
+    (permit, _) = (ann.add("Permit", 15, due_day: 1), ann.start(60, [bo]))
+    expect ann.outline().contains("Permit:no_time")
+    continue_everything(ann)
+    _ = ann.start(60, [bo])
+    expect ann.meeting().slots[0].topic.id == permit
+  })
+}
+
+fn continue_everything(chair: cast.Actor) {
+  for slot in chair.meeting().slots { chair.record(slot.topic.id, :continuing) }
+  chair.close()
+}
+
 test "only whoever is the chair now can close a meeting" {
   play(() => {
     Cast { team_id, ann, bo, cy } = festival()

@@ -117,7 +117,8 @@ test "an owner edits, withdraws and reopens an item, which others can only read"
     tab.type("Due date", "2026-12-24")
     tab.type("Background (optional)", "We have two quotes.")
     tab.click("Save")
-    expect tab.texts(css("dd")) == ["bo", "Dec 24, 2026, overdue", "cy", "10 min", "0 times"]
+    expect tab.texts(css("dd"))
+      == ["bo", "Dec 24, 2026, overdue", "cy", "10 min", "0 times since it was last discussed"]
     expect tab.is_visible("We have two quotes.")
 
     tab.click("Withdraw")

@@ -158,7 +158,7 @@ fn Model.after(self, step: Step) -> Model? {
     :close => {
       next = Model { members: @members, items: @items }
       for line in @lines {
-        if line.outcome is none { next.items[line.item.at].count += 1 }
+        next.items[line.item.at].count = if line.outcome is none { line.item.count + 1 } else { 0 }
         if line.outcome is some(:finished) { next.items[line.item.at].status = :finished }
       }
     }

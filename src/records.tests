@@ -75,6 +75,7 @@ test "an item lists the meetings that it came before, newest first" with test_ta
     ann.close()
     id = ann.start(60, [bo])
     expect bo.open().texts(css(".about")) == ["bo · Due Mar 10 · Passed over 2×"]
+    expect bo.open("/items/{tents}").is_visible("2 times")
     ann.record(tents, :finished)
     _ = ann.client.send(Server.running.set_note(team_id, id, tents, Edit.of("", "Booked.")))
     ann.close()
@@ -83,7 +84,20 @@ test "an item lists the meetings that it came before, newest first" with test_ta
     expect tab.texts(css(".history .badge, .note"))
       == ["Finished", "Booked.", "Passed over: not enough time", "Passed over: someone was absent"]
     tab.click("Reopen")
-    expect tab.is_visible("2 times")
+    expect tab.is_visible("0 times")
+    expect bo.open("/past/{id}").texts(css(".about")) == ["bo · Due Mar 10 · Passed over 2×"]
+  })
+}
+
+test "each screen that explains the count says when it runs from" with test_tabs {
+  play(() => {
+    ann = cast.founder("ann", "Festival")
+    expect scenarios.anonymous().open_tab("/").screen().contains("it was last discussed")
+    expect ann.open().screen().contains("it was last discussed")
+    (tents, _) = (ann.add("Tents", 45), ann.start(30, []))
+    for path in ["", "/items/{tents}"] {
+      expect ann.open(path).screen().contains("it was last discussed")
+    }
   })
 }
 

@@ -173,20 +173,23 @@ fn keeps_the_agenda(recorded: Meeting, held: Meeting) -> Bool {
 }
 
 pub fn only_closing_counts(before: State, after: State) -> Bool {
-  goes_up_at_a_close = after.items.all_changes(before.items, (key, old_row, new_row) => {
+  changes_at_a_close = after.items.all_changes(before.items, (key, old_row, new_row) => {
     (was, now) = (count_in(old_row), count_in(new_row))
-    now == was or (now == was + 1 and just_closed(before, after, key.0) is not none)
+    now == was or ((now == was + 1 or now == 0) and just_closed(before, after, key.0) is not none)
   })
 
-  goes_up_at_a_close and closing_counts_only_left_out(before, after)
+  changes_at_a_close and closing_counts_only_its_items(before, after)
 }
 
-fn closing_counts_only_left_out(before: State, after: State) -> Bool {
+fn closing_counts_only_its_items(before: State, after: State) -> Bool {
   after.records.all_changes(before.records, (record_key, _, record) => {
     meeting = inside(record else return true).meeting
     left_out_ids = Set.of(meeting.agenda.left_out.map(left => left.topic.id))
     after.items.all_changes(before.items, (key, old_row, new_row) => {
-      key.0 != record_key.0 or count_in(new_row) == count_in(old_row) or left_out_ids.has(key.1)
+      key.0 != record_key.0
+        or count_in(new_row) == count_in(old_row)
+        or left_out_ids.has(key.1)
+        or (count_in(new_row) == 0 and meeting.agenda.topics.any(topic => topic.id == key.1))
     })
   })
 }
@@ -196,6 +199,17 @@ pub fn closing_counts_all_left_out(before: State, after: State) -> Bool {
     inside(new_row else return true).meeting.agenda.left_out.all(left => {
       item_key = (key.0, left.topic.id)
       count_in(after.items.get(item_key)) == count_in(before.items.get(item_key)) + 1
+    })
+  })
+}
+
+// The rule above covers a left-out item, and none is also on the agenda (integrity.stet).
+pub fn closing_clears_all_discussed(before: State, after: State) -> Bool {
+  after.records.all_changes(before.records, (key, _, new_row) => {
+    held = inside(new_row else return true).meeting
+    held.agenda.topics.all(topic => {
+      count_in(after.items.get((key.0, topic.id))) == 0
+        or held.agenda.left_out.any(left => left.topic.id == topic.id)
     })
   })
 }

@@ -149,6 +149,35 @@ test "closing or canceling a meeting edits no item, whether or not it was in the
   }
 }
 
+test "closing has to clear the count of what was discussed, and nothing else clears one" {
+  counted = Item { ..tents(), passed_over: 2 }
+  var before = under_way()
+  for id in ["ongoing", "late"] { before.put_item("team", id, counted) }
+  only_closing = "only closing adds one to a count, or clears it"
+  uncleared = "closing clears each discussed item's count"
+  for (ongoing, late, rule) in [
+    (0, 2, ""),
+    (2, 2, uncleared),
+    (3, 2, only_closing),
+    (0, 0, only_closing),
+  ] {
+    broken = broken_rule(before, "ann", db => {
+      close_with(edit db, true_record())
+      db.put_item("team", "ongoing", Item { ..counted, passed_over: ongoing })
+      db.put_item("team", "late", Item { ..counted, passed_over: late })
+    })
+
+    expect (broken else "") == rule
+  }
+
+  by_canceling = broken_rule(before, "ann", db => {
+    db.meetings.remove("team")
+    db.put_item("team", "ongoing", tents())
+  })
+
+  expect by_canceling == only_closing
+}
+
 // ## During the meeting
 
 test "an item gets no outcome if it needs someone who is out of the team, even if they're ticked" {

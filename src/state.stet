@@ -115,12 +115,16 @@ pub State is saved_state.Stored {
     proved require kept_records
 
     by_closing = rules.only_closing_counts(before, after)
-    kept_counts = tx.keeps_rule("only closing changes a count, and only by one", by_closing)
+    kept_counts = tx.keeps_rule("only closing adds one to a count, or clears it", by_closing)
     proved require kept_counts
 
     counts_all = rules.closing_counts_all_left_out(before, after)
     kept_left_out = tx.keeps_rule("closing counts every item that was left out", counts_all)
     proved require kept_left_out
+
+    clears_all = rules.closing_clears_all_discussed(before, after)
+    kept_cleared = tx.keeps_rule("closing clears each discussed item's count", clears_all)
+    proved require kept_cleared
 
     as_recorded = rules.only_closing_finishes(before, after)
     kept_finished = tx.keeps_rule("an item is finished only as a meeting recorded", as_recorded)

@@ -188,7 +188,7 @@ fn force_close(edit db: State, meeting: Meeting, item: Item) {
 fn counted(passed_over: Size) -> Item { Item { ..tents(), passed_over } }
 
 const closes_once = "a meeting gets one record, which never changes"
-const only_closing_counts = "only closing changes a count, and only by one"
+const only_closing_counts = "only closing adds one to a count, or clears it"
 
 fn rule_broken_by_closing(meeting: Meeting, item: Item) -> Text? {
   broken_rule(sample_state(), "ann", db => force_close(edit db, meeting, item))

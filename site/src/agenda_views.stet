@@ -88,7 +88,9 @@ pub view LeftOutList(meeting: MeetingView) {
     <div class="card stack left-out">
       <hgroup>
         <h2>"Left out"</h2>
-        <p>"Each time an item is passed over, it moves up the queue."</p>
+        <p>
+          "Each time an item is passed over, it moves up the queue. Its count runs from when it was last discussed."
+        </p>
       </hgroup>
       <ul class="topics">
         for left in meeting.left_out key left.topic.id {

@@ -43,7 +43,7 @@ view Welcome() {
         <span style.width="18%">"Rota"</span>
       </div>
       <p class="muted">
-        "Your team keeps one list of action items. Each meeting takes those whose people are present, as many as fit, starting with whatever has been passed over most."
+        "Your team keeps one list of action items. Each meeting takes those whose people are present, as many as fit, starting with whatever has been passed over most since it was last discussed."
       </p>
     </div>
     <SignInForm/>

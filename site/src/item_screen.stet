@@ -82,7 +82,10 @@ view Facts(item: ItemView) {
     <dt>"Takes"</dt>
     <dd>"{item.details.minutes} min"</dd>
     <dt>"Passed over"</dt>
-    <dd>{item.passed_over.with_noun("time", "times")}</dd>
+    <dd>
+      <div>{item.passed_over.with_noun("time", "times")}</div>
+      <small class="muted">"since it was last discussed"</small>
+    </dd>
   </dl>
 }
 

@@ -52,7 +52,7 @@ view NoMeeting(team: TeamView, on.add) {
     <li>
       <span class="place">"2"</span>
       <p>
-        "The chair ticks who is in the room. The agenda fills the time, starting with whatever has been passed over most."
+        "The chair ticks who is in the room. The agenda fills the time, starting with whatever has been passed over most since it was last discussed."
       </p>
     </li>
     <li>
