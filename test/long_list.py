@@ -16,7 +16,7 @@ MOST_GROWTH = 4 * SCALE
 
 class Team:
     def __init__(self, chair, others, item_count):
-        self.chair, self.best_times = chair, {}
+        self.chair, self.leaver, self.best_times = chair, others[0], {}
         self.id = chair("teams/create", name="Festival")
         for other in others:
             other("requests/ask", team_id=self.id)
@@ -32,9 +32,9 @@ class Team:
 
         self.best_times.clear()  # The team was still small when those were taken.
 
-    def call(self, export, **arguments):
+    def call(self, export, caller=None, **arguments):
         start = time.perf_counter()
-        result = self.chair(export, team_id=self.id, **arguments)
+        result = (caller or self.chair)(export, team_id=self.id, **arguments)
         taken = time.perf_counter() - start
         self.best_times[export] = min(taken, self.best_times.get(export, taken))
         return result
@@ -53,11 +53,17 @@ class Team:
         self.call("running/set_note", **first, change={"was": "", "now": "Booked."})
         last_id = meeting["left_out"][-1]["topic"]["id"]
         self.change_item(last_id)
+        self.leave_and_rejoin()
 
         self.call("closing/close", seen=self.call("meetings/current")["progress"])
         self.call("records/list")
         self.call("records/one", id=meeting_id)
         self.call("records/history", item_id=last_id)
+
+    def leave_and_rejoin(self):
+        self.call("roster/leave", caller=self.leaver)
+        self.leaver("requests/ask", team_id=self.id)
+        self.call("requests/let_in", person_id=self.call("requests/waiting")[0]["id"])
 
     def change_item(self, item_id):
         details = self.call("items/one", id=item_id)["details"]
