@@ -108,7 +108,8 @@ pub fn start_is_saved(edit db: State, edit tx: Tx, team_id: Text, id: Text) -> P
   )
 }
 
-// The chair is never refused, if the item is on the agenda of the meeting that's under way.
+// The chair is never refused, if the item is on the agenda of the meeting that's under way, unless
+// an earlier release left someone ticked who is out of the team.
 pub fn outcome_is_saved(
   edit db: State,
   edit tx: Tx,

@@ -21,7 +21,7 @@ pub data TopicView {
 // `place` counts from 1, and `start` is in minutes from the start of the meeting.
 pub data Slot { topic: TopicView, place: Int, start: Int, outcome: Outcome?, note: Notes }
 
-// `has_changed` says that the item has, since the agenda was built. It's false in a record.
+// `has_changed` is whether the item differs from what the agenda went by. It's false in a record.
 pub data LeftOutView { topic: TopicView, reason: Reason, note: Notes, has_changed: Bool }
 
 pub type Attendance = present | left_early | absent
