@@ -52,7 +52,7 @@ Anyone can sign up, and nothing limits what an account stores (see NOTES.md). So
 
 A meeting can't close if its items and its record come to more than 64 MiB, which is the most that one change may save. That takes a little over 7,000 open items with the longest titles and notes, each needing one person: 7,000 close, and 7,400 are refused with 413. The chair can still cancel the meeting, and withdraw items before the next.
 
-Once a meeting has had someone leave early, a release from before that was allowed can't read the data.
+Once a meeting or a record has someone who left early, earlier releases can't read the data.
 
 For a hosting service, run `stet release --verify --target x86_64-linux-gnu` and then `stet deploy docker`, which adds a Dockerfile and out/backup. Ship everything in out/, and give it these settings. `stet doc DEPLOY BACKUPS` has the rest.
 - HOST=0.0.0.0 serves other machines, and PORT is 8080 by default. HOSTS lists the names that people call it by, separated by commas, such as notes.example.com or a router's nas.lan or nas.fritz.box. The server refuses any other, apart from an address or a local name such as localhost.

@@ -112,7 +112,7 @@ fn Model.allows(self, step: Step) -> Bool {
     :plan(_) => @stage is :idle
     :tick(person, true) => @stage is not :idle and @members.has(person)
     :set_length(_) | :tick(_, false) | :cancel => @stage is not :idle
-    :start => @stage is :started or (@stage is :planned and not @present.is_empty())
+    :start => @stage is :started or (@stage is :planned and @present.any(id => @is_there(id)))
     :record(at, _) => @is_on_started_agenda(at)
     :close => @stage is :started
     :remove(_) | :let_in(_) => true
