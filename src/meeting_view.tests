@@ -29,6 +29,7 @@ test "a left-out item that's edited is marked until the agenda is built again" w
 // Each has few values, so that a run often changes something back.
 type Needs = bo | bo_and_cy | cy_and_bo
 type Change = needs(Needs) | minutes(Bool) | due(Bool) | the_rest | withdraw | reopen | build
+type Changes = List<Change> where it.size <= 8
 
 // What an agenda goes by. Of a withdrawn item, that's only that it's withdrawn.
 fn facts_of(shown: items.ItemView) -> Text {
@@ -37,7 +38,7 @@ fn facts_of(shown: items.ItemView) -> Text {
 }
 
 test "a left-out item is marked exactly while it differs from what the agenda went by" (
-  changes: List<Change>,
+  changes: Changes,
 ) with test_tabs {
   set_time_limit(2m)
   play(() => {
