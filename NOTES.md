@@ -8,18 +8,18 @@ There are none.
 - **Anyone who is signed in** can start a team, and becomes its chair. With a team's link, they can see its name and ask to join.
 - **A member** sees the team's people, items and meetings, adds items for anyone in the team, and can leave.
 - **An item's owner, whoever added it and the chair** can edit, withdraw and reopen it.
-- **The chair** lets people in, removes them, renames the team, names a deputy, hands over the chair, and plans, runs and closes meetings. They see the email address of someone who is asking to join.
+- **The chair** lets people in, removes them, renames the team, names a deputy, hands over the chair, plans, runs and closes meetings, and enters next steps. They see the email address of someone who is asking to join.
 - **The deputy** can take the chair at any time, and the old chair then becomes the deputy.
 - **The site's staff and admins** look after accounts. That gives them nothing in any team, and they can't appoint a chair. So a team whose chair has gone for good without naming a deputy can't hold meetings.
 
 ## Rules that always hold
 1. An agenda never takes longer than its meeting.
-2. An item with no outcome is on an agenda, and can be given an outcome, only while everyone it needs is ticked and in the team.
+2. An item with no outcome is on an agenda, and can be given an outcome, only while everyone it needs is ticked and in the team, and the meeting isn't dated before its "Not before" date.
 3. An agenda starts with the items that were passed over most often. Only what has already been discussed can stay ahead of them.
-4. Every item that is open when a meeting starts is either on the agenda or listed as left out, with the true reason.
+4. Every item that is open when a meeting starts is listed exactly once: on the agenda, left out with the true reason, or put off.
 5. Only the chair can plan, run or close a meeting. Leaving the team is the only way in which anyone else can change a started agenda.
-6. Closing a meeting adds one to each left-out item's count, and clears that of each item with an outcome, finished or continuing. Nothing else changes a count, and a second close changes nothing.
-7. An item is finished only when the chair closes a meeting that recorded it as finished.
+6. Closing a meeting adds one to each left-out item's count, and clears that of each item with an outcome, finished or continuing. It leaves alone the count of an item that it lists as put off. Nothing else changes a count, and a second close changes nothing.
+7. An item is finished only when the chair closes a meeting that recorded it as finished. Closing changes an item's details only to the next step in its record.
 8. The record of a closed meeting never changes, and has an outcome for each item on its agenda.
 9. Only its owner, whoever added it or the chair can change an item, and nobody can delete one.
 10. Nobody outside a team sees its people, items or meetings, and only the chair lets someone in.
@@ -32,17 +32,17 @@ There are none.
 - A short item may fill a gap ahead of a longer one that has waited more, but only if that one doesn't fit in the time that's left at its turn.
 - Among items that were passed over equally often, the one that is due first goes first, and then the oldest.
 - A team has one meeting open at a time. Until it starts, its agenda follows every change to the items.
-- Once a meeting has started, new items wait for the next one, and those on its agenda can't be edited or withdrawn. Those that it left out can be, but it only sees that when its agenda is built again. One that has been withdrawn is then listed as left out for that reason.
-- The meeting's screen marks a left-out item "Changed since the agenda was built" while its people, minutes or due date, or whether it's withdrawn, differ from what the agenda went by. Of an item that it lists as withdrawn, the agenda went by nothing else. The mark doesn't stop a close, and isn't in the record or the copied text.
-- If the chair changes who is present or the length during a meeting, or takes an outcome back, the items that have an outcome stay at the top, and the rest of the agenda is built again. A length that's too short for those is refused.
+- Once a meeting has started, new items wait for the next one, and those on its agenda can't be edited or withdrawn. Those that it left out or put off can be, but it only sees that when its agenda is built again. One that has been withdrawn is then listed as left out for that reason, whatever its "Not before" date.
+- The meeting's screen marks a left-out or put-off item "Changed since the agenda was built" while its people, minutes, due date or "Not before" date, or whether it's withdrawn, differ from what the agenda went by. Of an item that it lists as withdrawn, the agenda went by nothing else. The mark doesn't stop a close, which goes by the list that the item is in, and it isn't in the record or the copied text.
+- If the chair changes who is present, the date or the length during a meeting, or takes an outcome back, the items that have an outcome stay at the top, and the rest of the agenda is built again. A length that's too short for those is refused.
 - The chair can untick anyone during a meeting. An item of theirs that has an outcome stays, and its outcome and note can still be changed. If the outcome is taken back, it's left out for the absence.
 - Someone who is removed or leaves the team during a meeting is unticked at once, and stays so if they rejoin. If they weren't ticked, the agenda doesn't move.
 - If an earlier release left a meeting under way with such a person ticked, they're unticked when its agenda is next built. Until then, their items can't be given an outcome.
 - Someone who isn't ticked, but is needed by an item with an outcome, shows as "Left early" on the meeting's screen, in its record and in the copied text. Any other unticked member is absent. Only those who are ticked count in the number present.
 - While the date or length on the chair's screen has an unsaved change, starting and closing from that screen are refused, and what was typed stays. Canceling still works.
 - If time runs out, the chair can close the meeting anyway. The items with no outcome are then left out as not reached, and count as passed over.
-- A canceled meeting leaves no record and changes no count, and its notes are lost.
-- Closing or canceling is refused if the started agenda or an outcome has changed since the chair's screen showed it. A change to anything else, such as a note, doesn't stop it.
+- A canceled meeting leaves no record and changes no count, and its notes and next steps are lost.
+- Closing or canceling is refused if the started agenda, an outcome or a next step has changed since the chair's screen showed it. A change to anything else, such as a note, doesn't stop it.
 - An item's form stays open whatever happens to the meeting. If the item can't be changed just then, saving it says why.
 - An item or a meeting takes from 1 to 480 minutes. A date may be in the past, and an item is overdue by the reader's own calendar.
 - When someone leaves, the items that name them stay as they are, and show that they have left. Whoever next edits one has to replace them. A planned meeting drops them, but has their tick again if they rejoin before it starts.
@@ -50,3 +50,17 @@ There are none.
 - The chair can't leave without handing over, and a team can't be deleted.
 - A reopened item keeps its count.
 - There are no quotas, since a server is for people who trust each other.
+
+### Putting an item off
+- An item may have a "Not before" date, which can't be later than its due date.
+- A meeting that's dated earlier lists the item as put off, even if its people are absent or there's no time for it. The meeting's date decides, never today's. From its date on, the item competes as usual, with the count that it had.
+- Put-off items have a list of their own below those left out, on the meeting's screen, in its record and in the copied text. The earliest date goes first, and then the oldest item. One that was given a note while it was on the agenda keeps it there.
+- A put-off item is in no total of items left out, passed over or needing someone, and that meeting isn't in its history. It's still an open item, so it's in the totals of those, which belong to no meeting.
+
+### The next step
+- An item that's recorded as continuing may have a next step: its owner, due date, needed people, minutes and "Not before" date from the close on. It's checked as an item's form is, and its people needn't be in the room.
+- The chair can change or remove it until the close, even if the item's people have left early. Until then it changes neither the item nor the agenda.
+- One that changes nothing is no next step, so it's accepted even if the item names someone who has left the team. The order of the needed people is no change.
+- Changing the outcome to finished, or taking it back, discards the next step.
+- If someone whom it names leaves the team, it stands, and closing gives it to the item. To change it before then, the chair has to replace them.
+- The meeting's screen, its record, the copied text and the item's history give just what the next step changes. The record has the item as it was discussed.
