@@ -15,6 +15,7 @@ pub data Details {
   due: time.Date,
   needed_ids: List<Text>,
   minutes: Minutes,
+  not_before: time.Date? = none,  // A meeting that's dated earlier puts the item off.
 }
 
 pub type Status = open | finished | withdrawn

@@ -50,7 +50,7 @@ export query one(user: User, db: State, team_id: Text, id: Text) -> ItemView {
 
 export mutation add(edit db: State, edit tx: Tx, team_id: Text, details: Details) -> Text {
   editor = access.editor(db, tx, team_id)
-  check_people(editor.team, details)
+  check_details(editor.team, details)
   id = tx.new_id()
   db.add_item(team_id, id, Item { details, author_id: editor.id })
   id
@@ -70,7 +70,7 @@ export mutation update(
   }
 
   details = change.over(item.details)
-  check_people(editor.team, details)
+  check_details(editor.team, details)
   db.put_item(team_id, id, Item { ..item, details })
   details
 }
@@ -94,7 +94,7 @@ fn item_as_seen(db: State, editor: Member, seen: Seen<ItemState>) -> Item {
   item
 }
 
-fn check_people(team: Team, details: Details) {
+fn check_details(team: Team, details: Details) {
   if not team.member_ids.has(details.owner_id) {
     fail calls.invalid("Choose an owner who is in the team.")
   }
@@ -105,5 +105,9 @@ fn check_people(team: Team, details: Details) {
 
   if Set.of(details.needed_ids).size < details.needed_ids.size {
     fail calls.invalid("Name each person only once.")
+  }
+
+  if details.not_before is some(day) and day > details.due {
+    fail calls.invalid("“Not before” can't be later than the due date.", field: "not_before")
   }
 }

@@ -1,5 +1,6 @@
 import test_tabs { css }
 import server/scenarios { kill, start }
+import ./agenda { march }
 import ./cast { Cast, festival, founder, needing }
 import ./main { play }
 import ./running
@@ -67,6 +68,19 @@ test "an item names only people who are in its team, and each of them once" {
   })
 }
 
+test "an item can't be put off beyond its due date" {
+  play(() => {
+    Cast { team_id, bo, .. } = festival()
+    too_late = Details { ..bo.details("Tents", 10), due: march(10), not_before: march(11) }
+    expect bo.client.send(Server.items.add(team_id, too_late)) fails e and e.kind is :invalid
+
+    id = bo.client.send(Server.items.add(team_id, Details { ..too_late, not_before: march(10) }))
+    expect bo.revise(id, _ => too_late) fails e and e.kind is :invalid
+    expect bo.revise(id, was => Details { ..was, due: march(9) }) fails e and e.kind is :invalid
+    expect bo.item(id).details.not_before == march(10)
+  })
+}
+
 // ## Through the page
 
 test "a member adds an item, and is told of a mistake without losing their typing" with test_tabs {
@@ -85,7 +99,7 @@ test "a member adds an item, and is told of a mistake without losing their typin
 
     tab.type("Minutes needed", "15")
     tab.click("Add the item")
-    expect tab.texts(css("tbody td")) == ["Hire tents", "cy", "ann and cy", "Mar 8", "15", "0"]
+    expect tab.texts(css("tbody td")) == ["Hire tents", "cy", "ann and cy", "Mar 8", "", "15", "0"]
   })
 }
 
@@ -125,6 +139,34 @@ test "an owner edits, withdraws and reopens an item, which others can only read"
     expect tab.is_visible("Withdrawn · Added by bo")
     tab.click("Reopen")
     expect tab.is_visible("Open · Added by bo")
+  })
+}
+
+test "a “Not before” date is set and cleared on the form, and shows on both screens"
+    with test_tabs {
+  play(() => {
+    tab = festival().bo.open("/items")
+    tab.click("New item")
+    tab.type("Title", "Venue")
+    tab.type("Due date", "2027-03-10")
+    tab.type("Not before (optional)", "2027-03-11")
+    tab.click("Add the item")
+    expect tab.texts(css(".field-error")) == ["“Not before” can't be later than the due date."]
+
+    tab.type("Not before (optional)", "2027-03-09")
+    tab.click("Add the item")
+    expect tab.texts(css("tbody td")) == ["Venue", "bo", "bo", "Mar 10", "Mar 9", "10", "0"]
+    tab.click("Venue")
+    expect tab.texts(css("dt, dd"))[2..6] == ["Due", "Mar 10", "Not before", "Mar 9"]
+
+    tab.click("Edit")
+    expect tab.value("Not before (optional)") == "2027-03-09"
+    tab.type("Not before (optional)", "2027-03-11")
+    tab.click("Save")
+    expect tab.texts(css(".field-error")) == ["“Not before” can't be later than the due date."]
+    tab.type("Not before (optional)", "")
+    tab.click("Save")
+    expect not tab.is_visible("Save") and not tab.is_visible("Not before")
   })
 }
 

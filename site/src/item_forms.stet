@@ -85,8 +85,11 @@ view ItemFields(edit draft: Draft<Details>, people: List<Teammate>) {
         </select>
       </label>
     </div>
-    <Field label="Due date" type="date" value={edit @draft.due} required/>
     <Field label="Minutes needed" type="number" value={edit @draft.minutes} required/>
+  </div>
+  <div class="field-row">
+    <Field label="Due date" type="date" value={edit @draft.due} required/>
+    <Field label="Not before (optional)" type="date" value={edit @draft.not_before}/>
   </div>
   <NeededField
     people={people}

@@ -7,7 +7,7 @@ import ../../src/items { ItemState, ItemView }
 import ../../src/records { Appearance }
 import ../../src/teams { TeamView }
 import ./item_forms { EditItemDialog }
-import ./item_parts { DueDate, Note, name_of, names_of }
+import ./item_parts { DueDate, Note, name_of, names_of, short_date }
 import ./items_screen { status_label }
 import ./outcome_controls { OutcomeBadge }
 import ./team_layout { TeamLayout }
@@ -75,6 +75,10 @@ view Facts(item: ItemView) {
     <dd>{name_of(item.owner)}</dd>
     <dt>"Due"</dt>
     <dd><DueDate due={item.details.due} is_open={item.status is :open}/></dd>
+    if item.details.not_before is some(day) {
+      <dt>"Not before"</dt>
+      <dd>{short_date(day)}</dd>
+    }
     <dt>"Needs"</dt>
     <dd>
       if item.needed.is_empty() { "Anyone" } else { {names_of(item.needed)} }

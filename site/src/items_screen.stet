@@ -7,7 +7,7 @@ import ../../src/item { Status }
 import ../../src/items { ItemView }
 import ../../src/teams
 import ./item_forms { NewItemButton, NewItemDialog }
-import ./item_parts { DueDate, name_of, names_of }
+import ./item_parts { DueDate, name_of, names_of, short_date }
 import ./team_layout { TeamLayout }
 
 view ItemsScreen(
@@ -64,6 +64,7 @@ data Row {
   owner: Text,
   needs: Text,
   due: time.Date,
+  not_before: time.Date?,
   minutes: Int,
   passed_over: Int,
 }
@@ -77,6 +78,7 @@ fn Row.new(shown: ItemView) -> Row {
     owner: name_of(shown.owner),
     needs: if shown.needed.is_empty() { "Anyone" } else { names_of(shown.needed) },
     due: shown.details.due,
+    not_before: shown.details.not_before,
     minutes: shown.details.minutes,
     passed_over: shown.passed_over,
   }
@@ -88,6 +90,7 @@ view ItemTable(team_id: Text, listed: List<ItemView>, status: Status) {
     column("owner", "Owned by", filter: true),
     column("needs", "Needs", sortable: false, cell_class: "wrap"),
     column("due", "Due"),
+    column("not_before", "Not before"),
     column("minutes", "Minutes"),
     column("passed_over", "Passed over"),
   ]
@@ -105,6 +108,7 @@ view ItemTable(team_id: Text, listed: List<ItemView>, status: Status) {
       match field {
         "title" => <a class="row-link" href="/teams/{team_id}/items/{row.id}">{row.title}</a>
         "due" => <DueDate due={row.due} is_open={status is :open}/>
+        "not_before" => if row.not_before is some(day) { {short_date(day)} }
         else => "{@table.cell_text(row, field)}"
       }
     }
