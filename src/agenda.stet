@@ -1,4 +1,4 @@
-// Builds an agenda from the open items, the people in the room and the meeting's length.
+// Builds an agenda from the open items, the people in the room and the meeting's date and length.
 import time
 import ./item { Details, Item, Minutes, Title }
 
@@ -11,14 +11,22 @@ pub data Topic {
   needed_ids: List<Text>,
   minutes: Minutes,
   passed_over: Size,
+  not_before: time.Date? = none,
 }
 
 // An item is `not_reached` if it was on the agenda, but the meeting closed before its turn. One
 // that's `withdrawn` during a meeting stays listed, so that it isn't lost if it's reopened.
 pub type Reason = absence | no_time | not_reached | withdrawn
 pub data LeftOut { topic: Topic, reason: Reason }
-pub data Agenda { topics: List<Topic> = [], left_out: List<LeftOut> = [] }
 
+// An item that's `put_off` didn't compete for the meeting, so it isn't being passed over.
+pub data Agenda {
+  topics: List<Topic> = [],
+  left_out: List<LeftOut> = [],
+  put_off: List<Topic> = [],
+}
+
+// Every item that it lists, apart from those put off.
 pub fn Agenda.candidates(self) -> List<Topic> { @topics + @left_out.map(left => left.topic) }
 
 pub fn Agenda.includes(self, item_id: Str) -> Bool { @topics.any(topic => topic.id == item_id) }
@@ -27,9 +35,11 @@ pub spec fn Agenda.leaves_out(self, item_id: Str) -> Bool {
   @left_out.any(left => left.topic.id == item_id)
 }
 
-// How often an item is on the agenda or among those left out.
+// How often an item is on the agenda, left out or put off.
 pub spec fn Agenda.times_listed(self, item_id: Str) -> Int {
-  times_in(@topics, item_id) + @left_out.count(left => left.topic.id == item_id)
+  times_in(@topics, item_id)
+    + @left_out.count(left => left.topic.id == item_id)
+    + times_in(@put_off, item_id)
 }
 
 pub spec fn times_in(topics: [Topic], item_id: Str) -> Int {
@@ -37,8 +47,21 @@ pub spec fn times_in(topics: [Topic], item_id: Str) -> Int {
 }
 
 pub fn Topic.new(id: Str, saved: Item) -> Topic {
-  Details { title, owner_id, due, needed_ids, minutes, .. } = saved.details
-  Topic { id, title, owner_id, due, needed_ids, minutes, passed_over: saved.passed_over }
+  Details { title, owner_id, due, needed_ids, minutes, not_before, .. } = saved.details
+  Topic {
+    id,
+    title,
+    owner_id,
+    due,
+    needed_ids,
+    minutes,
+    passed_over: saved.passed_over,
+    not_before,
+  }
+}
+
+pub fn Topic.is_put_off(self, meeting_date: time.Date) -> Bool {
+  @not_before is some(day) and meeting_date < day
 }
 
 pub fn Topic.has_its_people(self, present_ids: [Text]) -> Bool {
@@ -52,10 +75,15 @@ pub fn Topic.has_its_people(self, present_ids: [Text]) -> Bool {
 pub fn LeftOut.differs_from(self, saved: Item) -> Bool {
   // An agenda goes by nothing else about a withdrawn item.
   if @reason is :withdrawn { return saved.status is not :withdrawn }
+  @topic.differs_from(saved)
+}
+
+pub fn Topic.differs_from(self, saved: Item) -> Bool {
   saved.status is :withdrawn
-    or saved.details.minutes != @topic.minutes
-    or saved.details.due != @topic.due
-    or saved.details.needed_ids.sorted() != @topic.needed_ids.sorted()
+    or saved.details.minutes != @minutes
+    or saved.details.due != @due
+    or saved.details.not_before != @not_before
+    or saved.details.needed_ids.sorted() != @needed_ids.sorted()
 }
 
 pub fn total_minutes(topics: [Topic]) -> Int {
@@ -88,17 +116,27 @@ spec fn is_crowded_out(topic: Topic, topics: [Topic], length: Int) -> Bool {
   minutes_ahead(topics, topic.passed_over) + topic.minutes > length
 }
 
-// Gives each candidate its turn, and takes it if its people are present and it still fits.
-pub fn build(candidates: [Topic], present_ids: [Text], length: Size) -> Agenda {
+// Gives a turn to each item that isn't put off, and takes it if its people are present and it still
+// fits.
+pub fn build(items: [Topic], present_ids: [Text], date: time.Date, length: Size) -> Agenda {
   claim total_minutes(result.topics) <= length
   claim every topic in result.topics { topic.has_its_people(present_ids) }
   claim is_most_passed_over_first(result.topics)
 
   // No item is lost, repeated or made up.
-  claim is_permutation(result.topics + result.left_out.map(left => left.topic), candidates)
-  claim every id: Text { result.times_listed(id) == times_in(candidates, id) }
-  claim every topic in result.topics { candidates.has(topic) }
-  claim every left in result.left_out { candidates.has(left.topic) }
+  claim is_permutation(
+    result.topics + result.left_out.map(left => left.topic) + result.put_off,
+    items,
+  )
+  claim every id: Text { result.times_listed(id) == times_in(items, id) }
+  claim every topic in result.topics { items.has(topic) }
+  claim every left in result.left_out { items.has(left.topic) }
+  claim every topic in result.put_off { items.has(topic) }
+
+  // An item is put off exactly when the meeting is dated before its date.
+  claim every topic in result.topics { not topic.is_put_off(date) }
+  claim every left in result.left_out { not left.topic.is_put_off(date) }
+  claim every topic in result.put_off { topic.is_put_off(date) }
 
   // An absence is given as the reason exactly when someone is missing.
   claim every left in result.left_out {
@@ -111,7 +149,7 @@ pub fn build(candidates: [Topic], present_ids: [Text], length: Size) -> Agenda {
   }
 
   var topics = List<Topic>(), left_out = List<LeftOut>(), minutes_left: Int = length
-  queue = ranked(candidates)
+  queue = ranked(items.filter(topic => not topic.is_put_off(date)))
   for turn, topic in queue {
     invariant 0 <= minutes_left == length - total_minutes(topics)
     invariant is_permutation(topics + left_out.map(left => left.topic), queue[..turn])
@@ -134,7 +172,10 @@ pub fn build(candidates: [Topic], present_ids: [Text], length: Size) -> Agenda {
     }
   }
 
-  Agenda { topics, left_out }
+  put_off = items
+    .filter(topic => topic.is_put_off(date))
+    .sorted_by(topic => (topic.not_before else never, topic.id[..]))
+  Agenda { topics, left_out, put_off }
 }
 
 // Builds an agenda from the same items as `waiting`, but as they are now in `open_topics`.
@@ -142,20 +183,24 @@ pub fn rebuild(
   waiting: [Topic],
   open_topics: [Topic],
   present_ids: [Text],
+  date: time.Date,
   length: Size,
 ) -> Agenda {
   claim total_minutes(result.topics) <= length
   claim is_most_passed_over_first(result.topics)
   claim every id: Text { result.times_listed(id) == times_in(waiting, id) }
   claim every topic in result.topics {
-    open_topics.has(topic) and topic.has_its_people(present_ids)
+    open_topics.has(topic) and topic.has_its_people(present_ids) and not topic.is_put_off(date)
   }
+
+  claim every topic in result.put_off { open_topics.has(topic) and topic.is_put_off(date) }
 
   claim every left in result.left_out {
     if left.reason is :withdrawn {
       waiting.has(left.topic) and times_in(open_topics, left.topic.id) == 0
     } else {
       open_topics.has(left.topic)
+        and not left.topic.is_put_off(date)
         and left.reason == if left.topic.has_its_people(present_ids) { :no_time } else { :absence }
     }
   }
@@ -179,6 +224,6 @@ pub fn rebuild(
     }
   }
 
-  built = build(still_open, present_ids, length)
-  Agenda { topics: built.topics, left_out: built.left_out + withdrawn }
+  built = build(still_open, present_ids, date, length)
+  Agenda { ..built, left_out: built.left_out + withdrawn }
 }

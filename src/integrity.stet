@@ -17,14 +17,17 @@ pub spec fn is_sound(db: State) -> Bool {
 
 pub proof fn new_server_is_sound() { claim is_sound(State {}) }
 
-// An item that's left out may have been edited or withdrawn since the agenda was built.
+// An item that's left out or put off may have been edited or withdrawn since the agenda was built.
 pub spec fn agrees_with_items(items: Items, team_id: Str, built: Agenda) -> Bool {
   (every topic in built.topics { is_copy_of_open_item(items, team_id, topic) })
-    and every left in built.left_out {
-      saved_item(items, team_id, left.topic.id) is some(item)
-        and item.passed_over == left.topic.passed_over
-        and item.status is not :finished
-    }
+    and (every left in built.left_out { is_still_waiting(items, team_id, left.topic) })
+    and every topic in built.put_off { is_still_waiting(items, team_id, topic) }
+}
+
+spec fn is_still_waiting(items: Items, team_id: Str, topic: Topic) -> Bool {
+  saved_item(items, team_id, topic.id) is some(item)
+    and item.passed_over == topic.passed_over
+    and item.status is not :finished
 }
 
 // ## What each change does
@@ -46,6 +49,18 @@ pub spec fn loses_no_item(before: State, after: State) -> Bool {
   }
 }
 
+// No change moves the count of an item that's listed as put off, not even the close.
+pub spec fn leaves_put_off_counts_alone(before: State, after: State) -> Bool {
+  every team_id: Text {
+    if saved_meeting(before, team_id) is some(meeting) {
+      every topic in meeting.agenda.put_off {
+        saved_item(after.items, team_id, topic.id) is some(item)
+          and item.passed_over == topic.passed_over
+      }
+    }
+  }
+}
+
 // With the `where` on Meeting, this means that an item with no outcome needs only members.
 pub spec fn puts_no_outsider_in_room(before: State, after: State) -> Bool {
   every team_id: Text {
@@ -62,7 +77,7 @@ pub spec fn is_outsider_in_room(db: State, team_id: Text, id: Text) -> Bool {
   meeting.started_at is not none and meeting.present_ids.has(id) and not is_member
 }
 
-// Whenever an agenda is built, even its left-out items are as they're saved.
+// Whenever an agenda is built, even its left-out and put-off items are as they're saved.
 pub spec fn builds_from_saved_items(before: State, after: State) -> Bool {
   every team_id: Text {
     if saved_meeting(after, team_id) is some(meeting) {
@@ -81,6 +96,7 @@ spec fn is_arranged_alike(a: Meeting, b: Meeting) -> Bool {
 // Each copy is the item as it's saved now, and only an item that's withdrawn is listed as that.
 pub spec fn is_up_to_date(items: Items, team_id: Str, built: Agenda) -> Bool {
   (every topic in built.topics { is_copy_of_open_item(items, team_id, topic) })
+    and (every topic in built.put_off { is_copy_of_open_item(items, team_id, topic) })
     and every left in built.left_out {
       if left.reason is :withdrawn {
         saved_item(items, team_id, left.topic.id) is some(item)
@@ -102,6 +118,7 @@ pub spec fn is_copy_of_open_item(items: Items, team_id: Str, topic: Topic) -> Bo
     and topic.due == item.details.due
     and topic.needed_ids == item.details.needed_ids
     and topic.minutes == item.details.minutes
+    and topic.not_before == item.details.not_before
     and topic.passed_over == item.passed_over
 }
 

@@ -24,6 +24,7 @@ pub data Meeting {
 }
   where total_minutes(agenda.topics) <= timing.length
     and agenda.topics.all(topic => outcomes.has(topic.id) or topic.has_its_people(present_ids))
+    and agenda.topics.all(topic => outcomes.has(topic.id) or not topic.is_put_off(timing.date))
 
 // A meeting that has been closed.
 pub data Record { meeting: Meeting, chair_id: Text, absent_ids: List<Text> }
@@ -74,6 +75,8 @@ pub fn Meeting.with_agenda(self, candidates: [Topic], member_ids: [Text]) -> Mee
     candidates.has(left.topic) and left.reason is not :withdrawn
   }
 
+  claim every topic in result.agenda.put_off { candidates.has(topic) }
+
   claim every id: Text {
     result.agenda.times_listed(id) == agenda.times_in(candidates, id)
   }
@@ -83,7 +86,8 @@ pub fn Meeting.with_agenda(self, candidates: [Topic], member_ids: [Text]) -> Mee
   }
 
   present_ids = @present_ids.filter(id => member_ids.has(id))
-  Meeting { ..self, present_ids, agenda: agenda.build(candidates, present_ids, @timing.length) }
+  built = agenda.build(candidates, present_ids, @timing.date, @timing.length)
+  Meeting { ..self, present_ids, agenda: built }
 }
 
 pub fn Meeting.started(self, now: Moment) -> Meeting {
@@ -93,7 +97,7 @@ pub fn Meeting.started(self, now: Moment) -> Meeting {
   Meeting { ..self, started_at: now }
 }
 
-// The meeting with another length, other people or fewer outcomes. What has been discussed stays at
+// The meeting with another timing, other people or fewer outcomes. What has been discussed stays at
 // the top, and the rest is built again from the items that the meeting started with.
 pub fn Meeting.rearranged(
   self,
@@ -120,10 +124,15 @@ pub fn Meeting.rearranged(
   }
 
   claim if succeeds {
+    every topic in result.agenda.put_off { open_topics.has(topic) }
+  }
+
+  claim if succeeds {
     every left in result.agenda.left_out {
       if left.reason is :withdrawn {
         agenda.times_in(open_topics, left.topic.id) == 0
           and (@agenda.topics.has(left.topic)
+            or @agenda.put_off.has(left.topic)
             or any was in @agenda.left_out { was.topic == left.topic })
       } else {
         open_topics.has(left.topic)
@@ -137,8 +146,8 @@ pub fn Meeting.rearranged(
     fail calls.invalid("The items that have an outcome already take {spent} minutes.")
   }
 
-  waiting = @undiscussed(outcomes) + @agenda.left_out.map(left => left.topic)
-  rest = agenda.rebuild(waiting, open_topics, present_ids, timing.length - spent)
+  waiting = @undiscussed(outcomes) + @agenda.left_out.map(left => left.topic) + @agenda.put_off
+  rest = agenda.rebuild(waiting, open_topics, present_ids, timing.date, timing.length - spent)
 
   // Each item is either discussed or waiting.
   prove every id: Text {
@@ -199,8 +208,9 @@ pub fn Meeting.ended(self) -> Meeting {
   spec skipped = @agenda.topics.filter(topic => not @outcomes.has(topic.id))
   spec not_reached = skipped.map(topic => LeftOut { topic, reason: :not_reached })
   claim identical(result.agenda.left_out, not_reached + @agenda.left_out)
+  claim identical(result.agenda.put_off, @agenda.put_off)
 
   left_out =
     @undiscussed(@outcomes).map(topic => LeftOut { topic, reason: :not_reached }) + @agenda.left_out
-  Meeting { ..self, agenda: Agenda { topics: @discussed(@outcomes), left_out } }
+  Meeting { ..self, agenda: Agenda { ..@agenda, topics: @discussed(@outcomes), left_out } }
 }

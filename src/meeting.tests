@@ -23,6 +23,7 @@ type Step =
   | reopen(Int)
   | plan(Minutes)
   | set_length(Minutes)
+  | set_date(time.Date)
   | tick(Text, Bool)
   | start
   | record(Int, Outcome?)
@@ -36,7 +37,7 @@ type Step =
 
 data ModelItem { at: Int, details: Details, status: Status = :open, count: Int = 0 }
 
-// `place` is "on" the agenda, or else the reason why the item is left out.
+// `place` is "on" the agenda, "put_off", or else the reason why the item is left out.
 data Line { item: ModelItem, place: Text, outcome: Outcome? = none }
 type Stage = idle | planned | started
 
@@ -44,6 +45,7 @@ data Model {
   members: List<Text>,
   items: List<ModelItem> = [],
   stage: Stage = :idle,
+  date: time.Date = march(1),
   length: Int = 0,
   present: List<Text> = [],
   lines: List<Line> = [],
@@ -71,6 +73,7 @@ fn Model.arrange(edit self) -> Bool {
     var place = "on"
     if used + item.details.minutes > @length { place = "no_time" }
     if not @has_people_for(item) { place = "absence" }
+    if item.details.not_before is some(day) and day > @date { place = "put_off" }
     if item.status is :withdrawn { place = "withdrawn" }
     if place == "on" { used += item.details.minutes }
     @lines.push(Line { item, place })
@@ -90,6 +93,7 @@ fn Model.attendance(self, person: Text) -> Text? {
 fn Model.has_changed(self, line: Line) -> Bool {
   (was, now) = (line.item, @items[line.item.at])
   if was.status is :withdrawn and now.status is :withdrawn { return false }
+  if was.details.not_before != now.details.not_before { return true }
   (was.status, was.details.needed_ids, was.details.minutes, was.details.due)
     != (now.status, now.details.needed_ids, now.details.minutes, now.details.due)
 }
@@ -98,20 +102,21 @@ fn Model.is_on_started_agenda(self, at: Int) -> Bool {
   @stage is :started and @lines.any(line => line.item.at == at and line.place == "on")
 }
 
-fn Model.has_members_for(self, details: Details) -> Bool {
+fn Model.accepts(self, details: Details) -> Bool {
+  if details.not_before is some(day) and details.due < day { return false }
   @members.has(details.owner_id) and details.needed_ids.all(id => @members.has(id))
 }
 
 fn Model.allows(self, step: Step) -> Bool {
   match step {
-    :add(details) => @has_members_for(details)
+    :add(details) => @accepts(details)
     :change(at, details) =>
-      not @is_on_started_agenda(at) and @items[at].status is :open and @has_members_for(details)
+      not @is_on_started_agenda(at) and @items[at].status is :open and @accepts(details)
     :withdraw(at) => not @is_on_started_agenda(at) and @items[at].status is not :finished
     :reopen(at) => not @is_on_started_agenda(at)
     :plan(_) => @stage is :idle
     :tick(person, true) => @stage is not :idle and @members.has(person)
-    :set_length(_) | :tick(_, false) | :cancel => @stage is not :idle
+    :set_length(_) | :set_date(_) | :tick(_, false) | :cancel => @stage is not :idle
     :start => @stage is :started or (@stage is :planned and @present.any(id => @is_there(id)))
     :record(at, _) => @is_on_started_agenda(at)
     :close => @stage is :started
@@ -123,7 +128,7 @@ fn Model.allows(self, step: Step) -> Bool {
 // This is none if the step is refused.
 fn Model.after(self, step: Step) -> Model? {
   if not @allows(step) { return none }
-  var next = copy self, builds_again = step is :set_length(_) | :tick(_, _)
+  var next = copy self, builds_again = step is :set_length(_) | :set_date(_) | :tick(_, _)
   match step {
     :add(details) => next.items.push(ModelItem { at: @items.size, details })
     :change(at, details) => next.items[at].details = details
@@ -137,6 +142,7 @@ fn Model.after(self, step: Step) -> Model? {
       present: ["ann"],
     }
     :set_length(length) => next.length = length
+    :set_date(date) => next.date = date
     :tick(person, true) => next.present.push(person)
     :tick(person, false) => next.present.retain(other => other != person)
     :start => {
@@ -158,6 +164,7 @@ fn Model.after(self, step: Step) -> Model? {
     :close => {
       next = Model { members: @members, items: @items }
       for line in @lines {
+        if line.place == "put_off" { continue }
         next.items[line.item.at].count = if line.outcome is none { line.item.count + 1 } else { 0 }
         if line.outcome is some(:finished) { next.items[line.item.at].status = :finished }
       }
@@ -195,6 +202,10 @@ fn send(edit db: State, edit tx: Tx, edit ids: List<Text>, step: Step) {
       change = Edit.of(timing, Timing { ..timing, length })
       _ = meetings.set_timing(edit db, edit tx, "team", id, change)
     }
+    :set_date(date) => {
+      change = Edit.of(timing, Timing { ..timing, date })
+      _ = meetings.set_timing(edit db, edit tx, "team", id, change)
+    }
     :tick(person, is_present) =>
       meetings.set_present(edit db, edit tx, "team", id, [person], is_present)
     :start => running.start(edit db, edit tx, "team", id)
@@ -216,9 +227,10 @@ fn random_step(edit rng: random.Rng, model: Model) -> Step {
     title: "Item {rng.below(99)}",
     notes: "",
     owner_id: people[rng.below(3)],
-    due: march(1 + rng.below(2)),
+    due: march(2 + rng.below(2)),
     needed_ids: people[rng.below(4)..],
     minutes: 5 + 5 * rng.below(3),
+    not_before: if rng.below(2) == 0 { march(1 + rng.below(3)) } else { none },
   }
 
   if model.items.size < 4 { return :add(details) }
@@ -227,7 +239,7 @@ fn random_step(edit rng: random.Rng, model: Model) -> Step {
   // Most outcomes are aimed at the agenda, or else few would be accepted.
   aims = [at] + model.lines.filter(line => line.place == "on").map(line => line.item.at)
   (aim, not_chair) = (aims[rng.below(aims.size)], people[1 + rng.below(2)])
-  match rng.below(35) {
+  match rng.below(38) {
     0 => :add(details)
     1 | 2 => :change(at, details)
     3 | 4 => :withdraw(at)
@@ -240,6 +252,7 @@ fn random_step(edit rng: random.Rng, model: Model) -> Step {
     23..=27 => :record(aim, Outcome.all[rng.below(2)])
     28 => if rng.below(2) == 0 { :leave(not_chair) } else { :remove(not_chair) }
     29..=32 => :let_in(not_chair)
+    33..=35 => :set_date(march(1 + rng.below(3)))
     else => if rng.below(4) == 0 { :cancel } else { :close }
   }
 }
@@ -278,7 +291,13 @@ test "a team's meetings agree with a plain model" (seed: u32) {
     expect shown.attendees.map(it => "{it.person.id} {it.attendance.name}").sorted()
       == festival.member_ids.filter_map(person => "{person} {try model.attendance(person)}")
     on_agenda = model.lines.filter(line => line.place == "on")
-    left_out = model.lines.filter(line => line.place != "on")
+    left_out = model.lines.filter(line => line.place != "on" and line.place != "put_off")
+    put_off = model.lines
+      .filter(line => line.place == "put_off")
+      .sorted_by(line => (line.item.details.not_before else never, line.item.at))
+    expect shown.put_off.map(it => (it.topic.id, some(it.until), it.has_changed)) == put_off.map(
+      line => (ids[line.item.at], line.item.details.not_before, model.has_changed(line))
+    )
     expect shown.slots.map(slot => (slot.topic.id, slot.outcome))
       == on_agenda.map(line => (ids[line.item.at], line.outcome))
     expect shown.left_out

@@ -29,7 +29,7 @@ pub spec fn Meeting.is_in_order(self) -> Bool {
 }
 
 pub spec fn Meeting.gives_true_reasons(self) -> Bool {
-  every left in @agenda.left_out {
+  @puts_off_by_date() and every left in @agenda.left_out {
     match left.reason {
       :absence => not left.topic.has_its_people(@present_ids)
       :no_time => left.topic.has_its_people(@present_ids)
@@ -39,6 +39,14 @@ pub spec fn Meeting.gives_true_reasons(self) -> Bool {
       :not_reached => false  // Only a record can give this one.
     }
   }
+}
+
+// Being put off outranks every reason but a withdrawal.
+spec fn Meeting.puts_off_by_date(self) -> Bool {
+  (every topic in @agenda.put_off { topic.not_before is some(day) and @timing.date < day })
+    and every left in @agenda.left_out {
+      if left.topic.not_before is some(day) { day <= @timing.date or left.reason is :withdrawn }
+    }
 }
 
 // The time for what has been discussed, or has been passed over at least as often as `other`.

@@ -1,8 +1,8 @@
 // A meeting, as the page shows it.
 import time
 import ./access { Member }
-import ./agenda { LeftOut, Reason, Topic, total_minutes }
-import ./item { Notes }
+import ./agenda { Reason, Topic, total_minutes }
+import ./item { Item, Notes }
 import ./meeting { Meeting, Outcome, Progress, Record, Timing }
 import ./roster { Teammate }
 import ./state { State }
@@ -23,10 +23,11 @@ pub data Slot { topic: TopicView, place: Int, start: Int, outcome: Outcome?, not
 
 // `has_changed` is whether the item differs from what the agenda went by. It's false in a record.
 pub data LeftOutView { topic: TopicView, reason: Reason, note: Notes, has_changed: Bool }
+pub data PutOffView { topic: TopicView, until: time.Date, note: Notes, has_changed: Bool }
 
 pub type Attendance = present | left_early | absent
 
-// `needed_for` counts the items that need them, whether or not those are on the agenda.
+// `needed_for` counts the items that need them, on the agenda or left out.
 pub data Attendee { person: Teammate, attendance: Attendance, needed_for: Int }
 
 pub data MeetingView {
@@ -40,6 +41,7 @@ pub data MeetingView {
   slots: List<Slot>,
   minutes_used: Int,
   left_out: List<LeftOutView>,
+  put_off: List<PutOffView>,
 }
 
 pub fn of_open(db: State, viewer: Member, saved: Meeting) -> MeetingView {
@@ -60,9 +62,13 @@ spec fn shows_meeting(sent: MeetingView, saved: Meeting) -> Bool {
     and sent.minutes_used == total_minutes(saved.agenda.topics)
     and sent.slots.size == saved.agenda.topics.size
     and sent.left_out.size == saved.agenda.left_out.size
+    and sent.put_off.size == saved.agenda.put_off.size
     and (every at, topic in saved.agenda.topics {
       shows_topic(sent.slots[at].topic, topic)
         and sent.slots[at].outcome == saved.outcomes.get(topic.id)
+    })
+    and (every at, topic in saved.agenda.put_off {
+      shows_topic(sent.put_off[at].topic, topic) and topic.not_before == sent.put_off[at].until
     })
     and every at, left in saved.agenda.left_out {
       shows_topic(sent.left_out[at].topic, left.topic) and sent.left_out[at].reason == left.reason
@@ -102,14 +108,21 @@ fn shown(
       topic: topic_view(db, viewer, saved, left.topic),
       reason: left.reason,
       note: saved.note_on(left.topic.id),
-      has_changed: is_under_way and has_changed(db, viewer, left),
+      has_changed: is_under_way
+        and has_changed(db, viewer, left.topic.id, now => left.differs_from(now)),
+    }),
+    put_off: saved.agenda.put_off.map(topic => PutOffView {
+      topic: topic_view(db, viewer, saved, topic),
+      until: topic.not_before else panic("only an item that has a date is put off"),
+      note: saved.note_on(topic.id),
+      has_changed: is_under_way
+        and has_changed(db, viewer, topic.id, now => topic.differs_from(now)),
     }),
   }
 }
 
-fn has_changed(db: State, viewer: Member, left: LeftOut) -> Bool {
-  differs = access.read_item(db, viewer, left.topic.id, saved => left.differs_from(saved))
-  differs else panic("no item is ever deleted")
+fn has_changed(db: State, viewer: Member, item_id: Str, differs: fn(Item) -> Bool) -> Bool {
+  access.read_item(db, viewer, item_id, differs) else panic("no item is ever deleted")
 }
 
 fn attendees(db: State, viewer: Member, saved: Meeting, absent_ids: [Text]) -> List<Attendee> {

@@ -170,6 +170,7 @@ fn keeps_the_agenda(recorded: Meeting, held: Meeting) -> Bool {
   not_reached = skipped.map(topic => LeftOut { topic, reason: :not_reached })
   recorded.agenda.topics == held.agenda.topics.filter(topic => held.outcomes.has(topic.id))
     and recorded.agenda.left_out == not_reached + held.agenda.left_out
+    and recorded.agenda.put_off == held.agenda.put_off
 }
 
 pub fn only_closing_counts(before: State, after: State) -> Bool {

@@ -6,7 +6,10 @@ import ./state { broken_rule, festival, tents }
 
 fn topic_for(id: Str) -> Topic { Topic(id, tents()) }
 
-// "done" is finished and "ongoing" continues. "skipped" wasn't reached, and "extra" didn't fit.
+fn waiting() -> Topic { Topic { ..topic_for("waiting"), not_before: march(8) } }
+
+// "done" is finished and "ongoing" continues. "skipped" wasn't reached, "extra" didn't fit, and
+// "waiting" is put off.
 fn monday() -> Meeting {
   var held = Meeting {
     id: "monday",
@@ -16,6 +19,7 @@ fn monday() -> Meeting {
     agenda: Agenda {
       topics: ["done", "skipped", "ongoing"].map(id => topic_for(id)),
       left_out: [LeftOut { topic: topic_for("extra"), reason: :no_time }],
+      put_off: [waiting()],
     },
   }
 
@@ -29,7 +33,10 @@ fn monday() -> Meeting {
 fn under_way() -> State {
   var db = State {}
   db.teams.insert("team", festival)
-  for id in ["done", "skipped", "ongoing", "extra", "late"] { db.add_item("team", id, tents()) }
+  for id in ["done", "skipped", "ongoing", "extra", "waiting", "late"] {
+    db.add_item("team", id, tents())
+  }
+
   db.put_meeting("team", monday())
   db
 }
@@ -41,6 +48,7 @@ fn true_record() -> Record {
       LeftOut { topic: topic_for("skipped"), reason: :not_reached },
       LeftOut { topic: topic_for("extra"), reason: :no_time },
     ],
+    put_off: [waiting()],
   }
 
   Record { meeting: Meeting { ..monday(), agenda: recorded }, chair_id: "ann", absent_ids: ["cy"] }
@@ -61,7 +69,7 @@ expect broken_rule(under_way(), "ann", db => close_with(edit db, true_record()))
 
 test "a record has the length, people, outcomes, notes and items of its meeting" {
   right = true_record().meeting
-  Agenda { topics, left_out } = right.agenda
+  Agenda { topics, left_out, .. } = right.agenda
   for wrong in [
     Meeting { ..right, timing: Timing { date: march(1), length: 20 } },
     Meeting { ..right, timing: Timing { date: march(2), length: 30 } },
@@ -69,14 +77,15 @@ test "a record has the length, people, outcomes, notes and items of its meeting"
     Meeting { ..right, started_at: Moment.epoch() + 1h },
     Meeting { ..right, outcomes: Map.of(topics, topic => (topic.id, Outcome.finished)) },
     Meeting { ..right, notes: Map() },
-    Meeting { ..right, agenda: Agenda { topics: topics.reversed(), left_out } },
-    Meeting { ..right, agenda: Agenda { topics: topics[..1], left_out } },
-    Meeting { ..right, agenda: Agenda { topics, left_out: left_out[..1] } },
-    Meeting { ..right, agenda: Agenda { topics, left_out: left_out[1..] } },
+    Meeting { ..right, agenda: Agenda { ..right.agenda, topics: topics.reversed() } },
+    Meeting { ..right, agenda: Agenda { ..right.agenda, topics: topics[..1] } },
+    Meeting { ..right, agenda: Agenda { ..right.agenda, left_out: left_out[..1] } },
+    Meeting { ..right, agenda: Agenda { ..right.agenda, left_out: left_out[1..] } },
+    Meeting { ..right, agenda: Agenda { ..right.agenda, put_off: [] } },
     Meeting {
       ..right,
       agenda: Agenda {
-        topics,
+        ..right.agenda,
         left_out: left_out.map(left => LeftOut { ..left, reason: :absence }),
       },
     },
@@ -176,6 +185,20 @@ test "closing has to clear the count of what was discussed, and nothing else cle
   })
 
   expect by_canceling == only_closing
+}
+
+test "closing neither adds to the count of an item that's put off, nor clears it" {
+  var before = under_way()
+  before.put_item("team", "waiting", Item { ..tents(), passed_over: 2 })
+  for count in [0, 2, 3] {
+    broken = broken_rule(before, "ann", db => {
+      close_with(edit db, true_record())
+      db.put_item("team", "waiting", Item { ..tents(), passed_over: count })
+    })
+
+    expect (broken else "")
+      == if count == 2 { "" } else { "only closing adds one to a count, or clears it" }
+  }
 }
 
 // ## During the meeting

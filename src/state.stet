@@ -154,6 +154,10 @@ pub State is saved_state.Stored {
         integrity.builds_from_saved_items(before, after)
       }
 
+      proved require if integrity.is_sound(before) {
+        integrity.leaves_put_off_counts_alone(before, after)
+      }
+
       proved require integrity.puts_no_outsider_in_room(before, after)
     }
   }
