@@ -91,8 +91,8 @@ nav .badge { background: var(--primary); color: var(--primary-foreground) }
 .outcome-controls { --gap: 0.4rem }
 .outcome-controls [aria-pressed=true] { background: var(--primary); color: var(--primary-foreground) }
 
-.left-out { border-style: dashed; background: none; box-shadow: none }
-.left-out .place { background: var(--muted); color: var(--muted-foreground) }
+.left-out, .put-off { border-style: dashed; background: none; box-shadow: none }
+:is(.left-out, .put-off) .place { background: var(--muted); color: var(--muted-foreground) }
 
 .attendance ul { display: grid; margin: 0; padding: 0; list-style: none }
 .attendance li { margin: 0 }

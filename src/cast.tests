@@ -74,6 +74,10 @@ pub fn Actor.add(
   @client.send(Server.items.add(@team_id, details))
 }
 
+pub fn Actor.put_off(self, id: Str, day: Int) {
+  @revise(id, was => Details { ..was, not_before: march(day) })
+}
+
 pub fn Actor.item(self, id: Str) -> ItemView { @client.send(Server.items.one(@team_id, id)) }
 
 pub fn Actor.revise(self, id: Str, revised: fn(Details) -> Details) {
@@ -126,11 +130,19 @@ pub fn Actor.set_length(self, length: Minutes) {
   _ = @client.send(Server.meetings.set_timing(@team_id, id, Edit.of(timing, timing_of(length))))
 }
 
-// The agenda and then what's left out, as in "Tents Posters | Budget:absence".
+pub fn Actor.set_date(self, day: Int) {
+  MeetingView { id, timing, .. } = @meeting()
+  change = Edit.of(timing, Timing { ..timing, date: march(day) })
+  _ = @client.send(Server.meetings.set_timing(@team_id, id, change))
+}
+
+// The agenda, what's left out and anything put off, as in "Tents | Budget:absence | Venue".
 pub fn Actor.outline(self) -> Text {
   shown = @meeting()
   left_out = shown.left_out.map(left => "{left.topic.title}:{left.reason.name}")
-  "{shown.slots.map(slot => slot.topic.title).join(" ")} | {left_out.join(" ")}"
+  var parts: List<Text> = [shown.slots.map(slot => slot.topic.title).join(" "), left_out.join(" ")]
+  if not shown.put_off.is_empty() { parts.push(shown.put_off.map(it => it.topic.title).join(" ")) }
+  parts.join(" | ")
 }
 
 pub fn copied_from(tab: BrowserTab) -> Text {

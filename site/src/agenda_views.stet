@@ -1,6 +1,7 @@
-// An agenda, and the items that it leaves out.
+// An agenda, and the items that it leaves out or puts off.
 import icons { Icon }
-import ../../src/meeting_view { LeftOutView, MeetingView, Slot, TopicView }
+import locale
+import ../../src/meeting_view { LeftOutView, MeetingView, PutOffView, Slot, TopicView }
 import ./item_parts { DueDate, Faces, Note, name_of, names_of }
 import ./outcome_controls { OutcomeBadge, OutcomeControls }
 
@@ -18,10 +19,8 @@ pub view AgendaCard(meeting: MeetingView, minutes_gone: Int? = none, may_record:
       <p class="empty">
         if meeting.is_closed {
           "Nothing was discussed."
-        } else if meeting.left_out.is_empty() {
-          "There are no open items to discuss."
         } else {
-          "No item has both its people and enough time."
+          {why_empty(not meeting.left_out.is_empty(), not meeting.put_off.is_empty())}
         }
       </p>
     } else {
@@ -32,6 +31,13 @@ pub view AgendaCard(meeting: MeetingView, minutes_gone: Int? = none, may_record:
       </ol>
     }
   </div>
+}
+
+table why_empty(has_left_out: Bool, has_put_off: Bool) -> Str {
+  false | false => "There are no open items to discuss."
+  false | true => "Every item has been put off."
+  true | false => "No item has both its people and enough time."
+  true | true => "Apart from those put off, no item has both its people and enough time."
 }
 
 view SlotRow(meeting: MeetingView, slot: Slot, may_record: Bool) {
@@ -107,7 +113,7 @@ pub view LeftOutList(meeting: MeetingView) {
             <div class="topic">
               <TopicHeading meeting={meeting} topic={left.topic}/>
               <p class="reason warning">{reason_for(left)}</p>
-              if left.has_changed { <p class="changed">"Changed since the agenda was built"</p> }
+              if left.has_changed { <ChangedMark/> }
             </div>
             <Faces people={left.topic.needed} missing={left.topic.missing}/>
             <p class="length">"{left.topic.minutes} min"</p>
@@ -127,6 +133,36 @@ pub fn reason_for(left: LeftOutView) -> Text {
     :withdrawn => "Withdrawn during the meeting"
   }
 }
+
+pub view PutOffList(meeting: MeetingView) {
+  if not meeting.put_off.is_empty() {
+    <div class="card stack put-off">
+      <hgroup>
+        <h2>"Put off"</h2>
+        <p>"An item isn't passed over before its date, so its count stays as it is."</p>
+      </hgroup>
+      <ul class="topics">
+        for waiting in meeting.put_off key waiting.topic.id {
+          <li>
+            <span class="place"><Icon name={icons.calendar_clock}/></span>
+            <div class="topic">
+              <TopicHeading meeting={meeting} topic={waiting.topic}/>
+              <p class="reason">{put_off_until(waiting)}</p>
+              if waiting.has_changed { <ChangedMark/> }
+            </div>
+            <Faces people={waiting.topic.needed}/>
+            <p class="length">"{waiting.topic.minutes} min"</p>
+            <Note text={waiting.note}/>
+          </li>
+        }
+      </ul>
+    </div>
+  }
+}
+
+pub fn put_off_until(waiting: PutOffView) -> Text { "Put off until {locale.date(waiting.until, :long)}" }
+
+view ChangedMark() { <p class="changed">"Changed since the agenda was built"</p> }
 
 view TopicHeading(meeting: MeetingView, topic: TopicView) {
   <a href="/teams/{meeting.team_id}/items/{topic.id}">{topic.title}</a>

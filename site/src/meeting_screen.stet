@@ -4,7 +4,7 @@ import ../../src/items
 import ../../src/meeting_view { MeetingView }
 import ../../src/meetings
 import ../../src/teams { TeamView }
-import ./agenda_views { AgendaCard, LeftOutList }
+import ./agenda_views { AgendaCard, LeftOutList, PutOffList }
 import ./item_forms { NewItemButton, NewItemDialog }
 import ./meeting_buttons { ChairButtons }
 import ./meeting_setup { AttendanceCard, PlanForm, TimingCard }
@@ -87,6 +87,7 @@ view OpenMeeting(team: TeamView, meeting: MeetingView, on.add) {
         may_record={team.is_chair and meeting.started_at is not none}
       />
       <LeftOutList meeting={meeting}/>
+      <PutOffList meeting={meeting}/>
     </div>
     <aside class="stack" class.comes-first={team.is_chair and meeting.started_at is none}>
       <AttendanceCard shown={meeting} may_tick={team.is_chair}/>

@@ -4,7 +4,7 @@ import locale
 import unicode
 import widgets/menus
 import ../../src/meeting_view { Attendance, MeetingView }
-import ./agenda_views { reason_for }
+import ./agenda_views { put_off_until, reason_for }
 import ./copying { copy_to_clipboard }
 import ./item_parts { name_of, names_of }
 import ./meeting_setup { attendance_label }
@@ -41,6 +41,12 @@ fn as_text(meeting: MeetingView) -> Text {
   for left in meeting.left_out {
     text += one_line("- {left.topic.title} ({reason_for(left)})")
     for line in left.note.lines() { text += "   {line}\n" }
+  }
+
+  if not meeting.put_off.is_empty() { text += "\nPut off:\n" }
+  for waiting in meeting.put_off {
+    text += one_line("- {waiting.topic.title} ({put_off_until(waiting)})")
+    for line in waiting.note.lines() { text += "   {line}\n" }
   }
 
   text
