@@ -4,6 +4,7 @@ import server/scenarios { anonymous }
 import server/two_worlds
 import ./account { joined, signed_in }
 import ./cast { Actor, Cast, festival, founder }
+import ./item { Terms }
 import ./main { play }
 import ./people { invited }
 import ./roster
@@ -130,6 +131,7 @@ fn use_every_feature(chair: Actor, member: Actor, name: Str) {
   chair.set_length(45)
   chair.client.send(Server.meetings.set_present(team_id, id, [member.id], false))
   chair.record(discussed, :continuing)
+  chair.set_next_step(discussed, was => Terms { ..was, minutes: 5 })
   _ = chair.client.send(
     Server.running.set_note(team_id, id, discussed, Edit.of("", "{name}'s note"))
   )

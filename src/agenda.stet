@@ -1,6 +1,6 @@
 // Builds an agenda from the open items, the people in the room and the meeting's date and length.
 import time
-import ./item { Details, Item, Minutes, Title }
+import ./item { Details, Item, Minutes, Terms, Title }
 
 // An item as a meeting sees it. A meeting keeps these, so later edits don't rewrite its record.
 pub data Topic {
@@ -58,6 +58,11 @@ pub fn Topic.new(id: Str, saved: Item) -> Topic {
     passed_over: saved.passed_over,
     not_before,
   }
+}
+
+pub fn Topic.terms(self) -> Terms {
+  Topic { owner_id, due, needed_ids, minutes, not_before, .. } = self
+  Terms { owner_id, due, needed_ids, minutes, not_before }
 }
 
 pub fn Topic.is_put_off(self, meeting_date: time.Date) -> Bool {

@@ -5,10 +5,10 @@ import server/scenarios { TestClient }
 import ./account { joined }
 import ./agenda { march }
 import ./closing
-import ./item { Details, Minutes, Title }
+import ./item { Details, Minutes, Terms, Title }
 import ./items { ItemState, ItemView }
 import ./meeting { Outcome, Progress, Timing }
-import ./meeting_view { MeetingView }
+import ./meeting_view { MeetingView, Slot }
 import ./meetings
 import ./requests
 import ./running
@@ -117,6 +117,17 @@ pub fn Actor.record(self, item_id: Str, outcome: Outcome?) {
   @client.send(Server.running.set_outcome(@team_id, @meeting().id, item_id, outcome))
 }
 
+pub fn Actor.slot(self, item_id: Str) -> Slot {
+  @meeting().slots.first_where(slot => slot.topic.id == item_id) else never
+}
+
+pub fn Actor.set_next_step(self, item_id: Str, revised: fn(Terms) -> Terms) {
+  slot = @slot(item_id)
+  was = slot.next_step?.terms else slot.terms
+  change = Edit.of(was, revised(was))
+  _ = @client.send(Server.running.set_next_step(@team_id, @meeting().id, item_id, change))
+}
+
 pub fn Actor.close(self) {
   @client.send(Server.closing.close(@team_id, @seen_meeting()))
 }
@@ -141,7 +152,10 @@ pub fn Actor.outline(self) -> Text {
   shown = @meeting()
   left_out = shown.left_out.map(left => "{left.topic.title}:{left.reason.name}")
   var parts: List<Text> = [shown.slots.map(slot => slot.topic.title).join(" "), left_out.join(" ")]
-  if not shown.put_off.is_empty() { parts.push(shown.put_off.map(it => it.topic.title).join(" ")) }
+  if not shown.put_off.is_empty() {
+    parts.push(shown.put_off.map(it => it.topic.title).join(" "))
+  }
+
   parts.join(" | ")
 }
 

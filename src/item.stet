@@ -18,5 +18,25 @@ pub data Details {
   not_before: time.Date? = none,  // A meeting that's dated earlier puts the item off.
 }
 
+// The details that a meeting can agree to change, as an item's next step.
+pub data Terms {
+  owner_id: Text,
+  due: time.Date,
+  needed_ids: List<Text>,
+  minutes: Minutes,
+  not_before: time.Date?,
+}
+
+pub fn Details.terms(self) -> Terms {
+  Details { owner_id, due, needed_ids, minutes, not_before, .. } = self
+  Terms { owner_id, due, needed_ids, minutes, not_before }
+}
+
+// The order of the needed people makes no difference.
+pub fn Terms.is_same_as(self, other: Terms) -> Bool {
+  Terms { ..self, needed_ids: @needed_ids.sorted() }
+    == Terms { ..other, needed_ids: other.needed_ids.sorted() }
+}
+
 pub type Status = open | finished | withdrawn
 pub data Item { details: Details, author_id: Text, status: Status = :open, passed_over: Size = 0 }

@@ -3,7 +3,7 @@ import calls { Edit, Seen }
 import server/backend { Tx, User }
 import ./access { Member }
 import ./agenda { Agenda }
-import ./item { Details, Item, Status }
+import ./item { Details, Item, Status, Terms }
 import ./roster { Teammate }
 import ./state { State }
 import ./team { Team }
@@ -50,7 +50,7 @@ export query one(user: User, db: State, team_id: Text, id: Text) -> ItemView {
 
 export mutation add(edit db: State, edit tx: Tx, team_id: Text, details: Details) -> Text {
   editor = access.editor(db, tx, team_id)
-  check_details(editor.team, details)
+  check_terms(editor.team, details.terms())
   id = tx.new_id()
   db.add_item(team_id, id, Item { details, author_id: editor.id })
   id
@@ -70,7 +70,7 @@ export mutation update(
   }
 
   details = change.over(item.details)
-  check_details(editor.team, details)
+  check_terms(editor.team, details.terms())
   db.put_item(team_id, id, Item { ..item, details })
   details
 }
@@ -94,20 +94,20 @@ fn item_as_seen(db: State, editor: Member, seen: Seen<ItemState>) -> Item {
   item
 }
 
-fn check_details(team: Team, details: Details) {
-  if not team.member_ids.has(details.owner_id) {
+pub fn check_terms(team: Team, terms: Terms) {
+  if not team.member_ids.has(terms.owner_id) {
     fail calls.invalid("Choose an owner who is in the team.")
   }
 
-  if not details.needed_ids.all(id => team.member_ids.has(id)) {
+  if not terms.needed_ids.all(id => team.member_ids.has(id)) {
     fail calls.invalid("This item needs someone who isn't in the team. Take them off it first.")
   }
 
-  if Set.of(details.needed_ids).size < details.needed_ids.size {
+  if Set.of(terms.needed_ids).size < terms.needed_ids.size {
     fail calls.invalid("Name each person only once.")
   }
 
-  if details.not_before is some(day) and day > details.due {
+  if terms.not_before is some(day) and day > terms.due {
     fail calls.invalid("“Not before” can't be later than the due date.", field: "not_before")
   }
 }

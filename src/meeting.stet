@@ -4,7 +4,7 @@ part meeting_spec
 import calls
 import time
 import ./agenda { Agenda, LeftOut, Topic, total_minutes }
-import ./item { Minutes, Notes }
+import ./item { Minutes, Notes, Terms }
 
 // This has the prover show that nothing here breaks the `where` on Meeting.
 must only panic explicitly
@@ -21,10 +21,16 @@ pub data Meeting {
   agenda: Agenda = Agenda {},            // The saved one is empty until the meeting starts.
   outcomes: Map<Text, Outcome> = Map(),  // by item
   notes: Map<Text, Notes> = Map(),       // by item
+  next_steps: Map<Text, Terms> = Map(),  // by item
 }
   where total_minutes(agenda.topics) <= timing.length
     and agenda.topics.all(topic => outcomes.has(topic.id) or topic.has_its_people(present_ids))
     and agenda.topics.all(topic => outcomes.has(topic.id) or not topic.is_put_off(timing.date))
+    and are_all_continuing(next_steps, outcomes)
+
+pub fn are_all_continuing(next_steps: Map<Text, Terms>, outcomes: Map<Text, Outcome>) -> Bool {
+  next_steps.all((id, _) => outcomes.get(id) is some(:continuing))
+}
 
 // A meeting that has been closed.
 pub data Record { meeting: Meeting, chair_id: Text, absent_ids: List<Text> }
@@ -32,13 +38,17 @@ pub data Record { meeting: Meeting, chair_id: Text, absent_ids: List<Text> }
 
 // What the chair goes by when they close or cancel a meeting.
 pub data Progress { meeting_id: Text, has_started: Bool, outcomes: List<ItemOutcome> }
-pub data ItemOutcome { item_id: Text, outcome: Outcome? }
+pub data ItemOutcome { item_id: Text, outcome: Outcome?, next_step: Terms? = none }
 
 pub fn Meeting.progress(self) -> Progress {
   // The agenda that's shown before the start is only a preview, so no decision depends on it.
   topics: List<Topic> = if @has_started() { @agenda.topics } else { [] }
-  outcomes =
-    topics.map(topic => ItemOutcome { item_id: topic.id, outcome: @outcomes.get(topic.id) })
+  outcomes = topics.map(topic => ItemOutcome {
+    item_id: topic.id,
+    outcome: @outcomes.get(topic.id),
+    next_step: @next_steps.get(topic.id),
+  })
+
   Progress { meeting_id: @id, has_started: @has_started(), outcomes }
 }
 
@@ -106,6 +116,8 @@ pub fn Meeting.rearranged(
   outcomes: Map<Text, Outcome>,
   open_topics: [Topic],
 ) -> Meeting {
+  require are_all_continuing(@next_steps, outcomes)
+
   spec decided = @agenda.topics.filter(topic => outcomes.has(topic.id))
   claim succeeds == (total_minutes(decided) <= timing.length)
   claim if succeeds {
@@ -185,7 +197,22 @@ pub fn Meeting.with_outcome(self, item_id: Str, outcome: Outcome) -> Meeting {
 
   var outcomes = @outcomes
   outcomes[item_id] = outcome
-  Meeting { ..self, outcomes }
+  kept = if outcome is :continuing { self } else { @without_next_step(item_id) }
+  Meeting { ..kept, outcomes }
+}
+
+pub fn Meeting.with_next_step(self, item_id: Str, terms: Terms) -> Meeting {
+  require @outcomes.get(item_id) is some(:continuing)
+
+  var next_steps = @next_steps
+  next_steps[item_id] = terms
+  Meeting { ..self, next_steps }
+}
+
+pub fn Meeting.without_next_step(self, item_id: Str) -> Meeting {
+  var next_steps = @next_steps
+  _ = next_steps.swap_remove(item_id)
+  Meeting { ..self, next_steps }
 }
 
 pub fn Meeting.outcomes_without(self, item_id: Str) -> Map<Text, Outcome> {

@@ -2,8 +2,9 @@
 import time
 import ./access { Member }
 import ./agenda { Reason, Topic, total_minutes }
-import ./item { Item, Notes }
+import ./item { Item, Notes, Terms }
 import ./meeting { Meeting, Outcome, Progress, Record, Timing }
+import ./next_step_view { NextStepView }
 import ./roster { Teammate }
 import ./state { State }
 
@@ -18,8 +19,17 @@ pub data TopicView {
   passed_over: Int,
 }
 
-// `place` counts from 1, and `start` is in minutes from the start of the meeting.
-pub data Slot { topic: TopicView, place: Int, start: Int, outcome: Outcome?, note: Notes }
+// `place` counts from 1, and `start` is in minutes from the start of the meeting. `terms` are the
+// item's own, whatever its next step.
+pub data Slot {
+  topic: TopicView,
+  place: Int,
+  start: Int,
+  outcome: Outcome?,
+  note: Notes,
+  terms: Terms,
+  next_step: NextStepView?,
+}
 
 // `has_changed` is whether the item differs from what the agenda went by. It's false in a record.
 pub data LeftOutView { topic: TopicView, reason: Reason, note: Notes, has_changed: Bool }
@@ -66,6 +76,7 @@ spec fn shows_meeting(sent: MeetingView, saved: Meeting) -> Bool {
     and (every at, topic in saved.agenda.topics {
       shows_topic(sent.slots[at].topic, topic)
         and sent.slots[at].outcome == saved.outcomes.get(topic.id)
+        and sent.slots[at].next_step?.terms == saved.next_steps.get(topic.id)
     })
     and (every at, topic in saved.agenda.put_off {
       shows_topic(sent.put_off[at].topic, topic) and topic.not_before == sent.put_off[at].until
@@ -102,6 +113,8 @@ fn shown(
       start: total_minutes(topics[..i]),
       outcome: saved.outcomes.get(topics[i].id),
       note: saved.note_on(topics[i].id),
+      terms: topics[i].terms(),
+      next_step: next_step_view.of(db, viewer, saved, topics[i]),
     }),
     minutes_used: total_minutes(topics),
     left_out: saved.agenda.left_out.map(left => LeftOutView {

@@ -119,6 +119,8 @@ pub fn rebuilt(
   ticked_ids: [Text],
   outcomes: Map<Text, Outcome>,
 ) -> Meeting {
+  require meeting.are_all_continuing(saved.next_steps, outcomes)
+
   claim if succeeds and saved.lists_items_once() and saved.has_items_for(outcomes) {
     result.is_consistent()
   }

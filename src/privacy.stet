@@ -3,7 +3,7 @@
 import calls { CallError, Edit, Seen }
 import server/backend { Tx, User }
 import ./closing
-import ./item { Details, Notes, Status }
+import ./item { Details, Notes, Status, Terms }
 import ./items { ItemState }
 import ./meeting { Outcome, Progress, Timing }
 import ./meetings
@@ -46,6 +46,7 @@ pub type Mutation =
   | start(Text)
   | set_outcome(Text, Text, Outcome?)
   | set_note(Text, Text, Edit<Notes>)
+  | set_next_step(Text, Text, Edit<Terms>)
   | cancel(Seen<Progress>)
   | close(Seen<Progress>)
 
@@ -112,6 +113,8 @@ fn send(edit db: State, edit tx: Tx, team_id: Text, sent: Mutation) {
       running.set_outcome(edit db, edit tx, team_id, id, item_id, outcome)
     :set_note(id, item_id, change) =>
       _ = running.set_note(edit db, edit tx, team_id, id, item_id, change)
+    :set_next_step(id, item_id, change) =>
+      _ = running.set_next_step(edit db, edit tx, team_id, id, item_id, change)
     :cancel(seen) => running.cancel(edit db, edit tx, team_id, seen)
     :close(seen) => closing.close(edit db, edit tx, team_id, seen)
   }

@@ -2,7 +2,8 @@
 import calls { Edit, Seen }
 import server/backend { Tx }
 import ./access { Member }
-import ./item { Notes }
+import ./item { Notes, Terms }
+import ./items
 import ./meeting { Meeting, Outcome, Progress }
 import ./meetings { drafted, rebuilt }
 import ./state { State }
@@ -34,8 +35,8 @@ export mutation set_outcome(
     db.put_meeting(team_id, saved.with_outcome(item_id, chosen))
   } else if saved.outcomes.has(item_id) {
     // The item may have kept its place only because it was discussed.
-    outcomes = saved.outcomes_without(item_id)
-    db.put_meeting(team_id, rebuilt(db, chair, saved, saved.timing, saved.present_ids, outcomes))
+    (held, outcomes) = (saved.without_next_step(item_id), saved.outcomes_without(item_id))
+    db.put_meeting(team_id, rebuilt(db, chair, held, held.timing, held.present_ids, outcomes))
   }
 }
 
@@ -53,6 +54,34 @@ export mutation set_note(
   notes[item_id] = note
   db.put_meeting(team_id, Meeting { ..saved, notes })
   note
+}
+
+// This edits the terms that the item will have after the close. Giving it those that it has now
+// removes its next step, even if they name someone who has left the team.
+export mutation set_next_step(
+  edit db: State,
+  edit tx: Tx,
+  team_id: Text,
+  id: Text,
+  item_id: Text,
+  change: Edit<Terms>,
+) -> Terms {
+  chair = access.chair(db, tx, team_id)
+  saved = meeting_about(db, chair, id, item_id)
+  if saved.outcomes.get(item_id) is not some(:continuing) {
+    fail calls.invalid("Only an item that's recorded as continuing can have a next step.")
+  }
+
+  standing = access.item(db, chair, item_id).details.terms()
+  terms = change.over(saved.next_steps.get(item_id) else standing)
+  if terms.is_same_as(standing) {
+    db.put_meeting(team_id, saved.without_next_step(item_id))
+    return standing
+  }
+
+  items.check_terms(chair.team, terms)
+  db.put_meeting(team_id, saved.with_next_step(item_id, terms))
+  terms
 }
 
 export mutation cancel(edit db: State, edit tx: Tx, team_id: Text, seen: Seen<Progress>) {

@@ -35,9 +35,9 @@ pub view AgendaCard(meeting: MeetingView, minutes_gone: Int? = none, may_record:
 
 table why_empty(has_left_out: Bool, has_put_off: Bool) -> Str {
   false | false => "There are no open items to discuss."
-  false | true => "Every item has been put off."
-  true | false => "No item has both its people and enough time."
-  true | true => "Apart from those put off, no item has both its people and enough time."
+  false | true  => "Every item has been put off."
+  true  | false => "No item has both its people and enough time."
+  true  | true  => "Apart from those put off, no item has both its people and enough time."
 }
 
 view SlotRow(meeting: MeetingView, slot: Slot, may_record: Bool) {
@@ -160,7 +160,9 @@ pub view PutOffList(meeting: MeetingView) {
   }
 }
 
-pub fn put_off_until(waiting: PutOffView) -> Text { "Put off until {locale.date(waiting.until, :long)}" }
+pub fn put_off_until(waiting: PutOffView) -> Text {
+  "Put off until {locale.date(waiting.until, :long)}"
+}
 
 view ChangedMark() { <p class="changed">"Changed since the agenda was built"</p> }
 

@@ -1,0 +1,139 @@
+// Scenes in which a meeting agrees an item's next step.
+import calls { Edit }
+import time
+import server/scenarios
+import ./agenda { march }
+import ./cast { Actor, Cast, festival }
+import ./closing
+import ./item { Terms }
+import ./main { play }
+import ./roster
+import ./running
+import ./meeting
+
+with scenarios
+
+fn april(day: Int) -> time.Date { time.Date.of(2027, 4, day) else never }
+
+// Starts a meeting of Tents and Posters, with no time for Budget. Gives the id of Tents, which
+// needs Bo and is recorded as continuing.
+pub fn discuss_tents(team: Cast) -> Text {
+  Cast { ann, bo, .. } = team
+  tents = ann.add("Tents", 10, needs: [bo], due_day: 31)
+  _ = (ann.add("Posters", 10, due_day: 31), ann.add("Budget", 5, due_day: 31), ann.start(20, [bo]))
+  ann.record(tents, :continuing)
+  tents
+}
+
+// This differs from Tents in all five ways.
+pub fn handed_to(owner: Actor) -> Terms {
+  Terms {
+    owner_id: owner.id,
+    due: april(5),
+    needed_ids: [owner.id],
+    minutes: 5,
+    not_before: march(29),
+  }
+}
+
+test "an outcome holds an item on an earlier date, and taking it back discards the next step" {
+  play(() => {
+    Cast { team_id, ann, bo, .. } = festival()
+    (venue, _) = (ann.add("Venue", 10, due_day: 31), ann.add("Tents", 10, due_day: 31))
+    ann.put_off(venue, 15)
+    id = ann.plan(20, [bo])
+    ann.set_date(15)
+    ann.client.send(Server.running.start(team_id, id))
+    ann.record(venue, :continuing)
+    ann.set_next_step(venue, was => Terms { ..was, minutes: 5 })
+    ann.set_date(8)
+    expect ann.outline() == "Venue Tents | " and ann.slot(venue).next_step?.changes == [:minutes(5)]
+
+    ann.record(venue, none)
+    expect ann.outline() == "Tents |  | Venue"
+    ann.set_date(15)
+    ann.record(venue, :continuing)
+    expect ann.slot(venue).next_step is none
+  })
+}
+
+test "a next step is checked as an item is" {
+  play(() => {
+    team = festival()
+    (ann, tents, mal) = (team.ann, discuss_tents(team), cast.founder("mal", "Rivals"))
+    was = ann.slot(tents).terms
+    for wrong in [
+      Terms { ..was, owner_id: mal.id },
+      Terms { ..was, needed_ids: [mal.id] },
+      Terms { ..was, needed_ids: [team.bo.id, team.bo.id] },
+      Terms { ..was, not_before: april(1) },
+    ] {
+      expect ann.set_next_step(tents, _ => wrong) fails e and e.kind is :invalid
+    }
+
+    expect ann.slot(tents).next_step is none
+    ann.set_next_step(tents, _ => Terms { ..was, not_before: march(31) })
+    expect ann.slot(tents).next_step?.terms.not_before == march(31)
+  })
+}
+
+test "only the chair enters a next step, and only on an item that's continuing" {
+  play(() => {
+    Cast { ann, bo, cy, .. } = festival()
+    (tents, _) = (bo.add("Tents", 10), ann.start(20, [bo]))
+    for outcome in [none, some(meeting.Outcome.finished)] {
+      ann.record(tents, outcome)
+      expect ann.set_next_step(tents, _ => handed_to(cy)) fails e
+        and e.message == "Only an item that's recorded as continuing can have a next step."
+    }
+
+    ann.record(tents, :continuing)
+    expect bo.set_next_step(tents, _ => handed_to(cy)) fails e and e.kind is :forbidden
+  })
+}
+
+test "naming the same people in another order is no next step" {
+  play(() => {
+    Cast { ann, bo, .. } = festival()
+    (tents, _) = (ann.add("Tents", 10, needs: [ann, bo]), ann.start(20, [bo]))
+    ann.record(tents, :continuing)
+    ann.set_next_step(tents, was => Terms { ..was, needed_ids: [bo.id, ann.id] })
+    expect ann.slot(tents).next_step is none
+    ann.set_next_step(tents, was => Terms { ..was, needed_ids: [bo.id, ann.id], minutes: 5 })
+    expect ann.slot(tents).next_step?.changes == [:minutes(5)]
+  })
+}
+
+test "a next step can be changed and removed after the item's people have left the team" {
+  play(() => {
+    team = festival()
+    (ann, tents) = (team.ann, discuss_tents(team))
+    ann.set_next_step(tents, was => Terms { ..was, minutes: 8 })
+    team.bo.client.send(Server.roster.leave(team.team_id))
+    expect ann.slot(tents).next_step?.changes == [:minutes(8)]
+    ann.set_next_step(tents, _ => handed_to(team.cy))
+    expect ann.slot(tents).next_step?.terms == handed_to(team.cy)
+    ann.set_next_step(tents, _ => ann.slot(tents).terms)
+    expect ann.slot(tents).next_step is none
+  })
+}
+
+test "a screen that's behind on a next step can't close, cancel or overwrite it" {
+  play(() => {
+    team = festival()
+    (team_id, ann, tents) = (team.team_id, team.ann, discuss_tents(team))
+    standing = ann.slot(tents).terms
+    var was = standing
+    for now in [handed_to(team.cy), Terms { ..handed_to(team.cy), minutes: 8 }, standing] {
+      (seen, id) = (ann.seen_meeting(), ann.meeting().id)
+      ann.set_next_step(tents, _ => now)
+      for call in [Server.closing.close(team_id, seen), Server.running.cancel(team_id, seen)] {
+        expect ann.client.send(call) fails e and e.code == "changed_elsewhere"
+      }
+
+      late_edit = Server.running.set_next_step(team_id, id, tents, Edit.of(was, handed_to(ann)))
+      expect ann.client.send(late_edit) fails e and e.code == "changed_elsewhere"
+      was = now
+    }
+  })
+}
