@@ -1,9 +1,10 @@
-// Closing a meeting, which is the only thing that finishes an item or changes its count.
+// Closing a meeting, which is the only thing that finishes an item, changes its count or gives it
+// its next step.
 import calls { Seen }
 import server/backend { Tx }
 import server/private_rows { Private }
 import ./access { Member }
-import ./item { Item }
+import ./item { Item, Terms }
 import ./meeting { Meeting, Outcome, Progress, Record }
 import ./rules
 import ./state { State }
@@ -62,7 +63,8 @@ fn settle_items(edit db: State, chair: Member, ended: Meeting) {
 
     item = access.item(original, chair, topic.id)
     (is_left_out, outcome) = (left_out_ids.has(topic.id), ended.outcomes.get(topic.id))
-    db.put_item(chair.team_id, topic.id, settled(item, is_left_out, outcome))
+    next_step = ended.next_steps.get(topic.id)
+    db.put_item(chair.team_id, topic.id, settled(item, is_left_out, outcome, next_step))
   }
 
   prove every at, topic in ended.agenda.topics { identical(topics[at], topic) }
@@ -71,11 +73,12 @@ fn settle_items(edit db: State, chair: Member, ended: Meeting) {
   }
 }
 
-// An item that a meeting ended with was either left out or discussed.
-fn settled(item: Item, is_left_out: Bool, outcome: Outcome?) -> Item {
+// The item was either left out or discussed. One that's put off isn't touched.
+fn settled(item: Item, is_left_out: Bool, outcome: Outcome?, next_step: Terms?) -> Item {
+  details = if next_step is some(terms) { item.details.with_terms(terms) } else { item.details }
   passed_over = if is_left_out { item.passed_over + 1 } else { 0 }
   is_finished = outcome is some(:finished)
-  Item { ..item, passed_over, status: if is_finished { :finished } else { item.status } }
+  Item { ..item, details, passed_over, status: if is_finished { :finished } else { item.status } }
 }
 
 // No item has changed, except by being settled.
@@ -100,6 +103,6 @@ spec fn is_settled(before: State, after: State, key: (Text, Text), ended: Meetin
   is_counted
     and now.status
       == (if ended.outcomes.get(key.1) is some(:finished) { :finished } else { was.status })
-    and now.details == was.details
+    and rules.follows_step(now.details, was.details, ended.next_steps.get(key.1))
     and now.author_id == was.author_id
 }

@@ -32,6 +32,11 @@ pub fn Details.terms(self) -> Terms {
   Terms { owner_id, due, needed_ids, minutes, not_before }
 }
 
+pub fn Details.with_terms(self, terms: Terms) -> Details {
+  Terms { owner_id, due, needed_ids, minutes, not_before } = terms
+  Details { ..self, owner_id, due, needed_ids, minutes, not_before }
+}
+
 // The order of the needed people makes no difference.
 pub fn Terms.is_same_as(self, other: Terms) -> Bool {
   Terms { ..self, needed_ids: @needed_ids.sorted() }

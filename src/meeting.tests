@@ -27,6 +27,7 @@ type Step =
   | tick(Text, Bool)
   | start
   | record(Int, Outcome?)
+  | next_step(Int, Terms)
   | cancel
   | close
   | leave(Text)
@@ -38,7 +39,7 @@ type Step =
 data ModelItem { at: Int, details: Details, status: Status = :open, count: Int = 0 }
 
 // `place` is "on" the agenda, "put_off", or else the reason why the item is left out.
-data Line { item: ModelItem, place: Text, outcome: Outcome? = none }
+data Line { item: ModelItem, place: Text, outcome: Outcome? = none, next: Details? = none }
 type Stage = idle | planned | started
 
 data Model {
@@ -107,6 +108,19 @@ fn Model.accepts(self, details: Details) -> Bool {
   @members.has(details.owner_id) and details.needed_ids.all(id => @members.has(id))
 }
 
+// What an item would be after this next step.
+fn Model.stepped(self, at: Int, terms: Terms) -> Details {
+  Details {
+    title: @items[at].details.title,
+    notes: @items[at].details.notes,
+    owner_id: terms.owner_id,
+    due: terms.due,
+    needed_ids: terms.needed_ids,
+    minutes: terms.minutes,
+    not_before: terms.not_before,
+  }
+}
+
 fn Model.allows(self, step: Step) -> Bool {
   match step {
     :add(details) => @accepts(details)
@@ -119,6 +133,9 @@ fn Model.allows(self, step: Step) -> Bool {
     :set_length(_) | :set_date(_) | :tick(_, false) | :cancel => @stage is not :idle
     :start => @stage is :started or (@stage is :planned and @present.any(id => @is_there(id)))
     :record(at, _) => @is_on_started_agenda(at)
+    :next_step(at, terms) => @lines.any(
+      line => line.item.at == at and line.outcome is some(:continuing)
+    ) and (@stepped(at, terms) == @items[at].details or @accepts(@stepped(at, terms)))
     :close => @stage is :started
     :remove(_) | :let_in(_) => true
     :leave(person) => @members.has(person)
@@ -159,6 +176,11 @@ fn Model.after(self, step: Step) -> Model? {
       if line.item.at != at { continue }
       builds_again = outcome is none and line.outcome is not none
       line.outcome = outcome
+      if outcome is not some(:continuing) { line.next = none }
+    }
+    :next_step(at, terms) => for edit line in next.lines {
+      if line.item.at != at { continue }
+      line.next = if @stepped(at, terms) == line.item.details { none } else { @stepped(at, terms) }
     }
     :cancel => next = Model { members: @members, items: @items }
     :close => {
@@ -167,6 +189,7 @@ fn Model.after(self, step: Step) -> Model? {
         if line.place == "put_off" { continue }
         next.items[line.item.at].count = if line.outcome is none { line.item.count + 1 } else { 0 }
         if line.outcome is some(:finished) { next.items[line.item.at].status = :finished }
+        if line.next is some(details) { next.items[line.item.at].details = details }
       }
     }
   }
@@ -210,6 +233,11 @@ fn send(edit db: State, edit tx: Tx, edit ids: List<Text>, step: Step) {
       meetings.set_present(edit db, edit tx, "team", id, [person], is_present)
     :start => running.start(edit db, edit tx, "team", id)
     :record(at, outcome) => running.set_outcome(edit db, edit tx, "team", id, ids[at], outcome)
+    :next_step(at, terms) => {
+      slot = shown?.slots.first_where(it => it.topic.id == ids[at])
+      change = Edit.of(slot?.next_step?.terms else slot?.terms else terms, terms)
+      _ = running.set_next_step(edit db, edit tx, "team", id, ids[at], change)
+    }
     :cancel => running.cancel(edit db, edit tx, "team", Seen.of(progress))
     :close => closing.close(edit db, edit tx, "team", Seen.of(progress))
     :leave(_) => roster.leave(edit db, edit tx, "team")
@@ -239,7 +267,7 @@ fn random_step(edit rng: random.Rng, model: Model) -> Step {
   // Most outcomes are aimed at the agenda, or else few would be accepted.
   aims = [at] + model.lines.filter(line => line.place == "on").map(line => line.item.at)
   (aim, not_chair) = (aims[rng.below(aims.size)], people[1 + rng.below(2)])
-  match rng.below(38) {
+  match rng.below(44) {
     0 => :add(details)
     1 | 2 => :change(at, details)
     3 | 4 => :withdraw(at)
@@ -253,6 +281,11 @@ fn random_step(edit rng: random.Rng, model: Model) -> Step {
     28 => if rng.below(2) == 0 { :leave(not_chair) } else { :remove(not_chair) }
     29..=32 => :let_in(not_chair)
     33..=35 => :set_date(march(1 + rng.below(3)))
+    36..=41 => {
+      continuing = model.lines.filter(line => line.outcome is some(:continuing))
+      on = continuing.first()?.item.at else aim
+      :next_step(on, (if rng.below(4) == 0 { model.items[on].details } else { details }).terms())
+    }
     else => if rng.below(4) == 0 { :cancel } else { :close }
   }
 }
@@ -300,6 +333,8 @@ test "a team's meetings agree with a plain model" (seed: u32) {
     )
     expect shown.slots.map(slot => (slot.topic.id, slot.outcome))
       == on_agenda.map(line => (ids[line.item.at], line.outcome))
+    expect shown.slots.map(slot => slot.next_step?.terms)
+      == on_agenda.map(line => line.next?.terms())
     expect shown.left_out
         .map(left => "{left.topic.id} {left.reason.name} {left.has_changed}")
         .sorted()

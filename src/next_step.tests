@@ -1,15 +1,17 @@
 // Scenes in which a meeting agrees an item's next step.
 import calls { Edit }
+import tasks
 import time
 import server/scenarios
 import ./agenda { march }
 import ./cast { Actor, Cast, festival }
 import ./closing
-import ./item { Terms }
+import ./item { Details, Terms }
 import ./main { play }
 import ./roster
 import ./running
 import ./meeting
+import ./records
 
 with scenarios
 
@@ -135,5 +137,97 @@ test "a screen that's behind on a next step can't close, cancel or overwrite it"
       expect ann.client.send(late_edit) fails e and e.code == "changed_elsewhere"
       was = now
     }
+  })
+}
+
+test "closing gives an item its next step, which changes nothing until then, and does so once" {
+  play(() => {
+    team = festival()
+    Cast { team_id, ann, bo, cy } = team
+    tents = discuss_tents(team)
+    was = bo.item(tents)
+    ann.set_next_step(tents, _ => handed_to(cy))
+    ann.set_length(20)
+    expect bo.outline() == "Tents Posters | Budget:no_time" and bo.meeting().minutes_used == 20
+    expect bo.item(tents) == was
+
+    scenarios.kill()
+    scenarios.start([])
+    (id, closing_call) = (ann.meeting().id, Server.closing.close(team_id, ann.seen_meeting()))
+    ann.client.send(closing_call)
+    now = bo.item(tents)
+    expect now.details.terms() == handed_to(cy)
+    expect (now.details.title, now.author, now.passed_over) == ("Tents", was.author, 0)
+
+    cy.revise(tents, details => Details { ..details, minutes: 15 })
+    ann.client.send(closing_call)
+    expect bo.item(tents).details.minutes == 15
+    recorded = bo.client.send(Server.records.one(team_id, id)).meeting.slots[0]
+    expect recorded.terms == was.details.terms() and recorded.next_step?.terms == handed_to(cy)
+
+    _ = ann.plan(20, [bo])
+    ann.set_date(22)
+    expect ann.outline() == "Posters Budget |  | Tents"
+  })
+}
+
+type WayOut = finish | take_back | remove | cancel
+
+test "an item stays as it was if its next step is discarded" {
+  play(() => {
+    team = festival()
+    (ann, tents) = (team.ann, discuss_tents(team))
+    (was, way_out) = (ann.item(tents).details, each(WayOut.all))
+    ann.set_next_step(tents, _ => handed_to(team.cy))
+    match way_out {
+      :finish => ann.record(tents, :finished)
+      :take_back => ann.record(tents, none)
+      :remove => ann.set_next_step(tents, _ => was.terms())
+      :cancel => ann.client.send(Server.running.cancel(team.team_id, ann.seen_meeting()))
+    }
+
+    if way_out is not :cancel { ann.close() }
+    expect ann.item(tents).details == was
+  })
+}
+
+test "a next step stands if someone whom it names leaves the team" {
+  play(() => {
+    team = festival()
+    (ann, cy, tents) = (team.ann, team.cy, discuss_tents(team))
+    ann.set_next_step(tents, _ => handed_to(cy))
+    ann.set_present(cy, each(false, true))
+    cy.client.send(Server.roster.leave(team.team_id))
+    ann.close()
+    expect ann.item(tents).details.terms() == handed_to(cy) and ann.item(tents).owner.has_left
+  })
+}
+
+test "of a close and a next step that race, just one is saved" {
+  play(() => {
+    team = festival()
+    (team_id, ann, tents) = (team.team_id, team.ann, discuss_tents(team))
+    was = ann.slot(tents).terms
+    stepping = Server.running.set_next_step(
+      team_id,
+      ann.meeting().id,
+      tents,
+      Edit.of(was, handed_to(team.cy)),
+    )
+    closing_call = Server.closing.close(team_id, ann.seen_meeting())
+    closers_turn = each(0, 1)
+    simulate(only: [], () => {
+      replies = tasks.map_index(2, turn => {
+        if turn == closers_turn {
+          ann.client.post_call(closing_call)
+        } else {
+          ann.client.post_call(stepping)
+        }
+      })
+
+      expect replies.count(reply => reply.status() == 200) == 1
+    })
+
+    expect ann.item(tents).details.terms() == was
   })
 }

@@ -2,7 +2,7 @@
 // They call nothing that the mutations call, so a mistake there can't also weaken a rule.
 import server/private_rows { Private }
 import ./agenda { LeftOut }
-import ./item { Item }
+import ./item { Details, Item, Terms }
 import ./meeting { Meeting, Record }
 import ./state { State }
 import ./team { Team }
@@ -241,14 +241,42 @@ pub fn closing_follows_outcomes(before: State, after: State) -> Bool {
 }
 
 // The chair may edit any item, so no other rule would stop closing or canceling from doing it.
-pub fn ending_rewrites_no_item(before: State, after: State) -> Bool {
+pub fn ending_edits_only_by_next_steps(before: State, after: State) -> Bool {
   after.items.all_changes(before.items, (key, old_row, new_row) => {
     if not before.meetings.has(key.0) or after.meetings.has(key.0) { return true }
     (was, now) = (inside(old_row else return false), inside(new_row else return false))
-    now.details == was.details
+    follows_step(now.details, was.details, step_just_recorded(before, after, key))
       and now.author_id == was.author_id
       and (now.status == was.status or now.status is :finished)
   })
+}
+
+// The rule above only sees the items that have changed, so it would pass a close that skipped one.
+pub fn closing_gives_next_steps(before: State, after: State) -> Bool {
+  after.records.all_changes(before.records, (key, _, new_row) => {
+    meeting = inside(new_row else return true).meeting
+    meeting.agenda.topics.all(topic => {
+      was = inside(before.items.get((key.0, topic.id)) else return false)
+      now = inside(after.items.get((key.0, topic.id)) else return false)
+      follows_step(now.details, was.details, meeting.next_steps.get(topic.id))
+    })
+  })
+}
+
+pub fn follows_step(now: Details, was: Details, next_step: Terms?) -> Bool {
+  step = next_step else return now == was
+
+  // A new field won't compile until it's listed here.
+  Details { title, notes, owner_id, due, needed_ids, minutes, not_before } = now
+  title == was.title
+    and notes == was.notes
+    and Terms { owner_id, due, needed_ids, minutes, not_before } == step
+}
+
+// An item's next step in the record that this change made, if it made one.
+fn step_just_recorded(before: State, after: State, key: (Text, Text)) -> Terms? {
+  id = try just_closed(before, after, key.0)
+  try after.records.read((key.0, id), row => copy inside(row).meeting.next_steps.get(key.1))
 }
 
 // The id of the team's meeting, if this change is the one that gave it a record. This is called for

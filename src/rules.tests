@@ -1,6 +1,5 @@
 // These tests run and close one meeting by hand, and then get one thing wrong at a time.
 import ./agenda { Agenda, Topic, march }
-import ./item { Details }
 import ./meeting { Outcome, Timing }
 import ./state { broken_rule, festival, tents }
 
@@ -132,7 +131,7 @@ fn rule_broken_by_saving(id: Str, item: Item) -> Text? {
   })
 }
 
-const rewritten = "closing or canceling a meeting edits no item"
+const rewritten = "ending a meeting edits an item only to its recorded next step"
 
 test "closing has to finish what was finished, and leave open what continues" {
   expect rule_broken_by_saving("done", tents()) == "closing gives each item its recorded outcome"
@@ -141,7 +140,7 @@ test "closing has to finish what was finished, and leave open what continues" {
     == "an item is finished only as a meeting recorded"
 }
 
-test "closing or canceling a meeting edits no item, whether or not it was in the meeting" {
+test "ending a meeting edits no item that has no next step, whether or not it was in the meeting" {
   id = each("ongoing", "late")
   for wrong in [
     Item { ..tents(), status: :withdrawn },
@@ -156,6 +155,45 @@ test "closing or canceling a meeting edits no item, whether or not it was in the
 
     expect by_canceling == rewritten
   }
+}
+
+fn next_step() -> Terms {
+  Terms { owner_id: "cy", due: march(20), needed_ids: ["cy"], minutes: 5, not_before: march(15) }
+}
+
+fn with_step(held: Meeting) -> Meeting { held.with_next_step("ongoing", next_step()) }
+
+test "closing has to record a next step, and give its item all of that and nothing else" {
+  var before = under_way()
+  before.put_meeting("team", with_step(monday()))
+  record = Record { ..true_record(), meeting: with_step(true_record().meeting) }
+  (was, agreed) = (tents().details, tents().details.with_terms(next_step()))
+  for (details, rule) in [
+    (agreed, ""),
+    (was, "closing gives each item its recorded next step"),
+    (Details { ..agreed, title: "Marquee" }, rewritten),
+    (Details { ..agreed, notes: "Ask Di." }, rewritten),
+    (Details { ..agreed, owner_id: was.owner_id }, rewritten),
+    (Details { ..agreed, due: was.due }, rewritten),
+    (Details { ..agreed, needed_ids: was.needed_ids }, rewritten),
+    (Details { ..agreed, minutes: was.minutes }, rewritten),
+    (Details { ..agreed, not_before: none }, rewritten),
+  ] {
+    broken = broken_rule(before, "ann", db => {
+      close_with(edit db, record)
+      if details != was { db.put_item("team", "ongoing", Item { ..tents(), details }) }
+    })
+
+    expect (broken else "") == rule
+  }
+
+  expect broken_rule(before, "ann", db => close_with(edit db, true_record())) == untrue_record
+  by_canceling = broken_rule(before, "ann", db => {
+    db.meetings.remove("team")
+    db.put_item("team", "ongoing", Item { ..tents(), details: agreed })
+  })
+
+  expect by_canceling == rewritten
 }
 
 test "closing has to clear the count of what was discussed, and nothing else clears one" {
@@ -236,6 +274,7 @@ test "a member changes a meeting only by leaving the team, and then only unticks
     Meeting { ..left, timing: Timing { date: march(1), length: 60 } },
     Meeting { ..left, outcomes: Map() },
     Meeting { ..left, notes: Map() },
+    with_step(left),
   ] {
     expect rule_broken_by_leaving("bo", wrong) == run_by_chair
   }

@@ -134,13 +134,18 @@ pub State is saved_state.Stored {
     kept_as_held = tx.keeps_rule("a record has its meeting as the chair left it", as_held)
     proved require kept_as_held
 
-    as_written = rules.ending_rewrites_no_item(before, after)
-    kept_as_written = tx.keeps_rule("closing or canceling a meeting edits no item", as_written)
+    as_written = rules.ending_edits_only_by_next_steps(before, after)
+    kept_as_written =
+      tx.keeps_rule("ending a meeting edits an item only to its recorded next step", as_written)
     proved require kept_as_written
 
     as_decided = rules.closing_follows_outcomes(before, after)
     kept_outcomes = tx.keeps_rule("closing gives each item its recorded outcome", as_decided)
     proved require kept_outcomes
+
+    as_agreed = rules.closing_gives_next_steps(before, after)
+    kept_steps = tx.keeps_rule("closing gives each item its recorded next step", as_agreed)
+    proved require kept_steps
 
     as_added = rules.authors_are_true(before, after, tx.user_id)
     kept_authors = tx.keeps_rule("an item's author is whoever added it", as_added)
