@@ -86,8 +86,12 @@ nav .badge { background: var(--primary); color: var(--primary-foreground) }
 .faces .missing, .away .avatar { filter: grayscale(1); opacity: 0.5 }
 
 .topic > p { margin: 0 }
-.topics > li > :is(.note, .outcome, .outcome-controls) { grid-column: 2 / -1; justify-self: start; margin: 0 }
+.topics > li > :is(.note, .outcome, .outcome-controls, .next-step) { grid-column: 2 / -1; justify-self: start; margin: 0 }
 .note { padding-inline-start: 0.75rem; border-inline-start: 3px solid var(--border) }
+.next-step { padding-inline-start: 0.75rem; border-inline-start: 3px solid var(--primary); font-size: 0.875rem; overflow-wrap: anywhere }
+.next-step strong { color: var(--primary-text); font-weight: 600 }
+.next-step ul { margin: 0; padding: 0; list-style: none }
+.next-step li { margin: 0 }
 .outcome-controls { --gap: 0.4rem }
 .outcome-controls [aria-pressed=true] { background: var(--primary); color: var(--primary-foreground) }
 

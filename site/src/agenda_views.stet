@@ -3,6 +3,7 @@ import icons { Icon }
 import locale
 import ../../src/meeting_view { LeftOutView, MeetingView, PutOffView, Slot, TopicView }
 import ./item_parts { DueDate, Faces, Note, name_of, names_of }
+import ./next_steps { NextStep }
 import ./outcome_controls { OutcomeBadge, OutcomeControls }
 
 // `minutes_gone` is none unless the meeting is under way.
@@ -52,6 +53,7 @@ view SlotRow(meeting: MeetingView, slot: Slot, may_record: Bool) {
     } else if slot.outcome is some(outcome) {
       <OutcomeBadge outcome={outcome}/>
     }
+    if slot.next_step is some(step) { <NextStep step={step}/> }
   </li>
 }
 

@@ -3,10 +3,11 @@
 import editing { Draft }
 import icons { Icon }
 import text_search
+import time
 import widgets/combobox { MultiSelect, Option }
 import widgets/dialog
 import widgets/toasts
-import ../../src/item { Details }
+import ../../src/item { Details, Minutes }
 import ../../src/items { ItemView }
 import ../../src/roster { Teammate }
 import ../../src/teams { TeamView }
@@ -69,34 +70,53 @@ pub view EditItemDialog(team: TeamView, item: ItemView, on.close) {
 }
 
 view ItemFields(edit draft: Draft<Details>, people: List<Teammate>) {
+  <Field label="Title" value={edit @draft.title} required autofocus autocomplete="off"/>
+  <TermsFields
+    owner_id={edit @draft.owner_id}
+    due={edit @draft.due}
+    needed_ids={edit @draft.needed_ids}
+    minutes={edit @draft.minutes}
+    not_before={edit @draft.not_before}
+    people={people}
+  />
+  <div><label>"Background (optional)" <textarea value={edit @draft.notes}></textarea></label></div>
+}
+
+// The fields that an item's form shares with that of its next step.
+pub view TermsFields(
+  edit owner_id: Draft<Text>,
+  edit due: Draft<time.Date>,
+  edit needed_ids: Draft<List<Text>>,
+  edit minutes: Draft<Minutes>,
+  edit not_before: Draft<time.Date?>,
+  people: List<Teammate>,
+) {
   // An owner is nearly always needed, so choosing one adds them. They can be taken off again.
   fn suggest_owner() {
-    (owner_id, needed_ids) = (@draft.owner_id.text(), @draft.needed_ids.value() else [])
-    if not needed_ids.has(owner_id) { @draft.needed_ids.set(needed_ids + [owner_id]) }
+    (chosen_id, ids) = (@owner_id.text(), @needed_ids.value() else [])
+    if not ids.has(chosen_id) { @needed_ids.set(ids + [chosen_id]) }
   }
 
-  <Field label="Title" value={edit @draft.title} required autofocus autocomplete="off"/>
   <div class="field-row">
     <div>
       <label>
         "Owner"
-        <select value={edit @draft.owner_id} on.change={suggest_owner()}>
+        <select value={edit @owner_id} on.change={suggest_owner()}>
           for person in people { <option value={person.id}>{name_of(person)}</option> }
         </select>
       </label>
     </div>
-    <Field label="Minutes needed" type="number" value={edit @draft.minutes} required/>
+    <Field label="Minutes needed" type="number" value={edit @minutes} required/>
   </div>
   <div class="field-row">
-    <Field label="Due date" type="date" value={edit @draft.due} required/>
-    <Field label="Not before (optional)" type="date" value={edit @draft.not_before}/>
+    <Field label="Due date" type="date" value={edit @due} required/>
+    <Field label="Not before (optional)" type="date" value={edit @not_before}/>
   </div>
   <NeededField
     people={people}
-    ids={@draft.needed_ids.value() else []}
-    on.change={@draft.needed_ids.set(value)}
+    ids={@needed_ids.value() else []}
+    on.change={@needed_ids.set(value)}
   />
-  <div><label>"Background (optional)" <textarea value={edit @draft.notes}></textarea></label></div>
 }
 
 view NeededField(people: List<Teammate>, ids: List<Text>, on.change: List<Text>) {

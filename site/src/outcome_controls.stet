@@ -5,6 +5,7 @@ import widgets/dialog
 import ../../src/meeting { Outcome }
 import ../../src/meeting_view { MeetingView, Slot }
 import ../../src/running
+import ./next_steps { NextStepDialog }
 
 pub table outcome_label(outcome: Outcome) -> Str {
   :finished   => "Finished"
@@ -24,6 +25,7 @@ pub view OutcomeBadge(outcome: Outcome) {
 // Pressing the chosen outcome again takes it back.
 pub view OutcomeControls(shown: MeetingView, slot: Slot) {
   var is_writing = false
+  var is_agreeing = false
 
   <div class="row outcome-controls">
     for outcome in Outcome.all {
@@ -48,7 +50,19 @@ pub view OutcomeControls(shown: MeetingView, slot: Slot) {
     >
       <Icon name={icons.pencil}/>"Note"
     </button>
+    if slot.outcome is some(:continuing) {
+      <button
+        class="ghost small"
+        aria-label="Next step for {slot.topic.title}"
+        on.click={@is_agreeing = true}
+      >
+        <Icon name={icons.corner_down_right}/>"Next step"
+      </button>
+    }
   </div>
+  if @is_agreeing {
+    <NextStepDialog shown={shown} slot={slot} on.close={@is_agreeing = false}/>
+  }
   if @is_writing {
     <NoteDialog shown={shown} slot={slot} on.close={@is_writing = false}/>
   }
