@@ -41,7 +41,7 @@ nav .badge { background: var(--primary); color: var(--primary-foreground) }
 .facts dt { color: var(--muted-foreground) }
 .facts dd { margin: 0; overflow-wrap: anywhere }
 .history li { flex-wrap: wrap; justify-content: space-between }
-.history .note { flex-basis: 100% }
+.history :is(.note, .next-step) { flex-basis: 100% }
 
 /* Agendas. */
 .budget strong, .head-count strong { color: var(--foreground) }

@@ -1,7 +1,8 @@
 // Scenes in which a next step is entered and read on the page.
 import test_tabs { css }
 import server/scenarios { wait }
-import ./cast { Cast, festival }
+import ./cast { Cast, copied_from, festival }
+import ./item { Details }
 import ./main { play }
 import ./next_step { discuss_tents, handed_to }
 
@@ -135,5 +136,29 @@ test "a next step's form stays open if the outcome changes, and saving it says w
     wait(5s)
     tab.click("Save")
     expect tab.is_visible("Only an item that's recorded as continuing can have a next step.")
+  })
+}
+
+test "the record, its copy and the item's history give the next step, whatever comes later"
+    with test_tabs {
+  play(() => {
+    team = festival()
+    Cast { ann, bo, cy, .. } = team
+    (tents, id) = (discuss_tents(team), ann.meeting().id)
+    ann.set_next_step(tents, _ => handed_to(cy))
+    in_copy = "1. Tents (ann, 10 min)\n   Continuing\n   Next step: {all_five.join("; ")}\n"
+    expect copied_from(bo.open()).contains(in_copy)
+    ann.close()
+    cy.revise(tents, was => Details { ..was, minutes: 15, not_before: none })
+    _ = ann.start(60, [cy])
+    ann.record(tents, :continuing)
+    ann.close()
+
+    tab = bo.open("/past/{id}")
+    expect tab.texts(lines) == all_five and copied_from(tab).contains(in_copy)
+    expect tab.attribute(css(".agenda .faces"), "aria-label") == "Needs bo"
+    tab.click("Tents")
+    expect tab.texts(css(".history .badge, .next-step li"))
+      == ["Continuing", "Continuing"] + all_five
   })
 }

@@ -9,6 +9,7 @@ import ../../src/teams { TeamView }
 import ./item_forms { EditItemDialog }
 import ./item_parts { DueDate, Note, name_of, names_of, short_date }
 import ./items_screen { status_label }
+import ./next_steps { NextStep }
 import ./outcome_controls { OutcomeBadge }
 import ./team_layout { TeamLayout }
 
@@ -112,6 +113,7 @@ view History(team_id: Text, history: List<Appearance>) {
             </span>
           }
           <Note text={appearance.note}/>
+          if appearance.next_step is some(step) { <NextStep step={step}/> }
         </li>
       }
     </ul>

@@ -8,6 +8,7 @@ import ./agenda_views { put_off_until, reason_for }
 import ./copying { copy_to_clipboard }
 import ./item_parts { name_of, names_of }
 import ./meeting_setup { attendance_label }
+import ./next_steps { in_words }
 import ./outcome_controls { outcome_label }
 
 pub view ShareMenu(meeting: MeetingView) {
@@ -34,6 +35,10 @@ fn as_text(meeting: MeetingView) -> Text {
     topic = slot.topic
     text += one_line("{slot.place}. {topic.title} ({name_of(topic.owner)}, {topic.minutes} min)")
     if slot.outcome is some(outcome) { text += "   {outcome_label(outcome)}\n" }
+    if slot.next_step is some(step) {
+      text += "   " + one_line("Next step: {step.changes.map(in_words).join("; ")}")
+    }
+
     for line in slot.note.lines() { text += "   {line}\n" }
   }
 
