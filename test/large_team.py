@@ -14,6 +14,21 @@ def hold_meeting(call, team_id):
         call("closing/close", team_id=team_id, seen=meeting["progress"])
 
 
+def put_off_a_full_agenda(call, team_id):
+    meeting_id = call("meetings/plan", team_id=team_id, timing={"date": "2027-03-01", "length": 480})
+    call("running/start", team_id=team_id, id=meeting_id)
+    for slot in call("meetings/current", team_id=team_id)["slots"]:
+        item = {"team_id": team_id, "id": meeting_id, "item_id": slot["topic"]["id"]}
+        call("running/set_outcome", **item, outcome="continuing")
+        next_step = {**slot["terms"], "not_before": "9999-12-31"}
+        call("running/set_next_step", **item, change={"was": slot["terms"], "now": next_step})
+    call("closing/close", team_id=team_id, seen=call("meetings/current", team_id=team_id)["progress"])
+
+    call("meetings/plan", team_id=team_id, timing={"date": "9999-12-30", "length": 480})
+    meeting = call("meetings/current", team_id=team_id)
+    assert [len(meeting[part]) for part in ["slots", "left_out", "put_off"]] == [480, ITEMS - 960, 480]
+
+
 def main():
     call = join("ann")
     team_id = call("teams/create", name="Festival")
@@ -35,6 +50,7 @@ def main():
     assert [item["passed_over"] for item in listed] == [MEETINGS] * ITEMS
     assert len(call("records/list", team_id=team_id)) == MEETINGS
     assert len(call("records/history", team_id=team_id, item_id=ids[0])) == MEETINGS
+    put_off_a_full_agenda(call, team_id)
 
 
 with serving():

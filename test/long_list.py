@@ -27,16 +27,18 @@ class Team:
         for number in range(item_count):
             owner_id = self.member_ids[number % len(self.member_ids)]
             people = {"owner_id": owner_id, "needed_ids": [owner_id]}
-            details = {"title": "Tents", "notes": "", "due": "2027-03-10", "minutes": 5, **people}
+            dates = {"due": "2027-03-10", "not_before": "2027-03-01"}
+            details = {"title": "Tents", "notes": "", "minutes": 5, **people, **dates}
             self.call("items/add", details=details)
 
         self.best_times.clear()  # The team was still small when those were taken.
 
-    def call(self, export, caller=None, **arguments):
+    def call(self, export, caller=None, case="", **arguments):
         start = time.perf_counter()
         result = (caller or self.chair)(export, team_id=self.id, **arguments)
         taken = time.perf_counter() - start
-        self.best_times[export] = min(taken, self.best_times.get(export, taken))
+        name = f"{export} {case}".strip()
+        self.best_times[name] = min(taken, self.best_times.get(name, taken))
         return result
 
     def hold_meeting(self):
@@ -44,11 +46,16 @@ class Team:
         meeting_id = self.call("meetings/plan", timing=timing)
         self.call("running/start", id=meeting_id)
         self.call("meetings/set_present", id=meeting_id, person_ids=self.member_ids, is_present=True)
+        self.put_off_and_back(meeting_id, timing)
         longer = {"was": timing, "now": {**timing, "length": 90}}
         self.call("meetings/set_timing", id=meeting_id, change=longer)
 
         meeting = self.call("meetings/current")
         first = {"id": meeting_id, "item_id": meeting["slots"][0]["topic"]["id"]}
+        self.call("running/set_outcome", **first, outcome="continuing")
+        terms = meeting["slots"][0]["terms"]
+        shorter = {"was": terms, "now": {**terms, "minutes": 1}}
+        self.call("running/set_next_step", **first, change=shorter)
         self.call("running/set_outcome", **first, outcome="finished")
         self.call("running/set_note", **first, change={"was": "", "now": "Booked."})
         last_id = meeting["left_out"][-1]["topic"]["id"]
@@ -59,6 +66,13 @@ class Team:
         self.call("records/list")
         self.call("records/one", id=meeting_id)
         self.call("records/history", item_id=last_id)
+
+    def put_off_and_back(self, meeting_id, timing):
+        earlier, case = {**timing, "date": "2027-02-28"}, "with every item put off"
+        self.call("meetings/set_timing", case=case, id=meeting_id, change={"was": timing, "now": earlier})
+        meeting = self.call("meetings/current", case=case)
+        assert meeting["put_off"] and not meeting["slots"] and not meeting["left_out"]
+        self.call("meetings/set_timing", id=meeting_id, change={"was": earlier, "now": timing})
 
     def leave_and_rejoin(self):
         self.call("roster/leave", caller=self.leaver)
