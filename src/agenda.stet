@@ -66,6 +66,9 @@ pub fn Topic.terms(self) -> Terms {
 }
 
 pub fn Topic.is_put_off(self, meeting_date: time.Date) -> Bool {
+  // The rules and the code both call this too. On its date, an item competes as usual.
+  claim result == not ((@not_before else meeting_date) <= meeting_date)
+
   @not_before is some(day) and meeting_date < day
 }
 
@@ -180,6 +183,12 @@ pub fn build(items: [Topic], present_ids: [Text], date: time.Date, length: Size)
   put_off = items
     .filter(topic => topic.is_put_off(date))
     .sorted_by(topic => (topic.not_before else never, topic.id[..]))
+
+  // Each item either had a turn or is put off.
+  prove every id: Text {
+    times_in(queue, id) + times_in(put_off, id) == times_in(items, id)
+  }
+
   Agenda { topics, left_out, put_off }
 }
 

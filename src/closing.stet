@@ -2,8 +2,9 @@
 // its next step.
 import calls { Seen }
 import server/backend { Tx }
-import server/private_rows { Private }
 import ./access { Member }
+import ./closing_spec { closes_with, has_only_settled, is_close, is_settled }
+import ./integrity
 import ./item { Item, Terms }
 import ./meeting { Meeting, Outcome, Progress, Record }
 import ./rules
@@ -21,14 +22,24 @@ export mutation close(edit db: State, edit tx: Tx, team_id: Text, seen: Seen<Pro
   saved.check_started()
   seen.check_unchanged(saved.progress())
 
-  record = record_of(saved, chair.team)
+  replace_meeting(edit db, chair, record_of(saved, chair.team))
+}
+
+fn replace_meeting(edit db: State, chair: Member, record: Record) {
+  proved require integrity.saved_meeting(db, chair.team_id)?.id == record.meeting.id
+  proved require db.records.row((chair.team_id, record.meeting.id)) is none
+
+  claim if succeeds { is_close(old db, db) }
+
   settle_items(edit db, chair, record.meeting)
-  db.add_record(team_id, record)
-  db.meetings.remove(team_id)
+  db.add_record(chair.team_id, record)
+  db.meetings.remove(chair.team_id)
+  prove closes_with(old db, db, chair.team_id, record)
 }
 
 fn record_of(held: Meeting, team: Team) -> Record {
   claim rules.is_record_of(result, held, team)
+  claim if held.lists_items_once() { result.meeting.lists_items_once() }
 
   Record {
     meeting: held.ended(),
@@ -47,6 +58,15 @@ fn settle_items(edit db: State, chair: Member, ended: Meeting) {
   claim if succeeds {
     every left in ended.agenda.left_out {
       is_settled(old db, db, (chair.team_id, left.topic.id), ended)
+    }
+  }
+
+  claim if succeeds and ended.lists_items_once() {
+    every topic in ended.agenda.put_off {
+      identical(
+        db.items.row((chair.team_id, topic.id)),
+        (old db).items.row((chair.team_id, topic.id)),
+      )
     }
   }
 
@@ -75,34 +95,10 @@ fn settle_items(edit db: State, chair: Member, ended: Meeting) {
 
 // The item was either left out or discussed. One that's put off isn't touched.
 fn settled(item: Item, is_left_out: Bool, outcome: Outcome?, next_step: Terms?) -> Item {
+  claim identical(result.details, rules.after_step(item.details, next_step))
+
   details = if next_step is some(terms) { item.details.with_terms(terms) } else { item.details }
   passed_over = if is_left_out { item.passed_over + 1 } else { 0 }
   is_finished = outcome is some(:finished)
   Item { ..item, details, passed_over, status: if is_finished { :finished } else { item.status } }
-}
-
-// No item has changed, except by being settled.
-spec fn has_only_settled(before: State, after: State, team_id: Str, ended: Meeting) -> Bool {
-  every key: (Text, Text) {
-    identical(after.items.row(key), before.items.row(key))
-      or (key.0 == team_id and is_settled(before, after, key, ended))
-  }
-}
-
-spec fn is_settled(before: State, after: State, key: (Text, Text), ended: Meeting) -> Bool {
-  old_row = before.items.row(key) else return false
-  new_row = after.items.row(key) else return false
-  was = old_row.read(private_rows.read_as(old_row.owner)) else return false
-  now = new_row.read(private_rows.read_as(key.0)) else return false
-  is_counted = if ended.agenda.leaves_out(key.1) {
-    now.passed_over == was.passed_over + 1
-  } else {
-    now.passed_over == 0 and ended.agenda.includes(key.1)
-  }
-
-  is_counted
-    and now.status
-      == (if ended.outcomes.get(key.1) is some(:finished) { :finished } else { was.status })
-    and rules.follows_step(now.details, was.details, ended.next_steps.get(key.1))
-    and now.author_id == was.author_id
 }

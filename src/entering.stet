@@ -4,7 +4,7 @@ import calls { Edit, Seen }
 import server/backend { Tx }
 import ./closing
 import ./integrity { saved_meeting }
-import ./item { Notes }
+import ./item { Notes, Terms }
 import ./meeting { Meeting, Outcome, Progress, Timing }
 import ./meetings
 import ./roster
@@ -32,6 +32,7 @@ pub fn plan_is_saved(
       and now.present_ids == [tx.user_id]
       and now.outcomes.is_empty()
       and now.notes.is_empty()
+      and now.next_steps.is_empty()
   )
 }
 
@@ -54,6 +55,7 @@ pub fn timing_is_saved(
       and saved_meeting(db, team_id) is some(now)
       and now.timing == timing
       and identical((now.outcomes, now.notes), (was.outcomes, was.notes))
+      and identical(now.next_steps, was.next_steps)
       and keeps_ticks(db, team_id, was, now)
   )
 }
@@ -82,6 +84,7 @@ pub fn ticks_are_saved(
     saved_meeting(old db, team_id) is some(was)
       and saved_meeting(db, team_id) is some(now)
       and identical((now.timing, now.outcomes, now.notes), (was.timing, was.outcomes, was.notes))
+      and identical(now.next_steps, was.next_steps)
       and every person_id: Text {
         now.present_ids.has(person_id)
           == (may_stay_ticked(db, person_id, team_id, now)
@@ -100,6 +103,7 @@ pub fn start_is_saved(edit db: State, edit tx: Tx, team_id: Text, id: Text) -> P
       and saved_meeting(db, team_id) is some(now)
       and now.started_at is not none
       and identical((now.timing, now.outcomes, now.notes), (was.timing, was.outcomes, was.notes))
+      and identical(now.next_steps, was.next_steps)
       and if was.started_at is none {
         keeps_ticks(db, team_id, was, now)
       } else {
@@ -134,6 +138,12 @@ pub fn outcome_is_saved(
       and now.outcomes.get(item_id) == outcome
       and identical((now.timing, now.notes), (was.timing, was.notes))
       and (now.present_ids == was.present_ids or keeps_ticks(db, team_id, was, now))
+      and keeps_other_steps(was, now, item_id)
+      and (if outcome is some(:continuing) {
+        now.next_steps.get(item_id) == was.next_steps.get(item_id)
+      } else {
+        not now.next_steps.has(item_id)
+      })
       and every other: Text {
         other == item_id or now.outcomes.get(other) == was.outcomes.get(other)
       }
@@ -160,11 +170,42 @@ pub fn note_is_saved(
       and saved_meeting(db, team_id) is some(now)
       and now.notes.get(item_id) == note
       and identical(
-        (now.timing, now.present_ids, now.outcomes),
-        (was.timing, was.present_ids, was.outcomes),
+        (now.timing, now.present_ids, now.outcomes, now.next_steps),
+        (was.timing, was.present_ids, was.outcomes, was.next_steps),
       )
       and every other: Text {
         other == item_id or now.notes.get(other) == was.notes.get(other)
+      }
+  )
+}
+
+// It changes no item, and nothing else about the meeting.
+pub fn next_step_is_saved(
+  edit db: State,
+  edit tx: Tx,
+  team_id: Text,
+  id: Text,
+  item_id: Text,
+  seen: Terms,
+  terms: Terms,
+) -> ProofOnly<Bool> {
+  claim result
+
+  _ = running.set_next_step(edit db, edit tx, team_id, id, item_id, Edit.of(seen, terms)) catch _ {
+    return proof_only(true)
+  }
+
+  proof_only(
+    saved_meeting(old db, team_id) is some(was)
+      and saved_meeting(db, team_id) is some(now)
+      and integrity.saved_item((old db).items, team_id, item_id) is some(item)
+      and identical(db, State { ..old db, meetings: db.meetings })
+      and identical(now, Meeting { ..was, next_steps: now.next_steps })
+      and keeps_other_steps(was, now, item_id)
+      and if terms.is_same_as(item.details.terms()) {
+        not now.next_steps.has(item_id)
+      } else {
+        now.next_steps.get(item_id) == terms
       }
   )
 }
@@ -200,6 +241,12 @@ pub fn leaving_is_saved(edit db: State, edit tx: Tx, team_id: Text) -> ProofOnly
 spec fn keeps_ticks(db: State, team_id: Str, was: Meeting, now: Meeting) -> Bool {
   every id: Text {
     now.present_ids.has(id) == (was.present_ids.has(id) and may_stay_ticked(db, id, team_id, now))
+  }
+}
+
+spec fn keeps_other_steps(was: Meeting, now: Meeting, item_id: Str) -> Bool {
+  every other: Text {
+    other == item_id or now.next_steps.get(other) == was.next_steps.get(other)
   }
 }
 

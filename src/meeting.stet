@@ -204,12 +204,24 @@ pub fn Meeting.with_outcome(self, item_id: Str, outcome: Outcome) -> Meeting {
 pub fn Meeting.with_next_step(self, item_id: Str, terms: Terms) -> Meeting {
   require @outcomes.get(item_id) is some(:continuing)
 
+  claim identical(result, Meeting { ..self, next_steps: result.next_steps })
+  claim result.next_steps.get(item_id) == terms
+  claim every id: Text {
+    id == item_id or result.next_steps.get(id) == @next_steps.get(id)
+  }
+
   var next_steps = @next_steps
   next_steps[item_id] = terms
   Meeting { ..self, next_steps }
 }
 
 pub fn Meeting.without_next_step(self, item_id: Str) -> Meeting {
+  claim identical(result, Meeting { ..self, next_steps: result.next_steps })
+  claim not result.next_steps.has(item_id)
+  claim every id: Text {
+    id == item_id or result.next_steps.get(id) == @next_steps.get(id)
+  }
+
   var next_steps = @next_steps
   _ = next_steps.swap_remove(item_id)
   Meeting { ..self, next_steps }

@@ -2,6 +2,7 @@
 // They call nothing that the mutations call, so a mistake there can't also weaken a rule.
 import server/private_rows { Private }
 import ./agenda { LeftOut }
+import ./closing_spec { is_close }
 import ./item { Details, Item, Terms }
 import ./meeting { Meeting, Record }
 import ./state { State }
@@ -175,6 +176,8 @@ fn keeps_the_agenda(recorded: Meeting, held: Meeting) -> Bool {
 }
 
 pub fn only_closing_counts(before: State, after: State) -> Bool {
+  claim if is_close(before, after) { result }
+
   changes_at_a_close = after.items.all_changes(before.items, (key, old_row, new_row) => {
     (was, now) = (count_in(old_row), count_in(new_row))
     now == was or ((now == was + 1 or now == 0) and just_closed(before, after, key.0) is not none)
@@ -197,6 +200,8 @@ fn closing_counts_only_its_items(before: State, after: State) -> Bool {
 }
 
 pub fn closing_counts_all_left_out(before: State, after: State) -> Bool {
+  claim if is_close(before, after) { result }
+
   after.records.all_changes(before.records, (key, _, new_row) => {
     inside(new_row else return true).meeting.agenda.left_out.all(left => {
       item_key = (key.0, left.topic.id)
@@ -207,6 +212,8 @@ pub fn closing_counts_all_left_out(before: State, after: State) -> Bool {
 
 // The rule above covers a left-out item, and none is also on the agenda (integrity.stet).
 pub fn closing_clears_all_discussed(before: State, after: State) -> Bool {
+  claim if is_close(before, after) { result }
+
   after.records.all_changes(before.records, (key, _, new_row) => {
     held = inside(new_row else return true).meeting
     held.agenda.topics.all(topic => {
@@ -217,6 +224,8 @@ pub fn closing_clears_all_discussed(before: State, after: State) -> Bool {
 }
 
 pub fn only_closing_finishes(before: State, after: State) -> Bool {
+  claim if is_close(before, after) { result }
+
   after.items.all_changes(before.items, (key, old_row, new_row) => {
     if is_finished(old_row) or not is_finished(new_row) { return true }
     id = just_closed(before, after, key.0) else return false
@@ -229,6 +238,8 @@ pub fn only_closing_finishes(before: State, after: State) -> Bool {
 
 // The items on an agenda are open (integrity.stet), so one that continues stays open.
 pub fn closing_follows_outcomes(before: State, after: State) -> Bool {
+  claim if is_close(before, after) { result }
+
   after.records.all_changes(before.records, (key, _, new_row) => {
     meeting = inside(new_row else return true).meeting
     meeting.agenda.topics.all(topic => {
@@ -242,10 +253,12 @@ pub fn closing_follows_outcomes(before: State, after: State) -> Bool {
 
 // The chair may edit any item, so no other rule would stop closing or canceling from doing it.
 pub fn ending_edits_only_by_next_steps(before: State, after: State) -> Bool {
+  claim if is_close(before, after) { result }
+
   after.items.all_changes(before.items, (key, old_row, new_row) => {
     if not before.meetings.has(key.0) or after.meetings.has(key.0) { return true }
     (was, now) = (inside(old_row else return false), inside(new_row else return false))
-    follows_step(now.details, was.details, step_just_recorded(before, after, key))
+    now.details == after_step(was.details, step_just_recorded(before, after, key))
       and now.author_id == was.author_id
       and (now.status == was.status or now.status is :finished)
   })
@@ -253,24 +266,21 @@ pub fn ending_edits_only_by_next_steps(before: State, after: State) -> Bool {
 
 // The rule above only sees the items that have changed, so it would pass a close that skipped one.
 pub fn closing_gives_next_steps(before: State, after: State) -> Bool {
+  claim if is_close(before, after) { result }
+
   after.records.all_changes(before.records, (key, _, new_row) => {
     meeting = inside(new_row else return true).meeting
     meeting.agenda.topics.all(topic => {
       was = inside(before.items.get((key.0, topic.id)) else return false)
       now = inside(after.items.get((key.0, topic.id)) else return false)
-      follows_step(now.details, was.details, meeting.next_steps.get(topic.id))
+      now.details == after_step(was.details, meeting.next_steps.get(topic.id))
     })
   })
 }
 
-pub fn follows_step(now: Details, was: Details, next_step: Terms?) -> Bool {
-  step = next_step else return now == was
-
-  // A new field won't compile until it's listed here.
-  Details { title, notes, owner_id, due, needed_ids, minutes, not_before } = now
-  title == was.title
-    and notes == was.notes
-    and Terms { owner_id, due, needed_ids, minutes, not_before } == step
+pub fn after_step(was: Details, next_step: Terms?) -> Details {
+  Terms { owner_id, due, needed_ids, minutes, not_before } = next_step else return was
+  Details { title: was.title, notes: was.notes, owner_id, due, needed_ids, minutes, not_before }
 }
 
 // An item's next step in the record that this change made, if it made one.

@@ -74,14 +74,15 @@ export mutation set_next_step(
 
   standing = access.item(db, chair, item_id).details.terms()
   terms = change.over(saved.next_steps.get(item_id) else standing)
-  if terms.is_same_as(standing) {
-    db.put_meeting(team_id, saved.without_next_step(item_id))
-    return standing
+  revised = if terms.is_same_as(standing) {
+    saved.without_next_step(item_id)
+  } else {
+    items.check_terms(chair.team, terms)
+    saved.with_next_step(item_id, terms)
   }
 
-  items.check_terms(chair.team, terms)
-  db.put_meeting(team_id, saved.with_next_step(item_id, terms))
-  terms
+  db.put_meeting(team_id, revised)
+  revised.next_steps.get(item_id) else standing
 }
 
 export mutation cancel(edit db: State, edit tx: Tx, team_id: Text, seen: Seen<Progress>) {
