@@ -4,7 +4,7 @@ import server/scenarios { anonymous }
 import server/two_worlds
 import ./account { joined, signed_in }
 import ./cast { Actor, Cast, festival, founder }
-import ./item { Terms }
+import ./item { Details, Terms }
 import ./main { play }
 import ./people { invited }
 import ./roster
@@ -136,9 +136,10 @@ fn use_every_feature(chair: Actor, member: Actor, name: Str) {
     Server.running.set_note(team_id, id, discussed, Edit.of("", "{name}'s note"))
   )
 
-  next = member.add("{name}'s next item", 10, needs: [chair, member])
+  needing_both = cast.needing(member.details("{name}'s next item", 10), [chair, member])
+  details = Details { ..needing_both, not_before: agenda.march(5) }
+  next = member.client.send(Server.items.add(team_id, details))
   member.client.send(Server.items.withdraw(team_id, member.seen_item(next)))
   member.client.send(Server.items.reopen(team_id, member.seen_item(next)))
-  details = member.item(next).details
   _ = member.client.send(Server.items.update(team_id, next, Edit.of(details, details)))
 }
