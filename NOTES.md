@@ -8,7 +8,7 @@ There are none.
 - **Anyone who is signed in** can start a team, and becomes its chair. With a team's link, they can see its name and ask to join.
 - **A member** sees the team's people, items and meetings, adds items for anyone in the team, and can leave.
 - **An item's owner, whoever added it and the chair** can edit, withdraw and reopen it.
-- **The chair** lets people in, removes them, renames the team, names a deputy, hands over the chair, plans, runs and closes meetings, and enters next steps. They see the email address of someone who is asking to join.
+- **The chair** lets people in, removes them, renames the team, names a deputy, hands over the chair, plans, runs and closes meetings, gives items minutes in them, and enters next steps. They see the email address of someone who is asking to join.
 - **The deputy** can take the chair at any time, and the old chair then becomes the deputy.
 - **The site's staff and admins** look after accounts. That gives them nothing in any team, and they can't appoint a chair. So a team whose chair has gone for good without naming a deputy can't hold meetings.
 
@@ -24,6 +24,8 @@ There are none.
 9. Only its owner, whoever added it or the chair can change an item, and nobody can delete one.
 10. Nobody outside a team sees its people, items or meetings, and only the chair lets someone in.
 11. A team has one chair, who is a member of it. Unless they hand it over, only the deputy can take their place.
+12. Minutes that are given in a meeting never change the item itself, or reach another meeting.
+13. Only the chair can give an item minutes, and only while the meeting is under way.
 
 ## Other rules that you would notice
 - An item's count runs from when it was last discussed. A count that an earlier release saved stands until the item is next discussed, and a record keeps the counts that its agenda went by.
@@ -33,16 +35,16 @@ There are none.
 - Among items that were passed over equally often, the one that is due first goes first, and then the oldest.
 - A team has one meeting open at a time. Until it starts, its agenda follows every change to the items.
 - Once a meeting has started, new items wait for the next one, and those on its agenda can't be edited or withdrawn. Those that it left out or put off can be, but it only sees that when its agenda is built again. One that has been withdrawn is then listed as left out for that reason, whatever its "Not before" date.
-- The meeting's screen marks a left-out or put-off item "Changed since the agenda was built" while its people, minutes, due date or "Not before" date, or whether it's withdrawn, differ from what the agenda went by. Of an item that it lists as withdrawn, the agenda went by nothing else. The mark doesn't stop a close, which goes by the list that the item is in, and it isn't in the record or the copied text.
-- If the chair changes who is present, the date or the length during a meeting, or takes an outcome back, the items that have an outcome stay at the top, and the rest of the agenda is built again. A length that's too short for those is refused.
+- The meeting's screen marks a left-out or put-off item "Changed since the agenda was built" while its people, own minutes, due date or "Not before" date, or whether it's withdrawn, differ from what the agenda went by. Of an item that it lists as withdrawn, the agenda went by nothing else. The mark doesn't stop a close, which goes by the list that the item is in, and it isn't in the record or the copied text.
+- If the chair changes who is present, the date, the length or an item's minutes during a meeting, or takes an outcome back, the items that have an outcome stay at the top, and the rest of the agenda is built again. A length that's too short for those is refused.
 - The chair can untick anyone during a meeting. An item of theirs that has an outcome stays, and its outcome and note can still be changed. If the outcome is taken back, it's left out for the absence.
 - Someone who is removed or leaves the team during a meeting is unticked at once, and stays so if they rejoin. If they weren't ticked, the agenda doesn't move.
 - If an earlier release left a meeting under way with such a person ticked, they're unticked when its agenda is next built. Until then, their items can't be given an outcome.
 - Someone who isn't ticked, but is needed by an item with an outcome, shows as "Left early" on the meeting's screen, in its record and in the copied text. Any other unticked member is absent. Only those who are ticked count in the number present.
 - While the date or length on the chair's screen has an unsaved change, starting and closing from that screen are refused, and what was typed stays. Canceling still works.
 - If time runs out, the chair can close the meeting anyway. The items with no outcome are then left out as not reached, and count as passed over.
-- A canceled meeting leaves no record and changes no count, and its notes and next steps are lost.
-- Closing or canceling is refused if the started agenda, an outcome or a next step has changed since the chair's screen showed it. A change to anything else, such as a note, doesn't stop it.
+- A canceled meeting leaves no record and changes no count, and its notes, next steps and given minutes are lost.
+- Closing or canceling is refused if the started agenda, the minutes of an item on it, an outcome or a next step has changed since the chair's screen showed it. A change to anything else, such as a note or the minutes of an item that stays left out, doesn't stop it.
 - An item's form stays open whatever happens to the meeting. If the item can't be changed just then, saving it says why.
 - An item or a meeting takes from 1 to 480 minutes. A date may be in the past, and an item is overdue by the reader's own calendar.
 - When someone leaves, the items that name them stay as they are, and show that they have left. Whoever next edits one has to replace them. A planned meeting drops them, but has their tick again if they rejoin before it starts.
@@ -64,3 +66,10 @@ There are none.
 - Changing the outcome to finished, or taking it back, discards the next step.
 - If someone whom it names leaves the team, it stands, and closing gives it to the item. To change it before then, the chair has to replace them.
 - The meeting's screen, its record, the copied text and the item's history give just what the next step changes. The record has the item as it was discussed.
+
+### Giving an item minutes
+- During a meeting, the chair can give from 1 to 480 minutes to an item that's on the agenda or left out for lack of time. That goes by the list that the item is in, even if it's marked as changed.
+- The agenda, its times and the meeting's totals go by the given minutes. The item's own screen, the totals of open items, its next step and the "Changed" mark go by its own.
+- Rule 1 still holds. Minutes that would take the items with an outcome past the meeting's length are refused, so the chair has to make the meeting longer first. An item with no outcome that no longer fits is left out for lack of time.
+- They last until the meeting ends, whichever list the item moves to, and even if its own minutes are edited while it's off the agenda. Entering its own minutes, as they're saved at that moment, removes them.
+- While they differ from the item's own, the meeting's screen, its record and the copied text give both, as in "5 min" and "planned 20". That goes for a left-out or put-off item too.
