@@ -130,6 +130,7 @@ fn use_every_feature(chair: Actor, member: Actor, name: Str) {
   id = chair.start(30, [member])
   chair.set_length(45)
   chair.client.send(Server.meetings.set_present(team_id, id, [member.id], false))
+  chair.give(discussed, 15)
   chair.record(discussed, :continuing)
   chair.set_next_step(discussed, was => Terms { ..was, minutes: 5 })
   _ = chair.client.send(

@@ -14,6 +14,9 @@ pub data Topic {
   not_before: time.Date? = none,
 }
 
+// The minutes that a meeting gives to some of its items in place of their own, by item.
+pub type GivenMinutes = Map<Text, Minutes>
+
 // An item is `not_reached` if it was on the agenda, but the meeting closed before its turn. One
 // that's `withdrawn` during a meeting stays listed, so that it isn't lost if it's reopened.
 pub type Reason = absence | no_time | not_reached | withdrawn
@@ -30,6 +33,12 @@ pub data Agenda {
 pub fn Agenda.candidates(self) -> List<Topic> { @topics + @left_out.map(left => left.topic) }
 
 pub fn Agenda.includes(self, item_id: Str) -> Bool { @topics.any(topic => topic.id == item_id) }
+
+// Finds an item that's on the agenda, or that only lacks the time to be.
+pub fn Agenda.competing_for_time(self, item_id: Str) -> Topic? {
+  if @topics.first_where(topic => topic.id == item_id) is some(topic) { return topic }
+  @left_out.first_where(left => left.topic.id == item_id and left.reason is :no_time)?.topic
+}
 
 pub spec fn Agenda.leaves_out(self, item_id: Str) -> Bool {
   @left_out.any(left => left.topic.id == item_id)
@@ -65,6 +74,14 @@ pub fn Topic.terms(self) -> Terms {
   Terms { owner_id, due, needed_ids, minutes, not_before }
 }
 
+// The time that it takes in its meeting, where `minutes` is always the item's own.
+pub fn Topic.length(self, given: GivenMinutes) -> Minutes {
+  // The rules and the code both call this.
+  claim if given.has(@id) { given.get(@id) == result } else { result == @minutes }
+
+  given.get(@id) else @minutes
+}
+
 pub fn Topic.is_put_off(self, meeting_date: time.Date) -> Bool {
   // The rules and the code both call this too. On its date, an item competes as usual.
   claim result == not ((@not_before else meeting_date) <= meeting_date)
@@ -94,11 +111,11 @@ pub fn Topic.differs_from(self, saved: Item) -> Bool {
     or saved.details.needed_ids.sorted() != @needed_ids.sorted()
 }
 
-pub fn total_minutes(topics: [Topic]) -> Int {
+pub fn total_minutes(topics: [Topic], given: GivenMinutes) -> Int {
   // The rules and the code both call this too.
-  claim result == topics.sum(topic => Int(topic.minutes))
+  claim result == topics.sum(topic => Int(topic.length(given)))
 
-  topics.sum(topic => Int(topic.minutes))
+  topics.sum(topic => Int(topic.length(given)))
 }
 
 // Ids sort by age, so the oldest item wins a tie.
@@ -116,18 +133,24 @@ spec fn is_most_passed_over_first(topics: [Topic]) -> Bool {
 }
 
 // The time that goes to the topics which have been passed over at least this often.
-pub spec fn minutes_ahead(topics: [Topic], passed_over: Int) -> Int {
-  topics.sum(topic => if topic.passed_over >= passed_over { Int(topic.minutes) } else { 0 })
+pub spec fn minutes_ahead(topics: [Topic], given: GivenMinutes, passed_over: Int) -> Int {
+  topics.sum(topic => if topic.passed_over >= passed_over { Int(topic.length(given)) } else { 0 })
 }
 
-spec fn is_crowded_out(topic: Topic, topics: [Topic], length: Int) -> Bool {
-  minutes_ahead(topics, topic.passed_over) + topic.minutes > length
+spec fn is_crowded_out(topic: Topic, topics: [Topic], given: GivenMinutes, length: Int) -> Bool {
+  minutes_ahead(topics, given, topic.passed_over) + topic.length(given) > length
 }
 
 // Gives a turn to each item that isn't put off, and takes it if its people are present and it still
 // fits.
-pub fn build(items: [Topic], present_ids: [Text], date: time.Date, length: Size) -> Agenda {
-  claim total_minutes(result.topics) <= length
+pub fn build(
+  items: [Topic],
+  present_ids: [Text],
+  date: time.Date,
+  length: Size,
+  given: GivenMinutes,
+) -> Agenda {
+  claim total_minutes(result.topics, given) <= length
   claim every topic in result.topics { topic.has_its_people(present_ids) }
   claim is_most_passed_over_first(result.topics)
 
@@ -153,29 +176,29 @@ pub fn build(items: [Topic], present_ids: [Text], date: time.Date, length: Size)
 
   // No item loses its place to one that has been passed over less often, or to empty time.
   claim every left in result.left_out {
-    if left.reason is :no_time { is_crowded_out(left.topic, result.topics, length) }
+    if left.reason is :no_time { is_crowded_out(left.topic, result.topics, given, length) }
   }
 
   var topics = List<Topic>(), left_out = List<LeftOut>(), minutes_left: Int = length
   queue = ranked(items.filter(topic => not topic.is_put_off(date)))
   for turn, topic in queue {
-    invariant 0 <= minutes_left == length - total_minutes(topics)
+    invariant 0 <= minutes_left == length - total_minutes(topics, given)
     invariant is_permutation(topics + left_out.map(left => left.topic), queue[..turn])
     invariant every taken in topics {
       every later in turn..queue.size { taken.passed_over >= queue[later].passed_over }
     }
 
     invariant every left in left_out {
-      if left.reason is :no_time { is_crowded_out(left.topic, topics, length) }
+      if left.reason is :no_time { is_crowded_out(left.topic, topics, given, length) }
     }
 
-    prove minutes_ahead(topics, topic.passed_over) == total_minutes(topics)
+    prove minutes_ahead(topics, given, topic.passed_over) == total_minutes(topics, given)
     if not topic.has_its_people(present_ids) {
       left_out.push(LeftOut { topic, reason: :absence })
-    } else if topic.minutes > minutes_left {
+    } else if topic.length(given) > minutes_left {
       left_out.push(LeftOut { topic, reason: :no_time })
     } else {
-      minutes_left -= topic.minutes
+      minutes_left -= topic.length(given)
       topics.push(topic)
     }
   }
@@ -199,8 +222,9 @@ pub fn rebuild(
   present_ids: [Text],
   date: time.Date,
   length: Size,
+  given: GivenMinutes,
 ) -> Agenda {
-  claim total_minutes(result.topics) <= length
+  claim total_minutes(result.topics, given) <= length
   claim is_most_passed_over_first(result.topics)
   claim every id: Text { result.times_listed(id) == times_in(waiting, id) }
   claim every topic in result.topics {
@@ -220,7 +244,7 @@ pub fn rebuild(
   }
 
   claim every left in result.left_out {
-    if left.reason is :no_time { is_crowded_out(left.topic, result.topics, length) }
+    if left.reason is :no_time { is_crowded_out(left.topic, result.topics, given, length) }
   }
 
   latest_by_id = Map.of(open_topics, topic => (topic.id, topic))
@@ -238,6 +262,6 @@ pub fn rebuild(
     }
   }
 
-  built = build(still_open, present_ids, date, length)
+  built = build(still_open, present_ids, date, length, given)
   Agenda { ..built, left_out: built.left_out + withdrawn }
 }

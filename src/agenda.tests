@@ -15,7 +15,7 @@ fn outline(agenda: Agenda) -> Text {
   "{agenda.topics.map(topic => topic.id).join(" ")} | {left_out.join(" ")}"
 }
 
-expect build([], [], march(1), 30) == Agenda {}
+expect build([], [], march(1), 30, Map()) == Agenda {}
 
 test "the most passed over goes first, then the first due, and then the oldest" {
   far_off = time.Date.parse("9999-12-31") else never
@@ -27,18 +27,18 @@ test "the most passed over goes first, then the first due, and then the oldest" 
     sample_topic("e", 5, passed_over: 2, due: far_off),
   ]
 
-  expect outline(build(topics, [], march(1), 60)) == "e d c a b | "
+  expect outline(build(topics, [], march(1), 60, Map())) == "e d c a b | "
 }
 
 test "an agenda may fill its meeting, but not go a minute over" {
   topics = [sample_topic("a", 20), sample_topic("b", 10)]
-  expect outline(build(topics, [], march(1), 30)) == "a b | "
-  expect outline(build(topics, [], march(1), 29)) == "a | b:no_time"
+  expect outline(build(topics, [], march(1), 30, Map())) == "a b | "
+  expect outline(build(topics, [], march(1), 29, Map())) == "a | b:no_time"
 }
 
 test "an item that's too long doesn't hold up the shorter ones behind it" {
   topics = [sample_topic("a", 45, passed_over: 9), sample_topic("b", 10)]
-  expect outline(build(topics, [], march(1), 30)) == "b | a:no_time"
+  expect outline(build(topics, [], march(1), 30, Map())) == "b | a:no_time"
 }
 
 test "one missing person leaves an item out, and it then takes no time" {
@@ -48,7 +48,7 @@ test "one missing person leaves an item out, and it then takes no time" {
     sample_topic("c", 99, needs: ["cy"]),
   ]
 
-  expect outline(build(topics, ["ann"], march(1), 30)) == "b | a:absence c:absence"
+  expect outline(build(topics, ["ann"], march(1), 30, Map())) == "b | a:absence c:absence"
 }
 
 test "what's put off takes no time, and is listed earliest date first and then oldest" {
@@ -65,7 +65,23 @@ test "what's put off takes no time, and is listed earliest date first and then o
     (8, "a | e:no_time", "b c d"),
     (9, "d | c:no_time a:no_time b:absence e:no_time", ""),
   ] {
-    built = build(topics, [], march(day), 5)
+    built = build(topics, [], march(day), 5, Map())
     expect outline(built) == expected and built.put_off.map(topic => topic.id).join(" ") == put_off
+  }
+}
+
+test "given minutes decide what fits, but not the order, and leave each topic as it is" {
+  topics = [sample_topic("a", 20), sample_topic("b", 10), sample_topic("c", 15)]
+  for (id, minutes, expected) in [
+    ("a", 5, "a b c | "),
+    ("a", 6, "a b | c:no_time"),
+    ("a", 21, "a | b:no_time c:no_time"),
+    ("a", 480, "b c | a:no_time"),
+    ("c", 1, "a b | c:no_time"),
+  ] {
+    var given = GivenMinutes()
+    given[id] = minutes
+    built = build(topics, [], march(1), 30, given)
+    expect outline(built) == expected and built.candidates().all(topic => topics.has(topic))
   }
 }

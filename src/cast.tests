@@ -8,7 +8,7 @@ import ./closing
 import ./item { Details, Minutes, Terms, Title }
 import ./items { ItemState, ItemView }
 import ./meeting { Outcome, Progress, Timing }
-import ./meeting_view { MeetingView, Slot }
+import ./meeting_view { MeetingView, Slot, TopicView }
 import ./meetings
 import ./requests
 import ./running
@@ -126,6 +126,23 @@ pub fn Actor.set_next_step(self, item_id: Str, revised: fn(Terms) -> Terms) {
   was = slot.next_step?.terms else slot.terms
   change = Edit.of(was, revised(was))
   _ = @client.send(Server.running.set_next_step(@team_id, @meeting().id, item_id, change))
+}
+
+// The item's minutes in the meeting, as in "5, planned 20", whichever list it's in.
+pub fn Actor.minutes_of(self, item_id: Str) -> Text {
+  topic = @topic(item_id) else never
+  if topic.planned is some(own) { "{topic.minutes}, planned {own}" } else { "{topic.minutes}" }
+}
+
+fn Actor.topic(self, item_id: Str) -> TopicView? {
+  MeetingView { slots, left_out, put_off, .. } = @meeting()
+  listed = slots.map(it => it.topic) + left_out.map(it => it.topic) + put_off.map(it => it.topic)
+  listed.first_where(topic => topic.id == item_id)
+}
+
+pub fn Actor.give(self, item_id: Str, minutes: Minutes) {
+  change = Edit.of(@topic(item_id)?.minutes else @item(item_id).details.minutes, minutes)
+  _ = @client.send(Server.running.set_minutes(@team_id, @meeting().id, item_id, change))
 }
 
 pub fn Actor.close(self) {

@@ -3,7 +3,7 @@ part meeting_spec
 
 import calls
 import time
-import ./agenda { Agenda, LeftOut, Topic, total_minutes }
+import ./agenda { Agenda, GivenMinutes, LeftOut, Topic, total_minutes }
 import ./item { Minutes, Notes, Terms }
 
 // This has the prover show that nothing here breaks the `where` on Meeting.
@@ -22,8 +22,9 @@ pub data Meeting {
   outcomes: Map<Text, Outcome> = Map(),  // by item
   notes: Map<Text, Notes> = Map(),       // by item
   next_steps: Map<Text, Terms> = Map(),  // by item
+  given_minutes: GivenMinutes = Map(),
 }
-  where total_minutes(agenda.topics) <= timing.length
+  where total_minutes(agenda.topics, given_minutes) <= timing.length
     and agenda.topics.all(topic => outcomes.has(topic.id) or topic.has_its_people(present_ids))
     and agenda.topics.all(topic => outcomes.has(topic.id) or not topic.is_put_off(timing.date))
     and are_all_continuing(next_steps, outcomes)
@@ -96,7 +97,7 @@ pub fn Meeting.with_agenda(self, candidates: [Topic], member_ids: [Text]) -> Mee
   }
 
   present_ids = @present_ids.filter(id => member_ids.has(id))
-  built = agenda.build(candidates, present_ids, @timing.date, @timing.length)
+  built = agenda.build(candidates, present_ids, @timing.date, @timing.length, @given_minutes)
   Meeting { ..self, present_ids, agenda: built }
 }
 
@@ -107,21 +108,29 @@ pub fn Meeting.started(self, now: Moment) -> Meeting {
   Meeting { ..self, started_at: now }
 }
 
-// The meeting with another timing, other people or fewer outcomes. What has been discussed stays at
-// the top, and the rest is built again from the items that the meeting started with.
+// The meeting with another timing, other people, fewer outcomes or other minutes. What has been
+// discussed stays at the top, and the rest is built again from the items that it started with.
 pub fn Meeting.rearranged(
   self,
   timing: Timing,
   present_ids: [Text],
   outcomes: Map<Text, Outcome>,
+  given_minutes: GivenMinutes,
   open_topics: [Topic],
 ) -> Meeting {
   require are_all_continuing(@next_steps, outcomes)
 
   spec decided = @agenda.topics.filter(topic => outcomes.has(topic.id))
-  claim succeeds == (total_minutes(decided) <= timing.length)
+  claim succeeds == (total_minutes(decided, given_minutes) <= timing.length)
   claim if succeeds {
-    identical(result, Meeting { ..self, timing, present_ids, outcomes, agenda: result.agenda })
+    identical(result, Meeting {
+      ..self,
+      timing,
+      present_ids,
+      outcomes,
+      given_minutes,
+      agenda: result.agenda,
+    })
   }
 
   claim if succeeds { result.agenda.topics[..decided.size] == decided }
@@ -153,13 +162,26 @@ pub fn Meeting.rearranged(
   }
 
   discussed = @discussed(outcomes)
-  spent = total_minutes(discussed)
+  spent = total_minutes(discussed, given_minutes)
   if spent > timing.length {
-    fail calls.invalid("The items that have an outcome already take {spent} minutes.")
+    fail calls.invalid(
+      if timing.length < @timing.length {
+        "The items that have an outcome already take {spent} minutes."
+      } else {
+        "The items that have an outcome would take {spent} minutes. Make the meeting longer first."
+      }
+    )
   }
 
   waiting = @undiscussed(outcomes) + @agenda.left_out.map(left => left.topic) + @agenda.put_off
-  rest = agenda.rebuild(waiting, open_topics, present_ids, timing.date, timing.length - spent)
+  rest = agenda.rebuild(
+    waiting,
+    open_topics,
+    present_ids,
+    timing.date,
+    timing.length - spent,
+    given_minutes,
+  )
 
   // Each item is either discussed or waiting.
   prove every id: Text {
@@ -172,10 +194,13 @@ pub fn Meeting.rearranged(
   }
 
   // What crowds an item out of the rest also crowds it out of the whole.
-  prove every left in rest.left_out { minutes_ahead_of(left.topic, discussed, outcomes) == spent }
   prove every left in rest.left_out {
-    minutes_ahead_of(left.topic, rest.topics, outcomes)
-      >= agenda.minutes_ahead(rest.topics, left.topic.passed_over)
+    minutes_ahead_of(left.topic, discussed, outcomes, given_minutes) == spent
+  }
+
+  prove every left in rest.left_out {
+    minutes_ahead_of(left.topic, rest.topics, outcomes, given_minutes)
+      >= agenda.minutes_ahead(rest.topics, given_minutes, left.topic.passed_over)
   }
 
   Meeting {
@@ -183,6 +208,7 @@ pub fn Meeting.rearranged(
     timing,
     present_ids,
     outcomes,
+    given_minutes,
     agenda: Agenda { ..rest, topics: discussed + rest.topics },
   }
 }

@@ -33,7 +33,8 @@ pub spec fn Meeting.gives_true_reasons(self) -> Bool {
     match left.reason {
       :absence => not left.topic.has_its_people(@present_ids)
       :no_time => left.topic.has_its_people(@present_ids)
-        and minutes_ahead_of(left.topic, @agenda.topics, @outcomes) + left.topic.minutes
+        and minutes_ahead_of(left.topic, @agenda.topics, @outcomes, @given_minutes)
+            + left.topic.length(@given_minutes)
           > @timing.length
       :withdrawn => true     // Only the saved item can show that.
       :not_reached => false  // Only a record can give this one.
@@ -50,10 +51,15 @@ spec fn Meeting.puts_off_by_date(self) -> Bool {
 }
 
 // The time for what has been discussed, or has been passed over at least as often as `other`.
-spec fn minutes_ahead_of(other: Topic, topics: [Topic], outcomes: Map<Text, Outcome>) -> Int {
+spec fn minutes_ahead_of(
+  other: Topic,
+  topics: [Topic],
+  outcomes: Map<Text, Outcome>,
+  given: GivenMinutes,
+) -> Int {
   topics.sum(topic => {
     if outcomes.has(topic.id) or topic.passed_over >= other.passed_over {
-      Int(topic.minutes)
+      Int(topic.length(given))
     } else {
       0
     }

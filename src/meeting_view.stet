@@ -2,12 +2,13 @@
 import time
 import ./access { Member }
 import ./agenda { Reason, Topic, total_minutes }
-import ./item { Item, Notes, Terms }
+import ./item { Item, Minutes, Notes, Terms }
 import ./meeting { Meeting, Outcome, Progress, Record, Timing }
 import ./next_step_view { NextStepView }
 import ./roster { Teammate }
 import ./state { State }
 
+// `minutes` are what it takes in this meeting, and `planned` are the item's own if those differ.
 pub data TopicView {
   id: Text,
   title: Text,
@@ -15,7 +16,8 @@ pub data TopicView {
   due: time.Date,
   needed: List<Teammate>,
   missing: List<Teammate>,
-  minutes: Int,
+  minutes: Minutes,
+  planned: Minutes?,
   passed_over: Int,
 }
 
@@ -69,25 +71,31 @@ pub fn of_record(db: State, viewer: Member, record: Record) -> MeetingView {
 // The page is sent the very agenda that the other claims are about.
 spec fn shows_meeting(sent: MeetingView, saved: Meeting) -> Bool {
   sent.timing == saved.timing
-    and sent.minutes_used == total_minutes(saved.agenda.topics)
+    and sent.minutes_used == total_minutes(saved.agenda.topics, saved.given_minutes)
     and sent.slots.size == saved.agenda.topics.size
     and sent.left_out.size == saved.agenda.left_out.size
     and sent.put_off.size == saved.agenda.put_off.size
     and (every at, topic in saved.agenda.topics {
-      shows_topic(sent.slots[at].topic, topic)
+      shows_topic(sent.slots[at].topic, topic, saved)
         and sent.slots[at].outcome == saved.outcomes.get(topic.id)
         and sent.slots[at].next_step?.terms == saved.next_steps.get(topic.id)
     })
     and (every at, topic in saved.agenda.put_off {
-      shows_topic(sent.put_off[at].topic, topic) and topic.not_before == sent.put_off[at].until
+      shows_topic(sent.put_off[at].topic, topic, saved)
+        and topic.not_before == sent.put_off[at].until
     })
     and every at, left in saved.agenda.left_out {
-      shows_topic(sent.left_out[at].topic, left.topic) and sent.left_out[at].reason == left.reason
+      shows_topic(sent.left_out[at].topic, left.topic, saved)
+        and sent.left_out[at].reason == left.reason
     }
 }
 
-spec fn shows_topic(sent: TopicView, topic: Topic) -> Bool {
-  sent.id == topic.id and sent.minutes == topic.minutes and sent.passed_over == topic.passed_over
+spec fn shows_topic(sent: TopicView, topic: Topic, saved: Meeting) -> Bool {
+  sent.id == topic.id
+    and sent.minutes == topic.length(saved.given_minutes)
+    and (sent.planned else sent.minutes) == topic.minutes
+    and sent.planned != sent.minutes
+    and sent.passed_over == topic.passed_over
 }
 
 fn shown(
@@ -110,13 +118,13 @@ fn shown(
     slots: List.filled_by(topics.size, i => Slot {
       topic: topic_view(db, viewer, saved, topics[i]),
       place: i + 1,
-      start: total_minutes(topics[..i]),
+      start: total_minutes(topics[..i], saved.given_minutes),
       outcome: saved.outcomes.get(topics[i].id),
       note: saved.note_on(topics[i].id),
       terms: topics[i].terms(),
       next_step: next_step_view.of(db, viewer, saved, topics[i]),
     }),
-    minutes_used: total_minutes(topics),
+    minutes_used: total_minutes(topics, saved.given_minutes),
     left_out: saved.agenda.left_out.map(left => LeftOutView {
       topic: topic_view(db, viewer, saved, left.topic),
       reason: left.reason,
@@ -162,6 +170,7 @@ fn attendees(db: State, viewer: Member, saved: Meeting, absent_ids: [Text]) -> L
 
 fn topic_view(db: State, viewer: Member, saved: Meeting, topic: Topic) -> TopicView {
   needed = roster.teammates(db, viewer, topic.needed_ids)
+  minutes = topic.length(saved.given_minutes)
   TopicView {
     id: topic.id,
     title: topic.title,
@@ -169,7 +178,8 @@ fn topic_view(db: State, viewer: Member, saved: Meeting, topic: Topic) -> TopicV
     due: topic.due,
     needed,
     missing: needed.filter(person => not saved.present_ids.has(person.id)),
-    minutes: topic.minutes,
+    minutes,
+    planned: if minutes == topic.minutes { none } else { topic.minutes },
     passed_over: topic.passed_over,
   }
 }

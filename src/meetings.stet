@@ -3,7 +3,7 @@
 import calls { Edit }
 import server/backend { Tx, User }
 import ./access { Member }
-import ./agenda { Topic }
+import ./agenda { GivenMinutes, Topic }
 import ./integrity
 import ./meeting { Meeting, Outcome, Timing }
 import ./meeting_view { MeetingView }
@@ -61,7 +61,8 @@ export mutation set_timing(
   chair = access.chair(db, tx, team_id)
   saved = access.meeting(db, chair, id)
   timing = change.over(saved.timing)
-  db.put_meeting(team_id, rebuilt(db, chair, saved, timing, saved.present_ids, saved.outcomes))
+  Meeting { present_ids, outcomes, given_minutes, .. } = saved
+  db.put_meeting(team_id, rebuilt(db, chair, saved, timing, present_ids, outcomes, given_minutes))
   timing
 }
 
@@ -76,7 +77,8 @@ export mutation set_present(
   chair = access.chair(db, tx, team_id)
   saved = access.meeting(db, chair, id)
   present_ids = ticked(chair.team, saved.present_ids, person_ids, is_present)
-  db.put_meeting(team_id, rebuilt(db, chair, saved, saved.timing, present_ids, saved.outcomes))
+  Meeting { timing, outcomes, given_minutes, .. } = saved
+  db.put_meeting(team_id, rebuilt(db, chair, saved, timing, present_ids, outcomes, given_minutes))
 }
 
 // Who is present once `person_ids` have been ticked or unticked.
@@ -107,7 +109,11 @@ pub fn untick_leaver(edit db: State, editor: Member, person_id: Str) {
     others.has(id) == (saved.present_ids.has(id) and id != person_id)
   }
 
-  db.put_meeting(editor.team_id, rebuilt(db, editor, saved, saved.timing, others, saved.outcomes))
+  Meeting { timing, outcomes, given_minutes, .. } = saved
+  db.put_meeting(
+    editor.team_id,
+    rebuilt(db, editor, saved, timing, others, outcomes, given_minutes),
+  )
 }
 
 // The meeting with its agenda built again, from its items as they're saved now.
@@ -118,6 +124,7 @@ pub fn rebuilt(
   timing: Timing,
   ticked_ids: [Text],
   outcomes: Map<Text, Outcome>,
+  given_minutes: GivenMinutes,
 ) -> Meeting {
   require meeting.are_all_continuing(saved.next_steps, outcomes)
 
@@ -135,6 +142,7 @@ pub fn rebuilt(
       ..saved,
       timing,
       outcomes,
+      given_minutes,
       present_ids: result.present_ids,
       agenda: result.agenda,
     })
@@ -149,5 +157,5 @@ pub fn rebuilt(
 
   // In a meeting that an earlier release started, someone who is out of the team may be ticked.
   present_ids = ticked_ids.filter(id => not saved.has_started() or editor.team.member_ids.has(id))
-  saved.rearranged(timing, present_ids, outcomes, open_topics(db, editor))
+  saved.rearranged(timing, present_ids, outcomes, given_minutes, open_topics(db, editor))
 }

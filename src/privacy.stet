@@ -3,7 +3,7 @@
 import calls { CallError, Edit, Seen }
 import server/backend { Tx, User }
 import ./closing
-import ./item { Details, Notes, Status, Terms }
+import ./item { Details, Minutes, Notes, Status, Terms }
 import ./items { ItemState }
 import ./meeting { Outcome, Progress, Timing }
 import ./meetings
@@ -47,6 +47,7 @@ pub type Mutation =
   | set_outcome(Text, Text, Outcome?)
   | set_note(Text, Text, Edit<Notes>)
   | set_next_step(Text, Text, Edit<Terms>)
+  | set_minutes(Text, Text, Edit<Minutes>)
   | cancel(Seen<Progress>)
   | close(Seen<Progress>)
 
@@ -115,6 +116,8 @@ fn send(edit db: State, edit tx: Tx, team_id: Text, sent: Mutation) {
       _ = running.set_note(edit db, edit tx, team_id, id, item_id, change)
     :set_next_step(id, item_id, change) =>
       _ = running.set_next_step(edit db, edit tx, team_id, id, item_id, change)
+    :set_minutes(id, item_id, change) =>
+      _ = running.set_minutes(edit db, edit tx, team_id, id, item_id, change)
     :cancel(seen) => running.cancel(edit db, edit tx, team_id, seen)
     :close(seen) => closing.close(edit db, edit tx, team_id, seen)
   }

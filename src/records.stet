@@ -45,7 +45,7 @@ fn summary(closed: Meeting) -> RecordSummary {
     id: closed.id,
     date: closed.timing.date,
     present: closed.present_ids.size,
-    minutes: total_minutes(closed.agenda.topics),
+    minutes: total_minutes(closed.agenda.topics, closed.given_minutes),
     finished: outcomes.count(outcome => outcome is :finished),
     continuing: outcomes.count(outcome => outcome is :continuing),
     left_out: closed.agenda.left_out.size,

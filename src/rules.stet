@@ -106,13 +106,25 @@ fn has_only_left_the_room(before: State, after: State, user_id: Str, team_id: St
 
 fn keeps_all_but_ticks_and_agenda(now: Meeting, was: Meeting) -> Bool {
   // A new field won't compile until it's listed here.
-  Meeting { id, timing, started_at, outcomes, notes, next_steps, present_ids: _, agenda: _ } = now
+  Meeting {
+    id,
+    timing,
+    started_at,
+    outcomes,
+    notes,
+    next_steps,
+    given_minutes,
+    present_ids: _,
+    agenda: _,
+  } = now
+
   id == was.id
     and timing == was.timing
     and started_at == was.started_at
     and outcomes == was.outcomes
     and notes == was.notes
     and next_steps == was.next_steps
+    and given_minutes == was.given_minutes
 }
 
 pub fn items_on_agenda_stay_fixed(before: State, after: State) -> Bool {

@@ -2,7 +2,7 @@
 import calls { Edit, Seen }
 import server/backend { Tx }
 import ./access { Member }
-import ./item { Notes, Terms }
+import ./item { Minutes, Notes, Terms }
 import ./items
 import ./meeting { Meeting, Outcome, Progress }
 import ./meetings { drafted, rebuilt }
@@ -36,7 +36,8 @@ export mutation set_outcome(
   } else if saved.outcomes.has(item_id) {
     // The item may have kept its place only because it was discussed.
     (held, outcomes) = (saved.without_next_step(item_id), saved.outcomes_without(item_id))
-    db.put_meeting(team_id, rebuilt(db, chair, held, held.timing, held.present_ids, outcomes))
+    Meeting { timing, present_ids, given_minutes, .. } = held
+    db.put_meeting(team_id, rebuilt(db, chair, held, timing, present_ids, outcomes, given_minutes))
   }
 }
 
@@ -83,6 +84,35 @@ export mutation set_next_step(
 
   db.put_meeting(team_id, revised)
   revised.next_steps.get(item_id) else standing
+}
+
+// This edits the minutes that the item takes in this meeting. Giving it its own removes the change.
+export mutation set_minutes(
+  edit db: State,
+  edit tx: Tx,
+  team_id: Text,
+  id: Text,
+  item_id: Text,
+  change: Edit<Minutes>,
+) -> Minutes {
+  chair = access.chair(db, tx, team_id)
+  saved = access.meeting(db, chair, id)
+  saved.check_started()
+  topic = saved.agenda.competing_for_time(item_id)
+    else fail calls.invalid("That item isn't on the agenda, or left out for lack of time.")
+  minutes = change.over(topic.length(saved.given_minutes))
+
+  // A left-out item may have been edited, and the agenda will go by what's saved now.
+  var given = copy saved.given_minutes
+  if minutes == access.item(db, chair, item_id).details.minutes {
+    _ = given.swap_remove(item_id)
+  } else {
+    given[item_id] = minutes
+  }
+
+  Meeting { timing, present_ids, outcomes, .. } = saved
+  db.put_meeting(team_id, rebuilt(db, chair, saved, timing, present_ids, outcomes, given))
+  minutes
 }
 
 export mutation cancel(edit db: State, edit tx: Tx, team_id: Text, seen: Seen<Progress>) {
