@@ -1,10 +1,13 @@
 // Scenes in which the chair gives an item more or fewer minutes in its meeting.
 import calls { Edit }
+import tasks
 import server/scenarios
 import ./cast { Actor, Cast, festival }
+import ./closing
 import ./item { Details, Terms }
 import ./items
 import ./main { play }
+import ./records
 import ./roster
 import ./running
 
@@ -162,6 +165,53 @@ test "a screen that's behind can't overwrite the minutes" {
     late_edit = Server.running.set_minutes(team.team_id, ann.meeting().id, tents, Edit.of(20, 8))
     ann.give(tents, 5)
     expect ann.client.send(late_edit) fails e and e.code == "changed_elsewhere"
+  })
+}
+
+test "a screen that's behind on an agenda's minutes can't close or cancel" {
+  play(() => {
+    Cast { team_id, ann, bo, .. } = festival()
+    (tents, bands, _) = (ann.add("Tents", 10), ann.add("Bands", 45), ann.start(30, [bo]))
+    for minutes in [5, 8, 10] {
+      seen = ann.seen_meeting()
+      ann.give(tents, minutes)
+      for call in [Server.closing.close(team_id, seen), Server.running.cancel(team_id, seen)] {
+        expect ann.client.send(call) fails e and e.code == "changed_elsewhere"
+      }
+    }
+
+    // Bands stays left out, so the agenda is as it was.
+    closing_call = Server.closing.close(team_id, ann.seen_meeting())
+    ann.give(bands, 40)
+    ann.client.send(closing_call)
+    expect (bo.item(bands).details.minutes, bo.item(bands).passed_over) == (45, 1)
+  })
+}
+
+test "of a close and new minutes that race, just one is saved" {
+  play(() => {
+    Cast { team_id, ann, bo, .. } = festival()
+    (tents, id) = (ann.add("Tents", 10), ann.start(30, [bo]))
+    ann.record(tents, :finished)
+    giving = Server.running.set_minutes(team_id, id, tents, Edit.of(10, 5))
+    closing_call = Server.closing.close(team_id, ann.seen_meeting())
+    closers_turn = each(0, 1)
+    simulate(only: [], () => {
+      replies = tasks.map_index(2, turn => {
+        if turn == closers_turn {
+          ann.client.post_call(closing_call)
+        } else {
+          ann.client.post_call(giving)
+        }
+      })
+
+      expect replies.count(reply => reply.status() == 200) == 1
+    })
+
+    match ann.client.send(Server.records.list(team_id)).first() {
+      some(closed) => expect closed.minutes == 10
+      none => expect ann.minutes_of(tents) == "5, planned 10"
+    }
   })
 }
 

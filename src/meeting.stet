@@ -39,13 +39,14 @@ pub data Record { meeting: Meeting, chair_id: Text, absent_ids: List<Text> }
 
 // What the chair goes by when they close or cancel a meeting.
 pub data Progress { meeting_id: Text, has_started: Bool, outcomes: List<ItemOutcome> }
-pub data ItemOutcome { item_id: Text, outcome: Outcome?, next_step: Terms? = none }
+pub data ItemOutcome { item_id: Text, minutes: Minutes, outcome: Outcome?, next_step: Terms? = none }
 
 pub fn Meeting.progress(self) -> Progress {
   // The agenda that's shown before the start is only a preview, so no decision depends on it.
   topics: List<Topic> = if @has_started() { @agenda.topics } else { [] }
   outcomes = topics.map(topic => ItemOutcome {
     item_id: topic.id,
+    minutes: topic.length(@given_minutes),
     outcome: @outcomes.get(topic.id),
     next_step: @next_steps.get(topic.id),
   })
