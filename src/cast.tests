@@ -130,18 +130,18 @@ pub fn Actor.set_next_step(self, item_id: Str, revised: fn(Terms) -> Terms) {
 
 // The item's minutes in the meeting, as in "5, planned 20", whichever list it's in.
 pub fn Actor.minutes_of(self, item_id: Str) -> Text {
-  topic = @topic(item_id) else never
+  topic = topic_in(@meeting(), item_id) else never
   if topic.planned is some(own) { "{topic.minutes}, planned {own}" } else { "{topic.minutes}" }
 }
 
-fn Actor.topic(self, item_id: Str) -> TopicView? {
-  MeetingView { slots, left_out, put_off, .. } = @meeting()
+pub fn topic_in(shown: MeetingView?, item_id: Str) -> TopicView? {
+  MeetingView { slots, left_out, put_off, .. } = try shown
   listed = slots.map(it => it.topic) + left_out.map(it => it.topic) + put_off.map(it => it.topic)
   listed.first_where(topic => topic.id == item_id)
 }
 
 pub fn Actor.give(self, item_id: Str, minutes: Minutes) {
-  change = Edit.of(@topic(item_id)?.minutes else @item(item_id).details.minutes, minutes)
+  change = Edit.of(topic_in(@meeting(), item_id)?.minutes else @item(item_id).details.minutes, minutes)
   _ = @client.send(Server.running.set_minutes(@team_id, @meeting().id, item_id, change))
 }
 

@@ -39,7 +39,13 @@ pub data Record { meeting: Meeting, chair_id: Text, absent_ids: List<Text> }
 
 // What the chair goes by when they close or cancel a meeting.
 pub data Progress { meeting_id: Text, has_started: Bool, outcomes: List<ItemOutcome> }
-pub data ItemOutcome { item_id: Text, minutes: Minutes, outcome: Outcome?, next_step: Terms? = none }
+
+pub data ItemOutcome {
+  item_id: Text,
+  minutes: Minutes,
+  outcome: Outcome?,
+  next_step: Terms? = none,
+}
 
 pub fn Meeting.progress(self) -> Progress {
   // The agenda that's shown before the start is only a preview, so no decision depends on it.

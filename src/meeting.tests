@@ -5,6 +5,7 @@ import random
 import server/backend { Tx }
 import server/saved_state
 import ./agenda { march }
+import ./cast { topic_in }
 import ./closing
 import ./item { Details, Status }
 import ./items { ItemState }
@@ -28,6 +29,7 @@ type Step =
   | start
   | record(Int, Outcome?)
   | next_step(Int, Terms)
+  | give(Int, Minutes)
   | cancel
   | close
   | leave(Text)
@@ -50,6 +52,15 @@ data Model {
   length: Int = 0,
   present: List<Text> = [],
   lines: List<Line> = [],
+  given: List<(Int, Int)> = [],  // an item, and its minutes in this meeting
+}
+
+fn Model.minutes(self, item: ModelItem) -> Int {
+  for (at, minutes) in @given {
+    if at == item.at { return minutes }
+  }
+
+  item.details.minutes
 }
 
 fn Model.is_there(self, person: Text) -> Bool { @present.has(person) and @members.has(person) }
@@ -67,16 +78,16 @@ fn Model.arrange(edit self) -> Bool {
   }
 
   @lines.retain(line => line.outcome is not none)
-  var used = @lines.sum(line => Int(line.item.details.minutes))
+  var used = @lines.sum(line => @minutes(line.item))
   if used > @length { return false }
 
   for item in waiting.sorted_by(item => (-item.count, item.details.due, item.at)) {
     var place = "on"
-    if used + item.details.minutes > @length { place = "no_time" }
+    if used + @minutes(item) > @length { place = "no_time" }
     if not @has_people_for(item) { place = "absence" }
     if item.details.not_before is some(day) and day > @date { place = "put_off" }
     if item.status is :withdrawn { place = "withdrawn" }
-    if place == "on" { used += item.details.minutes }
+    if place == "on" { used += @minutes(item) }
     @lines.push(Line { item, place })
   }
 
@@ -136,6 +147,8 @@ fn Model.allows(self, step: Step) -> Bool {
     :next_step(at, terms) => @lines.any(
       line => line.item.at == at and line.outcome is some(:continuing)
     ) and (@stepped(at, terms) == @items[at].details or @accepts(@stepped(at, terms)))
+    :give(at, _) => @stage is :started
+      and @lines.any(line => line.item.at == at and line.place is "on" | "no_time")
     :close => @stage is :started
     :remove(_) | :let_in(_) => true
     :leave(person) => @members.has(person)
@@ -181,6 +194,11 @@ fn Model.after(self, step: Step) -> Model? {
     :next_step(at, terms) => for edit line in next.lines {
       if line.item.at != at { continue }
       line.next = if @stepped(at, terms) == line.item.details { none } else { @stepped(at, terms) }
+    }
+    :give(at, minutes) => {
+      next.given.retain(given => given.0 != at)
+      if minutes != @items[at].details.minutes { next.given.push((at, minutes)) }
+      builds_again = true
     }
     :cancel => next = Model { members: @members, items: @items }
     :close => {
@@ -238,6 +256,10 @@ fn send(edit db: State, edit tx: Tx, edit ids: List<Text>, step: Step) {
       change = Edit.of(slot?.next_step?.terms else slot?.terms else terms, terms)
       _ = running.set_next_step(edit db, edit tx, "team", id, ids[at], change)
     }
+    :give(at, minutes) => {
+      change = Edit.of(topic_in(shown, ids[at])?.minutes else minutes, minutes)
+      _ = running.set_minutes(edit db, edit tx, "team", id, ids[at], change)
+    }
     :cancel => running.cancel(edit db, edit tx, "team", Seen.of(progress))
     :close => closing.close(edit db, edit tx, "team", Seen.of(progress))
     :leave(_) => roster.leave(edit db, edit tx, "team")
@@ -267,7 +289,7 @@ fn random_step(edit rng: random.Rng, model: Model) -> Step {
   // Most outcomes are aimed at the agenda, or else few would be accepted.
   aims = [at] + model.lines.filter(line => line.place == "on").map(line => line.item.at)
   (aim, not_chair) = (aims[rng.below(aims.size)], people[1 + rng.below(2)])
-  match rng.below(44) {
+  match rng.below(50) {
     0 => :add(details)
     1 | 2 => :change(at, details)
     3 | 4 => :withdraw(at)
@@ -286,6 +308,7 @@ fn random_step(edit rng: random.Rng, model: Model) -> Step {
       on = continuing.first()?.item.at else aim
       :next_step(on, (if rng.below(4) == 0 { model.items[on].details } else { details }).terms())
     }
+    42..=47 => :give(if rng.below(2) == 0 { at } else { aim }, 5 + 5 * rng.below(4))
     else => if rng.below(4) == 0 { :cancel } else { :close }
   }
 }
@@ -296,7 +319,7 @@ test "a team's meetings agree with a plain model" (seed: u32) {
   var ids = List<Text>(), rng = random.new(seed)
   var chairs_tx = saved_state.fake_tx("ann", Moment.epoch())
   db.teams.insert("team", festival)
-  for _ in 0..200 {
+  for _ in 0..230 {
     step = random_step(edit rng, model)
     if step is :let_in(person) { db.requests.put(("team", person), JoinRequest { email: "" }) }
     var draft = copy db
@@ -339,5 +362,20 @@ test "a team's meetings agree with a plain model" (seed: u32) {
         .map(left => "{left.topic.id} {left.reason.name} {left.has_changed}")
         .sorted()
       == left_out.map(line => "{ids[line.item.at]} {line.place} {model.has_changed(line)}").sorted()
+
+    var clock = 0
+    for at, line in on_agenda {
+      expect shown.slots[at].start == clock
+      clock += model.minutes(line.item)
+    }
+
+    expect shown.minutes_used == clock
+
+    // An agenda doesn't go by a withdrawn item's minutes, so it needn't have the latest.
+    for line in model.lines.filter(it => it.place != "withdrawn") {
+      topic = topic_in(shown, ids[line.item.at]) else never
+      (minutes, own) = (model.minutes(line.item), line.item.details.minutes)
+      expect topic.minutes == minutes and topic.planned == if minutes == own { none } else { own }
+    }
   }
 }
