@@ -82,6 +82,7 @@ nav .badge { background: var(--primary); color: var(--primary-foreground) }
 .topics .length { margin: 0 }
 .length { text-align: end; font-weight: 600; font-variant-numeric: tabular-nums }
 .length small { display: block; color: var(--muted-foreground); font-weight: 400 }
+.length .planned { color: var(--primary-text); white-space: nowrap }
 .faces { display: flex; flex-wrap: wrap; justify-content: end; gap: 2px; max-width: 9rem }
 .faces .missing, .away .avatar { filter: grayscale(1); opacity: 0.5 }
 

@@ -46,7 +46,7 @@ view SlotRow(meeting: MeetingView, slot: Slot, may_record: Bool) {
     <span class="place">{slot.place}</span>
     <div class="topic"><TopicHeading meeting={meeting} topic={slot.topic}/></div>
     <Faces people={slot.topic.needed}/>
-    <p class="length">"{slot.topic.minutes} min "<small>{time_span(slot)}</small></p>
+    <p class="length"><TopicMinutes topic={slot.topic}/>" "<small>{time_span(slot)}</small></p>
     <Note text={slot.note}/>
     if may_record {
       <OutcomeControls shown={meeting} slot={slot}/>
@@ -118,7 +118,7 @@ pub view LeftOutList(meeting: MeetingView) {
               if left.has_changed { <ChangedMark/> }
             </div>
             <Faces people={left.topic.needed} missing={left.topic.missing}/>
-            <p class="length">"{left.topic.minutes} min"</p>
+            <p class="length"><TopicMinutes topic={left.topic}/></p>
             <Note text={left.note}/>
           </li>
         }
@@ -153,7 +153,7 @@ pub view PutOffList(meeting: MeetingView) {
               if waiting.has_changed { <ChangedMark/> }
             </div>
             <Faces people={waiting.topic.needed}/>
-            <p class="length">"{waiting.topic.minutes} min"</p>
+            <p class="length"><TopicMinutes topic={waiting.topic}/></p>
             <Note text={waiting.note}/>
           </li>
         }
@@ -167,6 +167,11 @@ pub fn put_off_until(waiting: PutOffView) -> Text {
 }
 
 view ChangedMark() { <p class="changed">"Changed since the agenda was built"</p> }
+
+view TopicMinutes(topic: TopicView) {
+  "{topic.minutes} min"
+  if topic.planned is some(own) { " " <small class="planned">"planned {own}"</small> }
+}
 
 view TopicHeading(meeting: MeetingView, topic: TopicView) {
   <a href="/teams/{meeting.team_id}/items/{topic.id}">{topic.title}</a>

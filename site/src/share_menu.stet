@@ -3,7 +3,7 @@ import icons { Icon }
 import locale
 import unicode
 import widgets/menus
-import ../../src/meeting_view { Attendance, MeetingView }
+import ../../src/meeting_view { Attendance, MeetingView, TopicView }
 import ./agenda_views { put_off_until, reason_for }
 import ./copying { copy_to_clipboard }
 import ./item_parts { name_of, names_of }
@@ -33,7 +33,7 @@ fn as_text(meeting: MeetingView) -> Text {
   text += "\n"
   for slot in meeting.slots {
     topic = slot.topic
-    text += one_line("{slot.place}. {topic.title} ({name_of(topic.owner)}, {topic.minutes} min)")
+    text += one_line("{slot.place}. {topic.title} ({name_of(topic.owner)}, {minutes_of(topic)})")
     if slot.outcome is some(outcome) { text += "   {outcome_label(outcome)}\n" }
     if slot.next_step is some(step) {
       text += "   " + one_line("Next step: {step.changes.map(in_words).join("; ")}")
@@ -44,17 +44,27 @@ fn as_text(meeting: MeetingView) -> Text {
 
   if not meeting.left_out.is_empty() { text += "\nLeft out:\n" }
   for left in meeting.left_out {
-    text += one_line("- {left.topic.title} ({reason_for(left)})")
+    text += one_line("- {left.topic.title} ({reason_for(left)}{if_given(left.topic)})")
     for line in left.note.lines() { text += "   {line}\n" }
   }
 
   if not meeting.put_off.is_empty() { text += "\nPut off:\n" }
   for waiting in meeting.put_off {
-    text += one_line("- {waiting.topic.title} ({put_off_until(waiting)})")
+    text += one_line("- {waiting.topic.title} ({put_off_until(waiting)}{if_given(waiting.topic)})")
     for line in waiting.note.lines() { text += "   {line}\n" }
   }
 
   text
+}
+
+fn minutes_of(topic: TopicView) -> Text {
+  own = topic.planned else return "{topic.minutes} min"
+  "{topic.minutes} min, planned {own}"
+}
+
+// An item that's off the agenda has its minutes in the copy only if the chair changed them.
+fn if_given(topic: TopicView) -> Text {
+  if topic.planned is none { "" } else { "; {minutes_of(topic)}" }
 }
 
 // A title or a name may have a line break in it, and what follows could then pass for an outcome.
