@@ -87,7 +87,7 @@ nav .badge { background: var(--primary); color: var(--primary-foreground) }
 .faces .missing, .away .avatar { filter: grayscale(1); opacity: 0.5 }
 
 .topic > p { margin: 0 }
-.topics > li > :is(.note, .outcome, .outcome-controls, .next-step) { grid-column: 2 / -1; justify-self: start; margin: 0 }
+.topics > li > :is(.note, .outcome, .outcome-controls, .minutes-button, .next-step) { grid-column: 2 / -1; justify-self: start; margin: 0 }
 .note { padding-inline-start: 0.75rem; border-inline-start: 3px solid var(--border) }
 .next-step { padding-inline-start: 0.75rem; border-inline-start: 3px solid var(--primary); font-size: 0.875rem; overflow-wrap: anywhere }
 .next-step strong { color: var(--primary-text); font-weight: 600 }
@@ -122,7 +122,7 @@ label.attendee { cursor: pointer }
 }
 
 @media print {
-  .toolbar, .timing, .account-links, .attendance button, .outcome-controls .ghost { display: none }
+  .toolbar, .timing, .account-links, .attendance button, .topics .ghost { display: none }
   .topics > li, .attendance { break-inside: avoid }
 }
 

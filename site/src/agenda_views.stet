@@ -3,6 +3,7 @@ import icons { Icon }
 import locale
 import ../../src/meeting_view { LeftOutView, MeetingView, PutOffView, Slot, TopicView }
 import ./item_parts { DueDate, Faces, Note, name_of, names_of }
+import ./minutes_button { MinutesButton }
 import ./next_steps { NextStep }
 import ./outcome_controls { OutcomeBadge, OutcomeControls }
 
@@ -91,7 +92,7 @@ fn percent_of(meeting: MeetingView, minutes: Int) -> F64 {
   100.0 * F64(minutes) / F64(meeting.timing.length)
 }
 
-pub view LeftOutList(meeting: MeetingView) {
+pub view LeftOutList(meeting: MeetingView, may_give_minutes: Bool = false) {
   if not meeting.left_out.is_empty() {
     <div class="card stack left-out">
       <hgroup>
@@ -120,6 +121,9 @@ pub view LeftOutList(meeting: MeetingView) {
             <Faces people={left.topic.needed} missing={left.topic.missing}/>
             <p class="length"><TopicMinutes topic={left.topic}/></p>
             <Note text={left.note}/>
+            if may_give_minutes and left.reason is :no_time {
+              <MinutesButton shown={meeting} topic={left.topic}/>
+            }
           </li>
         }
       </ul>

@@ -67,6 +67,7 @@ view NoMeeting(team: TeamView, on.add) {
 view OpenMeeting(team: TeamView, meeting: MeetingView, on.add) {
   // This device's clock may be a little behind the server's.
   live minutes_gone = meeting.started_at.map(at => max(0, (wall_clock.now - at).ms() / 60_000))
+  live is_chairing = team.is_chair and meeting.started_at is not none
 
   <header>
     <hgroup>
@@ -84,9 +85,9 @@ view OpenMeeting(team: TeamView, meeting: MeetingView, on.add) {
       <AgendaCard
         meeting={meeting}
         minutes_gone={@minutes_gone}
-        may_record={team.is_chair and meeting.started_at is not none}
+        may_record={@is_chairing}
       />
-      <LeftOutList meeting={meeting}/>
+      <LeftOutList meeting={meeting} may_give_minutes={@is_chairing}/>
       <PutOffList meeting={meeting}/>
     </div>
     <aside class="stack" class.comes-first={team.is_chair and meeting.started_at is none}>

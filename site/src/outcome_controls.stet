@@ -5,6 +5,7 @@ import widgets/dialog
 import ../../src/meeting { Outcome }
 import ../../src/meeting_view { MeetingView, Slot }
 import ../../src/running
+import ./minutes_button { MinutesButton }
 import ./next_steps { NextStepDialog }
 
 pub table outcome_label(outcome: Outcome) -> Str {
@@ -50,6 +51,7 @@ pub view OutcomeControls(shown: MeetingView, slot: Slot) {
     >
       <Icon name={icons.pencil}/>"Note"
     </button>
+    <MinutesButton shown={shown} topic={slot.topic}/>
     if slot.outcome is some(:continuing) {
       <button
         class="ghost small"
