@@ -14,6 +14,19 @@ def hold_meeting(call, team_id):
         call("closing/close", team_id=team_id, seen=meeting["progress"])
 
 
+def give_every_item_minutes(call, team_id, ids):
+    meeting_id = call("meetings/plan", team_id=team_id, timing={"date": "2027-03-01", "length": 480})
+    call("running/start", team_id=team_id, id=meeting_id)
+    for item_id in ids:
+        call("running/set_minutes", team_id=team_id, id=meeting_id, item_id=item_id, change={"was": 1, "now": 2})
+    meeting = call("meetings/current", team_id=team_id)
+    assert [slot["start"] for slot in meeting["slots"]] == list(range(0, 480, 2))
+    call("closing/close", team_id=team_id, seen=meeting["progress"])
+
+    recorded = call("records/one", team_id=team_id, id=meeting_id)["meeting"]["left_out"]
+    assert [(left["topic"]["minutes"], left["topic"]["planned"]) for left in recorded] == [(2, 1)] * ITEMS
+
+
 def put_off_a_full_agenda(call, team_id):
     meeting_id = call("meetings/plan", team_id=team_id, timing={"date": "2027-03-01", "length": 480})
     call("running/start", team_id=team_id, id=meeting_id)
@@ -50,6 +63,7 @@ def main():
     assert [item["passed_over"] for item in listed] == [MEETINGS] * ITEMS
     assert len(call("records/list", team_id=team_id)) == MEETINGS
     assert len(call("records/history", team_id=team_id, item_id=ids[0])) == MEETINGS
+    give_every_item_minutes(call, team_id, ids)
     put_off_a_full_agenda(call, team_id)
 
 

@@ -59,6 +59,8 @@ class Team:
         self.call("running/set_outcome", **first, outcome="finished")
         self.call("running/set_note", **first, change={"was": "", "now": "Booked."})
         last_id = meeting["left_out"][-1]["topic"]["id"]
+        for item_id in [first["item_id"], last_id]:
+            self.give_minutes(meeting, item_id)
         self.change_item(last_id)
         self.leave_and_rejoin()
 
@@ -73,6 +75,11 @@ class Team:
         meeting = self.call("meetings/current", case=case)
         assert meeting["put_off"] and not meeting["slots"] and not meeting["left_out"]
         self.call("meetings/set_timing", id=meeting_id, change={"was": earlier, "now": timing})
+
+    def give_minutes(self, meeting, item_id):
+        topics = [row["topic"] for row in meeting["slots"] + meeting["left_out"]]
+        was = next(topic["minutes"] for topic in topics if topic["id"] == item_id)
+        self.call("running/set_minutes", id=meeting["id"], item_id=item_id, change={"was": was, "now": 10})
 
     def leave_and_rejoin(self):
         self.call("roster/leave", caller=self.leaver)
