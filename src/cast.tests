@@ -141,7 +141,8 @@ pub fn topic_in(shown: MeetingView?, item_id: Str) -> TopicView? {
 }
 
 pub fn Actor.give(self, item_id: Str, minutes: Minutes) {
-  change = Edit.of(topic_in(@meeting(), item_id)?.minutes else @item(item_id).details.minutes, minutes)
+  change =
+    Edit.of(topic_in(@meeting(), item_id)?.minutes else @item(item_id).details.minutes, minutes)
   _ = @client.send(Server.running.set_minutes(@team_id, @meeting().id, item_id, change))
 }
 

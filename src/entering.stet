@@ -4,7 +4,7 @@ import calls { Edit, Seen }
 import server/backend { Tx }
 import ./closing
 import ./integrity { saved_meeting }
-import ./item { Notes, Terms }
+import ./item { Minutes, Notes, Terms }
 import ./meeting { Meeting, Outcome, Progress, Timing }
 import ./meetings
 import ./roster
@@ -33,6 +33,7 @@ pub fn plan_is_saved(
       and now.outcomes.is_empty()
       and now.notes.is_empty()
       and now.next_steps.is_empty()
+      and now.given_minutes.is_empty()
   )
 }
 
@@ -55,7 +56,7 @@ pub fn timing_is_saved(
       and saved_meeting(db, team_id) is some(now)
       and now.timing == timing
       and identical((now.outcomes, now.notes), (was.outcomes, was.notes))
-      and identical(now.next_steps, was.next_steps)
+      and identical((now.next_steps, now.given_minutes), (was.next_steps, was.given_minutes))
       and keeps_ticks(db, team_id, was, now)
   )
 }
@@ -84,7 +85,7 @@ pub fn ticks_are_saved(
     saved_meeting(old db, team_id) is some(was)
       and saved_meeting(db, team_id) is some(now)
       and identical((now.timing, now.outcomes, now.notes), (was.timing, was.outcomes, was.notes))
-      and identical(now.next_steps, was.next_steps)
+      and identical((now.next_steps, now.given_minutes), (was.next_steps, was.given_minutes))
       and every person_id: Text {
         now.present_ids.has(person_id)
           == (may_stay_ticked(db, person_id, team_id, now)
@@ -103,7 +104,7 @@ pub fn start_is_saved(edit db: State, edit tx: Tx, team_id: Text, id: Text) -> P
       and saved_meeting(db, team_id) is some(now)
       and now.started_at is not none
       and identical((now.timing, now.outcomes, now.notes), (was.timing, was.outcomes, was.notes))
-      and identical(now.next_steps, was.next_steps)
+      and identical((now.next_steps, now.given_minutes), (was.next_steps, was.given_minutes))
       and if was.started_at is none {
         keeps_ticks(db, team_id, was, now)
       } else {
@@ -120,7 +121,7 @@ pub fn outcome_is_saved(
   team_id: Text,
   id: Text,
   item_id: Text,
-  outcome: Outcome?,
+  outcome: Outcome,
 ) -> ProofOnly<Bool> {
   claim result
 
@@ -136,17 +137,47 @@ pub fn outcome_is_saved(
     saved_meeting(old db, team_id) is some(was)
       and saved_meeting(db, team_id) is some(now)
       and now.outcomes.get(item_id) == outcome
-      and identical((now.timing, now.notes), (was.timing, was.notes))
-      and (now.present_ids == was.present_ids or keeps_ticks(db, team_id, was, now))
+      and identical(now, Meeting { ..was, outcomes: now.outcomes, next_steps: now.next_steps })
+      and keeps_other_outcomes(was, now, item_id)
       and keeps_other_steps(was, now, item_id)
-      and (if outcome is some(:continuing) {
+      and if outcome is :continuing {
         now.next_steps.get(item_id) == was.next_steps.get(item_id)
       } else {
         not now.next_steps.has(item_id)
-      })
-      and every other: Text {
-        other == item_id or now.outcomes.get(other) == was.outcomes.get(other)
       }
+  )
+}
+
+// Nor is the chair ever refused when they take an outcome back.
+pub fn taking_back_is_saved(
+  edit db: State,
+  edit tx: Tx,
+  team_id: Text,
+  id: Text,
+  item_id: Text,
+) -> ProofOnly<Bool> {
+  claim result
+
+  running.set_outcome(edit db, edit tx, team_id, id, item_id, none) catch _ {
+    return proof_only(
+      not is_chair(old db, tx.user_id, team_id) or not is_on_agenda(old db, team_id, id, item_id)
+    )
+  }
+
+  proof_only(
+    saved_meeting(old db, team_id) is some(was)
+      and saved_meeting(db, team_id) is some(now)
+      and not now.outcomes.has(item_id)
+      and not now.next_steps.has(item_id)
+      and identical((now.timing, now.notes), (was.timing, was.notes))
+      and identical(now.given_minutes, was.given_minutes)
+      and (if was.outcomes.has(item_id) {
+        keeps_ticks(db, team_id, was, now)
+      } else {
+        identical(now, was)
+      })
+      and keeps_other_outcomes(was, now, item_id)
+      and keeps_other_steps(was, now, item_id)
   )
 }
 
@@ -170,8 +201,8 @@ pub fn note_is_saved(
       and saved_meeting(db, team_id) is some(now)
       and now.notes.get(item_id) == note
       and identical(
-        (now.timing, now.present_ids, now.outcomes, now.next_steps),
-        (was.timing, was.present_ids, was.outcomes, was.next_steps),
+        (now.timing, now.present_ids, now.outcomes, now.next_steps, now.given_minutes),
+        (was.timing, was.present_ids, was.outcomes, was.next_steps, was.given_minutes),
       )
       and every other: Text {
         other == item_id or now.notes.get(other) == was.notes.get(other)
@@ -210,6 +241,43 @@ pub fn next_step_is_saved(
   )
 }
 
+// Only an item that's on the agenda or lacks time gets minutes, and its own remove them.
+pub fn minutes_are_saved(
+  edit db: State,
+  edit tx: Tx,
+  team_id: Text,
+  id: Text,
+  item_id: Text,
+  seen: Minutes,
+  minutes: Minutes,
+) -> ProofOnly<Bool> {
+  claim result
+
+  _ = running.set_minutes(edit db, edit tx, team_id, id, item_id, Edit.of(seen, minutes)) catch _ {
+    return proof_only(true)
+  }
+
+  proof_only(
+    saved_meeting(old db, team_id) is some(was)
+      and saved_meeting(db, team_id) is some(now)
+      and integrity.saved_item((old db).items, team_id, item_id) is some(item)
+      and (is_on_agenda(old db, team_id, id, item_id)
+        or any left in was.agenda.left_out { left.topic.id == item_id and left.reason is :no_time })
+      and identical(db, State { ..old db, meetings: db.meetings })
+      and identical((now.timing, now.outcomes, now.notes), (was.timing, was.outcomes, was.notes))
+      and identical(now.next_steps, was.next_steps)
+      and keeps_ticks(db, team_id, was, now)
+      and (if minutes == item.details.minutes {
+        not now.given_minutes.has(item_id)
+      } else {
+        now.given_minutes.get(item_id) == minutes
+      })
+      and every other: Text {
+        other == item_id or now.given_minutes.get(other) == was.given_minutes.get(other)
+      }
+  )
+}
+
 // The rules say what comes with a record, so they would pass a close that made none.
 pub fn close_is_saved_once(
   edit db: State,
@@ -241,6 +309,12 @@ pub fn leaving_is_saved(edit db: State, edit tx: Tx, team_id: Text) -> ProofOnly
 spec fn keeps_ticks(db: State, team_id: Str, was: Meeting, now: Meeting) -> Bool {
   every id: Text {
     now.present_ids.has(id) == (was.present_ids.has(id) and may_stay_ticked(db, id, team_id, now))
+  }
+}
+
+spec fn keeps_other_outcomes(was: Meeting, now: Meeting, item_id: Str) -> Bool {
+  every other: Text {
+    other == item_id or now.outcomes.get(other) == was.outcomes.get(other)
   }
 }
 

@@ -3,6 +3,7 @@ import server/private_rows { Private }
 import ./agenda { Agenda, Topic }
 import ./item { Item }
 import ./meeting { Meeting }
+import ./revision_spec { is_revision }
 import ./state { Items, State }
 
 // ## What's true between any two changes
@@ -87,7 +88,7 @@ pub spec fn builds_from_saved_items(before: State, after: State) -> Bool {
   }
 }
 
-spec fn is_arranged_alike(a: Meeting, b: Meeting) -> Bool {
+pub spec fn is_arranged_alike(a: Meeting, b: Meeting) -> Bool {
   identical(a.agenda, b.agenda)
     and identical(a.timing, b.timing)
     and identical(a.present_ids, b.present_ids)
@@ -106,6 +107,17 @@ pub spec fn is_up_to_date(items: Items, team_id: Str, built: Agenda) -> Bool {
         is_copy_of_open_item(items, team_id, left.topic)
       }
     }
+}
+
+// ## What follows for a meeting that stays open
+
+pub proof fn revision_keeps_these(before: State, after: State) {
+  require is_revision(before, after), is_sound(before)
+
+  claim is_sound(after)
+  claim loses_no_item(before, after)
+  claim builds_from_saved_items(before, after)
+  claim leaves_put_off_counts_alone(before, after)
 }
 
 // ## Reading rows

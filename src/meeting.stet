@@ -221,6 +221,12 @@ pub fn Meeting.rearranged(
 }
 
 pub fn Meeting.with_outcome(self, item_id: Str, outcome: Outcome) -> Meeting {
+  claim identical(result, Meeting {
+    ..self,
+    outcomes: result.outcomes,
+    next_steps: result.next_steps,
+  })
+
   claim result.outcomes.get(item_id) == outcome
   claim every id: Text {
     id == item_id or result.outcomes.get(id) == @outcomes.get(id)
@@ -238,6 +244,7 @@ pub fn Meeting.with_next_step(self, item_id: Str, terms: Terms) -> Meeting {
   require @outcomes.get(item_id) is some(:continuing)
 
   claim identical(result, Meeting { ..self, next_steps: result.next_steps })
+  claim if @is_consistent() { result.is_consistent() }
   claim result.next_steps.get(item_id) == terms
   claim every id: Text {
     id == item_id or result.next_steps.get(id) == @next_steps.get(id)
@@ -250,6 +257,7 @@ pub fn Meeting.with_next_step(self, item_id: Str, terms: Terms) -> Meeting {
 
 pub fn Meeting.without_next_step(self, item_id: Str) -> Meeting {
   claim identical(result, Meeting { ..self, next_steps: result.next_steps })
+  claim if @is_consistent() { result.is_consistent() }
   claim not result.next_steps.has(item_id)
   claim every id: Text {
     id == item_id or result.next_steps.get(id) == @next_steps.get(id)

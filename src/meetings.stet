@@ -7,6 +7,7 @@ import ./agenda { GivenMinutes, Topic }
 import ./integrity
 import ./meeting { Meeting, Outcome, Timing }
 import ./meeting_view { MeetingView }
+import ./revision_spec { is_revision, may_follow, revises, stays_sound }
 import ./roster
 import ./state { State }
 import ./team { Team }
@@ -62,7 +63,7 @@ export mutation set_timing(
   saved = access.meeting(db, chair, id)
   timing = change.over(saved.timing)
   Meeting { present_ids, outcomes, given_minutes, .. } = saved
-  db.put_meeting(team_id, rebuilt(db, chair, saved, timing, present_ids, outcomes, given_minutes))
+  revise(edit db, chair, rebuilt(db, chair, saved, timing, present_ids, outcomes, given_minutes))
   timing
 }
 
@@ -78,7 +79,7 @@ export mutation set_present(
   saved = access.meeting(db, chair, id)
   present_ids = ticked(chair.team, saved.present_ids, person_ids, is_present)
   Meeting { timing, outcomes, given_minutes, .. } = saved
-  db.put_meeting(team_id, rebuilt(db, chair, saved, timing, present_ids, outcomes, given_minutes))
+  revise(edit db, chair, rebuilt(db, chair, saved, timing, present_ids, outcomes, given_minutes))
 }
 
 // Who is present once `person_ids` have been ticked or unticked.
@@ -102,6 +103,27 @@ fn ticked(team: Team, present_ids: [Text], person_ids: [Text], is_present: Bool)
 
 // For someone who is going out of the team. If they aren't in the room, the agenda stays as it is.
 pub fn untick_leaver(edit db: State, editor: Member, person_id: Str) {
+  claim identical(db, State { ..old db, meetings: db.meetings })
+  claim if succeeds {
+    if integrity.saved_meeting(old db, editor.team_id) is some(was)
+        and was.has_started()
+        and was.present_ids.has(person_id) {
+      db.meetings.differs_only_at((old db).meetings, editor.team_id)
+        and db.meetings.row(editor.team_id)?.owner == editor.team_id
+        and integrity.saved_meeting(db, editor.team_id) is some(now)
+        and identical((now.id, now.timing, now.started_at), (was.id, was.timing, was.started_at))
+        and identical((now.outcomes, now.notes), (was.outcomes, was.notes))
+        and identical((now.next_steps, now.given_minutes), (was.next_steps, was.given_minutes))
+        and stays_sound(db.items, editor.team_id, was, now)
+        and every id: Text {
+          now.present_ids.has(id)
+            == (was.present_ids.has(id) and id != person_id and editor.team.member_ids.has(id))
+        }
+    } else {
+      identical(db, old db)
+    }
+  }
+
   saved = access.open_meeting(db, editor) else return
   if not saved.has_started() or not saved.present_ids.has(person_id) { return }
   others = saved.present_ids.filter(id => id != person_id)
@@ -114,6 +136,27 @@ pub fn untick_leaver(edit db: State, editor: Member, person_id: Str) {
     editor.team_id,
     rebuilt(db, editor, saved, timing, others, outcomes, given_minutes),
   )
+}
+
+// Saves what the open meeting has become.
+pub fn revise(edit db: State, editor: Member, take now: Meeting) {
+  proved require db.teams.row(editor.team_id)?.member_ids == editor.team.member_ids
+  proved require integrity.saved_meeting(db, editor.team_id) is some(was)
+    and may_follow(db.items, editor.team_id, editor.team.member_ids, was, now)
+
+  proved require every id in now.present_ids {
+    now.started_at is none
+      or editor.team.member_ids.has(id)
+      or integrity.is_outsider_in_room(db, editor.team_id, id)
+  }
+
+  claim identical(db, State { ..old db, meetings: db.meetings })
+  claim identical(integrity.saved_meeting(db, editor.team_id), some(now))
+  claim is_revision(old db, db)
+  claim integrity.puts_no_outsider_in_room(old db, db)
+
+  db.put_meeting(editor.team_id, now)
+  prove revises(old db, db, editor.team_id)
 }
 
 // The meeting with its agenda built again, from its items as they're saved now.
@@ -153,6 +196,10 @@ pub fn rebuilt(
       result.present_ids.has(id)
         == (ticked_ids.has(id) and (saved.started_at is none or editor.team.member_ids.has(id)))
     }
+  }
+
+  claim if succeeds and every id: Text { saved.outcomes.has(id) or not outcomes.has(id) } {
+    stays_sound(db.items, editor.team_id, saved, result)
   }
 
   // In a meeting that an earlier release started, someone who is out of the team may be ticked.

@@ -5,6 +5,7 @@ import server/backend { Tx }
 import ./access { Member }
 import ./account
 import ./meetings
+import ./revision_spec { is_revision, revises }
 import ./state { State }
 import ./team { Team }
 
@@ -54,7 +55,12 @@ export mutation leave(edit db: State, edit tx: Tx, team_id: Text) {
 }
 
 fn take_out(edit db: State, editor: Member, person_id: Str) {
+  claim if succeeds {
+    identical(db.meetings, (old db).meetings) or is_revision(old db, db)
+  }
+
   if person_id == editor.team.chair_id { fail calls.invalid("Make someone else the chair first.") }
   meetings.untick_leaver(edit db, editor, person_id)
   db.teams.put(editor.team_id, editor.team.without(person_id))
+  prove identical(db.meetings, (old db).meetings) or revises(old db, db, editor.team_id)
 }

@@ -5,6 +5,7 @@ import ./agenda { LeftOut }
 import ./closing_spec { is_close }
 import ./item { Details, Item, Terms }
 import ./meeting { Meeting, Record }
+import ./revision_spec { is_revision }
 import ./state { State }
 import ./team { Team }
 
@@ -136,6 +137,8 @@ pub fn items_on_agenda_stay_fixed(before: State, after: State) -> Bool {
 
 // An outcome that's already there may be changed after its people have gone.
 pub fn outcomes_need_their_people(before: State, after: State) -> Bool {
+  claim if is_revision(before, after) { result }
+
   after.meetings.all_changes(before.meetings, (team_id, old_row, new_row) => {
     meeting = inside(new_row else return true)
     team = after.teams.get(team_id) else return false
@@ -144,6 +147,20 @@ pub fn outcomes_need_their_people(before: State, after: State) -> Bool {
         or (old_row is some(was) and inside(was).outcomes.has(topic.id))
         or topic.needed_ids.all(id => meeting.present_ids.has(id) and team.member_ids.has(id))
     })
+  })
+}
+
+// A meeting begins with no given minutes, and the change that gives some does nothing to any item.
+// `only_chair_runs_meetings` says who may make it.
+pub fn minutes_stay_in_their_meeting(before: State, after: State) -> Bool {
+  claim if is_revision(before, after) { result }
+
+  after.meetings.all_changes(before.meetings, (_, old_row, new_row) => {
+    now = inside(new_row else return true)
+    was = inside(old_row else return now.given_minutes.is_empty())
+    if now.id != was.id { return now.given_minutes.is_empty() }
+    now.given_minutes == was.given_minutes
+      or (was.started_at is not none and after.items.all_changes(before.items, (_, _, _) => false))
   })
 }
 

@@ -1,5 +1,5 @@
 // These tests run and close one meeting by hand, and then get one thing wrong at a time.
-import ./agenda { Agenda, Topic, march }
+import ./agenda { Agenda, GivenMinutes, Topic, march }
 import ./meeting { Outcome, Timing }
 import ./state { broken_rule, festival, tents }
 
@@ -62,6 +62,12 @@ fn close_with(edit db: State, record: Record) {
   }
 }
 
+fn with_minutes(held: Meeting) -> Meeting {
+  var given_minutes = GivenMinutes()
+  given_minutes["done"] = 5
+  Meeting { ..held, given_minutes }
+}
+
 const untrue_record = "a record has its meeting as the chair left it"
 
 expect broken_rule(under_way(), "ann", db => close_with(edit db, true_record())) is none
@@ -76,6 +82,7 @@ test "a record has the length, people, outcomes, notes and items of its meeting"
     Meeting { ..right, started_at: Moment.epoch() + 1h },
     Meeting { ..right, outcomes: Map.of(topics, topic => (topic.id, Outcome.finished)) },
     Meeting { ..right, notes: Map() },
+    with_minutes(right),
     Meeting { ..right, agenda: Agenda { ..right.agenda, topics: topics.reversed() } },
     Meeting { ..right, agenda: Agenda { ..right.agenda, topics: topics[..1] } },
     Meeting { ..right, agenda: Agenda { ..right.agenda, left_out: left_out[..1] } },
@@ -275,7 +282,31 @@ test "a member changes a meeting only by leaving the team, and then only unticks
     Meeting { ..left, outcomes: Map() },
     Meeting { ..left, notes: Map() },
     with_step(left),
+    with_minutes(left),
   ] {
     expect rule_broken_by_leaving("bo", wrong) == run_by_chair
   }
+}
+
+test "only the chair gives minutes, once the meeting has started, and they go no further" {
+  (given, rule) = (with_minutes(monday()), "minutes are given in a started meeting, and stay there")
+  expect broken_rule(under_way(), "ann", db => db.put_meeting("team", given)) is none
+  expect broken_rule(under_way(), "bo", db => db.put_meeting("team", given)) == run_by_chair
+
+  shorter = Item { ..tents(), details: Details { ..tents().details, minutes: 5 } }
+  with_an_edit = broken_rule(under_way(), "ann", db => {
+    db.put_meeting("team", given)
+    db.put_item("team", "extra", shorter)
+  })
+
+  expect with_an_edit == rule
+
+  var before = under_way()
+  before.put_meeting("team", given)
+  next = Meeting { id: "tuesday", timing: given.timing, present_ids: ["ann"] }
+  expect broken_rule(before, "ann", db => db.put_meeting("team", with_minutes(next))) == rule
+  before.put_meeting("team", next)
+  expect broken_rule(before, "ann", db => db.put_meeting("team", with_minutes(next))) == rule
+  before.meetings.remove("team")
+  expect broken_rule(before, "ann", db => db.put_meeting("team", with_minutes(next))) == rule
 }

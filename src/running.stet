@@ -5,7 +5,7 @@ import ./access { Member }
 import ./item { Minutes, Notes, Terms }
 import ./items
 import ./meeting { Meeting, Outcome, Progress }
-import ./meetings { drafted, rebuilt }
+import ./meetings { drafted, rebuilt, revise }
 import ./state { State }
 
 // From here on the agenda is saved, so a new item can't push off one that's being discussed.
@@ -16,7 +16,7 @@ export mutation start(edit db: State, edit tx: Tx, team_id: Text, id: Text) {
   proof meeting.no_outcome_before_start(saved)
   ready = drafted(db, chair, saved)
   if ready.present_ids.is_empty() { fail calls.invalid("Tick who is in the room first.") }
-  db.put_meeting(team_id, ready.started(tx.now))
+  revise(edit db, chair, ready.started(tx.now))
 }
 
 // An outcome can be changed or taken back, and does nothing to its item until the meeting closes.
@@ -32,12 +32,12 @@ export mutation set_outcome(
   saved = meeting_about(db, chair, id, item_id)
   if outcome is some(chosen) {
     if not saved.outcomes.has(item_id) { check_needs_only_members(chair, saved, item_id) }
-    db.put_meeting(team_id, saved.with_outcome(item_id, chosen))
+    revise(edit db, chair, saved.with_outcome(item_id, chosen))
   } else if saved.outcomes.has(item_id) {
     // The item may have kept its place only because it was discussed.
     (held, outcomes) = (saved.without_next_step(item_id), saved.outcomes_without(item_id))
     Meeting { timing, present_ids, given_minutes, .. } = held
-    db.put_meeting(team_id, rebuilt(db, chair, held, timing, present_ids, outcomes, given_minutes))
+    revise(edit db, chair, rebuilt(db, chair, held, timing, present_ids, outcomes, given_minutes))
   }
 }
 
@@ -49,11 +49,12 @@ export mutation set_note(
   item_id: Text,
   change: Edit<Notes>,
 ) -> Notes {
-  saved = meeting_about(db, access.chair(db, tx, team_id), id, item_id)
+  chair = access.chair(db, tx, team_id)
+  saved = meeting_about(db, chair, id, item_id)
   note = change.over(saved.note_on(item_id))
   var notes = saved.notes
   notes[item_id] = note
-  db.put_meeting(team_id, Meeting { ..saved, notes })
+  revise(edit db, chair, Meeting { ..saved, notes })
   note
 }
 
@@ -82,7 +83,7 @@ export mutation set_next_step(
     saved.with_next_step(item_id, terms)
   }
 
-  db.put_meeting(team_id, revised)
+  revise(edit db, chair, revised)
   revised.next_steps.get(item_id) else standing
 }
 
@@ -111,7 +112,7 @@ export mutation set_minutes(
   }
 
   Meeting { timing, present_ids, outcomes, .. } = saved
-  db.put_meeting(team_id, rebuilt(db, chair, saved, timing, present_ids, outcomes, given))
+  revise(edit db, chair, rebuilt(db, chair, saved, timing, present_ids, outcomes, given))
   minutes
 }
 

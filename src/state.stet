@@ -7,6 +7,7 @@ import server/store
 import ./integrity
 import ./item { Item }
 import ./meeting { Meeting, Record }
+import ./revision_spec { is_revision }
 import ./roles { Role }
 import ./rules
 import ./team { Team }
@@ -110,6 +111,11 @@ pub State is saved_state.Stored {
       tx.keeps_rule("an item gets an outcome only while its people are there", were_there)
     proved require kept_people
 
+    are_local = rules.minutes_stay_in_their_meeting(before, after)
+    kept_minutes =
+      tx.keeps_rule("minutes are given in a started meeting, and stay there", are_local)
+    proved require kept_minutes
+
     closes_once = rules.meetings_close_once(before, after, tx.user_id)
     kept_records = tx.keeps_rule("a meeting gets one record, which never changes", closes_once)
     proved require kept_records
@@ -153,6 +159,10 @@ pub State is saved_state.Stored {
 
     // These are about every item, so they're proved and never run.
     if not tx.skips_proof {
+      proof if is_revision(before, after) and integrity.is_sound(before) {
+        integrity.revision_keeps_these(before, after)
+      }
+
       proved require if integrity.is_sound(before) { integrity.is_sound(after) }
       proved require if integrity.is_sound(before) { integrity.loses_no_item(before, after) }
       proved require if integrity.is_sound(before) {

@@ -82,11 +82,7 @@ view OpenMeeting(team: TeamView, meeting: MeetingView, on.add) {
   </header>
   <div class="with-aside">
     <div class="stack">
-      <AgendaCard
-        meeting={meeting}
-        minutes_gone={@minutes_gone}
-        may_record={@is_chairing}
-      />
+      <AgendaCard meeting={meeting} minutes_gone={@minutes_gone} may_record={@is_chairing}/>
       <LeftOutList meeting={meeting} may_give_minutes={@is_chairing}/>
       <PutOffList meeting={meeting}/>
     </div>
