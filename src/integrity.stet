@@ -92,6 +92,7 @@ pub spec fn is_arranged_alike(a: Meeting, b: Meeting) -> Bool {
   identical(a.agenda, b.agenda)
     and identical(a.timing, b.timing)
     and identical(a.present_ids, b.present_ids)
+    and identical(a.given_minutes, b.given_minutes)
 }
 
 // Each copy is the item as it's saved now, and only an item that's withdrawn is listed as that.
