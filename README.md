@@ -14,33 +14,50 @@ The tests and `stet run --watch` need Node 22.15 or later. A built server starts
 
 ## What's proved, and what's only tested
 
-The numbers are those of the rules in NOTES.md. Unless a row names what it covers, its proof is for every mutation, including any that's added later.
+The proofs are about the server. Nothing is proved about the page, the copied text or a printout.
 
-| Rule | What's proved | Where the proof stops |
+### The rules
+The numbers are those in NOTES.md. Unless a row says otherwise, its proof covers every call that changes data, including any that's added later.
+
+| Rule | What's proved | What's only tested |
 |-|-|-|
-| 1, 2 | An agenda fits its meeting, counting any minutes that the chair has given, and an item with no outcome is on it, or gets an outcome, only while everyone it needs is ticked and in the team. Nor is it on the agenda of a meeting that's dated before its "Not before" date. Each item on it is open, with the planned minutes, people, dates and count that are saved for it | Who shows as present, left early or absent is only tested |
-| 3 | Only an item with an outcome is ever ahead of one that was passed over more, or takes the time that it needed | Breaking ties is only tested |
-| 4 | A meeting starts with each open item exactly once, on the agenda, left out or put off, and never loses or gains one. An item is put off only if the meeting is dated before its date, and such an item is never left out for an absence or a lack of time. An absence, a lack of time or a withdrawal is only given as the reason when it's true | A left-out or put-off item can be edited, withdrawn or reopened, so its reason is true of the item as it was when the agenda was last built. Marking it as changed, and the order of those put off, are only tested |
-| 5 | Only the chair can plan, run or close a meeting. The one exception is a ticked member who leaves the team during it. They're unticked, and the date, length, outcomes, notes, next steps, given minutes and other members' ticks stay as they were | |
-| 6 | Closing adds exactly one to each item that the meeting left out or didn't reach, and clears the count of each that has an outcome. Nothing else changes a count, and an item that's listed as put off keeps its own. A second close changes nothing | That the totals on the screens and an item's history skip a put-off item is only tested |
-| 7 | Closing finishes each item that was recorded as finished, and nothing else finishes one. A continuing item stays open. Closing gives an item the five values of the next step in its record, and edits no other details of any item. Canceling edits none. Only a continuing item has a next step | A next step's checks, which of its values are shown as changes, and the refusal to close or cancel after it has changed are only tested |
-| 8 | Closing leaves one record, which never changes. It has the meeting's date, length, people, outcomes, notes, next steps, given minutes and items. Those put off stay so, and those on the agenda with no outcome are left out as not reached | |
-| 9 | Only its owner, its author or the chair can change an item, and nobody can delete one. Its author is whoever added it | That an item is saved as it was typed, and is refused if it's put off beyond its due date, is only tested |
-| 10 | Nobody but its founder joins a team unless they asked and its chair let them in. Items, meetings and records are private to their team, and only a member gets the key. An outsider gets the same refusal from each call that names the team, whatever it holds, apart from the two behind its link | The refusals cover the calls that src/privacy.stet lists, so add each new one there. That no other reply gives a team away is only tested, and how long a reply takes isn't checked |
-| 11 | Only the chair can change a team, with two exceptions. A member who leaves takes out only themselves, and stops being the deputy. A deputy who takes the chair only swaps places with the old one | That the chair is a member is checked at run time. That the chair's own changes do what they asked is only tested |
-| 12, 13 | A meeting begins with no given minutes. They change only once it has started, only by its chair, and only in a change that touches no item. With row 7, closing or canceling never passes them to an item | That a next step's form starts from the item's own minutes, that given minutes earn no "Changed" mark, and the refusal to close or cancel after they have changed are only tested |
+| 1 | An agenda fits its meeting, counting any minutes that the chair has given | |
+| 2 | An item with no outcome is on the agenda, or gets an outcome, only while everyone it needs is ticked and in the team. It's never on the agenda of a meeting dated before its "Not before" date. Each item on the agenda is open, and the agenda goes by its saved details and count | Who is shown as present, left early or absent |
+| 3 | An item never loses its place or its time to one that was passed over less often, unless that one has an outcome | Breaking ties, and keeping the items with an outcome at the top |
+| 4 | A meeting lists each item that was open at its start exactly once: on the agenda, left out or put off. An item is put off only if the meeting is dated before its "Not before" date, and it's then never left out for an absence or a lack of time. The reason for leaving an item out was true when the agenda was last built | Marking an item that has changed since then, and the order of those put off |
+| 5 | Only the chair can plan, run, cancel or close a meeting. A ticked member who leaves the team during it is unticked, which may move the agenda. All else that the chair entered stays, including other members' ticks | |
+| 6 | Closing adds one to the count of each item that was left out or not reached, and clears the count of each that has an outcome. A put-off item keeps its count. Nothing else changes a count, and a second close changes nothing | Skipping a put-off item in the totals and in its history |
+| 7 | Closing finishes the items recorded as finished, and nothing else finishes one. A continuing item stays open, and only it can have a next step. Closing gives an item the next step in its record, and edits no other details. Canceling edits none | Checking a next step's values, and working out which of them are changes |
+| 8 | Closing leaves one record, which never changes. It has the meeting as the chair left it, except that agenda items with no outcome are left out as not reached | |
+| 9 | Only an item's owner, whoever added it or the chair can change it, and nobody can delete it | Saving an item as it was typed, and refusing a "Not before" date after its due date |
+| 10 | Apart from its founder, nobody joins a team unless they asked and its chair let them in. Only members can read its items, meetings and records. An outsider gets the same refusal from each call that src/privacy.stet lists, whether or not the team exists. That's every call that names a team, but for the two behind its link, so add any new one there | That no other reply gives a team away |
+| 11 | Only the chair can change a team, with two exceptions. A member can leave, and then stops being the deputy. The deputy can swap places with the chair | That the chair's own changes do what they asked |
+| 12 | A meeting begins with no given minutes, and giving some changes no item. Closing changes an item's minutes only to those of its next step | Starting a next step's form from the item's own minutes, and giving no "Changed" mark for given ones |
+| 13 | Only the chair can give minutes, and only while the meeting is under way | |
 
-It's also proved that today's mutations save the date, length, ticks, outcomes, notes and next steps just as the chair enters them, that the preview before the start keeps rules 1 to 4, and that a meeting's view has its items, order, given and planned minutes, total, outcomes, next steps, reasons and put-off dates. So is that entering a next step changes no item and nothing else about the meeting, and that finishing the item or taking its outcome back discards it. One that changes nothing isn't kept, and telling whether it does is only tested. That a query picks the right meeting to show, with the right titles, people and notes, is only tested, and nothing about the page is proved, such as its refusal to start or close with an unsaved length. Who may set a person's name is checked at run time.
+Two things are checked at each change and not proved: that the chair is a member of the team, and who may set a person's name.
 
-It's proved that minutes are saved as the chair enters them, and only for an item that's on the agenda or left out for lack of time, and that the item's own remove them. Giving them keeps the date, length, members' ticks, outcomes, notes, next steps and other items' minutes. Changing the date, length, ticks, outcomes, notes or next steps keeps the given minutes. Each item's start time, and the total in the list of past meetings, are only tested.
+### Also proved, of the calls that exist today
+- **What the chair enters is what's saved.** If a date, length, tick, outcome, note, next step or number of minutes is accepted, it's saved as entered. The rest of what they entered stays, except that finishing an item or taking its outcome back discards its next step.
+- **Entering a next step changes no item, and doesn't move the agenda.** One that changes nothing isn't kept, though telling whether it does is only tested.
+- **Minutes are accepted only for an item that's on the agenda or left out for lack of time.** Entering the item's own minutes, as they're saved at that moment, removes the given ones.
+- **The preview before the start keeps rules 1 to 4.**
+- **The page is sent the meeting's own agenda,** with its order, given and planned minutes, total, outcomes, next steps, reasons and put-off dates. Picking the right meeting is only tested. So are the titles, people, notes and start times, and the totals in the list of past meetings.
+- **The app's own checks never refuse some requests.** The chair can always plan a meeting if none is open, tick a member, untick anyone, and record or take back an outcome for an item on a started agenda. Any other member can always leave the team.
 
-It's proved that the app's own checks always let the chair plan a meeting if none is open, tick any member, untick anyone, and record an outcome for an item on a started agenda, and always let any other member leave the team. That other valid requests are accepted is only tested. The tests include long runs against a plain model, stale screens, races, lost replies, crashes and disk faults. No proof covers time or memory. test/long_list.py checks that a meeting's calls don't slow down much faster than its team grows, up to 100 people and 15,000 items.
+### Where the proofs stop
+- That any other valid request is accepted is only tested. That includes starting, closing and giving minutes.
+- Refusing to close or cancel from a screen that's out of date is only tested, whether it's the agenda, an outcome, a next step or the minutes that changed.
+- An item that's left out or put off can be edited, withdrawn or reopened during the meeting. Until the agenda is built again, its list, reason and planned minutes are those of the item as it was.
+- Some proofs start from an empty server, so they don't cover one on which an earlier release left a meeting under way. They're those of rules 3 and 4, that only members are ticked, that the agenda's items are open and match the saved ones, that a close clears or keeps the right counts, and that an outcome is always accepted.
+- The proofs trust Stet's store and sign-in.
+- No proof covers time or memory, or what an outsider could learn from how long a reply takes. test/long_list.py checks that a meeting's calls don't slow down much faster than its team grows, up to 100 people and 15,000 items.
 
-The proofs trust Stet's store and sign-in. The rules in src/rules.stet are also checked at each change. Those in src/integrity.stet never run. They give rows 3 and 4, and the put-off item's count in row 6, and that an agenda's items are open and match the saved ones, and that only members are ticked during a meeting. They're proved of an empty server and of each change from there, so they don't cover one on which an earlier release left a meeting under way. Nor does the proof that an outcome is accepted.
+The tests include long runs against a plain model, stale screens, races, lost replies, crashes and disk faults.
 
 ## Reading the code
 - src/agenda.stet builds an agenda. src/team.stet, item.stet and meeting.stet are what's saved.
-- src/state.stet has the tables and lists the rules, which are spelled out in rules.stet and integrity.stet. src/access.stet says who may see and do what.
+- src/state.stet has the tables and lists the rules, which are spelled out in rules.stet and integrity.stet. Those in rules.stet are also checked at each change, and those in integrity.stet never run. src/access.stet says who may see and do what.
 - src/meeting_spec.stet, closing_spec.stet, revision_spec.stet, entering.stet and privacy.stet are only for proofs.
 - The files that src/routes.stet names export what the screens in site/src/ call.
 - The .tests files mostly play scenes, with the team in src/cast.tests. state.tests and rules.tests break each rule on purpose, and meeting.tests has the model.
