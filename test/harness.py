@@ -10,6 +10,7 @@ import urllib.request
 from pathlib import Path
 
 LOG = Path("server.log")
+PASSWORD = "a-long-password"
 
 
 def send(cookies, export, **arguments):
@@ -34,16 +35,16 @@ def wait_for_log(pattern, start=0):
 def join(name):
     """Creates an account, and returns a function that calls an export as that person."""
     call, start = functools.partial(send, []), len(LOG.read_text())
-    account = {"name": name, "email": f"{name}@example.com", "password": "a-long-password"}
+    account = {"name": name, "email": f"{name}@example.com", "password": PASSWORD}
     call("account/join", **account)
     call("account/join", **account, code=wait_for_log(r"mail: +(\w+-\w+-\w+)$", start)[1])
     return call
 
 
 @contextlib.contextmanager
-def serving():
+def serving(**more_settings):
     with LOG.open("w") as log:
-        settings = {**os.environ, "SMTP": "log"}
+        settings = {**os.environ, "SMTP": "log", **more_settings}
         server = subprocess.Popen([os.environ["PROGRAM"]], env=settings, stdout=log, stderr=log)
         try:
             wait_for_log("^ready")
