@@ -9,6 +9,7 @@ Anyone can start a team, and becomes its chair. Members join by its link and kee
     stet prove          # proves its claims
     stet accept         # records the stored types, after they change
     stet release        # writes a release of the server, with the page in it, to out/
+    slow/release.py     # follows "Putting it online" in a clean clone, which the gate doesn't
 
 The tests and `stet run --watch` need Node 22.15 or later. A built server starts with no settings, but nobody can join until it can send mail (see below). To try one out, set SMTP=log, and it prints the mail.
 
@@ -56,7 +57,7 @@ Two things are checked at each change and not proved: that the chair is a member
 The tests include long runs against a plain model, stale screens, races, lost replies, crashes and disk faults.
 
 ## Reading the code
-- src/agenda.stet builds an agenda. src/team.stet, item.stet and meeting.stet are what's saved.
+- src/agenda.stet builds an agenda. src/team.stet, item.stet, meeting.stet and meeting_parts.stet are what's saved.
 - src/state.stet has the tables and lists the rules, which are spelled out in rules.stet and integrity.stet. Those in rules.stet are also checked at each change, and those in integrity.stet never run. src/access.stet says who may see and do what.
 - src/meeting_spec.stet, closing_spec.stet, revision_spec.stet, entering.stet and privacy.stet are only for proofs.
 - The files that src/routes.stet names export what the screens in site/src/ call.
@@ -74,7 +75,7 @@ A meeting can't close if its items and its record come to more than 64 MiB, whic
 
 This release opens the data of earlier ones, but take a backup first. They won't start on data that has a "Not before" date, a next step, given minutes or someone who left early.
 
-For a hosting service, run `stet release --verify --target x86_64-linux-gnu` and then `stet deploy docker`, which adds a Dockerfile and out/backup. Ship everything in out/, and give it these settings. `stet doc DEPLOY BACKUPS` has the rest.
+For a hosting service, run `stet release --verify --target x86_64-linux-gnu` and then `stet deploy docker`, which adds a Dockerfile and out/backup. That takes a full copy of Stet: one without stet-service-files and stet-backup says so and writes neither, and one without stet-theorem makes the release but can't verify it. Ship everything in out/, and give it these settings. In a full copy, `stet doc DEPLOY BACKUPS` has the rest.
 - HOST=0.0.0.0 serves other machines, and PORT is 8080 by default. HOSTS lists the names that people call it by, separated by commas, such as notes.example.com or a router's nas.lan or nas.fritz.box. The server refuses any other, apart from an address or a local name such as localhost.
 - STET_BEHIND_PROXY=https says that a proxy in front of it handles TLS. With no proxy, as on a local network, set it to `none`. Passwords and cookies then travel unencrypted.
 - DATA is the folder that it saves in, which has to be on a disk that lasts. After the first start, set DATA_THERE=1, so that it won't start empty if that disk is missing. Back it up with `out/backup --from FOLDER --to NEW_FOLDER`, and never with cp.

@@ -7,7 +7,7 @@ import ./agenda { march }
 import ./closing
 import ./item { Details, Minutes, Terms, Title }
 import ./items { ItemState, ItemView }
-import ./meeting { Outcome, Progress, Timing }
+import ./meeting_parts { Outcome, Progress, Timing }
 import ./meeting_view { MeetingView, Slot, TopicView }
 import ./meetings
 import ./requests

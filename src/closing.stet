@@ -6,7 +6,8 @@ import ./access { Member }
 import ./closing_spec { closes_with, has_only_settled, is_close, is_settled }
 import ./integrity
 import ./item { Item, Terms }
-import ./meeting { Meeting, Outcome, Progress, Record }
+import ./meeting { Meeting, Record }
+import ./meeting_parts { Outcome, Progress }
 import ./rules
 import ./state { State }
 import ./team { Team }

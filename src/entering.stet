@@ -5,7 +5,8 @@ import server/backend { Tx }
 import ./closing
 import ./integrity { saved_meeting }
 import ./item { Minutes, Notes, Terms }
-import ./meeting { Meeting, Outcome, Progress, Timing }
+import ./meeting { Meeting }
+import ./meeting_parts { Outcome, Progress, Timing }
 import ./meetings
 import ./roster
 import ./running

@@ -2,15 +2,13 @@
 part meeting_spec
 
 import calls
-import time
 import ./agenda { Agenda, GivenMinutes, LeftOut, Topic, total_minutes }
-import ./item { Minutes, Notes, Terms }
+import ./item { Notes, Terms }
+import ./meeting_parts { ItemOutcome, Outcome, Progress, Timing }
 
-// This has the prover show that nothing here breaks the `where` on Meeting.
+// This has the prover show that nothing here breaks the `where` on Meeting. In a release, it
+// can't use claims for that if the page gets a type from this file, so those go in meeting_parts.
 must only panic explicitly
-
-pub data Timing { date: time.Date, length: Minutes }
-pub type Outcome = finished | continuing
 
 // A meeting that breaks the `where` can't exist, so none is ever saved or shown.
 pub data Meeting {
@@ -36,16 +34,6 @@ pub fn are_all_continuing(next_steps: Map<Text, Terms>, outcomes: Map<Text, Outc
 // A meeting that has been closed.
 pub data Record { meeting: Meeting, chair_id: Text, absent_ids: List<Text> }
   where meeting.agenda.topics.all(topic => meeting.outcomes.has(topic.id))
-
-// What the chair goes by when they close or cancel a meeting.
-pub data Progress { meeting_id: Text, has_started: Bool, outcomes: List<ItemOutcome> }
-
-pub data ItemOutcome {
-  item_id: Text,
-  minutes: Minutes,
-  outcome: Outcome?,
-  next_step: Terms? = none,
-}
 
 pub fn Meeting.progress(self) -> Progress {
   // The agenda that's shown before the start is only a preview, so no decision depends on it.

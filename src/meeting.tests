@@ -2,12 +2,13 @@
 // proofs would pass a server that refused too much, or broke ties wrongly, and this wouldn't.
 import calls { Edit, Seen }
 import random
+import time
 import server/backend { Tx }
 import server/saved_state
 import ./agenda { march }
 import ./cast { topic_in }
 import ./closing
-import ./item { Details, Status }
+import ./item { Details, Minutes, Status }
 import ./items { ItemState }
 import ./meeting_view { MeetingView }
 import ./meetings

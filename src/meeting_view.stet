@@ -3,7 +3,8 @@ import time
 import ./access { Member }
 import ./agenda { Reason, Topic, total_minutes }
 import ./item { Item, Minutes, Notes, Terms }
-import ./meeting { Meeting, Outcome, Progress, Record, Timing }
+import ./meeting { Meeting, Record }
+import ./meeting_parts { Outcome, Progress, Timing }
 import ./next_step_view { NextStepView }
 import ./roster { Teammate }
 import ./state { State }

@@ -5,7 +5,8 @@ import server/backend { Tx, User }
 import ./access { Member }
 import ./agenda { GivenMinutes, Topic }
 import ./integrity
-import ./meeting { Meeting, Outcome, Timing }
+import ./meeting { Meeting }
+import ./meeting_parts { Outcome, Timing }
 import ./meeting_view { MeetingView }
 import ./revision_spec { is_revision, may_follow, revises, stays_sound }
 import ./roster

@@ -8,9 +8,9 @@ import ./cast { Actor, Cast, festival }
 import ./closing
 import ./item { Details, Terms }
 import ./main { play }
+import ./meeting_parts { Outcome }
 import ./roster
 import ./running
-import ./meeting
 import ./records
 
 with scenarios
@@ -83,7 +83,7 @@ test "only the chair enters a next step, and only on an item that's continuing" 
   play(() => {
     Cast { ann, bo, cy, .. } = festival()
     (tents, _) = (bo.add("Tents", 10), ann.start(20, [bo]))
-    for outcome in [none, some(meeting.Outcome.finished)] {
+    for outcome in [none, some(Outcome.finished)] {
       ann.record(tents, outcome)
       expect ann.set_next_step(tents, _ => handed_to(cy)) fails e
         and e.message == "Only an item that's recorded as continuing can have a next step."

@@ -5,7 +5,7 @@ import server/backend { Tx, User }
 import ./closing
 import ./item { Details, Minutes, Notes, Status, Terms }
 import ./items { ItemState }
-import ./meeting { Outcome, Progress, Timing }
+import ./meeting_parts { Outcome, Progress, Timing }
 import ./meetings
 import ./records
 import ./requests

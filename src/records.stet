@@ -4,7 +4,8 @@ import time
 import server/backend { User }
 import ./access { Member }
 import ./agenda { Reason, total_minutes }
-import ./meeting { Meeting, Outcome }
+import ./meeting { Meeting }
+import ./meeting_parts { Outcome }
 import ./meeting_view { MeetingView }
 import ./next_step_view { NextStepView }
 import ./roster { Teammate }

@@ -4,7 +4,8 @@ import server/backend { Tx }
 import ./access { Member }
 import ./item { Minutes, Notes, Terms }
 import ./items
-import ./meeting { Meeting, Outcome, Progress }
+import ./meeting { Meeting }
+import ./meeting_parts { Outcome, Progress }
 import ./meetings { drafted, rebuilt, revise }
 import ./state { State }
 

@@ -2,7 +2,7 @@
 // would notice if a rule were weakened or removed.
 import ./agenda { Topic, march }
 import ./item { Details }
-import ./meeting { Timing }
+import ./meeting_parts { Timing }
 
 pub const festival = Team {
   name: "Festival",

@@ -3,7 +3,7 @@ import avatar { Avatar }
 import calls
 import editing { Draft }
 import form_state
-import ../../src/meeting { Timing }
+import ../../src/meeting_parts { Timing }
 import ../../src/meeting_view { Attendance, Attendee, MeetingView }
 import ../../src/meetings
 import ./item_parts { name_of }

@@ -2,7 +2,7 @@
 import editing { Draft }
 import icons { Icon }
 import widgets/dialog
-import ../../src/meeting { Outcome }
+import ../../src/meeting_parts { Outcome }
 import ../../src/meeting_view { MeetingView, Slot }
 import ../../src/running
 import ./minutes_button { MinutesButton }
