@@ -1,7 +1,8 @@
 // Scenes in which "People needed" is filled in, for a new item, an edit and a next step.
 import test_tabs { BrowserTab, css }
 import server/scenarios
-import ./cast { Cast, festival }
+import ./cast { Actor, Cast, festival }
+import ./items { ItemView }
 import ./main { play }
 
 with scenarios, test_tabs
@@ -60,5 +61,88 @@ test "an edit and a next step are refused for a name that isn't picked, but not 
     tab.click("Save")
     expect refusals(tab) == [not_picked] and ann.slot(tents).next_step is none
     expect (tab.value("Minutes needed"), tab.value(field)) == ("5", "bo")
+  })
+}
+
+// ## Any steps, on any of the forms
+
+type Form = new_item | item_edit | next_step
+
+// Opens a form whose owner is ann. Unless it's for a new item, it begins by needing `needs`.
+fn open_form(ann: Actor, form: Form, needs: [Actor]) -> BrowserTab {
+  if form is :new_item {
+    tab = ann.open("/items")
+    tab.click("New item")
+    tab.type("Title", "Tents")
+    return tab
+  }
+
+  tents = ann.add("Tents", 10, needs: needs)
+  if form is :next_step {
+    _ = ann.start(30, needs)
+    ann.record(tents, :continuing)
+  }
+
+  tab = ann.open(if form is :next_step { "" } else { "/items/{tents}" })
+  tab.click(if form is :next_step { "Next step for Tents" } else { "Edit" })
+  tab
+}
+
+// The item as its form left it, which for a next step is after the close.
+fn saved_by(ann: Actor, form: Form) -> ItemView? {
+  if form is :next_step { ann.close() }
+  ann.client.send(Server.items.list(ann.team_id, :open)).first()
+}
+
+fn chips(tab: BrowserTab) -> List<Text> {
+  ["ann", "bo", "cy"].filter(name => tab.is_visible(css(".chip", showing: name))).map(Text)
+}
+
+fn take_off(tab: BrowserTab, name: Str) { tab.click("Remove {name}") }
+
+table Typing | text: Str   | counts: Bool {
+  nothing    | ""          | false
+  spaces     | " \u{3000}" | false
+  a_letter   | "b"         | true
+  a_name     | "cy"        | true
+  padded     | " ann "     | true
+  a_stranger | "zed"       | true
+}
+
+type Name = ann | bo | cy
+type Entry = typing(Typing) | toggle(Name) | tab_out
+type Entries = List<Entry> where it.size <= 5
+
+test "a form saves exactly the people that it shows, or else keeps all that was entered" (
+  form: Form,
+  entries: Entries,
+) {
+  set_time_limit(2m)
+  play(() => {
+    Cast { ann, bo, .. } = festival()
+    tab = open_form(ann, form, [bo])
+    tab.type("Minutes needed", "5")
+    for entry in entries {
+      match entry {
+        :typing(typing) => tab.type(field, typing.text)
+        :toggle(who) => if chips(tab).has(who.name) {
+          take_off(tab, who.name)
+        } else {
+          pick(tab, who.name)
+        }
+        :tab_out => tab.press_in(field, "tab")
+      }
+    }
+
+    (shown, typed) = (chips(tab), tab.value(field))
+    tab.press_in("Minutes needed", "enter")
+    if Typing.all.any(typing => typing.counts and typing.text == typed) {
+      expect refusals(tab) == [not_picked]
+      expect (chips(tab), tab.value(field), tab.value("Minutes needed")) == (shown, typed, "5")
+      expect saved_by(ann, form)?.details.minutes != 5
+    } else {
+      saved = saved_by(ann, form) else never
+      expect (saved.needed.map(person => person.name), saved.details.minutes) == (shown, 5)
+    }
   })
 }
