@@ -31,6 +31,7 @@ There are none.
 - An item's count runs from when it was last discussed. A count that an earlier release saved stands until the item is next discussed, and a record keeps the counts that its agenda went by.
 - An absence counts as being passed over, and so does a withdrawal during the meeting.
 - An item's owner needn't be needed. The form suggests them, and they can be taken off. An item that needs nobody can be discussed by whoever is there.
+- An item or a next step can't be saved while "People needed" holds text that hasn't been picked. The form says so at that field, and keeps what was typed. Spaces alone don't count.
 - A short item may fill a gap ahead of a longer one that has waited more, but only if that one doesn't fit in the time that's left at its turn.
 - Among items that were passed over equally often, the one that is due first goes first, and then the oldest.
 - A team has one meeting open at a time. Until it starts, its agenda follows every change to the items.

@@ -37,6 +37,7 @@ nav .badge { background: var(--primary); color: var(--primary-foreground) }
 .item-dialog { width: 38rem }
 .field-row { display: grid; grid-template-columns: repeat(auto-fit, minmax(8.5rem, 1fr)); gap: 0.75rem }
 .needed-field { display: grid; gap: 0.375rem }
+.needed-field .field-error { flex-basis: 100%; margin: 0.25rem 0.45rem }
 .facts { display: grid; grid-template-columns: auto 1fr; align-items: baseline; gap: 0.75rem 1.25rem; margin: 0 }
 .facts dt { color: var(--muted-foreground) }
 .facts dd { margin: 0; overflow-wrap: anywhere }

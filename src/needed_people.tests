@@ -98,7 +98,7 @@ fn chips(tab: BrowserTab) -> List<Text> {
   ["ann", "bo", "cy"].filter(name => tab.is_visible(css(".chip", showing: name))).map(Text)
 }
 
-fn take_off(tab: BrowserTab, name: Str) { tab.click("Remove {name}") }
+fn take_off(tab: BrowserTab, name: Str) { tab.click("Remove: {name}") }
 
 table Typing | text: Str   | counts: Bool {
   nothing    | ""          | false

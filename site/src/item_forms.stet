@@ -4,6 +4,7 @@ import editing { Draft }
 import icons { Icon }
 import text_search
 import time
+import unicode
 import widgets/combobox { MultiSelect, Option }
 import widgets/dialog
 import widgets/toasts
@@ -112,32 +113,37 @@ pub view TermsFields(
     <Field label="Due date" type="date" value={edit @due} required/>
     <Field label="Not before (optional)" type="date" value={edit @not_before}/>
   </div>
-  <NeededField
-    people={people}
-    ids={@needed_ids.value() else []}
-    on.change={@needed_ids.set(value)}
-  />
+  <NeededField people={people} ids={edit @needed_ids}/>
 }
 
-view NeededField(people: List<Teammate>, ids: List<Text>, on.change: List<Text>) {
+view NeededField(people: List<Teammate>, edit ids: Draft<List<Text>>) {
   var search = ""
   live options = people.map(person => Option { value: person.id, label: name_of(person) })
 
   // Someone may leave while the form is open. They keep a chip, so that they can be taken off.
-  live chosen = ids.map(id => Option {
+  live chosen = (@ids.value() else []).map(id => Option {
     value: id,
     label: @options.first_where(option => option.value == id)?.label else "Someone who has left",
   })
+
+  // A name that's only typed looks as if it's needed, so the form mustn't be saved without it.
+  live problem: Text? = if unicode.trim(@search).is_empty() {
+    none
+  } else {
+    "Pick a name from the list, or clear what you typed."
+  }
 
   <div class="needed-field">
     <label for="needed">"People needed"</label>
     <MultiSelect
       id="needed"
       placeholder="Add someone"
+      form-part={edit @ids}
+      form-problem={@problem}
       chosen={@chosen}
       options={@options.filter(option => text_search.contains(option.label, @search))}
       on.search={@search = value}
-      on.change={on.change(value.map(option => option.value))}
+      on.change={@ids.set(value.map(option => option.value))}
     />
     <small class="muted">"It goes on an agenda only when all of them are present."</small>
   </div>
