@@ -1,7 +1,8 @@
 // Scenes in which "People needed" is filled in, for a new item, an edit and a next step.
 import test_tabs { BrowserTab, css }
 import server/scenarios
-import ./cast { Actor, Cast, festival }
+import ./cast { Actor, Cast, festival, needing }
+import ./item { Details, Terms }
 import ./items { ItemView }
 import ./main { play }
 
@@ -14,6 +15,12 @@ fn pick(tab: BrowserTab, name: Str) {
   tab.type(field, name)
   tab.click(css("[role=option]", text: name))
 }
+
+fn chips(tab: BrowserTab) -> List<Text> {
+  ["ann", "bo", "cy"].filter(name => tab.is_visible(css(".chip", showing: name))).map(Text)
+}
+
+fn take_off(tab: BrowserTab, name: Str) { tab.click("Remove: {name}") }
 
 fn refusals(tab: BrowserTab) -> List<Text> { tab.texts(css(".needed-field .field-error")) }
 
@@ -64,6 +71,116 @@ test "an edit and a next step are refused for a name that isn't picked, but not 
   })
 }
 
+// ## Suggesting the owner
+
+fn go_down_to_cy(tab: BrowserTab) {
+  tab.press_in("Owner", "down")
+  tab.press("down")
+}
+
+fn go_to_bo_and_back(tab: BrowserTab) {
+  tab.type("Owner", "bo")
+  tab.type("Owner", "ann")
+}
+
+// As in "cy needs bo cy".
+fn people_of(shown: ItemView?) -> Text {
+  ItemView { owner, needed, .. } = shown else never
+  "{owner.name} needs {needed.map(person => person.name).join(" ")}"
+}
+
+test "an edit doesn't need the owners whom the arrow keys passed on the way" {
+  play(() => {
+    Cast { ann, bo, cy, .. } = festival()
+    (tents, posters) = (ann.add("Tents", 10), ann.add("Posters", 10, needs: [bo]))
+    for id in [tents, posters] {
+      tab = ann.open("/items/{id}")
+      tab.click("Edit")
+      go_down_to_cy(tab)
+      tab.click("Save")
+    }
+
+    expect people_of(ann.item(tents)) == "cy needs cy"
+    expect people_of(ann.item(posters)) == "cy needs bo cy"
+    _ = ann.plan(30, [cy])
+    expect ann.outline() == "Tents | Posters:absence"
+  })
+}
+
+test "a new item needs its chosen owner, unless they're taken off, and whoever was picked" {
+  play(() => {
+    ann = festival().ann
+    tab = ann.open("/items")
+    for way in 0..4 {
+      tab.click("New item")
+      tab.type("Title", "Tents")
+      if way == 1 { pick(tab, "bo") }
+      if way == 2 { go_to_bo_and_back(tab) } else { go_down_to_cy(tab) }
+      if way == 3 { take_off(tab, "cy") }
+      tab.click("Add the item")
+    }
+
+    expect ann.client.send(Server.items.list(ann.team_id, :open)).map(it => people_of(it))
+      == ["cy needs cy", "cy needs bo cy", "ann needs ann", "cy needs "]
+  })
+}
+
+test "going back to the first owner changes nothing in an edit, and gives no next step" {
+  play(() => {
+    Cast { ann, bo, .. } = festival()
+    tents = ann.add("Tents", 10)
+    tab = ann.open("/items/{tents}")
+    tab.click("Edit")
+    go_to_bo_and_back(tab)
+    tab.click("Save")
+    expect not tab.is_visible("Save") and people_of(ann.item(tents)) == "ann needs "
+
+    _ = ann.start(30, [bo])
+    ann.record(tents, :continuing)
+    tab.visit("/teams/{ann.team_id}")
+    tab.click("Next step for Tents")
+    go_to_bo_and_back(tab)
+    tab.click("Save")
+    expect not tab.is_visible("Save") and ann.slot(tents).next_step is none
+  })
+}
+
+test "a next step that's opened again begins from its own owner and people" {
+  play(() => {
+    Cast { ann, bo, cy, .. } = festival()
+    (tents, _) = (ann.add("Tents", 10), ann.start(30, [bo]))
+    ann.record(tents, :continuing)
+    ann.set_next_step(tents, was => Terms { ..was, owner_id: bo.id, needed_ids: [cy.id] })
+    tab = ann.open()
+    tab.click("Next step for Tents")
+    for (owner, needed) in [("ann", "ann cy"), ("cy", "cy"), ("bo", "cy")] {
+      tab.type("Owner", owner)
+      expect chips(tab).join(" ") == needed
+    }
+  })
+}
+
+test "a suggestion goes if someone else's owner is taken, and stays if they have made it needed" {
+  play(() => {
+    Cast { ann, bo, cy, .. } = festival()
+    (tents, posters) = (ann.add("Tents", 10), ann.add("Posters", 10))
+    (tents_tab, posters_tab) = (ann.open("/items/{tents}"), ann.open("/items/{posters}"))
+    for tab in [tents_tab, posters_tab] {
+      tab.click("Edit")
+      tab.type("Owner", "bo")
+    }
+
+    ann.revise(tents, was => Details { ..was, owner_id: cy.id })
+    ann.revise(posters, was => needing(was, [bo]))
+    scenarios.wait(5s)
+    tents_tab.click("Save")
+    tents_tab.click("Use theirs")
+    expect chips(tents_tab).is_empty()
+    posters_tab.type("Owner", "cy")
+    expect chips(posters_tab) == ["bo", "cy"]
+  })
+}
+
 // ## Any steps, on any of the forms
 
 type Form = new_item | item_edit | next_step
@@ -93,12 +210,6 @@ fn saved_by(ann: Actor, form: Form) -> ItemView? {
   if form is :next_step { ann.close() }
   ann.client.send(Server.items.list(ann.team_id, :open)).first()
 }
-
-fn chips(tab: BrowserTab) -> List<Text> {
-  ["ann", "bo", "cy"].filter(name => tab.is_visible(css(".chip", showing: name))).map(Text)
-}
-
-fn take_off(tab: BrowserTab, name: Str) { tab.click("Remove: {name}") }
 
 table Typing | text: Str   | counts: Bool {
   nothing    | ""          | false
