@@ -257,3 +257,45 @@ test "a form saves exactly the people that it shows, or else keeps all that was 
     }
   })
 }
+
+type Choice = choose_owner(Name) | toggle(Name)
+type Choices = List<Choice> where 6 <= it.size <= 16
+
+test "a form needs those who were asked for, and nobody else but the owner who is chosen now" (
+  form: Form,
+  needs_ann: Bool,
+  choices: Choices,
+) {
+  set_time_limit(2m)
+  play(() => {
+    Cast { ann, bo, .. } = festival()
+    tab = open_form(ann, form, if needs_ann { [ann, bo] } else { [bo] })
+    var asked_for = Set<Name>(), owner = Name.ann, is_suggested = form is :new_item
+    if form is not :new_item { asked_for.add(:bo) }
+    if form is not :new_item and needs_ann { asked_for.add(:ann) }
+    for choice in choices {
+      match choice {
+        :choose_owner(who) => if who != owner {
+          tab.type("Owner", who.name)
+          (owner, is_suggested) = (who, form is :new_item or who is not :ann)
+        }
+        :toggle(who) if chips(tab).has(who.name) => {
+          take_off(tab, who.name)
+          _ = asked_for.swap_remove(who)
+          if who == owner { is_suggested = false }
+        }
+        :toggle(who) => {
+          pick(tab, who.name)
+          asked_for.add(who)
+        }
+      }
+
+      needed = Name.all.filter(who => asked_for.has(who) or (is_suggested and who == owner))
+      expect chips(tab) == needed.map(who => Text(who.name))
+    }
+
+    shown = chips(tab)
+    tab.press_in("Minutes needed", "enter")
+    expect people_of(saved_by(ann, form)) == "{owner.name} needs {shown.join(" ")}"
+  })
+}
