@@ -26,11 +26,13 @@ There are none.
 11. A team has one chair, who is a member of it. Unless they hand it over, only the deputy can take their place.
 12. Minutes that are given in a meeting never change the item itself, or reach another meeting.
 13. Only the chair can give an item minutes, and only while the meeting is under way.
+14. A form saves exactly the needed people that it shows, and adds nobody unasked but the chosen owner.
 
 ## Other rules that you would notice
 - An item's count runs from when it was last discussed. A count that an earlier release saved stands until the item is next discussed, and a record keeps the counts that its agenda went by.
 - An absence counts as being passed over, and so does a withdrawal during the meeting.
-- An item's owner needn't be needed. The form suggests them, and they can be taken off. An item that needs nobody can be discussed by whoever is there.
+- An item's owner needn't be needed. An item that needs nobody can be discussed by whoever is there.
+- A form suggests only the owner who is chosen now, and they can be taken off. Choosing another takes off whoever was there only as that suggestion, even the writer of a new item. Anyone who was picked by hand, or whom the item or next step already needed, stays until they're taken off by hand. Going back to the owner that an edit or a next step's form began with suggests nobody.
 - An item or a next step can't be saved while "People needed" holds text that hasn't been picked. The form says so at that field, and keeps what was typed. Spaces alone don't count.
 - A short item may fill a gap ahead of a longer one that has waited more, but only if that one doesn't fit in the time that's left at its turn.
 - Among items that were passed over equally often, the one that is due first goes first, and then the oldest.

@@ -92,7 +92,6 @@ test "a member adds an item, and is told of a mistake without losing their typin
     tab.type("Owner", "cy")
     tab.type("People needed", "an")
     tab.click(css("[role=option]", text: "ann"))
-    tab.click(css(".chip:first-child .chip-remove"))
     tab.type("Minutes needed", "0")
     tab.click("Add the item")
     expect tab.is_visible("Enter from 1 to 480 minutes.")

@@ -37,7 +37,7 @@ pub view NewItemDialog(team: TeamView, on.close) {
       }
     >
       <h2>"New action item"</h2>
-      <ItemFields draft={edit @draft} people={team.members}/>
+      <ItemFields draft={edit @draft} saved={none} people={team.members}/>
       <footer>
         <button type="button" on.click={on.close()}>"Cancel"</button>
         <button class="primary">"Add the item"</button>
@@ -61,7 +61,7 @@ pub view EditItemDialog(team: TeamView, item: ItemView, on.close) {
       }
     >
       <h2>"Edit the item"</h2>
-      <ItemFields draft={edit @draft} people={@people}/>
+      <ItemFields draft={edit @draft} saved={copy item.details} people={@people}/>
       <footer>
         <button type="button" on.click={on.close()}>"Cancel"</button>
         <button class="primary">"Save"</button>
@@ -70,7 +70,7 @@ pub view EditItemDialog(team: TeamView, item: ItemView, on.close) {
   </dialog.Dialog>
 }
 
-view ItemFields(edit draft: Draft<Details>, people: List<Teammate>) {
+view ItemFields(edit draft: Draft<Details>, saved: Details?, people: List<Teammate>) {
   <Field label="Title" value={edit @draft.title} required autofocus autocomplete="off"/>
   <TermsFields
     owner_id={edit @draft.owner_id}
@@ -78,24 +78,57 @@ view ItemFields(edit draft: Draft<Details>, people: List<Teammate>) {
     needed_ids={edit @draft.needed_ids}
     minutes={edit @draft.minutes}
     not_before={edit @draft.not_before}
+    saved_owner_id={saved?.owner_id}
+    saved_needed_ids={saved?.needed_ids else []}
     people={people}
   />
   <div><label>"Background (optional)" <textarea value={edit @draft.notes}></textarea></label></div>
 }
 
-// The fields that an item's form shares with that of its next step.
+// The fields that an item's form shares with that of its next step. A new item has no saved owner.
 pub view TermsFields(
   edit owner_id: Draft<Text>,
   edit due: Draft<time.Date>,
   edit needed_ids: Draft<List<Text>>,
   edit minutes: Draft<Minutes>,
   edit not_before: Draft<time.Date?>,
+  saved_owner_id: Text?,
+  saved_needed_ids: List<Text>,
   people: List<Teammate>,
 ) {
+  var first_owner_id = saved_owner_id
+
+  // Whoever is needed only because they're the chosen owner.
+  var suggested_id: Text? = if saved_owner_id is none { @owner_id.text() } else { none }
+  live ids = @needed_ids.value() else []
+
   // An owner is nearly always needed, so choosing one adds them. They can be taken off again.
   fn suggest_owner() {
-    (chosen_id, ids) = (@owner_id.text(), @needed_ids.value() else [])
-    if not ids.has(chosen_id) { @needed_ids.set(ids + [chosen_id]) }
+    withdraw_suggestion()
+    chosen_id = Text(@owner_id.text())
+    if @first_owner_id == chosen_id or @ids.has(chosen_id) { return }
+    @needed_ids.set(@ids + [chosen_id])
+    @suggested_id = chosen_id
+  }
+
+  fn withdraw_suggestion() {
+    if @suggested_id.take() is some(id) { @needed_ids.set(@ids.filter(other => other != id)) }
+  }
+
+  // They can also be taken off by hand, or lose the item to an owner whom someone else has saved.
+  task end_suggestion {
+    restart on @owner_id.text(), @ids
+
+    if @suggested_id is some(id) and (id != @owner_id.text() or not @ids.has(id)) {
+      withdraw_suggestion()
+    }
+  }
+
+  // If someone else makes them needed meanwhile, they're no longer only a suggestion.
+  task adopt_suggestion {
+    restart on saved_needed_ids
+
+    if @suggested_id is some(id) and saved_needed_ids.has(id) { @suggested_id = none }
   }
 
   <div class="field-row">

@@ -35,7 +35,8 @@ pub fn in_words(change: Change) -> Text {
 }
 
 pub view NextStepDialog(shown: MeetingView, slot: Slot, on.close) {
-  var draft = Draft.of(slot.next_step?.terms else slot.terms)
+  live saved = slot.next_step?.terms else slot.terms
+  var draft = Draft.of(@saved)
 
   <dialog.Dialog aria-label="Agree the next step" class="item-dialog" on.close={on.close()}>
     <form
@@ -56,6 +57,8 @@ pub view NextStepDialog(shown: MeetingView, slot: Slot, on.close) {
         needed_ids={edit @draft.needed_ids}
         minutes={edit @draft.minutes}
         not_before={edit @draft.not_before}
+        saved_owner_id={@saved.owner_id}
+        saved_needed_ids={@saved.needed_ids}
         people={people_to_offer(shown, slot)}
       />
       <footer>
