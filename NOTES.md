@@ -27,6 +27,7 @@ There are none.
 12. Minutes that are given in a meeting never change the item itself, or reach another meeting.
 13. Only the chair can give an item minutes, and only while the meeting is under way.
 14. A form saves exactly the needed people that it shows, and adds nobody unasked but the chosen owner.
+15. A printout gives the outcomes that were recorded, and no others.
 
 ## Other rules that you would notice
 - An item's count runs from when it was last discussed. A count that an earlier release saved stands until the item is next discussed, and a record keeps the counts that its agenda went by.
@@ -44,6 +45,7 @@ There are none.
 - Someone who is removed or leaves the team during a meeting is unticked at once, and stays so if they rejoin. If they weren't ticked, the agenda doesn't move.
 - If an earlier release left a meeting under way with such a person ticked, they're unticked when its agenda is next built. Until then, their items can't be given an outcome.
 - Someone who isn't ticked, but is needed by an item with an outcome, shows as "Left early" on the meeting's screen, in its record and in the copied text. Any other unticked member is absent. Only those who are ticked count in the number present.
+- A printed meeting or record gives each person as "Present", "Left early" or "Absent", whoever prints it. Nothing on any printout depends on a background color.
 - While the date or length on the chair's screen has an unsaved change, starting and closing from that screen are refused, and what was typed stays. Canceling still works.
 - If time runs out, the chair can close the meeting anyway. The items with no outcome are then left out as not reached, and count as passed over.
 - A canceled meeting leaves no record and changes no count, and its notes, next steps and given minutes are lost.

@@ -53,7 +53,6 @@ nav .badge { background: var(--primary); color: var(--primary-foreground) }
   overflow: hidden;
   border-radius: 0.45rem;
   background: repeating-linear-gradient(135deg, var(--muted) 0 6px, var(--border) 6px 7px);
-  print-color-adjust: exact;
 }
 .time-bar span {
   display: grid;
@@ -73,7 +72,7 @@ nav .badge { background: var(--primary); color: var(--primary-foreground) }
 .topics > li { display: grid; grid-template-columns: auto minmax(0, 1fr) auto 4.75rem; gap: 0.6rem 0.85rem; align-items: start; margin: 0; padding-block: 0.9rem }
 .topics > li + li { border-top: 1px solid var(--border) }
 .topics > li:last-child { padding-bottom: 0 }
-.place { display: grid; flex: none; place-items: center; width: 1.75rem; height: 1.75rem; border-radius: 50%; background: var(--primary); color: var(--primary-foreground); font-size: 0.85rem; font-weight: 600; print-color-adjust: exact }
+.place { display: grid; flex: none; place-items: center; width: 1.75rem; height: 1.75rem; border-radius: 50%; background: var(--primary); color: var(--primary-foreground); font-size: 0.85rem; font-weight: 600 }
 .topic { display: grid; gap: 0.15rem; justify-items: start; overflow-wrap: anywhere }
 .topic > a { color: inherit; font-size: 1.05rem; font-weight: 600; text-decoration: none }
 .topic > a:hover { text-decoration: underline }
@@ -122,9 +121,20 @@ label.attendee { cursor: pointer }
   .comes-first { order: -1 }
 }
 
+@media screen {
+  .print-only { display: none }
+}
+
+/* A browser leaves out backgrounds by default, so paper has only words and lines. */
 @media print {
-  .toolbar, .timing, .account-links, .attendance button, .topics .ghost { display: none }
+  :root { color-scheme: light }
+  .toolbar, .timing, .account-links, .attendance :is(button, input), .outcome-controls, .minutes-button { display: none }
   .topics > li, .attendance { break-inside: avoid }
+  button:is(.primary, .danger), .place, .time-bar span { background: none; box-shadow: none; color: var(--foreground) }
+  .place, .time-bar { border: 1px solid }
+  .time-bar span { border-inline-end: 1px solid }
+  .time-bar .now { border-inline-start: 4px solid #f5a524 }
+  .faces .missing, .away .avatar { opacity: 1 }
 }
 
 /* Signing in. */

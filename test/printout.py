@@ -59,7 +59,8 @@ def main(tab):
     tents, budget, _, venue = add("Tents", "bo"), add("Budget", "bo"), add("Posters", "bo"), add("Venue", "cy")
     add("Rota", "bo", not_before="2020-03-20")
     readers, team = {"ann": ann, "bo": bo}, f"/teams/{team_id}"
-    tab.send("Emulation.setEmulatedMedia", media="print")
+    dark_device = [{"name": "prefers-color-scheme", "value": "dark"}]
+    tab.send("Emulation.setEmulatedMedia", media="print", features=dark_device)
     check(tab, readers, ["/", "/account", team, f"{team}/items", f"{team}/members"])
 
     meeting_id = ann("meetings/plan", team_id=team_id, timing={"date": "2020-03-01", "length": 30})

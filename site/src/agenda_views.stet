@@ -49,10 +49,9 @@ view SlotRow(meeting: MeetingView, slot: Slot, may_record: Bool) {
     <Faces people={slot.topic.needed}/>
     <p class="length"><TopicMinutes topic={slot.topic}/>" "<small>{time_span(slot)}</small></p>
     <Note text={slot.note}/>
-    if may_record {
-      <OutcomeControls shown={meeting} slot={slot}/>
-    } else if slot.outcome is some(outcome) {
-      <OutcomeBadge outcome={outcome}/>
+    if may_record { <OutcomeControls shown={meeting} slot={slot}/> }
+    if slot.outcome is some(outcome) {
+      <OutcomeBadge outcome={outcome} class.print-only={may_record}/>
     }
     if slot.next_step is some(step) { <NextStep step={step}/> }
   </li>

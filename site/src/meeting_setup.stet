@@ -78,12 +78,18 @@ pub view AttendanceCard(shown: MeetingView, may_tick: Bool) {
           if may_tick {
             <label class="attendee">
               <PresentBox shown={shown} attendee={attendee}/><AttendeeName attendee={attendee}/>
-              if attendee.attendance is :left_early { <AttendanceBadge attendee={attendee}/> }
+              <AttendanceBadge
+                attendee={attendee}
+                is_on_screen={attendee.attendance is :left_early}
+              />
             </label>
           } else {
             <div class="attendee">
               <AttendeeName attendee={attendee}/>
-              if attendee.attendance is not :present { <AttendanceBadge attendee={attendee}/> }
+              <AttendanceBadge
+                attendee={attendee}
+                is_on_screen={attendee.attendance is not :present}
+              />
             </div>
           }
         </li>
@@ -123,6 +129,9 @@ view AttendeeName(attendee: Attendee) {
   </span>
 }
 
-view AttendanceBadge(attendee: Attendee) {
-  <span class="badge">{attendance_label(attendee.attendance)}</span>
+// A printout has no boxes, so it gives everyone's attendance in words.
+view AttendanceBadge(attendee: Attendee, is_on_screen: Bool) {
+  <span class="badge" class.print-only={not is_on_screen}>
+    {attendance_label(attendee.attendance)}
+  </span>
 }

@@ -13,11 +13,12 @@ pub table outcome_label(outcome: Outcome) -> Str {
   :continuing => "Continuing"
 }
 
-pub view OutcomeBadge(outcome: Outcome) {
+pub view OutcomeBadge(outcome: Outcome, ...span) {
   <span
     class="badge outcome"
     class.success={outcome is :finished}
     class.primary={outcome is :continuing}
+    ...
   >
     {outcome_label(outcome)}
   </span>
