@@ -33,16 +33,16 @@ pub fn founder(name: Str, team_name: Str) -> Actor {
 }
 
 // Has someone create an account and ask to join this chair's team.
-pub fn Actor.attract(self, name: Str) -> Actor {
-  client = joined(name)
+pub fn Actor.attract(self, name: Str, called: Str? = none) -> Actor {
+  client = joined(name, called: called)
   client.send(Server.requests.ask(@team_id))
   waiting = @client.send(Server.requests.waiting(@team_id))
-  id = (waiting.first_where(applicant => applicant.name == name) else never).id
+  id = (waiting.first_where(applicant => applicant.email == "{name}@example.com") else never).id
   Actor { client, id, team_id: @team_id }
 }
 
-pub fn Actor.recruit(self, name: Str) -> Actor {
-  newcomer = @attract(name)
+pub fn Actor.recruit(self, name: Str, called: Str? = none) -> Actor {
+  newcomer = @attract(name, called: called)
   @client.send(Server.requests.let_in(@team_id, newcomer.id))
   newcomer
 }
