@@ -28,6 +28,7 @@ There are none.
 13. Only the chair can give an item minutes, and only while the meeting is under way.
 14. A form saves exactly the needed people that it shows, and adds nobody unasked but the chosen owner.
 15. A printout gives the outcomes that were recorded, and no others.
+16. Ticking someone never moves a row in the room.
 
 ## Other rules that you would notice
 - An item's count runs from when it was last discussed. A count that an earlier release saved stands until the item is next discussed, and a record keeps the counts that its agenda went by.
@@ -53,6 +54,7 @@ There are none.
 - An item's form stays open whatever happens to the meeting. If the item can't be changed just then, saving it says why.
 - An item or a meeting takes from 1 to 480 minutes. A date may be in the past, and an item is overdue by the reader's own calendar.
 - When someone leaves, the items that name them stay as they are, and show that they have left. Whoever next edits one has to replace them. A planned meeting drops them, but has their tick again if they rejoin before it starts.
+- People are listed by name. Those with the same name keep one order in the room, on the team's screen, on the forms and in records, even if one of them leaves and rejoins.
 - A new meeting has only the chair ticked, and can't start with nobody ticked.
 - The chair can't leave without handing over, and a team can't be deleted.
 - A reopened item keeps its count.

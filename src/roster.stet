@@ -16,9 +16,11 @@ pub fn teammate(db: State, viewer: Member, id: Str) -> Teammate {
   Teammate { id, name: account.name_of(db, id), has_left: not viewer.team.member_ids.has(id) }
 }
 
-// Gives them in order of name.
+// Gives them in order of name. Ids settle a tie, so the order of `ids` makes no difference.
 pub fn teammates(db: State, viewer: Member, ids: [Text]) -> List<Teammate> {
-  ids.map(id => teammate(db, viewer, id)).sorted_by(person => unicode.name_key(person.name))
+  ids
+    .map(id => teammate(db, viewer, id))
+    .sorted_by(person => (unicode.name_key(person.name), person.id[..]))
 }
 
 pub fn check_in_team(team: Team, person_id: Str) {

@@ -154,10 +154,15 @@ view NeededField(people: List<Teammate>, edit ids: Draft<List<Text>>) {
   live options = people.map(person => Option { value: person.id, label: name_of(person) })
 
   // Someone may leave while the form is open. They keep a chip, so that they can be taken off.
-  live chosen = (@ids.value() else []).map(id => Option {
+  live picked = (@ids.value() else []).map(id => Option {
     value: id,
     label: @options.first_where(option => option.value == id)?.label else "Someone who has left",
   })
+
+  // Chips are in the order of picking, but namesakes go by id, as in every other list of people.
+  live chosen = @picked.sorted_by(
+    chip => (@picked.find_where(other => other.label == chip.label) else never, chip.value[..])
+  )
 
   // A name that's only typed looks as if it's needed, so the form mustn't be saved without it.
   live problem: Text? = if unicode.trim(@search).is_empty() {
