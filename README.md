@@ -11,7 +11,7 @@ Anyone can start a team, and becomes its chair. Members join by its link and kee
     stet release        # writes a release of the server, with the page in it, to out/
     slow/release.py     # follows "Putting it online" in a clean clone, which the gate doesn't
 
-The tests and `stet run --watch` need Node 22.15 or later. A built server starts with no settings, but nobody can join until it can send mail (see below). To try one out, set SMTP=log, and it prints the mail.
+The tests and `stet run --watch` need Node 22.15 or later, and some tests need Chromium. A built server starts with no settings, but nobody can join until it can send mail (see below). To try one out, set SMTP=log, and it prints the mail.
 
 ## What's proved, and what's only tested
 
@@ -35,6 +35,9 @@ The numbers are those in NOTES.md. Unless a row says otherwise, its proof covers
 | 11 | Only the chair can change a team, with two exceptions. A member can leave, and then stops being the deputy. The deputy can swap places with the chair | That the chair's own changes do what they asked |
 | 12 | A meeting begins with no given minutes, and giving some changes no item. Closing changes an item's minutes only to those of its next step | Starting a next step's form from the item's own minutes, and giving no "Changed" mark for given ones |
 | 13 | Only the chair can give minutes, and only while the meeting is under way | |
+| 14 | | A form saves just the people that it shows, and adds only the chosen owner unasked |
+| 15 | | A printout gives just the recorded outcomes. test/printout.py checks in Chromium that a team's screens are legible with no backgrounds |
+| 16 | | Ticking someone moves no row, and namesakes are in one order everywhere |
 
 Two things are checked at each change and not proved: that the chair is a member of the team, and who may set a person's name.
 
@@ -54,7 +57,7 @@ Two things are checked at each change and not proved: that the chair is a member
 - The proofs trust Stet's store and sign-in.
 - No proof covers time or memory, or what an outsider could learn from how long a reply takes. test/long_list.py checks that a meeting's calls don't slow down much faster than its team grows, up to 100 people and 15,000 items.
 
-The tests include long runs against a plain model, stale screens, races, lost replies, crashes and disk faults.
+The tests include long runs against a plain model, stale screens, races, lost replies, crashes and disk faults. slow/release.py makes a release and starts it. Its steps for the Dockerfile and a backup haven't yet been run, since they take a full copy of Stet.
 
 ## Reading the code
 - src/agenda.stet builds an agenda. src/team.stet, item.stet, meeting.stet and meeting_parts.stet are what's saved.
