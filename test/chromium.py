@@ -39,14 +39,16 @@ class Tab:
         assert "exceptionDetails" not in reply, reply
         return reply["result"].get("value")
 
-    def visit(self, path):
+    def visit(self, path, selector):
+        """Opens a screen, and waits until it has loaded and drawn a match for the selector."""
         address = os.environ["URL"].rstrip("/") + path
         self.send("Page.navigate", url=address)
+        is_drawn = f"document.readyState == 'complete' && document.querySelector({selector!r}) != null"
         for _ in range(3000):
-            if self.run("document.readyState == 'complete' && location.href") == address:
+            if self.run(f"{is_drawn} && location.href") == address:
                 return
             time.sleep(0.02)
-        raise SystemExit(f"{address} never loaded.")
+        raise SystemExit(f"{address} never drew {selector}.")
 
 
 @contextlib.contextmanager

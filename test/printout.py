@@ -36,8 +36,7 @@ def check(tab, readers, paths):
             key, value = cookie.split("=", 1)
             tab.send("Network.setCookie", name=key, value=value, url=os.environ["URL"])
         for path in paths:
-            tab.visit(path)
-            assert tab.run("document.querySelector('.shell') != null"), f"{name} was refused {path}"
+            tab.visit(path, ".shell main h1")
             if found := tab.run(FIND_FAULTS):
                 faults.append(f"{path}, as {name}: {found}")
     assert not faults, "\n".join(["These need a background:", *faults])
