@@ -48,7 +48,8 @@ class Tab:
             if self.run(f"{is_drawn} && location.href") == address:
                 return
             time.sleep(0.02)
-        raise SystemExit(f"{address} never drew {selector}.")
+        shown = self.run("[location.href, document.body?.innerText]")
+        raise SystemExit(f"{address} never drew {selector}. The tab has {shown}.")
 
 
 @contextlib.contextmanager

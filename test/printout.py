@@ -1,5 +1,6 @@
 #!/usr/bin/env python3
 """Checks that nothing on a printed screen needs a background color, which browsers leave out."""
+import contextlib
 import os
 from pathlib import Path
 
@@ -29,12 +30,21 @@ FIND_FAULTS = """(() => {
 })()"""
 
 
-def check(tab, readers, paths):
-    faults = []
-    for name, call in readers.items():
+@contextlib.contextmanager
+def printing_as(call):
+    """Opens a browser for one person. A shared one would reload by itself as its account changed."""
+    with chromium.open_tab() as tab:
         for cookie in call.args[0]:
             key, value = cookie.split("=", 1)
             tab.send("Network.setCookie", name=key, value=value, url=os.environ["URL"])
+        dark_device = [{"name": "prefers-color-scheme", "value": "dark"}]
+        tab.send("Emulation.setEmulatedMedia", media="print", features=dark_device)
+        yield tab
+
+
+def check(tabs, paths):
+    faults = []
+    for name, tab in tabs.items():
         for path in paths:
             tab.visit(path, ".shell main h1")
             if found := tab.run(FIND_FAULTS):
@@ -42,8 +52,7 @@ def check(tab, readers, paths):
     assert not faults, "\n".join(["These need a background:", *faults])
 
 
-def main(tab):
-    ann, bo = join("ann"), join("bo")
+def main(ann, bo, tabs):
     team_id = ann("teams/create", name="Festival")
     for call in [bo, join("cy"), join("di")]:
         call("requests/ask", team_id=team_id)
@@ -57,10 +66,8 @@ def main(tab):
 
     tents, budget, _, venue = add("Tents", "bo"), add("Budget", "bo"), add("Posters", "bo"), add("Venue", "cy")
     add("Rota", "bo", not_before="2020-03-20")
-    readers, team = {"ann": ann, "bo": bo}, f"/teams/{team_id}"
-    dark_device = [{"name": "prefers-color-scheme", "value": "dark"}]
-    tab.send("Emulation.setEmulatedMedia", media="print", features=dark_device)
-    check(tab, readers, ["/", "/account", team, f"{team}/items", f"{team}/members"])
+    team = f"/teams/{team_id}"
+    check(tabs, ["/", "/account", team, f"{team}/items", f"{team}/members"])
 
     meeting_id = ann("meetings/plan", team_id=team_id, timing={"date": "2020-03-01", "length": 30})
     meeting = {"team_id": team_id, "id": meeting_id}
@@ -68,15 +75,17 @@ def main(tab):
     ann("running/start", **meeting)
     ann("running/set_outcome", **meeting, item_id=tents, outcome="finished")
     ann("running/set_outcome", **meeting, item_id=budget, outcome="continuing")
-    check(tab, readers, [team])
+    check(tabs, [team])
 
     ann("closing/close", team_id=team_id, seen=ann("meetings/current", team_id=team_id)["progress"])
     histories = [f"{team}/items/{item_id}" for item_id in [tents, budget, venue]]
-    check(tab, readers, [f"{team}/past", f"{team}/past/{meeting_id}", *histories])
+    check(tabs, [f"{team}/past", f"{team}/past/{meeting_id}", *histories])
 
 
 if chromium.PROGRAM:
-    with serving(), chromium.open_tab() as opened:
-        main(opened)
+    with serving():
+        chair, member = join("ann"), join("bo")
+        with printing_as(chair) as chair_tab, printing_as(member) as member_tab:
+            main(chair, member, {"ann": chair_tab, "bo": member_tab})
 else:
     Path(os.environ["SKIP_FILE"]).write_text("It needs Chromium, on the PATH or at CHROME_PATH.")
