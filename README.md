@@ -26,18 +26,17 @@ The numbers are those in NOTES.md. Unless a row says otherwise, its proof covers
 | 2 | An item with no outcome is on the agenda, or gets an outcome, only while everyone it needs is ticked and in the team. It's never on the agenda of a meeting dated before its "Not before" date. Each item on the agenda is open, and the agenda goes by its saved details and count | Who is shown as present, left early or absent |
 | 3 | An item never loses its place or its time to one that was passed over less often, unless that one has an outcome | Breaking ties, and keeping the items with an outcome at the top |
 | 4 | A meeting lists each item that was open at its start exactly once: on the agenda, left out or put off. An item is put off only if the meeting is dated before its "Not before" date, and it's then never left out for an absence or a lack of time. The reason for leaving an item out was true when the agenda was last built | Marking an item that has changed since then, and the order of those put off |
-| 5 | Only the chair can plan, run, cancel or close a meeting. A ticked member who leaves the team during it is unticked, which may move the agenda. All else that the chair entered stays, including other members' ticks | |
+| 5 | Only the chair can plan, run, cancel or close a meeting, and they can give minutes only while it's under way. A ticked member who leaves the team during it is unticked, which may move the agenda. All else that the chair entered stays, including other members' ticks | |
 | 6 | Closing adds one to the count of each item that was left out or not reached, and clears the count of each that has an outcome. A put-off item keeps its count. Nothing else changes a count, and a second close changes nothing | Skipping a put-off item in the totals and in its history |
 | 7 | Closing finishes the items recorded as finished, and nothing else finishes one. A continuing item stays open, and only it can have a next step. Closing gives an item the next step in its record, and edits no other details. Canceling edits none | Checking a next step's values, and working out which of them are changes |
 | 8 | Closing leaves one record, which never changes. It has the meeting as the chair left it, except that agenda items with no outcome are left out as not reached | |
-| 9 | Only an item's owner, whoever added it or the chair can change it, and nobody can delete it | Saving an item as it was typed, and refusing a "Not before" date after its due date |
+| 9 | Only an item's owner, whoever added it or the chair can change it, and not while it's on a started agenda. Nobody can delete it | Saving an item as it was typed, and refusing a "Not before" date after its due date |
 | 10 | Apart from its founder, nobody joins a team unless they asked and its chair let them in. Only members can read its items, meetings and records. An outsider gets the same refusal from each call that src/privacy.stet lists, whether or not the team exists. That's every call that names a team, but for the two behind its link, so add any new one there | That no other reply gives a team away |
 | 11 | Only the chair can change a team, with two exceptions. A member can leave, and then stops being the deputy. The deputy can swap places with the chair | That the chair's own changes do what they asked |
 | 12 | A meeting begins with no given minutes, and giving some changes no item. Closing changes an item's minutes only to those of its next step | Starting a next step's form from the item's own minutes, and giving no "Changed" mark for given ones |
-| 13 | Only the chair can give minutes, and only while the meeting is under way | |
-| 14 | | A form saves just the people that it shows, and adds only the chosen owner unasked |
-| 15 | | A printout gives just the recorded outcomes. test/printout.py checks in Chromium that a team's screens are legible with no backgrounds |
-| 16 | | Ticking someone moves no row, and namesakes are in one order everywhere |
+| 13 | | A form saves just the people that it shows, and adds only the chosen owner unasked |
+| 14 | | A printout gives just the recorded outcomes. test/printout.py checks in Chromium that a team's screens are legible with no backgrounds |
+| 15 | | Ticking someone moves no row, and namesakes are in one order everywhere |
 
 Two things are checked at each change and not proved: that the chair is a member of the team, and who may set a person's name.
 
@@ -72,7 +71,7 @@ The page uses Stet's look, data table, dialogs, toasts, tabs, menus, tooltips, M
 ## Putting it online
 Stet's pages are experimental, and `stet doc KNOWN.pages` lists their known bugs.
 
-Anyone can sign up, and nothing limits what an account stores (see NOTES.md). So if strangers can reach the server, set `anyone_may_join` to false in share/joining.stet.
+Anyone can sign up, and nothing limits what an account stores, since a server is for people who trust each other. So if strangers can reach the server, set `anyone_may_join` to false in share/joining.stet.
 
 A meeting can't close if its items and its record come to more than 64 MiB, which is the most that one change may save. That takes a little over 7,000 open items with the longest titles and notes, each needing one person: 7,000 close, and 7,400 are refused with 413. The chair can still cancel the meeting, and withdraw items before the next.
 
