@@ -10,7 +10,6 @@ import ./people { invited }
 import ./roster
 import ./items
 import ./running
-import ./meetings
 import ./teams
 
 // This fails if a user can see or change what's another's, or use what's only for staff. It finds
@@ -44,7 +43,7 @@ test "what a team discusses is hidden from a leaver, an applicant and the site's
   set_time_limit(5m)
   two_worlds.run(play, worlds => {
     Cast { team_id, ann, bo, cy } = festival()
-    ann.client.send(Server.roster.remove(team_id, cy.id))
+    ann.remove(cy)
     _ = worlds.secretly_either(
       owner: bo.client,
       outsiders: [cy.client, ann.attract("mal").client, signed_in("admin")],
@@ -63,7 +62,7 @@ test "what a meeting notes is hidden from a leaver who chairs another team" with
   two_worlds.run(play, worlds => {
     Cast { team_id, ann, bo, cy } = festival()
     (tents, id) = (cy.add("Tents", 10), ann.start(30, [bo, cy]))
-    ann.client.send(Server.roster.remove(team_id, cy.id))
+    ann.remove(cy)
     _ = cy.client.send(Server.teams.create("Rivals"))
     _ = worlds.secretly_either(
       owner: ann.client,
@@ -81,7 +80,7 @@ test "someone who has been removed can't change anything, even their own item" w
     Cast { team_id, ann, bo, .. } = festival()
     id = bo.add("Tents", 10)
     (seen, details) = (bo.seen_item(id), ann.details("Tents", 10))
-    ann.client.send(Server.roster.remove(team_id, bo.id))
+    ann.remove(bo)
     editing = Server.items.update(team_id, id, Edit.of(seen.value.details, details))
     expect bo.client.send(editing) fails e and e.kind is :not_found
     expect bo.client.send(Server.items.withdraw(team_id, seen)) fails e and e.kind is :not_found
@@ -126,21 +125,19 @@ fn use_every_feature(chair: Actor, member: Actor, name: Str) {
   _ = chair.start(30, [chair, member])
   chair.close()
   _ = chair.plan(30, [])
-  chair.client.send(Server.running.cancel(team_id, chair.seen_meeting()))
-  id = chair.start(30, [member])
+  chair.cancel()
+  _ = chair.start(30, [member])
   chair.set_length(45)
-  chair.client.send(Server.meetings.set_present(team_id, id, [member.id], false))
+  chair.set_present(member, false)
   chair.give(discussed, 15)
   chair.record(discussed, :continuing)
   chair.set_next_step(discussed, was => Terms { ..was, minutes: 5 })
-  _ = chair.client.send(
-    Server.running.set_note(team_id, id, discussed, Edit.of("", "{name}'s note"))
-  )
+  chair.write_note(discussed, "{name}'s note")
 
   needing_both = cast.needing(member.details("{name}'s next item", 10), [chair, member])
   details = Details { ..needing_both, not_before: agenda.march(5) }
   next = member.client.send(Server.items.add(team_id, details))
-  member.client.send(Server.items.withdraw(team_id, member.seen_item(next)))
-  member.client.send(Server.items.reopen(team_id, member.seen_item(next)))
+  member.withdraw(next)
+  member.reopen(next)
   _ = member.client.send(Server.items.update(team_id, next, Edit.of(details, details)))
 }

@@ -5,12 +5,13 @@ import server/scenarios { TestClient }
 import ./account { joined }
 import ./agenda { march }
 import ./closing
-import ./item { Details, Minutes, Terms, Title }
+import ./item { Details, Minutes, Notes, Terms, Title }
 import ./items { ItemState, ItemView }
 import ./meeting_parts { Outcome, Progress, Timing }
 import ./meeting_view { MeetingView, Slot, TopicView }
 import ./meetings
 import ./requests
+import ./roster
 import ./running
 import ./teams
 
@@ -45,6 +46,16 @@ pub fn Actor.recruit(self, name: Str, called: Str? = none) -> Actor {
   newcomer = @attract(name, called: called)
   @client.send(Server.requests.let_in(@team_id, newcomer.id))
   newcomer
+}
+
+pub fn Actor.leave(self) { @client.send(Server.roster.leave(@team_id)) }
+
+pub fn Actor.remove(self, member: Actor) { @client.send(Server.roster.remove(@team_id, member.id)) }
+
+// Has someone who has left ask to join again, and lets them in.
+pub fn Actor.let_back_in(self, leaver: Actor) {
+  leaver.client.send(Server.requests.ask(@team_id))
+  @client.send(Server.requests.let_in(@team_id, leaver.id))
 }
 
 // Opens one of the team's screens, such as "/members".
@@ -90,6 +101,12 @@ pub fn Actor.seen_item(self, id: Str) -> Seen<ItemState> {
   Seen.of(ItemState { id, details, status })
 }
 
+pub fn Actor.withdraw(self, id: Str) {
+  @client.send(Server.items.withdraw(@team_id, @seen_item(id)))
+}
+
+pub fn Actor.reopen(self, id: Str) { @client.send(Server.items.reopen(@team_id, @seen_item(id))) }
+
 // ## Meetings
 
 pub fn timing_of(length: Minutes) -> Timing { Timing { date: march(1), length } }
@@ -107,11 +124,14 @@ pub fn Actor.meeting(self) -> MeetingView {
 
 pub fn Actor.seen_meeting(self) -> Seen<Progress> { Seen.of(@meeting().progress) }
 
+// Plans a meeting and starts it.
 pub fn Actor.start(self, length: Minutes, others: [Actor]) -> Text {
   id = @plan(length, others)
   @client.send(Server.running.start(@team_id, id))
   id
 }
+
+pub fn Actor.start_planned(self) { @client.send(Server.running.start(@team_id, @meeting().id)) }
 
 pub fn Actor.record(self, item_id: Str, outcome: Outcome?) {
   @client.send(Server.running.set_outcome(@team_id, @meeting().id, item_id, outcome))
@@ -119,6 +139,11 @@ pub fn Actor.record(self, item_id: Str, outcome: Outcome?) {
 
 pub fn Actor.slot(self, item_id: Str) -> Slot {
   @meeting().slots.first_where(slot => slot.topic.id == item_id) else never
+}
+
+pub fn Actor.write_note(self, item_id: Str, note: Notes) {
+  change = Edit.of(@slot(item_id).note, note)
+  _ = @client.send(Server.running.set_note(@team_id, @meeting().id, item_id, change))
 }
 
 pub fn Actor.set_next_step(self, item_id: Str, revised: fn(Terms) -> Terms) {
@@ -148,6 +173,10 @@ pub fn Actor.give(self, item_id: Str, minutes: Minutes) {
 
 pub fn Actor.close(self) {
   @client.send(Server.closing.close(@team_id, @seen_meeting()))
+}
+
+pub fn Actor.cancel(self) {
+  @client.send(Server.running.cancel(@team_id, @seen_meeting()))
 }
 
 pub fn Actor.set_present(self, person: Actor, is_present: Bool) {

@@ -3,7 +3,6 @@ import server/scenarios { kill, start }
 import ./cast { Cast, festival }
 import ./main { play }
 import ./roster
-import ./running
 
 with scenarios
 
@@ -43,7 +42,7 @@ test "an item's count runs from when it was last discussed" {
 
     _ = ann.start(60, [bo])
     ann.record(tents, :continuing)
-    ann.client.send(Server.running.cancel(team_id, ann.seen_meeting()))
+    ann.cancel()
     _ = ann.start(60, [bo])
     ann.record(tents, :continuing)
     expect ann.item(tents).passed_over == 2
@@ -144,9 +143,9 @@ test "a close that's tried again after a crash or a disk fault counts an item on
 test "a meeting can't be closed before it starts, or on outcomes that have since changed" {
   play(() => {
     Cast { team_id, ann, bo, .. } = festival()
-    (tents, id) = (bo.add("Tents", 10), ann.plan(30, [bo]))
+    (tents, _) = (bo.add("Tents", 10), ann.plan(30, [bo]))
     expect ann.close() fails e and e.message == "Start the meeting first."
-    ann.client.send(Server.running.start(team_id, id))
+    ann.start_planned()
     ann.record(tents, :continuing)
     call = Server.closing.close(team_id, ann.seen_meeting())
     ann.record(tents, :finished)

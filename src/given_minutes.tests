@@ -5,10 +5,8 @@ import server/scenarios
 import ./cast { Actor, Cast, festival }
 import ./closing
 import ./item { Details, Terms }
-import ./items
 import ./main { play }
 import ./records
-import ./roster
 import ./running
 
 with scenarios
@@ -64,7 +62,7 @@ test "a next step goes by the item's own minutes, and nothing else changes those
 test "given minutes last while an item is off the agenda, but don't reach the next meeting" {
   play(() => {
     team = festival()
-    Cast { team_id, ann, bo, .. } = team
+    Cast { ann, bo, .. } = team
     (tents, _, _) = start_without_budget(team, tents_need: [bo])
     ann.give(tents, 5)
     expect ann.outline() == "Tents Posters Budget | "
@@ -74,7 +72,7 @@ test "given minutes last while an item is off the agenda, but don't reach the ne
     ann.set_present(bo, true)
     expect ann.outline() == "Tents Posters Budget | " and ann.minutes_of(tents) == "5, planned 20"
 
-    ann.client.send(Server.running.cancel(team_id, ann.seen_meeting()))
+    ann.cancel()
     _ = ann.start(30, [bo])
     expect ann.outline() == "Tents Posters | Budget:no_time" and ann.minutes_of(tents) == "20"
   })
@@ -86,7 +84,7 @@ test "only the chair gives minutes, from 1 to 480, and only while the meeting is
     (tents, id) = (bo.add("Tents", 10), ann.plan(30, [bo]))
     giving = Server.running.set_minutes(team_id, id, tents, Edit.of(10, 5))
     expect ann.client.send(giving) fails e and e.message == "Start the meeting first."
-    ann.client.send(Server.running.start(team_id, id))
+    ann.start_planned()
     expect bo.client.send(giving) fails e and e.kind is :forbidden
     for (minutes, status) in [("0", 400), ("481", 400), ("2.5", 400), ("10", 200)] {
       change = `"change": {"was": 10, "now": ` + minutes + "}"
@@ -104,11 +102,11 @@ test "only the chair gives minutes, from 1 to 480, and only while the meeting is
 
 test "an item that's put off, lacks its people, is withdrawn or is new can't be given minutes" {
   play(() => {
-    Cast { team_id, ann, bo, cy } = festival()
+    Cast { ann, bo, cy, .. } = festival()
     (venue, budget) = (ann.add("Venue", 10), ann.add("Budget", 10, needs: [cy]))
     ann.put_off(venue, 8)
     (bands, _) = (ann.add("Bands", 45), ann.start(30, [bo]))
-    ann.client.send(Server.items.withdraw(team_id, ann.seen_item(bands)))
+    ann.withdraw(bands)
     ann.set_length(30)
     for id in [venue, budget, bands, ann.add("Late", 10)] {
       expect ann.give(id, 5) fails e
@@ -220,7 +218,7 @@ test "someone who leaves the team doesn't take the given minutes with them" {
     team = festival()
     (tents, _, _) = start_without_budget(team)
     team.ann.give(tents, 5)
-    team.bo.client.send(Server.roster.leave(team.team_id))
+    team.bo.leave()
     expect team.ann.minutes_of(tents) == "5, planned 20"
   })
 }

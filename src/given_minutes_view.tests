@@ -4,7 +4,6 @@ import server/scenarios { wait }
 import ./cast { Cast, copied_from, festival }
 import ./given_minutes { start_without_budget }
 import ./main { play }
-import ./running
 
 with scenarios
 
@@ -53,7 +52,7 @@ test "an item that's left out or put off shows both figures too, and isn't marke
     (_, id) = (ann.add("Bands", 45), ann.plan(30, [bo]))
     ann.set_date(8)
     ann.put_off(venue, 8)
-    ann.client.send(Server.running.start(ann.team_id, id))
+    ann.start_planned()
     ann.give(tents, 5)
     ann.give(venue, 15)
     ann.set_present(bo, false)
@@ -138,12 +137,12 @@ test "new minutes move an item onto the agenda and off it, and its next step ign
 test "minutes are offered only to the chair, during the meeting, on the items that can have them"
     with test_tabs {
   play(() => {
-    Cast { team_id, ann, bo, cy } = festival()
+    Cast { ann, bo, cy, .. } = festival()
     _ = (ann.add("Tents", 20), ann.add("Budget", 15), ann.add("Rota", 5, needs: [cy]))
     ann.put_off(ann.add("Venue", 5), 8)
     (id, buttons) = (ann.plan(30, [bo]), css(".minutes-button"))
     expect ann.open().count(buttons) == 0
-    ann.client.send(Server.running.start(team_id, id))
+    ann.start_planned()
     tab = ann.open()
     expect tab.count(buttons) == 2 and bo.open().count(buttons) == 0
     expect tab.is_visible("Minutes for Tents") and tab.is_visible("Minutes for Budget")

@@ -3,7 +3,6 @@ import server/scenarios { kill, start }
 import ./agenda { march }
 import ./cast { Cast, festival, founder, needing }
 import ./main { play }
-import ./running
 
 with scenarios
 
@@ -30,10 +29,8 @@ test "an item can be changed by its owner, its author and the chair, and nobody 
       change = Edit.of(item.details, bo.details("Tents", item.details.minutes + 1))
       expect item.may_change == is_allowed
       expect is_allowed != (actor.client.send(Server.items.update(team_id, id, change)) fails _)
-      expect is_allowed
-        != (actor.client.send(Server.items.withdraw(team_id, actor.seen_item(id))) fails _)
-      expect is_allowed
-        != (actor.client.send(Server.items.reopen(team_id, actor.seen_item(id))) fails _)
+      expect is_allowed != (actor.withdraw(id) fails _)
+      expect is_allowed != (actor.reopen(id) fails _)
     }
   })
 }
@@ -49,7 +46,7 @@ test "an item can't be edited or withdrawn from a screen that's behind" {
     late_edit = Server.items.update(team_id, id, Edit.of(was, bo.details("Tents", 5)))
     expect ann.client.send(late_edit) fails e and e.code == "changed_elsewhere"
 
-    bo.client.send(Server.items.withdraw(team_id, bo.seen_item(id)))
+    bo.withdraw(id)
     expect ann.client.send(late_edit) fails e
       and e.message == "This item is withdrawn. Reopen it first."
   })
@@ -105,10 +102,10 @@ test "a member adds an item, and is told of a mistake without losing their typin
 test "the list adds up the open items, and marks only those that are past their day"
     with test_tabs {
   play(() => {
-    Cast { team_id, bo, .. } = festival()
+    Cast { bo, .. } = festival()
     _ = (bo.add("Today's", 5, due_day: 2), bo.add("Yesterday's", 20, due_day: 1))
     dropped = bo.add("Dropped", 40, due_day: 1)
-    bo.client.send(Server.items.withdraw(team_id, bo.seen_item(dropped)))
+    bo.withdraw(dropped)
     scenarios.wait(24h)
 
     tab = bo.open("/items")
@@ -171,9 +168,9 @@ test "a “Not before” date is set and cleared on the form, and shows on both 
 
 test "someone who has left stays on an item until an edit takes them off" with test_tabs {
   play(() => {
-    Cast { team_id, bo, cy, .. } = festival()
+    Cast { bo, cy, .. } = festival()
     id = bo.add("Tents", 10, needs: [cy])
-    cy.client.send(Server.roster.leave(team_id))
+    cy.leave()
     tab = bo.open("/items/{id}")
     tab.click("Edit")
     tab.click("Save")
@@ -217,12 +214,12 @@ test "each item form keeps what was entered, whatever the chair does meanwhile" 
     for step in 0..8 {
       match step {
         0 => _ = ann.plan(30, [bo])
-        1 => ann.client.send(Server.running.cancel(team_id, ann.seen_meeting()))
+        1 => ann.cancel()
         2 => _ = ann.start(30, [bo])
         3 => ann.record(tents, :finished)
         4 => ann.close()
-        6 => ann.client.send(Server.items.withdraw(team_id, ann.seen_item(tents)))
-        else => ann.client.send(Server.items.reopen(team_id, ann.seen_item(tents)))
+        6 => ann.withdraw(tents)
+        else => ann.reopen(tents)
       }
 
       scenarios.wait(5s)

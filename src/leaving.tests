@@ -73,11 +73,11 @@ test "someone who leaves early is unticked, and the record and its copy say so" 
 
 test "an outcome can be changed after its people have left, until it's taken back" with test_tabs {
   play(() => {
-    Cast { team_id, ann, bo, cy } = festival()
-    Midway { id, tents, .. } = midway(ann, bo)
+    Cast { ann, bo, cy, .. } = festival()
+    Midway { tents, .. } = midway(ann, bo)
     ann.set_present(bo, false)
     ann.record(tents, :continuing)
-    _ = ann.client.send(Server.running.set_note(team_id, id, tents, Edit.of("", "Ask Di.")))
+    ann.write_note(tents, "Ask Di.")
     expect cy.open().texts(css(".note, .outcome")) == ["Ask Di.", "Continuing"]
 
     ann.record(tents, none)
@@ -94,9 +94,9 @@ test "an outcome can be changed after its people have left, until it's taken bac
 
 test "someone who leaves the team during a meeting is unticked at once" with test_tabs {
   play(() => {
-    Cast { team_id, ann, bo, cy } = festival()
+    Cast { ann, bo, cy, .. } = festival()
     (id, tab) = (midway(ann, bo).id, ann.open())
-    bo.client.send(Server.roster.leave(team_id))
+    bo.leave()
     expect ann.outline() == "Tents Posters | Budget:absence"
     expect becomes_true(5s, () => tab.is_visible("Left early"))
     expect ann.set_present(bo, true) fails e and e.message == "That person isn't in the team."
@@ -112,9 +112,9 @@ test "someone who leaves the team during a meeting is unticked at once" with tes
 
 test "a longer meeting gains no item that needs someone who has been removed" {
   play(() => {
-    Cast { team_id, ann, bo, .. } = festival()
+    Cast { ann, bo, .. } = festival()
     _ = (ann.add("Tents", 20), ann.add("Budget", 10, needs: [bo]), ann.start(20, [bo]))
-    ann.client.send(Server.roster.remove(team_id, bo.id))
+    ann.remove(bo)
     ann.set_length(30)
     expect ann.outline() == "Tents | Budget:absence"
   })
@@ -122,11 +122,10 @@ test "a longer meeting gains no item that needs someone who has been removed" {
 
 test "someone who leaves the team but wasn't in the room doesn't move the agenda" {
   play(() => {
-    Cast { team_id, ann, bo, cy } = festival()
+    Cast { ann, bo, cy, .. } = festival()
     (_, urgent, _) = (ann.add("Tents", 20), cy.add("Urgent", 30, due_day: 1), ann.start(20, [bo]))
-    shorter = Edit.of(cy.item(urgent).details, Details { ..cy.item(urgent).details, minutes: 20 })
-    _ = cy.client.send(Server.items.update(team_id, urgent, shorter))
-    cy.client.send(Server.roster.leave(team_id))
+    cy.revise(urgent, was => Details { ..was, minutes: 20 })
+    cy.leave()
     expect ann.outline() == "Tents | Urgent:no_time"
   })
 }

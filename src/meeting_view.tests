@@ -42,14 +42,12 @@ test "a left-out item is marked exactly while it differs from what the agenda we
 ) with test_tabs {
   set_time_limit(2m)
   play(() => {
-    Cast { team_id, ann, bo, cy } = festival()
+    Cast { ann, bo, cy, .. } = festival()
     (budget, id) = (ann.add("Budget", 10, needs: [bo, cy]), ann.start(30, []))
     tab = ann.open()
     var gone_by = facts_of(ann.item(budget))
     for change in changes {
-      if change is not :build {
-        ann.client.send(Server.items.reopen(team_id, ann.seen_item(budget)))
-      }
+      if change is not :build { ann.reopen(budget) }
 
       match change {
         :needs(:bo) => ann.revise(budget, was => needing(was, [bo]))
@@ -61,7 +59,7 @@ test "a left-out item is marked exactly while it differs from what the agenda we
           ann.revise(budget, was => Details { ..was, due: agenda.march(10 + Int(is_later)) })
         :the_rest =>
           ann.revise(budget, was => Details { ..was, title: "Money", notes: "?", owner_id: bo.id })
-        :withdraw => ann.client.send(Server.items.withdraw(team_id, ann.seen_item(budget)))
+        :withdraw => ann.withdraw(budget)
         :reopen => {}
         :build => {
           tab.click("Update the agenda")

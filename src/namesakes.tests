@@ -5,9 +5,7 @@ import ./cast { Cast, festival, founder }
 import ./main { play }
 import ./meeting_view { MeetingView }
 import ./records
-import ./requests
 import ./roster { Teammate }
-import ./running
 import ./teams
 
 with scenarios
@@ -17,13 +15,13 @@ fn box(row: Int) -> Text { css(".attendance li:nth-child({row}) input") }
 
 test "the lower sam's box ticks and unticks the lower sam" with test_tabs {
   play(() => {
-    Cast { team_id, ann, bo, .. } = festival()
+    Cast { ann, bo, .. } = festival()
     (upper, lower) = (ann.recruit("sam1", called: "sam"), ann.recruit("sam2", called: "sam"))
     _ = (ann.add("Tents", 10, needs: [upper]), ann.add("Posters", 10, needs: [lower]))
-    id = ann.plan(30, [bo])
+    _ = ann.plan(30, [bo])
     tab = ann.open()
     for stage in 0..3 {
-      if stage == 1 { ann.client.send(Server.running.start(team_id, id)) }
+      if stage == 1 { ann.start_planned() }
       if stage == 2 {
         kill()
         start([])
@@ -95,11 +93,10 @@ test "people are listed in one order everywhere, whatever their names and whoeve
       match step {
         :tick(who, is_present) => chair.set_present(others[who], is_present)
         :rejoin(who) => {
-          others[who].client.send(Server.roster.leave(team_id))
-          others[who].client.send(Server.requests.ask(team_id))
-          chair.client.send(Server.requests.let_in(team_id, others[who].id))
+          others[who].leave()
+          chair.let_back_in(others[who])
         }
-        :begin => chair.client.send(Server.running.start(team_id, id))
+        :begin => chair.start_planned()
         :discuss => if chair.item(tents).is_on_agenda { chair.record(tents, :continuing) }
       }
 
@@ -108,7 +105,7 @@ test "people are listed in one order everywhere, whatever their names and whoeve
     }
 
     expect ids_of(chair.item(tents).needed) == order.filter(other => other != chair.id)
-    chair.client.send(Server.running.start(team_id, id))
+    chair.start_planned()
     chair.close()
     expect room_of(chair.client.send(Server.records.one(team_id, id)).meeting) == order
   })

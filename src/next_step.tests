@@ -9,7 +9,6 @@ import ./closing
 import ./item { Details, Terms }
 import ./main { play }
 import ./meeting_parts { Outcome }
-import ./roster
 import ./running
 import ./records
 
@@ -40,12 +39,12 @@ pub fn handed_to(owner: Actor) -> Terms {
 
 test "an outcome holds an item on an earlier date, and taking it back discards the next step" {
   play(() => {
-    Cast { team_id, ann, bo, .. } = festival()
+    Cast { ann, bo, .. } = festival()
     (venue, _) = (ann.add("Venue", 10, due_day: 31), ann.add("Tents", 10, due_day: 31))
     ann.put_off(venue, 15)
-    id = ann.plan(20, [bo])
+    _ = ann.plan(20, [bo])
     ann.set_date(15)
-    ann.client.send(Server.running.start(team_id, id))
+    ann.start_planned()
     ann.record(venue, :continuing)
     ann.set_next_step(venue, was => Terms { ..was, minutes: 5 })
     ann.set_date(8)
@@ -111,7 +110,7 @@ test "a next step can be changed and removed after the item's people have left t
     team = festival()
     (ann, tents) = (team.ann, discuss_tents(team))
     ann.set_next_step(tents, was => Terms { ..was, minutes: 8 })
-    team.bo.client.send(Server.roster.leave(team.team_id))
+    team.bo.leave()
     expect ann.slot(tents).next_step?.changes == [:minutes(8)]
     ann.set_next_step(tents, _ => handed_to(team.cy))
     expect ann.slot(tents).next_step?.terms == handed_to(team.cy)
@@ -183,7 +182,7 @@ test "an item stays as it was if its next step is discarded" {
       :finish => ann.record(tents, :finished)
       :take_back => ann.record(tents, none)
       :remove => ann.set_next_step(tents, _ => was.terms())
-      :cancel => ann.client.send(Server.running.cancel(team.team_id, ann.seen_meeting()))
+      :cancel => ann.cancel()
     }
 
     if way_out is not :cancel { ann.close() }
@@ -197,7 +196,7 @@ test "a next step stands if someone whom it names leaves the team" {
     (ann, cy, tents) = (team.ann, team.cy, discuss_tents(team))
     ann.set_next_step(tents, _ => handed_to(cy))
     ann.set_present(cy, each(false, true))
-    cy.client.send(Server.roster.leave(team.team_id))
+    cy.leave()
     ann.close()
     expect ann.item(tents).details.terms() == handed_to(cy) and ann.item(tents).owner.has_left
   })

@@ -91,7 +91,7 @@ test "a next step shows who has left, and a change to it has to replace them" wi
     team = festival()
     (ann, tents) = (team.ann, discuss_tents(team))
     ann.set_next_step(tents, _ => handed_to(team.cy))
-    team.cy.client.send(Server.roster.leave(team.team_id))
+    team.cy.leave()
     tab = ann.open()
     expect tab.texts(lines)[0] == "Owned by cy (left the team)"
     tab.click("Next step for Tents")

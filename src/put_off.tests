@@ -1,12 +1,9 @@
 // Scenes in which an item has a "Not before" date.
-import calls { Edit }
 import test_tabs { css }
 import server/scenarios { wait }
 import ./cast { Actor, Cast, copied_from, festival }
 import ./item { Details, Title }
-import ./items
 import ./main { play }
-import ./running
 
 with scenarios
 
@@ -65,7 +62,7 @@ test "an item that's put off is listed apart, and is in no total or history" wit
 
 test "the meeting's date decides, not today's, and an item keeps its count while it waits" {
   play(() => {
-    Cast { team_id, ann, bo, .. } = festival()
+    Cast { ann, bo, .. } = festival()
     (venue, _) = (add(ann, "Venue"), ann.start(5, [bo]))
     ann.close()
     (tents, _) = (add(ann, "Tents"), ann.start(5, [bo]))
@@ -74,13 +71,13 @@ test "the meeting's date decides, not today's, and an item keeps its count while
     expect (ann.item(venue).passed_over, ann.item(tents).passed_over) == (2, 1)
     wait(19 * 24h)
 
-    id = ann.plan(10, [bo])
+    _ = ann.plan(10, [bo])
     ann.set_date(14)
     expect ann.outline() == "Tents |  | Venue"
     ann.set_date(15)
     expect ann.outline() == "Venue | Tents:no_time"
     ann.set_date(14)
-    ann.client.send(Server.running.start(team_id, id))
+    ann.start_planned()
     ann.record(tents, :continuing)
     ann.close()
     expect (ann.item(venue).passed_over, ann.item(tents).passed_over) == (2, 0)
@@ -135,9 +132,9 @@ test "a left-out item that's given a date is passed over, unless the agenda is b
 
 test "a withdrawal outranks being put off, once the agenda has seen it" {
   play(() => {
-    Cast { team_id, ann, bo, .. } = festival()
+    Cast { ann, bo, .. } = festival()
     (venue, _) = (add_venue(ann), ann.start(20, [bo]))
-    ann.client.send(Server.items.withdraw(team_id, ann.seen_item(venue)))
+    ann.withdraw(venue)
     expect ann.meeting().put_off[0].has_changed
 
     is_updated = each(false, true)
@@ -151,10 +148,10 @@ test "a withdrawal outranks being put off, once the agenda has seen it" {
 test "an item that an earlier date puts off keeps its note, and the empty agenda says why"
     with test_tabs {
   play(() => {
-    Cast { team_id, ann, bo, .. } = festival()
-    (venue, id) = (add_venue(ann), ann.start(20, [bo]))
+    Cast { ann, bo, .. } = festival()
+    (venue, _) = (add_venue(ann), ann.start(20, [bo]))
     ann.set_date(15)
-    _ = ann.client.send(Server.running.set_note(team_id, id, venue, Edit.of("", "Ask Di.")))
+    ann.write_note(venue, "Ask Di.")
     ann.set_date(14)
     expect ann.record(venue, :finished) fails e and e.message == "That item isn't on the agenda."
     tab = bo.open()

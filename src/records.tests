@@ -1,14 +1,11 @@
-import calls { Edit }
 import tasks
 import test_tabs { css }
 import server/scenarios { wait }
 import ./agenda { Agenda, LeftOut, Topic }
 import ./cast { Cast, festival }
-import ./items
 import ./main { play }
 import ./meeting { Record }
 import ./privacy
-import ./running
 
 with scenarios
 
@@ -65,7 +62,7 @@ test "a meeting is closed once, whatever the network does" with test_tabs {
 
 test "an item lists the meetings that it came before, newest first" with test_tabs {
   play(() => {
-    Cast { team_id, ann, bo, .. } = festival()
+    Cast { ann, bo, .. } = festival()
     _ = ann.start(30, [])
     ann.close()
     tents = bo.add("Tents", 45, needs: [bo])
@@ -77,7 +74,7 @@ test "an item lists the meetings that it came before, newest first" with test_ta
     expect bo.open().texts(css(".about")) == ["bo · Due Mar 10 · Passed over 2×"]
     expect bo.open("/items/{tents}").is_visible("2 times")
     ann.record(tents, :finished)
-    _ = ann.client.send(Server.running.set_note(team_id, id, tents, Edit.of("", "Booked.")))
+    ann.write_note(tents, "Booked.")
     ann.close()
 
     tab = bo.open("/items/{tents}")
@@ -103,13 +100,13 @@ test "each screen that explains the count says when it runs from" with test_tabs
 
 test "a record isn't rewritten by later edits, or by people coming and going" with test_tabs {
   play(() => {
-    Cast { team_id, ann, bo, cy } = festival()
+    Cast { ann, bo, cy, .. } = festival()
     (tents, id) = (bo.add("Tents", 10), ann.start(30, [bo]))
     ann.record(tents, :continuing)
     ann.close()
-    change = Edit.of(bo.item(tents).details, bo.details("Marquee", 99))
-    _ = (bo.client.send(Server.items.update(team_id, tents, change)), ann.recruit("di"))
-    cy.client.send(Server.roster.leave(team_id))
+    bo.revise(tents, _ => bo.details("Marquee", 99))
+    _ = ann.recruit("di")
+    cy.leave()
 
     tab = bo.open("/past/{id}")
     expect tab.texts(css(".agenda a, .budget")) == ["10 of 30 min", "Tents"]

@@ -75,7 +75,7 @@ test "the chair and the deputy are always in the team" {
   play(() => {
     Cast { team_id, ann, bo, .. } = festival()
     ann.client.send(Server.roster.set_deputy(team_id, bo.id))
-    bo.client.send(Server.roster.leave(team_id))
+    bo.leave()
     expect ann.client.send(Server.teams.one(team_id)).deputy_id is none
     for call in [
       Server.roster.hand_over(team_id, bo.id),

@@ -9,19 +9,16 @@ with scenarios
 
 test "a started agenda takes no new items, and those on it can't be changed" {
   play(() => {
-    Cast { team_id, ann, bo, cy } = festival()
+    Cast { ann, bo, cy, .. } = festival()
     tents = bo.add("Tents", 20)
     _ = ann.start(30, [bo])
     _ = cy.add("Urgent", 5, due_day: 1)
     ann.set_length(60)
     expect bo.outline() == "Tents | "
 
-    was = bo.item(tents).details
-    expect bo.client.send(Server.items.update(team_id, tents, Edit.of(was, needing(was, [
-      cy,
-    ])))) fails e and e.message == "This item is on the agenda of a meeting that's under way."
-    expect bo.client.send(Server.items.withdraw(team_id, bo.seen_item(tents))) fails e
-      and e.kind is :invalid
+    expect bo.revise(tents, was => needing(was, [cy])) fails e
+      and e.message == "This item is on the agenda of a meeting that's under way."
+    expect bo.withdraw(tents) fails e and e.kind is :invalid
   })
 }
 
@@ -50,24 +47,24 @@ test "an edit that races with the start never puts an absent person's item on th
 
 test "a late arrival's item joins the agenda, after what has already been discussed" {
   play(() => {
-    Cast { team_id, ann, bo, cy } = festival()
+    Cast { ann, bo, cy, .. } = festival()
     (tents, _) = (bo.add("Tents", 10), bo.add("Posters", 10))
     _ = cy.add("Urgent", 20, needs: [cy], due_day: 1)
-    id = ann.start(30, [bo])
+    _ = ann.start(30, [bo])
     ann.record(tents, :finished)
-    ann.client.send(Server.meetings.set_present(team_id, id, [cy.id], true))
+    ann.set_present(cy, true)
     expect bo.outline() == "Tents Urgent | Posters:no_time"
   })
 }
 
 test "an item whose outcome is taken back doesn't stay ahead of those passed over more" {
   play(() => {
-    Cast { team_id, ann, bo, cy } = festival()
+    Cast { ann, bo, cy, .. } = festival()
     _ = (cy.add("Budget", 10, needs: [cy]), cy.add("Bands", 20, needs: [cy]), ann.start(30, [bo]))
     ann.close()
-    (tents, id) = (bo.add("Tents", 10), ann.start(30, [bo]))
+    (tents, _) = (bo.add("Tents", 10), ann.start(30, [bo]))
     ann.record(tents, :finished)
-    ann.client.send(Server.meetings.set_present(team_id, id, [cy.id], true))
+    ann.set_present(cy, true)
     expect bo.outline() == "Tents Budget | Bands:no_time"
     ann.record(tents, none)
     expect bo.outline() == "Budget Bands | Tents:no_time"
@@ -76,12 +73,11 @@ test "an item whose outcome is taken back doesn't stay ahead of those passed ove
 
 test "an agenda that's built again goes by the left-out items as they are now" {
   play(() => {
-    Cast { team_id, ann, bo, cy } = festival()
+    Cast { ann, bo, cy, .. } = festival()
     (tents, posters) = (bo.add("Tents", 40), bo.add("Posters", 40))
     _ = ann.start(30, [bo])
-    was = bo.item(tents).details
-    _ = bo.client.send(Server.items.update(team_id, tents, Edit.of(was, needing(was, [cy]))))
-    bo.client.send(Server.items.withdraw(team_id, bo.seen_item(posters)))
+    bo.revise(tents, was => needing(was, [cy]))
+    bo.withdraw(posters)
     ann.set_length(90)
     expect bo.outline() == " | Tents:absence Posters:withdrawn"
   })
@@ -89,19 +85,17 @@ test "an agenda that's built again goes by the left-out items as they are now" {
 
 test "an item that's withdrawn and reopened during a meeting isn't lost from it" with test_tabs {
   play(() => {
-    Cast { team_id, ann, bo, .. } = festival()
+    Cast { ann, bo, .. } = festival()
     (tents, posters, _) = (bo.add("Tents", 40), bo.add("Posters", 40), ann.start(30, [bo]))
-    for id in [tents, posters] {
-      bo.client.send(Server.items.withdraw(team_id, bo.seen_item(id)))
-    }
+    for id in [tents, posters] { bo.withdraw(id) }
 
     ann.set_length(60)
-    bo.client.send(Server.items.reopen(team_id, bo.seen_item(tents)))
+    bo.reopen(tents)
     ann.set_length(90)
     expect bo.open().texts(css(".agenda a, .left-out a, .reason"))
       == ["Tents", "Posters", "Withdrawn during the meeting"]
 
-    bo.client.send(Server.items.reopen(team_id, bo.seen_item(posters)))
+    bo.reopen(posters)
     ann.close()
     expect bo.item(posters).passed_over == 1
     expect bo.open("/items/{posters}").texts(css(".history .badge"))
@@ -111,15 +105,15 @@ test "an item that's withdrawn and reopened during a meeting isn't lost from it"
 
 test "an item that has an outcome can't lose its time" {
   play(() => {
-    Cast { team_id, ann, bo, .. } = festival()
+    Cast { ann, bo, .. } = festival()
     tents = bo.add("Tents", 20, needs: [bo])
-    unticking = Server.meetings.set_present(team_id, ann.start(30, [bo]), [bo.id], false)
+    _ = ann.start(30, [bo])
     ann.record(tents, :continuing)
     expect ann.set_length(19) fails e and e.message.contains("20 minutes")
     ann.set_length(20)
 
     ann.record(tents, none)
-    ann.client.send(unticking)
+    ann.set_present(bo, false)
     expect bo.outline() == " | Tents:absence"
     expect ann.record(tents, :finished) fails e and e.message == "That item isn't on the agenda."
   })
@@ -127,21 +121,18 @@ test "an item that has an outcome can't lose its time" {
 
 test "only the chair starts, records or cancels, and nothing is recorded before the start" {
   play(() => {
-    Cast { team_id, ann, bo, .. } = festival()
-    (tents, id) = (bo.add("Tents", 20), ann.plan(30, []))
-    starting = Server.running.start(team_id, id)
+    Cast { ann, bo, .. } = festival()
+    (tents, _) = (bo.add("Tents", 20), ann.plan(30, []))
     expect ann.record(tents, :finished) fails e and e.message == "Start the meeting first."
-    expect bo.client.send(starting) fails e and e.kind is :forbidden
-    ann.client.send(Server.meetings.set_present(team_id, id, [ann.id], false))
-    expect ann.client.send(starting) fails e and e.message == "Tick who is in the room first."
+    expect bo.start_planned() fails e and e.kind is :forbidden
+    ann.set_present(ann, false)
+    expect ann.start_planned() fails e and e.message == "Tick who is in the room first."
 
-    ann.client.send(Server.meetings.set_present(team_id, id, [ann.id], true))
-    ann.client.send(starting)
+    ann.set_present(ann, true)
+    ann.start_planned()
     expect bo.record(tents, :finished) fails e and e.kind is :forbidden
-    expect bo.client.send(Server.running.set_note(team_id, id, tents, Edit.of("", "Mine"))) fails e
-      and e.kind is :forbidden
-    expect bo.client.send(Server.running.cancel(team_id, bo.seen_meeting())) fails e
-      and e.kind is :forbidden
+    expect bo.write_note(tents, "Mine") fails e and e.kind is :forbidden
+    expect bo.cancel() fails e and e.kind is :forbidden
   })
 }
 
@@ -149,7 +140,7 @@ test "a meeting can be canceled before it starts" {
   play(() => {
     Cast { team_id, ann, bo, .. } = festival()
     _ = (bo.add("Tents", 20), ann.plan(30, []))
-    ann.client.send(Server.running.cancel(team_id, ann.seen_meeting()))
+    ann.cancel()
     expect bo.client.send(Server.meetings.current(team_id)) is none
   })
 }
@@ -162,7 +153,7 @@ test "a screen that's behind can't cancel a meeting that has moved on, or touch 
     ann.record(tents, :finished)
     expect ann.client.send(late_cancel) fails e and e.code == "changed_elsewhere"
 
-    ann.client.send(Server.running.cancel(team_id, ann.seen_meeting()))
+    ann.cancel()
     _ = ann.plan(30, [])
     for call in [late_cancel, Server.running.start(team_id, id)] {
       expect ann.client.send(call) fails e
@@ -217,11 +208,11 @@ test "canceling a meeting leaves every item as it was" with test_tabs {
 
 test "anyone can copy the agenda as text" with test_tabs {
   play(() => {
-    Cast { team_id, ann, bo, cy } = festival()
+    Cast { ann, bo, cy, .. } = festival()
     (tents, _, _) = (bo.add("Tents", 20), ann.add("Rota", 5), cy.add("Budget", 5, needs: [cy]))
-    id = ann.start(30, [bo])
+    _ = ann.start(30, [bo])
     ann.record(tents, :finished)
-    _ = ann.client.send(Server.running.set_note(team_id, id, tents, Edit.of("", "Booked.")))
+    ann.write_note(tents, "Booked.")
     tab = cy.open()
     tab.click("Share")
     tab.click("Copy as text")
@@ -244,9 +235,9 @@ test "anyone can copy the agenda as text" with test_tabs {
 
 test "a copied record has the note on an item that wasn't reached" with test_tabs {
   play(() => {
-    Cast { team_id, ann, bo, .. } = festival()
+    Cast { ann, bo, .. } = festival()
     (tents, id) = (bo.add("Tents", 20), ann.start(30, [bo]))
-    _ = ann.client.send(Server.running.set_note(team_id, id, tents, Edit.of("", "Ask Di.")))
+    ann.write_note(tents, "Ask Di.")
     ann.close()
     expect copied_from(bo.open("/past/{id}"))
       .ends_with("- Tents (Not reached before the meeting closed)\n   Ask Di.\n")
@@ -255,18 +246,16 @@ test "a copied record has the note on an item that wasn't reached" with test_tab
 
 test "the copy has each title, outcome, reason and note that the screen shows" with test_tabs {
   play(() => {
-    Cast { team_id, ann, bo, cy } = festival()
+    Cast { ann, bo, cy, .. } = festival()
     ids = ["Tents", "Rota", "Signs", "Bins"].map(title => bo.add(title, 5))
       + [cy.add("Budget", 5, needs: [cy])]
     id = ann.start(30, [bo, cy])
-    for at, item_id in ids {
-      _ = ann.client.send(Server.running.set_note(team_id, id, item_id, Edit.of("", "Note {at}.")))
-    }
+    for at, item_id in ids { ann.write_note(item_id, "Note {at}.") }
 
     ann.record(ids[0], :finished)
     ann.set_length(10)
-    bo.client.send(Server.items.withdraw(team_id, bo.seen_item(ids[3])))
-    ann.client.send(Server.meetings.set_present(team_id, id, [cy.id], false))
+    bo.withdraw(ids[3])
+    ann.set_present(cy, false)
     is_closed = each(false, true)
     if is_closed { ann.close() }
 
