@@ -4,6 +4,7 @@ import server/scenarios { anonymous }
 import server/two_worlds
 import ./account { joined, signed_in }
 import ./cast { Actor, Cast, festival, founder }
+import ./dates { march }
 import ./item { Details, Terms }
 import ./main { play }
 import ./people { invited }
@@ -135,7 +136,7 @@ fn use_every_feature(chair: Actor, member: Actor, name: Str) {
   chair.write_note(discussed, "{name}'s note")
 
   needing_both = cast.needing(member.details("{name}'s next item", 10), [chair, member])
-  details = Details { ..needing_both, not_before: agenda.march(5) }
+  details = Details { ..needing_both, not_before: march(5) }
   next = member.client.send(Server.items.add(team_id, details))
   member.withdraw(next)
   member.reopen(next)

@@ -1,4 +1,4 @@
-pub fn march(day: Int) -> time.Date { time.Date.parse("2027-03-{day.zero_pad(2)}") else never }
+import ./dates { march }
 
 pub fn sample_topic(
   id: Str,

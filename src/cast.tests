@@ -1,10 +1,12 @@
 // The team that the scenes are played with.
 import calls { Edit, Seen }
+import tasks
 import test_tabs { BrowserTab }
-import server/scenarios { TestClient }
+import time
+import server/scenarios { Reply, TestClient }
 import ./account { joined }
-import ./agenda { march }
 import ./closing
+import ./dates { march }
 import ./item { Details, Minutes, Notes, Terms, Title }
 import ./items { ItemState, ItemView }
 import ./meeting_parts { Outcome, Progress, Timing }
@@ -183,16 +185,14 @@ pub fn Actor.set_present(self, person: Actor, is_present: Bool) {
   @client.send(Server.meetings.set_present(@team_id, @meeting().id, [person.id], is_present))
 }
 
-pub fn Actor.set_length(self, length: Minutes) {
+pub fn Actor.set_timing(self, revised: fn(Timing) -> Timing) {
   MeetingView { id, timing, .. } = @meeting()
-  _ = @client.send(Server.meetings.set_timing(@team_id, id, Edit.of(timing, timing_of(length))))
+  _ = @client.send(Server.meetings.set_timing(@team_id, id, Edit.of(timing, revised(timing))))
 }
 
-pub fn Actor.set_date(self, day: Int) {
-  MeetingView { id, timing, .. } = @meeting()
-  change = Edit.of(timing, Timing { ..timing, date: march(day) })
-  _ = @client.send(Server.meetings.set_timing(@team_id, id, change))
-}
+pub fn Actor.set_length(self, length: Minutes) { @set_timing(was => Timing { ..was, length }) }
+
+pub fn Actor.set_date(self, date: time.Date) { @set_timing(was => Timing { ..was, date }) }
 
 // The agenda, what's left out and anything put off, as in "Tents | Budget:absence | Venue".
 pub fn Actor.outline(self) -> Text {
@@ -210,4 +210,16 @@ pub fn copied_from(tab: BrowserTab) -> Text {
   tab.click("Share")
   tab.click("Copy as text")
   tab.copied() else never
+}
+
+// ## Races
+
+// Sends two calls at once, and gives the status of each. The scene is played in both orders.
+pub fn race(one: fn() -> Reply, other: fn() -> Reply) -> (Int, Int) {
+  ones_turn = each(0, 1)
+  replies = simulate(only: [], () => tasks.map_index(2, turn => {
+    if turn == ones_turn { one() } else { other() }
+  }))
+
+  (replies[ones_turn].status(), replies[1 - ones_turn].status())
 }

@@ -1,8 +1,7 @@
 // Scenes in which the chair gives an item more or fewer minutes in its meeting.
 import calls { Edit }
-import tasks
 import server/scenarios
-import ./cast { Actor, Cast, festival }
+import ./cast { Actor, Cast, festival, race }
 import ./closing
 import ./item { Details, Terms }
 import ./main { play }
@@ -193,21 +192,12 @@ test "of a close and new minutes that race, just one is saved" {
     ann.record(tents, :finished)
     giving = Server.running.set_minutes(team_id, id, tents, Edit.of(10, 5))
     closing_call = Server.closing.close(team_id, ann.seen_meeting())
-    closers_turn = each(0, 1)
-    simulate(only: [], () => {
-      replies = tasks.map_index(2, turn => {
-        if turn == closers_turn {
-          ann.client.post_call(closing_call)
-        } else {
-          ann.client.post_call(giving)
-        }
-      })
-
-      expect replies.count(reply => reply.status() == 200) == 1
-    })
+    (closed, given) =
+      race(() => ann.client.post_call(closing_call), () => ann.client.post_call(giving))
+    expect (closed == 200) != (given == 200)
 
     match ann.client.send(Server.records.list(team_id)).first() {
-      some(closed) => expect closed.minutes == 10
+      some(record) => expect record.minutes == 10
       none => expect ann.minutes_of(tents) == "5, planned 10"
     }
   })

@@ -2,6 +2,7 @@
 import test_tabs { BrowserTab, css }
 import server/scenarios { wait }
 import ./cast { Cast, copied_from, festival }
+import ./dates { march }
 import ./given_minutes { start_without_budget }
 import ./main { play }
 
@@ -50,13 +51,13 @@ test "an item that's left out or put off shows both figures too, and isn't marke
     Cast { ann, bo, .. } = festival()
     (tents, venue) = (ann.add("Tents", 10, needs: [bo]), ann.add("Venue", 10))
     (_, id) = (ann.add("Bands", 45), ann.plan(30, [bo]))
-    ann.set_date(8)
+    ann.set_date(march(8))
     ann.put_off(venue, 8)
     ann.start_planned()
     ann.give(tents, 5)
     ann.give(venue, 15)
     ann.set_present(bo, false)
-    ann.set_date(1)
+    ann.set_date(march(1))
     is_closed = each(false, true)
     if is_closed { ann.close() }
 

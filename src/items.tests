@@ -1,7 +1,7 @@
 import test_tabs { css }
 import server/scenarios { kill, start }
-import ./agenda { march }
 import ./cast { Cast, festival, founder, needing }
+import ./dates { march }
 import ./main { play }
 
 with scenarios

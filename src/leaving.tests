@@ -1,11 +1,10 @@
 // Scenes in which someone goes before the meeting is over.
 import calls { Edit }
-import tasks
 import test_tabs { css }
 import server/backend
 import server/saved_state
 import server/scenarios { becomes_true, kill, start }
-import ./cast { Actor, Cast, copied_from, festival }
+import ./cast { Actor, Cast, copied_from, festival, race }
 import ./item { Details }
 import ./items
 import ./main { play }
@@ -134,17 +133,13 @@ test "an outcome that races with someone's leaving is saved only if it comes fir
   play(() => {
     Cast { team_id, ann, bo, .. } = festival()
     Midway { id, budget, .. } = midway(ann, bo)
-    chairs_turn = each(0, 1)
-    replies = simulate(only: [], () => tasks.map_index(2, turn => {
-      if turn == chairs_turn {
-        ann.client.post_call(Server.running.set_outcome(team_id, id, budget, :finished))
-      } else {
-        bo.client.post_call(Server.roster.leave(team_id))
-      }
-    }))
+    (recorded, left) = race(
+      () => ann.client.post_call(Server.running.set_outcome(team_id, id, budget, :finished)),
+      () => bo.client.post_call(Server.roster.leave(team_id)),
+    )
 
-    expect replies[1 - chairs_turn].status() == 200
-    expect (replies[chairs_turn].status(), ann.outline()) is (200, "Tents Budget | Posters:no_time")
+    expect left == 200
+    expect (recorded, ann.outline()) is (200, "Tents Budget | Posters:no_time")
       | (400, "Tents Posters | Budget:absence")
   })
 }

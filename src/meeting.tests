@@ -5,9 +5,9 @@ import random
 import time
 import server/backend { Tx }
 import server/saved_state
-import ./agenda { march }
 import ./cast { topic_in }
 import ./closing
+import ./dates { march }
 import ./item { Details, Minutes, Status }
 import ./items { ItemState }
 import ./meeting_view { MeetingView }

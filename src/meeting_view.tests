@@ -1,6 +1,7 @@
 import test_tabs { css }
 import server/scenarios { becomes_true }
 import ./cast { Cast, festival, needing }
+import ./dates { march }
 import ./item { Details }
 import ./items
 import ./main { play }
@@ -56,7 +57,7 @@ test "a left-out item is marked exactly while it differs from what the agenda we
         :minutes(is_more) =>
           ann.revise(budget, was => Details { ..was, minutes: 10 + Int(is_more) })
         :due(is_later) =>
-          ann.revise(budget, was => Details { ..was, due: agenda.march(10 + Int(is_later)) })
+          ann.revise(budget, was => Details { ..was, due: march(10 + Int(is_later)) })
         :the_rest =>
           ann.revise(budget, was => Details { ..was, title: "Money", notes: "?", owner_id: bo.id })
         :withdraw => ann.withdraw(budget)

@@ -153,7 +153,7 @@ test "a meeting starts or closes exactly when its fields show what's saved" (
         :length(length) => tab.type("Length in minutes", as_typed(length))
         :date(is_first) => tab.type("Date", if is_first { "2027-03-01" } else { "2027-03-02" })
         :save => tab.click("Update the agenda")
-        :save_elsewhere(is_short) => ann.set_length(if is_short { 20 } else { 45 })
+        :save_elsewhere(is_short) => ann.set_timing(_ => timing_of(if is_short { 20 } else { 45 }))
         :reload => tab.reload()
       }
 

@@ -1,11 +1,10 @@
 // Scenes in which a meeting agrees an item's next step.
 import calls { Edit }
-import tasks
 import time
 import server/scenarios
-import ./agenda { march }
-import ./cast { Actor, Cast, festival }
+import ./cast { Actor, Cast, festival, race }
 import ./closing
+import ./dates { april, march }
 import ./item { Details, Terms }
 import ./main { play }
 import ./meeting_parts { Outcome }
@@ -13,8 +12,6 @@ import ./running
 import ./records
 
 with scenarios
-
-fn april(day: Int) -> time.Date { time.Date.of(2027, 4, day) else never }
 
 // Starts a meeting of Tents and Posters, with no time for Budget. Gives the id of Tents, which
 // needs Bo and is recorded as continuing.
@@ -43,16 +40,16 @@ test "an outcome holds an item on an earlier date, and taking it back discards t
     (venue, _) = (ann.add("Venue", 10, due_day: 31), ann.add("Tents", 10, due_day: 31))
     ann.put_off(venue, 15)
     _ = ann.plan(20, [bo])
-    ann.set_date(15)
+    ann.set_date(march(15))
     ann.start_planned()
     ann.record(venue, :continuing)
     ann.set_next_step(venue, was => Terms { ..was, minutes: 5 })
-    ann.set_date(8)
+    ann.set_date(march(8))
     expect ann.outline() == "Venue Tents | " and ann.slot(venue).next_step?.changes == [:minutes(5)]
 
     ann.record(venue, none)
     expect ann.outline() == "Tents |  | Venue"
-    ann.set_date(15)
+    ann.set_date(march(15))
     ann.record(venue, :continuing)
     expect ann.slot(venue).next_step is none
   })
@@ -165,7 +162,7 @@ test "closing gives an item its next step, which changes nothing until then, and
     expect recorded.terms == was.details.terms() and recorded.next_step?.terms == handed_to(cy)
 
     _ = ann.plan(20, [bo])
-    ann.set_date(22)
+    ann.set_date(march(22))
     expect ann.outline() == "Posters Budget |  | Tents"
   })
 }
@@ -214,19 +211,9 @@ test "of a close and a next step that race, just one is saved" {
       Edit.of(was, handed_to(team.cy)),
     )
     closing_call = Server.closing.close(team_id, ann.seen_meeting())
-    closers_turn = each(0, 1)
-    simulate(only: [], () => {
-      replies = tasks.map_index(2, turn => {
-        if turn == closers_turn {
-          ann.client.post_call(closing_call)
-        } else {
-          ann.client.post_call(stepping)
-        }
-      })
-
-      expect replies.count(reply => reply.status() == 200) == 1
-    })
-
+    (closed, stepped) =
+      race(() => ann.client.post_call(closing_call), () => ann.client.post_call(stepping))
+    expect (closed == 200) != (stepped == 200)
     expect ann.item(tents).details.terms() == was
   })
 }

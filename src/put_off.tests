@@ -2,6 +2,7 @@
 import test_tabs { css }
 import server/scenarios { wait }
 import ./cast { Actor, Cast, copied_from, festival }
+import ./dates { march }
 import ./item { Details, Title }
 import ./main { play }
 
@@ -24,7 +25,7 @@ test "an item that's put off is listed apart, and is in no total or history" wit
     venue = add_venue(ann, needs: [cy])
     (_, _, budget) = (add(ann, "Tents"), add(ann, "Posters"), add(ann, "Budget"))
     _ = ann.plan(20, [bo])
-    ann.set_date(8)
+    ann.set_date(march(8))
     tab = ann.open()
     tab.click("Start meeting")
     expect ann.outline() == "Tents Posters | Budget:no_time | Venue"
@@ -72,11 +73,11 @@ test "the meeting's date decides, not today's, and an item keeps its count while
     wait(19 * 24h)
 
     _ = ann.plan(10, [bo])
-    ann.set_date(14)
+    ann.set_date(march(14))
     expect ann.outline() == "Tents |  | Venue"
-    ann.set_date(15)
+    ann.set_date(march(15))
     expect ann.outline() == "Venue | Tents:no_time"
-    ann.set_date(14)
+    ann.set_date(march(14))
     ann.start_planned()
     ann.record(tents, :continuing)
     ann.close()
@@ -150,9 +151,9 @@ test "an item that an earlier date puts off keeps its note, and the empty agenda
   play(() => {
     Cast { ann, bo, .. } = festival()
     (venue, _) = (add_venue(ann), ann.start(20, [bo]))
-    ann.set_date(15)
+    ann.set_date(march(15))
     ann.write_note(venue, "Ask Di.")
-    ann.set_date(14)
+    ann.set_date(march(14))
     expect ann.record(venue, :finished) fails e and e.message == "That item isn't on the agenda."
     tab = bo.open()
     expect tab.texts(css(".empty, .put-off .note")) == ["Every item has been put off.", "Ask Di."]

@@ -1,5 +1,6 @@
 // These tests run and close one meeting by hand, and then get one thing wrong at a time.
-import ./agenda { Agenda, GivenMinutes, Topic, march }
+import ./agenda { Agenda, GivenMinutes, Topic }
+import ./dates { march }
 import ./meeting_parts { Outcome, Timing }
 import ./state { broken_rule, festival, tents }
 

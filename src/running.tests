@@ -1,7 +1,6 @@
-import tasks
 import test_tabs { css }
 import server/scenarios { wait }
-import ./cast { Cast, copied_from, festival, needing }
+import ./cast { Cast, copied_from, festival, needing, race }
 import ./items
 import ./main { play }
 
@@ -28,16 +27,8 @@ test "an edit that races with the start never puts an absent person's item on th
     (tents, id) = (bo.add("Tents", 20), ann.plan(30, [bo]))
     was = bo.item(tents).details
     editing = Server.items.update(team_id, tents, Edit.of(was, needing(was, [cy])))
-    editors_turn = each(0, 1)
-    simulate(only: [], () => {
-      _ = tasks.map_index(2, turn => {
-        if turn == editors_turn {
-          bo.client.post_call(editing)
-        } else {
-          ann.client.post_call(Server.running.start(team_id, id))
-        }
-      })
-    })
+    starting = Server.running.start(team_id, id)
+    _ = race(() => bo.client.post_call(editing), () => ann.client.post_call(starting))
 
     expect bo.meeting().started_at is not none
     expect bo.outline()

@@ -1,6 +1,7 @@
 // These tests break each rule on purpose. The mutations never do, so nothing else
 // would notice if a rule were weakened or removed.
-import ./agenda { Topic, march }
+import ./agenda { Topic }
+import ./dates { march }
 import ./item { Details }
 import ./meeting_parts { Timing }
 
