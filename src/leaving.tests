@@ -109,6 +109,23 @@ test "someone who leaves the team during a meeting is unticked at once" with tes
   })
 }
 
+test "someone who rejoins has their tick again before the start, but not after it" {
+  play(() => {
+    Cast { ann, bo, .. } = festival()
+    _ = (ann.add("Tents", 10, needs: [bo], due_day: 31), ann.plan(30, [bo]))
+    bo.leave()
+    expect ann.outline() == " | Tents:absence"
+    ann.let_back_in(bo)
+    expect ann.outline() == "Tents | "
+
+    ann.start_planned()
+    bo.leave()
+    ann.let_back_in(bo)
+    expect ann.meeting().attendees.first_where(it => it.person.id == bo.id)?.attendance == :absent
+    expect ann.outline() == " | Tents:absence"
+  })
+}
+
 test "a longer meeting gains no item that needs someone who has been removed" {
   play(() => {
     Cast { ann, bo, .. } = festival()

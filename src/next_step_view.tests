@@ -105,6 +105,25 @@ test "a next step shows who has left, and a change to it has to replace them" wi
   })
 }
 
+test "a form offers the members, and then once each the owner and others who have left"
+    with test_tabs {
+  play(() => {
+    Cast { ann, bo, cy, .. } = festival()
+    (tents, _) = (cy.add("Tents", 10, needs: [bo, cy], due_day: 31), ann.start(30, [bo, cy]))
+    ann.record(tents, :continuing)
+    for leaver in [bo, cy] { leaver.leave() }
+    offered: List<Text> = ["ann", "cy (left the team)", "bo (left the team)"]
+    tab = ann.open()
+    tab.click("Next step for Tents")
+    expect tab.texts(css("select option")) == offered
+
+    ann.close()
+    items_tab = ann.open("/items/{tents}")
+    items_tab.click("Edit")
+    expect items_tab.texts(css("select option")) == offered
+  })
+}
+
 test "a close is refused if a next step changes while its question is open" with test_tabs {
   play(() => {
     team = festival()

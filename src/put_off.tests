@@ -2,7 +2,7 @@
 import test_tabs { css }
 import server/scenarios { wait }
 import ./cast { Actor, Cast, copied_from, festival }
-import ./dates { march }
+import ./dates { february, march }
 import ./item { Details, Title }
 import ./main { play }
 
@@ -146,6 +146,26 @@ test "a withdrawal outranks being put off, once the agenda has seen it" {
   })
 }
 
+test "a put-off item that's withdrawn and reopened is marked until each build, and isn't counted"
+    with test_tabs {
+  play(() => {
+    Cast { ann, bo, .. } = festival()
+    (tents, venue, _) = (add(ann, "Tents"), add_venue(ann), ann.start(30, [bo]))
+    ann.withdraw(venue)
+    expect ann.outline() == "Tents |  | Venue"
+    expect ann.open().texts(css(".put-off .changed")) == [mark]
+    ann.give(tents, 5)
+    expect ann.outline() == "Tents | Venue:withdrawn" and not ann.open().is_visible(mark)
+
+    ann.reopen(venue)
+    expect ann.open().texts(css(".left-out .changed")) == [mark]
+    ann.give(tents, 10)
+    expect ann.outline() == "Tents |  | Venue" and not ann.open().is_visible(mark)
+    ann.close()
+    expect ann.item(venue).passed_over == 0
+  })
+}
+
 test "an item that an earlier date puts off keeps its note, and the empty agenda says why"
     with test_tabs {
   play(() => {
@@ -158,5 +178,38 @@ test "an item that an earlier date puts off keeps its note, and the empty agenda
     tab = bo.open()
     expect tab.texts(css(".empty, .put-off .note")) == ["Every item has been put off.", "Ask Di."]
     expect copied_from(tab).ends_with("- Venue (Put off until March 15, 2027)\n   Ask Di.\n")
+  })
+}
+
+test "the copy gives every line of a note, whichever list its item is in" with test_tabs {
+  play(() => {
+    Cast { ann, bo, .. } = festival()
+    (tents, budget) = (add(ann, "Tents"), ann.add("Budget", 10, needs: [bo], due_day: 31))
+    venue = add(ann, "Venue")
+    ann.put_off(venue, 1)
+    _ = ann.start(30, [bo])
+    for id in [tents, budget, venue] { ann.write_note(id, "Ask Di.\nBy Friday.") }
+    ann.set_present(bo, false)
+    ann.set_date(february(28))
+    expect copied_from(ann.open()) == """
+      Sunday, February 28, 2027 (30 min)
+      Present: ann
+      Absent: bo and cy
+
+      1. Tents (ann, 10 min)
+         Ask Di.
+         By Friday.
+
+      Left out:
+      - Budget (Absent: bo)
+         Ask Di.
+         By Friday.
+
+      Put off:
+      - Venue (Put off until March 1, 2027)
+         Ask Di.
+         By Friday.
+
+      """
   })
 }

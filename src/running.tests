@@ -1,8 +1,10 @@
 import test_tabs { css }
 import server/scenarios { wait }
 import ./cast { Cast, copied_from, festival, needing, race }
+import ./dates { march }
 import ./items
 import ./main { play }
+import ./records
 
 with scenarios
 
@@ -136,6 +138,21 @@ test "a meeting can be canceled before it starts" {
   })
 }
 
+test "nothing that was entered in a canceled meeting reaches the next one, or the item" {
+  play(() => {
+    Cast { team_id, ann, bo, .. } = festival()
+    (tents, _) = (ann.add("Tents", 10, due_day: 31), ann.start(30, [bo]))
+    ann.write_note(tents, "Ask Di.")
+    ann.record(tents, :continuing)
+    ann.cancel()
+
+    _ = ann.start(30, [bo])
+    expect ann.slot(tents).note == "" and ann.slot(tents).outcome is none
+    expect ann.item(tents).passed_over == 0
+    expect ann.client.send(Server.records.history(team_id, tents)).is_empty()
+  })
+}
+
 test "a screen that's behind can't cancel a meeting that has moved on, or touch the next one" {
   play(() => {
     Cast { team_id, ann, bo, .. } = festival()
@@ -219,6 +236,38 @@ test "anyone can copy the agenda as text" with test_tabs {
 
       Left out:
       - Budget (Absent: cy)
+
+      """
+  })
+}
+
+test "no change that builds the agenda again undoes another" with test_tabs {
+  play(() => {
+    Cast { ann, bo, cy, .. } = festival()
+    (tents, budget) = (ann.add("Tents", 10, due_day: 31), ann.add("Budget", 10, due_day: 31))
+    (posters, _) = (ann.add("Posters", 10, due_day: 31), ann.start(30, [bo]))
+    ann.give(tents, 5)
+    ann.record(tents, :continuing)
+    ann.set_next_step(tents, was => Terms { ..was, minutes: 20 })
+    ann.write_note(tents, "Ask Di.")
+    ann.record(budget, :finished)
+
+    ann.set_date(march(8))
+    ann.set_length(40)
+    ann.set_present(cy, true)
+    ann.record(budget, none)
+    ann.give(posters, 15)
+    bo.leave()
+    expect copied_from(ann.open()) == """
+      Monday, March 8, 2027 (40 min)
+      Present: ann and cy
+
+      1. Tents (ann, 5 min, planned 10)
+         Continuing
+         Next step: Takes 20 min
+         Ask Di.
+      2. Budget (ann, 10 min)
+      3. Posters (ann, 15 min, planned 10)
 
       """
   })
