@@ -216,7 +216,7 @@ pub fn build(
 }
 
 // Builds an agenda from the same items as `waiting`, but as they are now in `open_topics`.
-pub fn rebuild(
+pub fn build_from_latest(
   waiting: [Topic],
   open_topics: [Topic],
   present_ids: [Text],

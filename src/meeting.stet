@@ -31,6 +31,20 @@ pub fn are_all_continuing(next_steps: Map<Text, Terms>, outcomes: Map<Text, Outc
   next_steps.all((id, _) => outcomes.get(id) is some(:continuing))
 }
 
+// What the chair has entered that an agenda goes by. A Meeting can't be given other conditions
+// without an agenda that suits them, so a change to one is made here first.
+pub data Conditions {
+  timing: Timing,
+  present_ids: [Text],
+  outcomes: read Map<Text, Outcome>,
+  given_minutes: read GivenMinutes,
+}
+
+pub fn Meeting.conditions(self) -> Conditions {
+  Meeting { timing, present_ids, outcomes, given_minutes, .. } = self
+  Conditions { timing, present_ids, outcomes, given_minutes }
+}
+
 // A meeting that has been closed.
 pub data Record { meeting: Meeting, chair_id: Text, absent_ids: List<Text> }
   where meeting.agenda.topics.all(topic => meeting.outcomes.has(topic.id))
@@ -103,27 +117,24 @@ pub fn Meeting.started(self, now: Moment) -> Meeting {
   Meeting { ..self, started_at: now }
 }
 
-// The meeting with another timing, other people, fewer outcomes or other minutes. What has been
-// discussed stays at the top, and the rest is built again from the items that it started with.
-pub fn Meeting.rearranged(
+// The meeting under other conditions. What has been discussed stays at the top, and the rest is
+// built again from the items that it started with.
+pub fn Meeting.with_undiscussed_rebuilt(
   self,
-  timing: Timing,
-  present_ids: [Text],
-  outcomes: Map<Text, Outcome>,
-  given_minutes: GivenMinutes,
+  conditions: Conditions,
   open_topics: [Topic],
 ) -> Meeting {
-  require are_all_continuing(@next_steps, outcomes)
+  require are_all_continuing(@next_steps, conditions.outcomes)
 
-  spec decided = @agenda.topics.filter(topic => outcomes.has(topic.id))
-  claim succeeds == (total_minutes(decided, given_minutes) <= timing.length)
+  spec decided = @agenda.topics.filter(topic => conditions.outcomes.has(topic.id))
+  claim succeeds == (total_minutes(decided, conditions.given_minutes) <= conditions.timing.length)
   claim if succeeds {
     identical(result, Meeting {
       ..self,
-      timing,
-      present_ids,
-      outcomes,
-      given_minutes,
+      timing: conditions.timing,
+      present_ids: conditions.present_ids,
+      outcomes: conditions.outcomes,
+      given_minutes: conditions.given_minutes,
       agenda: result.agenda,
     })
   }
@@ -132,7 +143,9 @@ pub fn Meeting.rearranged(
   claim if succeeds { result.lists_same_items(self) }
   claim if succeeds { result.is_in_order() }
   claim if succeeds { result.gives_true_reasons() }
-  claim if succeeds and @has_items_for(outcomes) { result.has_items_for(outcomes) }
+  claim if succeeds and @has_items_for(conditions.outcomes) {
+    result.has_items_for(conditions.outcomes)
+  }
 
   // Each copy is an old one or comes from `open_topics`. An item that's not there was withdrawn.
   claim if succeeds {
@@ -156,6 +169,7 @@ pub fn Meeting.rearranged(
     }
   }
 
+  Conditions { timing, present_ids, outcomes, given_minutes } = conditions
   discussed = @discussed(outcomes)
   spent = total_minutes(discussed, given_minutes)
   if spent > timing.length {
@@ -169,7 +183,7 @@ pub fn Meeting.rearranged(
   }
 
   waiting = @undiscussed(outcomes) + @agenda.left_out.map(left => left.topic) + @agenda.put_off
-  rest = agenda.rebuild(
+  rest = agenda.build_from_latest(
     waiting,
     open_topics,
     present_ids,

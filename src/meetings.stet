@@ -3,10 +3,10 @@
 import calls { Edit }
 import server/backend { Tx, User }
 import ./access { Member }
-import ./agenda { GivenMinutes, Topic }
+import ./agenda { Topic }
 import ./integrity
-import ./meeting { Meeting }
-import ./meeting_parts { Outcome, Timing }
+import ./meeting { Conditions, Meeting }
+import ./meeting_parts { Timing }
 import ./meeting_view { MeetingView }
 import ./revision_spec { is_revision, may_follow, revises, stays_sound }
 import ./roster
@@ -63,8 +63,8 @@ export mutation set_timing(
   chair = access.chair(db, tx, team_id)
   saved = access.meeting(db, chair, id)
   timing = change.over(saved.timing)
-  Meeting { present_ids, outcomes, given_minutes, .. } = saved
-  revise(edit db, chair, rebuilt(db, chair, saved, timing, present_ids, outcomes, given_minutes))
+  conditions = Conditions { ..saved.conditions(), timing }
+  save_revision(edit db, chair, with_new_agenda(db, chair, saved, conditions))
   timing
 }
 
@@ -79,8 +79,8 @@ export mutation set_present(
   chair = access.chair(db, tx, team_id)
   saved = access.meeting(db, chair, id)
   present_ids = ticked(chair.team, saved.present_ids, person_ids, is_present)
-  Meeting { timing, outcomes, given_minutes, .. } = saved
-  revise(edit db, chair, rebuilt(db, chair, saved, timing, present_ids, outcomes, given_minutes))
+  conditions = Conditions { ..saved.conditions(), present_ids }
+  save_revision(edit db, chair, with_new_agenda(db, chair, saved, conditions))
 }
 
 // Who is present once `person_ids` have been ticked or unticked.
@@ -132,15 +132,12 @@ pub fn untick_leaver(edit db: State, editor: Member, person_id: Str) {
     others.has(id) == (saved.present_ids.has(id) and id != person_id)
   }
 
-  Meeting { timing, outcomes, given_minutes, .. } = saved
-  db.put_meeting(
-    editor.team_id,
-    rebuilt(db, editor, saved, timing, others, outcomes, given_minutes),
-  )
+  conditions = Conditions { ..saved.conditions(), present_ids: others }
+  db.put_meeting(editor.team_id, with_new_agenda(db, editor, saved, conditions))
 }
 
 // Saves what the open meeting has become.
-pub fn revise(edit db: State, editor: Member, take now: Meeting) {
+pub fn save_revision(edit db: State, editor: Member, take now: Meeting) {
   proved require db.teams.row(editor.team_id)?.member_ids == editor.team.member_ids
   proved require integrity.saved_meeting(db, editor.team_id) is some(was)
     and may_follow(db.items, editor.team_id, editor.team.member_ids, was, now)
@@ -160,19 +157,17 @@ pub fn revise(edit db: State, editor: Member, take now: Meeting) {
   prove revises(old db, db, editor.team_id)
 }
 
-// The meeting with its agenda built again, from its items as they're saved now.
-pub fn rebuilt(
+// Gives the meeting under these conditions, with its agenda built again from its items as they are
+// now. It saves nothing.
+pub fn with_new_agenda(
   db: State,
   editor: Member,
   saved: Meeting,
-  timing: Timing,
-  ticked_ids: [Text],
-  outcomes: Map<Text, Outcome>,
-  given_minutes: GivenMinutes,
+  conditions: Conditions,
 ) -> Meeting {
-  require meeting.are_all_continuing(saved.next_steps, outcomes)
+  require meeting.are_all_continuing(saved.next_steps, conditions.outcomes)
 
-  claim if succeeds and saved.lists_items_once() and saved.has_items_for(outcomes) {
+  claim if succeeds and saved.lists_items_once() and saved.has_items_for(conditions.outcomes) {
     result.is_consistent()
   }
 
@@ -184,9 +179,9 @@ pub fn rebuilt(
   claim if succeeds {
     identical(result, Meeting {
       ..saved,
-      timing,
-      outcomes,
-      given_minutes,
+      timing: conditions.timing,
+      outcomes: conditions.outcomes,
+      given_minutes: conditions.given_minutes,
       present_ids: result.present_ids,
       agenda: result.agenda,
     })
@@ -195,15 +190,18 @@ pub fn rebuilt(
   claim if succeeds {
     every id: Text {
       result.present_ids.has(id)
-        == (ticked_ids.has(id) and (saved.started_at is none or editor.team.member_ids.has(id)))
+        == (conditions.present_ids.has(id)
+          and (saved.started_at is none or editor.team.member_ids.has(id)))
     }
   }
 
-  claim if succeeds and every id: Text { saved.outcomes.has(id) or not outcomes.has(id) } {
+  claim if succeeds
+      and every id: Text { saved.outcomes.has(id) or not conditions.outcomes.has(id) } {
     stays_sound(db.items, editor.team_id, saved, result)
   }
 
   // In a meeting that an earlier release started, someone who is out of the team may be ticked.
-  present_ids = ticked_ids.filter(id => not saved.has_started() or editor.team.member_ids.has(id))
-  saved.rearranged(timing, present_ids, outcomes, given_minutes, open_topics(db, editor))
+  present_ids =
+    conditions.present_ids.filter(id => not saved.has_started() or editor.team.member_ids.has(id))
+  saved.with_undiscussed_rebuilt(Conditions { ..conditions, present_ids }, open_topics(db, editor))
 }

@@ -1,6 +1,5 @@
 // Scenes in which a meeting agrees an item's next step.
 import calls { Edit }
-import time
 import server/scenarios
 import ./cast { Actor, Cast, festival, race }
 import ./closing

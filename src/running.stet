@@ -4,9 +4,9 @@ import server/backend { Tx }
 import ./access { Member }
 import ./item { Minutes, Notes, Terms }
 import ./items
-import ./meeting { Meeting }
+import ./meeting { Conditions, Meeting }
 import ./meeting_parts { Outcome, Progress }
-import ./meetings { drafted, rebuilt, revise }
+import ./meetings { drafted, save_revision, with_new_agenda }
 import ./state { State }
 
 // From here on the agenda is saved, so a new item can't push off one that's being discussed.
@@ -17,7 +17,7 @@ export mutation start(edit db: State, edit tx: Tx, team_id: Text, id: Text) {
   proof meeting.no_outcome_before_start(saved)
   ready = drafted(db, chair, saved)
   if ready.present_ids.is_empty() { fail calls.invalid("Tick who is in the room first.") }
-  revise(edit db, chair, ready.started(tx.now))
+  save_revision(edit db, chair, ready.started(tx.now))
 }
 
 // An outcome can be changed or taken back, and does nothing to its item until the meeting closes.
@@ -33,12 +33,12 @@ export mutation set_outcome(
   saved = meeting_about(db, chair, id, item_id)
   if outcome is some(chosen) {
     if not saved.outcomes.has(item_id) { check_needs_only_members(chair, saved, item_id) }
-    revise(edit db, chair, saved.with_outcome(item_id, chosen))
+    save_revision(edit db, chair, saved.with_outcome(item_id, chosen))
   } else if saved.outcomes.has(item_id) {
     // The item may have kept its place only because it was discussed.
     (held, outcomes) = (saved.without_next_step(item_id), saved.outcomes_without(item_id))
-    Meeting { timing, present_ids, given_minutes, .. } = held
-    revise(edit db, chair, rebuilt(db, chair, held, timing, present_ids, outcomes, given_minutes))
+    conditions = Conditions { ..held.conditions(), outcomes }
+    save_revision(edit db, chair, with_new_agenda(db, chair, held, conditions))
   }
 }
 
@@ -55,7 +55,7 @@ export mutation set_note(
   note = change.over(saved.note_on(item_id))
   var notes = saved.notes
   notes[item_id] = note
-  revise(edit db, chair, Meeting { ..saved, notes })
+  save_revision(edit db, chair, Meeting { ..saved, notes })
   note
 }
 
@@ -84,7 +84,7 @@ export mutation set_next_step(
     saved.with_next_step(item_id, terms)
   }
 
-  revise(edit db, chair, revised)
+  save_revision(edit db, chair, revised)
   revised.next_steps.get(item_id) else standing
 }
 
@@ -112,8 +112,8 @@ export mutation set_minutes(
     given[item_id] = minutes
   }
 
-  Meeting { timing, present_ids, outcomes, .. } = saved
-  revise(edit db, chair, rebuilt(db, chair, saved, timing, present_ids, outcomes, given))
+  conditions = Conditions { ..saved.conditions(), given_minutes: given }
+  save_revision(edit db, chair, with_new_agenda(db, chair, saved, conditions))
   minutes
 }
 
