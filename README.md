@@ -63,7 +63,7 @@ The tests include long runs against a plain model, stale screens, races, lost re
 - src/state.stet has the tables and lists the rules, which are spelled out in rules.stet and integrity.stet. Those in rules.stet are also checked at each change, and those in integrity.stet never run. src/access.stet says who may see and do what.
 - src/meeting_spec.stet, closing_spec.stet, revision_spec.stet, entering.stet and privacy.stet are only for proofs.
 - The files that src/routes.stet names export what the screens in site/src/ call.
-- The .tests files mostly play scenes, with the team in src/cast.tests. state.tests and rules.tests break each rule on purpose, and meeting.tests has the model.
+- The .tests files mostly play scenes, with the team in src/cast.tests. The *_rules.tests files break each rule on purpose, and meeting.tests has the model.
 - Accounts are the starter's. People join with a mailed code. At /people, the site's staff invite and disable them, and admins give those roles and can demote or disable each other.
 
 The page uses Stet's look, data table, dialogs, toasts, tabs, menus, tooltips, MultiSelect, avatars and icons. It leaves out extra/sortable, since an agenda's order is worked out and not dragged, and shortcuts, since no screen has more than a few commands. An agenda is a numbered list and not a data table, since it mustn't be sorted.

@@ -11,6 +11,7 @@ import ./main { play }
 import ./meetings
 import ./roster
 import ./running
+import ./samples { sample_item, sample_team }
 import ./state { State }
 
 with scenarios
@@ -163,13 +164,13 @@ test "an outcome that races with someone's leaving is saved only if it comes fir
 
 test "a leaver whom an earlier release left ticked gets no outcome, and goes at the next build" {
   var db = State {}, tx = saved_state.fake_tx("ann", Moment.epoch())
-  db.teams.insert("team", state.festival)
-  details = Details { ..state.tents().details, needed_ids: ["bo"] }
+  db.teams.insert("team", sample_team)
+  details = Details { ..sample_item().details, needed_ids: ["bo"] }
   (tents, timing) = (items.add(edit db, edit tx, "team", details), cast.timing_of(30))
   id = meetings.plan(edit db, edit tx, "team", timing)
   meetings.set_present(edit db, edit tx, "team", id, ["bo"], true)
   running.start(edit db, edit tx, "team", id)
-  db.teams.put("team", state.festival.without("bo"))
+  db.teams.put("team", sample_team.without("bo"))
 
   expect running.set_outcome(edit db, edit tx, "team", id, tents, :finished) fails calls.CallError(
     e

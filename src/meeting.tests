@@ -15,7 +15,8 @@ import ./meetings
 import ./requests
 import ./roster
 import ./running
-import ./state { JoinRequest, State, festival }
+import ./samples { sample_team }
+import ./state { JoinRequest, State }
 
 // An item is named by its position, oldest first.
 type Step =
@@ -273,7 +274,7 @@ fn send(edit db: State, edit tx: Tx, edit ids: List<Text>, step: Step) {
 
 // There are few values, so that items often tie and fill a meeting exactly.
 fn random_step(edit rng: random.Rng, model: Model) -> Step {
-  people = festival.member_ids
+  people = sample_team.member_ids
   details = Details {
     title: "Item {rng.below(99)}",
     notes: "",
@@ -316,10 +317,10 @@ fn random_step(edit rng: random.Rng, model: Model) -> Step {
 
 test "a team's meetings agree with a plain model" (seed: u32) {
   set_time_limit(2m)
-  var db = State {}, model = Model { members: festival.member_ids }
+  var db = State {}, model = Model { members: sample_team.member_ids }
   var ids = List<Text>(), rng = random.new(seed)
   var chairs_tx = saved_state.fake_tx("ann", Moment.epoch())
-  db.teams.insert("team", festival)
+  db.teams.insert("team", sample_team)
   for _ in 0..230 {
     step = random_step(edit rng, model)
     if step is :let_in(person) { db.requests.put(("team", person), JoinRequest { email: "" }) }
@@ -346,7 +347,7 @@ test "a team's meetings agree with a plain model" (seed: u32) {
     expect (current(db) is none) == (model.stage is :idle)
     shown = current(db) else continue
     expect shown.attendees.map(it => "{it.person.id} {it.attendance.name}").sorted()
-      == festival.member_ids.filter_map(person => "{person} {try model.attendance(person)}")
+      == sample_team.member_ids.filter_map(person => "{person} {try model.attendance(person)}")
     on_agenda = model.lines.filter(line => line.place == "on")
     left_out = model.lines.filter(line => line.place != "on" and line.place != "put_off")
     put_off = model.lines

@@ -6,6 +6,7 @@ import ./cast { Cast, festival }
 import ./main { play }
 import ./meeting { Record }
 import ./privacy
+import ./samples { sample_item, sample_team }
 
 with scenarios
 
@@ -146,7 +147,7 @@ test "every tooltip on a team's screens is on something that takes the focus" wi
 
 // A team with a meeting under way, whose 200 records hold about 6 MB of copies of one item.
 fn old_team() -> State {
-  left_out = List.filled(200, LeftOut { topic: Topic("tents", state.tents()), reason: :no_time })
+  left_out = List.filled(200, LeftOut { topic: Topic("tents", sample_item()), reason: :no_time })
   held = Meeting {
     id: "open",
     timing: cast.timing_of(5),
@@ -156,8 +157,8 @@ fn old_team() -> State {
   }
 
   var db = State {}
-  db.teams.insert("team", state.festival)
-  db.add_item("team", "tents", state.tents())
+  db.teams.insert("team", sample_team)
+  db.add_item("team", "tents", sample_item())
   for number in 0..200 {
     meeting = Meeting { ..held, id: "{number}" }
     db.add_record("team", Record { meeting, chair_id: "ann", absent_ids: [] })
