@@ -2,7 +2,7 @@
 // the reply is sent.
 import server/members
 import server/private_rows { Private }
-import server/saved_state
+import server/saved_state { Tx }
 import server/store
 import ./integrity
 import ./item { Item }
@@ -71,8 +71,9 @@ pub State is saved_state.Stored {
   staff_role = Role.staff.rank()  // The lowest rank for an export that takes `Staff`.
 
   // This runs after every change, whichever mutation made it, and nothing is saved if a rule is
-  // broken. Each `proved require` also has `stet prove` show that no mutation can break its rule.
-  fn rules(before: State, after: State, edit tx: saved_state.Tx) {
+  // broken. What one row can show is in the `where` of its type: rules 1 and 2 of NOTES.md on
+  // Meeting, rule 8 on Record and rule 11 on Team.
+  fn rules(before: State, after: State, edit tx: Tx) {
     // A new table won't compile until it's listed here, as a reminder to give it a rule.
     State { names, teams: _, requests: _, items: _, meetings: _, records: _ } = after
 
@@ -82,80 +83,12 @@ pub State is saved_state.Stored {
       only_own_name or tx.role >= Role.staff.rank(),
     )
 
-    by_chair = rules.only_chair_changes_team(before, after, tx.user_id)
-    kept_teams = tx.keeps_rule("only its chair can change a team", by_chair)
-    proved require kept_teams
-
-    were_let_in = rules.newcomers_asked_and_were_let_in(before, after, tx.user_id)
-    kept_members = tx.keeps_rule("nobody joins unless they ask and the chair agrees", were_let_in)
-    proved require kept_members
-
-    by_asker = rules.only_chair_answers_requests(before, after, tx.user_id)
-    kept_requests = tx.keeps_rule("people ask for themselves, and the chair answers", by_asker)
-    proved require kept_requests
-
-    by_keeper = rules.only_keepers_change_items(before, after, tx.user_id)
-    kept_items = tx.keeps_rule("only its owner, author or chair can change an item", by_keeper)
-    proved require kept_items
-
-    run_by_chair = rules.only_chair_runs_meetings(before, after, tx.user_id)
-    kept_meetings = tx.keeps_rule("only the chair can plan, run or close a meeting", run_by_chair)
-    proved require kept_meetings
-
-    are_fixed = rules.items_on_agenda_stay_fixed(before, after)
-    kept_fixed = tx.keeps_rule("an item doesn't change while it's on a started agenda", are_fixed)
-    proved require kept_fixed
-
-    were_there = rules.outcomes_need_their_people(before, after)
-    kept_people =
-      tx.keeps_rule("an item gets an outcome only while its people are there", were_there)
-    proved require kept_people
-
-    are_local = rules.minutes_stay_in_their_meeting(before, after)
-    kept_minutes =
-      tx.keeps_rule("minutes are given in a started meeting, and stay there", are_local)
-    proved require kept_minutes
-
-    closes_once = rules.meetings_close_once(before, after, tx.user_id)
-    kept_records = tx.keeps_rule("a meeting gets one record, which never changes", closes_once)
-    proved require kept_records
-
-    by_closing = rules.only_closing_counts(before, after)
-    kept_counts = tx.keeps_rule("only closing adds one to a count, or clears it", by_closing)
-    proved require kept_counts
-
-    counts_all = rules.closing_counts_all_left_out(before, after)
-    kept_left_out = tx.keeps_rule("closing counts every item that was left out", counts_all)
-    proved require kept_left_out
-
-    clears_all = rules.closing_clears_all_discussed(before, after)
-    kept_cleared = tx.keeps_rule("closing clears each discussed item's count", clears_all)
-    proved require kept_cleared
-
-    as_recorded = rules.only_closing_finishes(before, after)
-    kept_finished = tx.keeps_rule("an item is finished only as a meeting recorded", as_recorded)
-    proved require kept_finished
-
-    as_held = rules.records_match_their_meetings(before, after)
-    kept_as_held = tx.keeps_rule("a record has its meeting as the chair left it", as_held)
-    proved require kept_as_held
-
-    as_written = rules.ending_edits_only_by_next_steps(before, after)
-    kept_as_written =
-      tx.keeps_rule("ending a meeting edits an item only to its recorded next step", as_written)
-    proved require kept_as_written
-
-    as_decided = rules.closing_follows_outcomes(before, after)
-    kept_outcomes = tx.keeps_rule("closing gives each item its recorded outcome", as_decided)
-    proved require kept_outcomes
-
-    as_agreed = rules.closing_gives_next_steps(before, after)
-    kept_steps = tx.keeps_rule("closing gives each item its recorded next step", as_agreed)
-    proved require kept_steps
-
-    as_added = rules.authors_are_true(before, after, tx.user_id)
-    kept_authors = tx.keeps_rule("an item's author is whoever added it", as_added)
-    proved require kept_authors
+    keep_team_rules(before, after, edit tx)
+    keep_meeting_rules(before, after, edit tx)
+    keep_record_rules(before, after, edit tx)
+    keep_count_rules(before, after, edit tx)
+    keep_outcome_rules(before, after, edit tx)
+    keep_item_rules(before, after, edit tx)
 
     // These are about every item, so they're proved and never run.
     if not tx.skips_proof {
@@ -163,20 +96,160 @@ pub State is saved_state.Stored {
         integrity.revision_keeps_these(before, after)
       }
 
+      // Rules 3 and 4.
       proved require if integrity.is_sound(before) { integrity.is_sound(after) }
       proved require if integrity.is_sound(before) { integrity.loses_no_item(before, after) }
       proved require if integrity.is_sound(before) {
         integrity.builds_from_saved_items(before, after)
       }
 
+      // Rule 6.
       proved require if integrity.is_sound(before) {
         integrity.leaves_put_off_counts_alone(before, after)
       }
 
+      // Rule 2.
       proved require integrity.puts_no_outsider_in_room(before, after)
     }
   }
 }
+
+// ## The rules, by subject
+// Each `keeps_rule` checks its rule at every change, and the `proved require` below it has
+// `stet prove` show that no mutation can break it. Each rule has its own pair, so that a failed
+// proof names it. The numbers are those in NOTES.md.
+
+fn keep_team_rules(before: State, after: State, edit tx: Tx) {
+  // Rule 11.
+  chair_changes_team = tx.keeps_rule(
+    "only its chair can change a team",
+    rules.only_chair_changes_team(before, after, tx.user_id),
+  )
+  proved require chair_changes_team
+
+  // Rule 10.
+  newcomers_were_let_in = tx.keeps_rule(
+    "nobody joins unless they ask and the chair agrees",
+    rules.newcomers_asked_and_were_let_in(before, after, tx.user_id),
+  )
+  proved require newcomers_were_let_in
+
+  // Rule 10.
+  chair_answers_requests = tx.keeps_rule(
+    "people ask for themselves, and the chair answers",
+    rules.only_chair_answers_requests(before, after, tx.user_id),
+  )
+  proved require chair_answers_requests
+}
+
+fn keep_meeting_rules(before: State, after: State, edit tx: Tx) {
+  // Rule 5.
+  chair_runs_meetings = tx.keeps_rule(
+    "only the chair can plan, run or close a meeting",
+    rules.only_chair_runs_meetings(before, after, tx.user_id),
+  )
+  proved require chair_runs_meetings
+
+  // Rule 2.
+  outcomes_have_their_people = tx.keeps_rule(
+    "an item gets an outcome only while its people are there",
+    rules.outcomes_need_their_people(before, after),
+  )
+  proved require outcomes_have_their_people
+
+  // Rules 5 and 12.
+  minutes_stay_in_meeting = tx.keeps_rule(
+    "minutes are given in a started meeting, and stay there",
+    rules.minutes_stay_in_their_meeting(before, after),
+  )
+  proved require minutes_stay_in_meeting
+}
+
+// Rule 8. Having just one record is also why a second close counts nothing, as rule 6 says.
+fn keep_record_rules(before: State, after: State, edit tx: Tx) {
+  meetings_close_once = tx.keeps_rule(
+    "a meeting gets one record, which never changes",
+    rules.meetings_close_once(before, after, tx.user_id),
+  )
+  proved require meetings_close_once
+
+  records_match_meetings = tx.keeps_rule(
+    "a record has its meeting as the chair left it",
+    rules.records_match_their_meetings(before, after),
+  )
+  proved require records_match_meetings
+}
+
+// Rule 6.
+fn keep_count_rules(before: State, after: State, edit tx: Tx) {
+  only_closing_counts = tx.keeps_rule(
+    "only closing adds one to a count, or clears it",
+    rules.only_closing_counts(before, after),
+  )
+  proved require only_closing_counts
+
+  left_out_are_counted = tx.keeps_rule(
+    "closing counts every item that was left out",
+    rules.closing_counts_all_left_out(before, after),
+  )
+  proved require left_out_are_counted
+
+  discussed_are_cleared = tx.keeps_rule(
+    "closing clears each discussed item's count",
+    rules.closing_clears_all_discussed(before, after),
+  )
+  proved require discussed_are_cleared
+}
+
+// Rule 7.
+fn keep_outcome_rules(before: State, after: State, edit tx: Tx) {
+  only_closing_finishes = tx.keeps_rule(
+    "an item is finished only as a meeting recorded",
+    rules.only_closing_finishes(before, after),
+  )
+  proved require only_closing_finishes
+
+  only_next_steps_edit = tx.keeps_rule(
+    "ending a meeting edits an item only to its recorded next step",
+    rules.ending_edits_only_by_next_steps(before, after),
+  )
+  proved require only_next_steps_edit
+
+  outcomes_are_given = tx.keeps_rule(
+    "closing gives each item its recorded outcome",
+    rules.closing_follows_outcomes(before, after),
+  )
+  proved require outcomes_are_given
+
+  next_steps_are_given = tx.keeps_rule(
+    "closing gives each item its recorded next step",
+    rules.closing_gives_next_steps(before, after),
+  )
+  proved require next_steps_are_given
+}
+
+// Rule 9.
+fn keep_item_rules(before: State, after: State, edit tx: Tx) {
+  keepers_change_items = tx.keeps_rule(
+    "only its owner, author or chair can change an item",
+    rules.only_keepers_change_items(before, after, tx.user_id),
+  )
+  proved require keepers_change_items
+
+  agenda_items_stay_fixed = tx.keeps_rule(
+    "an item doesn't change while it's on a started agenda",
+    rules.items_on_agenda_stay_fixed(before, after),
+  )
+  proved require agenda_items_stay_fixed
+
+  authors_are_true = tx.keeps_rule(
+    "an item's author is whoever added it",
+    rules.authors_are_true(before, after, tx.user_id),
+  )
+  proved require authors_are_true
+}
+
+// ## Saving rows
 
 pub fn State.add_item(edit self, team_id: Str, id: Str, take item: Item) {
   @items.insert((team_id, id), Private(team_id, item))
