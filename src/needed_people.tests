@@ -181,6 +181,29 @@ test "a suggestion goes if someone else's owner is taken, and stays if they have
   })
 }
 
+test "someone else's edit changes neither the owner that a form began with nor its suggestion" {
+  play(() => {
+    Cast { ann, bo, cy, .. } = festival()
+    (tents, posters) = (ann.add("Tents", 10), ann.add("Posters", 10, needs: [bo]))
+    (tents_tab, posters_tab) = (ann.open("/items/{tents}"), ann.open("/items/{posters}"))
+    for tab in [tents_tab, posters_tab] { tab.click("Edit") }
+    take_off(posters_tab, "bo")
+    posters_tab.type("Owner", "bo")
+    ann.revise(tents, was => Details { ..was, owner_id: cy.id })
+    ann.revise(posters, was => Details { ..was, minutes: 15 })
+    _ = ann.recruit("di")
+    scenarios.wait(5s)
+
+    tents_tab.type("Owner", "ann")
+    expect chips(tents_tab).is_empty()
+    tents_tab.type("Owner", "cy")
+    expect chips(tents_tab) == ["cy"]
+    expect chips(posters_tab) == ["bo"]
+    posters_tab.type("Owner", "cy")
+    expect chips(posters_tab) == ["cy"]
+  })
+}
+
 // ## Any steps, on any of the forms
 
 type Form = new_item | item_edit | next_step

@@ -9,6 +9,7 @@ import ../../src/roster { Teammate }
 import ../../src/running
 import ./item_forms { TermsFields }
 import ./item_parts { name_of, names_of }
+import ./people_fields { FormPeople, people_to_offer }
 
 pub view NextStep(step: NextStepView) {
   <div class="next-step">
@@ -37,6 +38,11 @@ pub fn in_words(change: Change) -> Text {
 pub view NextStepDialog(shown: MeetingView, slot: Slot, on.close) {
   live saved = slot.next_step?.terms else slot.terms
   var draft = Draft.of(@saved)
+  live people = FormPeople {
+    offered: people_for_step(shown, slot),
+    saved_owner_id: @saved.owner_id,
+    saved_needed_ids: @saved.needed_ids,
+  }
 
   <dialog.Dialog aria-label="Agree the next step" class="item-dialog" on.close={on.close()}>
     <form
@@ -57,9 +63,7 @@ pub view NextStepDialog(shown: MeetingView, slot: Slot, on.close) {
         needed_ids={edit @draft.needed_ids}
         minutes={edit @draft.minutes}
         not_before={edit @draft.not_before}
-        saved_owner_id={@saved.owner_id}
-        saved_needed_ids={@saved.needed_ids}
-        people={people_to_offer(shown, slot)}
+        people={@people}
       />
       <footer>
         if slot.next_step is some(step) {
@@ -84,8 +88,8 @@ pub view NextStepDialog(shown: MeetingView, slot: Slot, on.close) {
   </dialog.Dialog>
 }
 
-// The members, and then anyone whom the form starts with although they have left.
-fn people_to_offer(shown: MeetingView, slot: Slot) -> List<Teammate> {
+// The form begins with the item's people, except where its next step already names others.
+fn people_for_step(shown: MeetingView, slot: Slot) -> List<Teammate> {
   members = shown.attendees.map(it => it.person).filter(person => not person.has_left)
   var owner = slot.topic.owner, needed = copy slot.topic.needed
   for change in slot.next_step?.changes else [] {
@@ -93,6 +97,5 @@ fn people_to_offer(shown: MeetingView, slot: Slot) -> List<Teammate> {
     if change is :needed(people) { needed = people }
   }
 
-  named = [owner] + needed.filter(person => person.id != owner.id)
-  members + named.filter(person => person.has_left)
+  people_to_offer(members, owner, needed)
 }
