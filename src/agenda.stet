@@ -96,13 +96,7 @@ pub fn Topic.has_its_people(self, present_ids: [Text]) -> Bool {
   @needed_ids.all(id => present_ids.has(id))
 }
 
-// Whether an item is no longer what the agenda went by when it left it out.
-pub fn LeftOut.differs_from(self, saved: Item) -> Bool {
-  // An agenda goes by nothing else about a withdrawn item.
-  if @reason is :withdrawn { return saved.status is not :withdrawn }
-  @topic.differs_from(saved)
-}
-
+// Whether an item is no longer what the agenda went by when it left it out or put it off.
 pub fn Topic.differs_from(self, saved: Item) -> Bool {
   saved.status is :withdrawn
     or saved.details.minutes != @minutes

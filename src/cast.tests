@@ -197,7 +197,7 @@ pub fn Actor.set_date(self, date: time.Date) { @set_timing(was => Timing { ..was
 // The agenda, what's left out and anything put off, as in "Tents | Budget:absence | Venue".
 pub fn Actor.outline(self) -> Text {
   shown = @meeting()
-  left_out = shown.left_out.map(left => "{left.topic.title}:{left.reason.name}")
+  left_out = shown.left_out.map(left => "{left.topic.title}:{left.reason?.name else never}")
   var parts: List<Text> = [shown.slots.map(slot => slot.topic.title).join(" "), left_out.join(" ")]
   if not shown.put_off.is_empty() {
     parts.push(shown.put_off.map(it => it.topic.title).join(" "))

@@ -353,7 +353,7 @@ test "a team's meetings agree with a plain model" (seed: u32) {
     put_off = model.lines
       .filter(line => line.place == "put_off")
       .sorted_by(line => (line.item.details.not_before else never, line.item.at))
-    expect shown.put_off.map(it => (it.topic.id, some(it.until), it.has_changed)) == put_off.map(
+    expect shown.put_off.map(it => (it.topic.id, it.until, it.has_changed)) == put_off.map(
       line => (ids[line.item.at], line.item.details.not_before, model.has_changed(line))
     )
     expect shown.slots.map(slot => (slot.topic.id, slot.outcome))
@@ -361,7 +361,7 @@ test "a team's meetings agree with a plain model" (seed: u32) {
     expect shown.slots.map(slot => slot.next_step?.terms)
       == on_agenda.map(line => line.next?.terms())
     expect shown.left_out
-        .map(left => "{left.topic.id} {left.reason.name} {left.has_changed}")
+        .map(left => "{left.topic.id} {left.reason?.name else never} {left.has_changed}")
         .sorted()
       == left_out.map(line => "{ids[line.item.at]} {line.place} {model.has_changed(line)}").sorted()
 

@@ -2,7 +2,7 @@
 import time
 import ./access { Member }
 import ./agenda { Reason, Topic, total_minutes }
-import ./item { Item, Minutes, Notes, Terms }
+import ./item { Minutes, Notes, Terms }
 import ./meeting { Meeting, Record }
 import ./meeting_parts { Outcome, Progress, Timing }
 import ./next_step_view { NextStepView }
@@ -34,9 +34,15 @@ pub data Slot {
   next_step: NextStepView?,
 }
 
-// `has_changed` is whether the item differs from what the agenda went by. It's false in a record.
-pub data LeftOutView { topic: TopicView, reason: Reason, note: Notes, has_changed: Bool }
-pub data PutOffView { topic: TopicView, until: time.Date, note: Notes, has_changed: Bool }
+// An item that's either left out for a `reason`, or put off `until` a date. `has_changed` is
+// whether it differs from what the agenda went by, and is false in a record.
+pub data OffAgendaView {
+  topic: TopicView,
+  reason: Reason?,
+  until: time.Date?,
+  note: Notes,
+  has_changed: Bool,
+} where (reason is none) != (until is none)
 
 pub type Attendance = present | left_early | absent
 
@@ -53,8 +59,8 @@ pub data MeetingView {
   attendees: List<Attendee>,
   slots: List<Slot>,
   minutes_used: Int,
-  left_out: List<LeftOutView>,
-  put_off: List<PutOffView>,
+  left_out: List<OffAgendaView>,
+  put_off: List<OffAgendaView>,
 }
 
 pub fn of_open(db: State, viewer: Member, saved: Meeting) -> MeetingView {
@@ -83,7 +89,8 @@ spec fn shows_meeting(sent: MeetingView, saved: Meeting) -> Bool {
     })
     and (every at, topic in saved.agenda.put_off {
       shows_topic(sent.put_off[at].topic, topic, saved)
-        and topic.not_before == sent.put_off[at].until
+        and sent.put_off[at].until is some(day)
+        and topic.not_before == day
     })
     and every at, left in saved.agenda.left_out {
       shows_topic(sent.left_out[at].topic, left.topic, saved)
@@ -126,25 +133,42 @@ fn shown(
       next_step: next_step_view.of(db, viewer, saved, topics[i]),
     }),
     minutes_used: total_minutes(topics, saved.given_minutes),
-    left_out: saved.agenda.left_out.map(left => LeftOutView {
-      topic: topic_view(db, viewer, saved, left.topic),
-      reason: left.reason,
-      note: saved.note_on(left.topic.id),
-      has_changed: is_under_way
-        and has_changed(db, viewer, left.topic.id, now => left.differs_from(now)),
-    }),
-    put_off: saved.agenda.put_off.map(topic => PutOffView {
-      topic: topic_view(db, viewer, saved, topic),
-      until: topic.not_before else panic("only an item that has a date is put off"),
-      note: saved.note_on(topic.id),
-      has_changed: is_under_way
-        and has_changed(db, viewer, topic.id, now => topic.differs_from(now)),
-    }),
+    left_out: saved.agenda.left_out.map(
+      left => off_agenda_view(db, viewer, saved, is_under_way, left.topic, left.reason)
+    ),
+    put_off: saved.agenda.put_off.map(
+      topic => off_agenda_view(db, viewer, saved, is_under_way, topic, none)
+    ),
   }
 }
 
-fn has_changed(db: State, viewer: Member, item_id: Str, differs: fn(Item) -> Bool) -> Bool {
-  access.read_item(db, viewer, item_id, differs) else panic("no item is ever deleted")
+// An item that has no `reason` for being left out is put off.
+fn off_agenda_view(
+  db: State,
+  viewer: Member,
+  saved: Meeting,
+  is_under_way: Bool,
+  topic: Topic,
+  reason: Reason?,
+) -> OffAgendaView {
+  OffAgendaView {
+    topic: topic_view(db, viewer, saved, topic),
+    reason,
+    until: if reason is none {
+      topic.not_before else panic("only an item that has a date is put off")
+    } else {
+      none
+    },
+    note: saved.note_on(topic.id),
+    has_changed: is_under_way and has_changed(db, viewer, topic, reason),
+  }
+}
+
+fn has_changed(db: State, viewer: Member, topic: Topic, reason: Reason?) -> Bool {
+  access.read_item(db, viewer, topic.id, now => {
+    // An agenda goes by nothing else about an item that it lists as withdrawn.
+    if reason is some(:withdrawn) { now.status is not :withdrawn } else { topic.differs_from(now) }
+  }) else panic("no item is ever deleted")
 }
 
 fn attendees(db: State, viewer: Member, saved: Meeting, absent_ids: [Text]) -> List<Attendee> {

@@ -43,6 +43,7 @@ test "an item that's put off is listed apart, and is in no total or history" wit
     ]
     expect tab.texts(lists)[..9] == listed
     expect not tab.screen().contains("Needed for")
+    expect tab.texts(css(".warning")) == ["Not enough time"] and tab.count(css(".missing")) == 0
 
     tab.click("Finished: Tents")
     tab.click("Finished: Posters")

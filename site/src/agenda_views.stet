@@ -1,7 +1,7 @@
 // An agenda, and the items that it leaves out or puts off.
 import icons { Icon }
 import locale
-import ../../src/meeting_view { LeftOutView, MeetingView, PutOffView, Slot, TopicView }
+import ../../src/meeting_view { MeetingView, OffAgendaView, Slot, TopicView }
 import ./item_parts { DueDate, Faces, Note, name_of, names_of }
 import ./minutes_button { MinutesButton }
 import ./next_steps { NextStep }
@@ -91,85 +91,81 @@ fn percent_of(meeting: MeetingView, minutes: Int) -> F64 {
   100.0 * F64(minutes) / F64(meeting.timing.length)
 }
 
-pub view LeftOutList(meeting: MeetingView, may_give_minutes: Bool = false) {
-  if not meeting.left_out.is_empty() {
-    <div class="card stack left-out">
-      <hgroup>
-        <h2>"Left out"</h2>
-        <p>
-          "Each time an item is passed over, it moves up the queue. Its count runs from when it was last discussed."
-        </p>
-      </hgroup>
+pub view OffAgendaCards(meeting: MeetingView, may_give_minutes: Bool = false) {
+  <OffAgendaCard
+    class="left-out"
+    meeting={meeting}
+    rows={meeting.left_out}
+    may_give_minutes={may_give_minutes}
+  >
+    <h2>"Left out"</h2>
+    <p>
+      "Each time an item is passed over, it moves up the queue. Its count runs from when it was last discussed."
+    </p>
+  </OffAgendaCard>
+  <OffAgendaCard class="put-off" meeting={meeting} rows={meeting.put_off}>
+    <h2>"Put off"</h2>
+    <p>"An item isn't passed over before its date, so its count stays as it is."</p>
+  </OffAgendaCard>
+}
+
+// Its children are its heading.
+view OffAgendaCard(
+  meeting: MeetingView,
+  rows: List<OffAgendaView>,
+  may_give_minutes: Bool = false,
+  children: view(),
+  ...div,
+) {
+  if not rows.is_empty() {
+    <div class="card stack" ...>
+      <hgroup>children()</hgroup>
       <ul class="topics">
-        for left in meeting.left_out key left.topic.id {
-          <li>
-            <span class="place">
-              <Icon
-                name={match left.reason {
-                  :absence => icons.user_x
-                  :no_time | :not_reached => icons.hourglass
-                  :withdrawn => icons.archive
-                }}
-              />
-            </span>
-            <div class="topic">
-              <TopicHeading meeting={meeting} topic={left.topic}/>
-              <p class="reason warning">{reason_for(left)}</p>
-              if left.has_changed { <ChangedMark/> }
-            </div>
-            <Faces people={left.topic.needed} missing={left.topic.missing}/>
-            <p class="length"><TopicMinutes topic={left.topic}/></p>
-            <Note text={left.note}/>
-            if may_give_minutes and left.reason is :no_time {
-              <MinutesButton shown={meeting} topic={left.topic}/>
-            }
-          </li>
+        for row in rows key row.topic.id {
+          <OffAgendaRow meeting={meeting} row={row} may_give_minutes={may_give_minutes}/>
         }
       </ul>
     </div>
   }
 }
 
-pub fn reason_for(left: LeftOutView) -> Text {
-  match left.reason {
-    :absence => "Absent: {names_of(left.topic.missing)}"
-    :no_time => "Not enough time"
-    :not_reached => "Not reached before the meeting closed"
-    :withdrawn => "Withdrawn during the meeting"
-  }
-}
+view OffAgendaRow(meeting: MeetingView, row: OffAgendaView, may_give_minutes: Bool) {
+  is_left_out = row.reason is not none
 
-pub view PutOffList(meeting: MeetingView) {
-  if not meeting.put_off.is_empty() {
-    <div class="card stack put-off">
-      <hgroup>
-        <h2>"Put off"</h2>
-        <p>"An item isn't passed over before its date, so its count stays as it is."</p>
-      </hgroup>
-      <ul class="topics">
-        for waiting in meeting.put_off key waiting.topic.id {
-          <li>
-            <span class="place"><Icon name={icons.calendar_clock}/></span>
-            <div class="topic">
-              <TopicHeading meeting={meeting} topic={waiting.topic}/>
-              <p class="reason">{put_off_until(waiting)}</p>
-              if waiting.has_changed { <ChangedMark/> }
-            </div>
-            <Faces people={waiting.topic.needed}/>
-            <p class="length"><TopicMinutes topic={waiting.topic}/></p>
-            <Note text={waiting.note}/>
-          </li>
-        }
-      </ul>
+  <li>
+    <span class="place">
+      <Icon
+        name={match row.reason {
+          some(:absence) => icons.user_x
+          some(:no_time | :not_reached) => icons.hourglass
+          some(:withdrawn) => icons.archive
+          none => icons.calendar_clock
+        }}
+      />
+    </span>
+    <div class="topic">
+      <TopicHeading meeting={meeting} topic={row.topic}/>
+      <p class="reason" class.warning={is_left_out}>{why_off_agenda(row)}</p>
+      if row.has_changed { <p class="changed">"Changed since the agenda was built"</p> }
     </div>
+    <Faces people={row.topic.needed} missing={if is_left_out { row.topic.missing } else { [] }}/>
+    <p class="length"><TopicMinutes topic={row.topic}/></p>
+    <Note text={row.note}/>
+    if may_give_minutes and row.reason is some(:no_time) {
+      <MinutesButton shown={meeting} topic={row.topic}/>
+    }
+  </li>
+}
+
+pub fn why_off_agenda(row: OffAgendaView) -> Text {
+  match row.reason {
+    some(:absence) => "Absent: {names_of(row.topic.missing)}"
+    some(:no_time) => "Not enough time"
+    some(:not_reached) => "Not reached before the meeting closed"
+    some(:withdrawn) => "Withdrawn during the meeting"
+    none => "Put off until {locale.date(row.until else never, :long)}"
   }
 }
-
-pub fn put_off_until(waiting: PutOffView) -> Text {
-  "Put off until {locale.date(waiting.until, :long)}"
-}
-
-view ChangedMark() { <p class="changed">"Changed since the agenda was built"</p> }
 
 view TopicMinutes(topic: TopicView) {
   "{topic.minutes} min"

@@ -4,7 +4,7 @@ import ../../src/items
 import ../../src/meeting_view { MeetingView }
 import ../../src/meetings
 import ../../src/teams { TeamView }
-import ./agenda_views { AgendaCard, LeftOutList, PutOffList }
+import ./agenda_views { AgendaCard, OffAgendaCards }
 import ./item_forms { NewItemButton, NewItemDialog }
 import ./meeting_buttons { ChairButtons }
 import ./meeting_setup { AttendanceCard, PlanForm, TimingCard }
@@ -83,8 +83,7 @@ view OpenMeeting(team: TeamView, meeting: MeetingView, on.add) {
   <div class="with-aside">
     <div class="stack">
       <AgendaCard meeting={meeting} minutes_gone={@minutes_gone} may_record={@is_chairing}/>
-      <LeftOutList meeting={meeting} may_give_minutes={@is_chairing}/>
-      <PutOffList meeting={meeting}/>
+      <OffAgendaCards meeting={meeting} may_give_minutes={@is_chairing}/>
     </div>
     <aside class="stack" class.comes-first={team.is_chair and meeting.started_at is none}>
       <AttendanceCard shown={meeting} may_tick={team.is_chair}/>

@@ -2,7 +2,7 @@
 import locale
 import extra/data_table { column }
 import ../../src/records
-import ./agenda_views { AgendaCard, LeftOutList, PutOffList }
+import ./agenda_views { AgendaCard, OffAgendaCards }
 import ./item_parts { name_of }
 import ./meeting_setup { AttendanceCard }
 import ./share_menu { ShareMenu }
@@ -54,8 +54,7 @@ view RecordScreen(team_id: Text, id: Text) at "/teams/{team_id}/past/{id}" in Te
   <div class="with-aside">
     <div class="stack">
       <AgendaCard meeting={@record.meeting}/>
-      <LeftOutList meeting={@record.meeting}/>
-      <PutOffList meeting={@record.meeting}/>
+      <OffAgendaCards meeting={@record.meeting}/>
     </div>
     <aside><AttendanceCard shown={@record.meeting} may_tick={false}/></aside>
   </div>

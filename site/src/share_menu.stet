@@ -3,8 +3,8 @@ import icons { Icon }
 import locale
 import unicode
 import widgets/menus
-import ../../src/meeting_view { Attendance, MeetingView, TopicView }
-import ./agenda_views { put_off_until, reason_for }
+import ../../src/meeting_view { Attendance, MeetingView, OffAgendaView, TopicView }
+import ./agenda_views { why_off_agenda }
 import ./copying { copy_to_clipboard }
 import ./item_parts { name_of, names_of }
 import ./meeting_setup { attendance_label }
@@ -39,23 +39,24 @@ fn as_text(meeting: MeetingView) -> Text {
       text += "   " + one_line("Next step: {step.changes.map(in_words).join("; ")}")
     }
 
-    for line in slot.note.lines() { text += "   {line}\n" }
+    text += indented(slot.note)
   }
 
-  if not meeting.left_out.is_empty() { text += "\nLeft out:\n" }
-  for left in meeting.left_out {
-    text += one_line("- {left.topic.title} ({reason_for(left)}{if_given(left.topic)})")
-    for line in left.note.lines() { text += "   {line}\n" }
-  }
+  text + list_as_text("Left out", meeting.left_out) + list_as_text("Put off", meeting.put_off)
+}
 
-  if not meeting.put_off.is_empty() { text += "\nPut off:\n" }
-  for waiting in meeting.put_off {
-    text += one_line("- {waiting.topic.title} ({put_off_until(waiting)}{if_given(waiting.topic)})")
-    for line in waiting.note.lines() { text += "   {line}\n" }
+fn list_as_text(heading: Str, rows: [OffAgendaView]) -> Text {
+  if rows.is_empty() { return "" }
+  var text = "\n{heading}:\n"
+  for row in rows {
+    text += one_line("- {row.topic.title} ({why_off_agenda(row)}{if_given(row.topic)})")
+    text += indented(row.note)
   }
 
   text
 }
+
+fn indented(note: Str) -> Text { note.lines().map(line => "   {line}\n").join("") }
 
 fn minutes_of(topic: TopicView) -> Text {
   own = topic.planned else return "{topic.minutes} min"
