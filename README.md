@@ -54,7 +54,7 @@ Two things are checked at each change and not proved: that the chair is a member
 - An item that's left out or put off can be edited, withdrawn or reopened during the meeting. Until the agenda is built again, its list, reason and planned minutes are those of the item as it was.
 - Some proofs start from an empty server, so they don't cover one on which an earlier release left a meeting under way. They're those of rules 3 and 4, that only members are ticked, that the agenda's items are open and match the saved ones, that a close clears or keeps the right counts, and that an outcome is always accepted.
 - The proofs trust Stet's store and sign-in.
-- No proof covers time or memory, or what an outsider could learn from how long a reply takes. test/long_list.py checks that a meeting's calls don't slow down much faster than its team grows, up to 100 people and 15,000 items.
+- No proof covers time or memory, or what an outsider could learn from how long a reply takes. test/growing_team.py checks that a meeting's calls don't slow down much faster than its team grows, up to 100 people and 15,000 items.
 
 The tests include long runs against a plain model, stale screens, races, lost replies, crashes and disk faults. slow/release.py makes a release and starts it. Its steps for the Dockerfile and a backup haven't yet been run, since they take a full copy of Stet.
 

@@ -3,7 +3,6 @@
 
 It takes several minutes. It exits with 3 if this copy of Stet lacks the tools for the last steps.
 """
-import functools
 import os
 import socket
 import subprocess
@@ -13,7 +12,7 @@ from pathlib import Path
 
 PROJECT = Path(__file__).resolve().parent.parent
 sys.path.append(str(PROJECT / "test"))
-from harness import PASSWORD, join, send, serving
+from harness import PASSWORD, Client, join, serving
 
 
 def use_free_port():
@@ -33,7 +32,7 @@ def add_tents():
 
 def check_has_tents(folder, team_id):
     with serving(DATA=folder, DATA_THERE="1"):
-        call = functools.partial(send, [])
+        call = Client()
         call("account/sign_in", email="ann@example.com", password=PASSWORD)
         listed = call("items/list", team_id=team_id, status="open")
         assert [item["details"]["title"] for item in listed] == ["Tents"]

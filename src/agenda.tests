@@ -1,6 +1,6 @@
 import ./dates { march }
 
-pub fn sample_topic(
+fn sample_topic(
   id: Str,
   minutes: Minutes,
   passed_over: Int = 0,

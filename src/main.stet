@@ -13,11 +13,13 @@ import server/http
 import server/private_rows
 import server/saved_state
 import ./access
-import ./entering
 import ./people
-import ./privacy
 import ./routes
 import ./state { database }
+
+// Nothing calls these two, but their claims are only proved if the program imports them.
+import ./entering
+import ./privacy
 
 // Only a team's members and the rules can look inside its private rows.
 claim never uses private_rows.read_as except [access.member, access.editor, state.State.rules]

@@ -1,6 +1,5 @@
 """What the scripts share: the built server, and people who are signed in to it."""
 import contextlib
-import functools
 import json
 import os
 import re
@@ -13,15 +12,24 @@ LOG = Path("server.log")
 PASSWORD = "a-long-password"
 
 
-def send(cookies, export, **arguments):
-    request = urllib.request.Request(
-        f"{os.environ['URL'].rstrip('/')}/_calls/{export}",
-        json.dumps(arguments).encode(),
-        {"content-type": "application/json", "cookie": "; ".join(cookies)},
-    )
-    with urllib.request.urlopen(request, timeout=60) as reply:
-        cookies.extend(line.split(";")[0] for line in reply.headers.get_all("set-cookie", []))
-        return json.loads(reply.read() or "null")
+class Client:
+    """One person's connection to the server. Call it with an export's name and arguments."""
+
+    def __init__(self):
+        self.cookies = {}
+
+    def __call__(self, export, **arguments):
+        cookie = "; ".join(f"{name}={value}" for name, value in self.cookies.items())
+        request = urllib.request.Request(
+            f"{os.environ['URL'].rstrip('/')}/_calls/{export}",
+            json.dumps(arguments).encode(),
+            {"content-type": "application/json", "cookie": cookie},
+        )
+        with urllib.request.urlopen(request, timeout=60) as reply:
+            for line in reply.headers.get_all("set-cookie", []):
+                name, value = line.split(";")[0].split("=", 1)
+                self.cookies[name] = value
+            return json.loads(reply.read() or "null")
 
 
 def wait_for_log(pattern, start=0):
@@ -33,8 +41,8 @@ def wait_for_log(pattern, start=0):
 
 
 def join(name):
-    """Creates an account, and returns a function that calls an export as that person."""
-    call, start = functools.partial(send, []), len(LOG.read_text())
+    """Creates an account, and returns a Client that is signed in to it."""
+    call, start = Client(), len(LOG.read_text())
     account = {"name": name, "email": f"{name}@example.com", "password": PASSWORD}
     call("account/join", **account)
     call("account/join", **account, code=wait_for_log(r"mail: +(\w+-\w+-\w+)$", start)[1])

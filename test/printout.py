@@ -31,12 +31,11 @@ FIND_FAULTS = """(() => {
 
 
 @contextlib.contextmanager
-def printing_as(call):
+def printing_as(client):
     """Opens a browser for one person. A shared one would reload by itself as its account changed."""
     with chromium.open_tab() as tab:
-        for cookie in call.args[0]:
-            key, value = cookie.split("=", 1)
-            tab.send("Network.setCookie", name=key, value=value, url=os.environ["URL"])
+        for name, value in client.cookies.items():
+            tab.send("Network.setCookie", name=name, value=value, url=os.environ["URL"])
         dark_device = [{"name": "prefers-color-scheme", "value": "dark"}]
         tab.send("Emulation.setEmulatedMedia", media="print", features=dark_device)
         yield tab

@@ -63,7 +63,7 @@ fn is_faded(meeting: MeetingView, slot: Slot) -> Bool {
 }
 
 // Gives the hours and minutes from the meeting's start, as in "0:50–1:05".
-pub fn time_span(slot: Slot) -> Text {
+fn time_span(slot: Slot) -> Text {
   [slot.start, slot.start + slot.topic.minutes]
     .map(at => "{at / 60}:{(at % 60).zero_pad(2)}")
     .join("–")

@@ -1,13 +1,18 @@
 #!/usr/bin/env python3
-"""Takes the built server through a year of weekly meetings, with 1,000 of the largest items."""
+"""Takes a team of one through a year of weekly meetings, with 1,000 of the largest items."""
 from harness import join, serving
 
 ITEMS, MEETINGS = 1000, 52
 
 
-def hold_meeting(call, team_id):
+def start_meeting(call, team_id):
     meeting_id = call("meetings/plan", team_id=team_id, timing={"date": "2027-03-01", "length": 480})
     call("running/start", team_id=team_id, id=meeting_id)
+    return meeting_id
+
+
+def hold_meeting(call, team_id):
+    start_meeting(call, team_id)
     meeting = call("meetings/current", team_id=team_id)
     assert (len(meeting["slots"]), len(meeting["left_out"])) == (480, ITEMS - 480)
     for _ in range(2):
@@ -15,8 +20,7 @@ def hold_meeting(call, team_id):
 
 
 def give_every_item_minutes(call, team_id, ids):
-    meeting_id = call("meetings/plan", team_id=team_id, timing={"date": "2027-03-01", "length": 480})
-    call("running/start", team_id=team_id, id=meeting_id)
+    meeting_id = start_meeting(call, team_id)
     for item_id in ids:
         call("running/set_minutes", team_id=team_id, id=meeting_id, item_id=item_id, change={"was": 1, "now": 2})
     meeting = call("meetings/current", team_id=team_id)
@@ -28,8 +32,7 @@ def give_every_item_minutes(call, team_id, ids):
 
 
 def put_off_a_full_agenda(call, team_id):
-    meeting_id = call("meetings/plan", team_id=team_id, timing={"date": "2027-03-01", "length": 480})
-    call("running/start", team_id=team_id, id=meeting_id)
+    meeting_id = start_meeting(call, team_id)
     for slot in call("meetings/current", team_id=team_id)["slots"]:
         item = {"team_id": team_id, "id": meeting_id, "item_id": slot["topic"]["id"]}
         call("running/set_outcome", **item, outcome="continuing")
