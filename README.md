@@ -1,10 +1,10 @@
 # The Agenda Writes Itself
 
-This is a web app for a team that meets regularly and has more to discuss than it has time for. Members keep a list of action items, each with an owner, a due date, the people needed to discuss it and the minutes that it takes. The chair ticks who is in the room and enters the meeting's length, and the app builds an agenda that fits. It also lists what it left out, and why.
+This is a web app for a team that meets regularly and has more to discuss than it has time for. Members keep a list of action items, each with an owner, a due date, the people needed to discuss it and the minutes that it takes. The chair ticks who is in the room and enters the meeting's length, and the app builds an agenda that fits. It also lists what it left out, and why. Whoever starts a team is its chair, and can name a deputy, who may take the chair at any time.
 
 Each item has a *count* of how often it has been passed over since it was last discussed, and the highest counts go first. So whatever one meeting leaves out moves up the queue for the next.
 
-During a meeting, the chair records each item's *outcome*, which is finished or continuing, and can write a note on it. If an item runs short or long, the chair can *give* it other minutes for that meeting, and the agenda follows. A continuing item can have a *next step*, such as a new owner or due date, which takes effect when the meeting closes. An item with a "Not before" date is *put off* by any meeting that's dated earlier.
+During a meeting, the chair records each item's *outcome*, which is finished or continuing, and can write a note on it. If an item runs short or long, the chair can *give* it other minutes for that meeting, and the agenda follows. A continuing item can have a *next step*, such as a new owner or due date, which takes effect when the meeting closes. The chair can close it before every item has an outcome, and the rest are then left out as not reached. An item with a "Not before" date is *put off* by any meeting that's dated earlier.
 
 ## Holding a first meeting
 
@@ -81,7 +81,7 @@ These cover every call that changes data, including any that's added later.
 - **Closing leaves one record, which never changes.** It has the meeting as the chair left it, except that agenda items with no outcome are left out as not reached. [8]
 - **Only an item's owner, whoever added it or the chair can change it,** and not while it's on a started agenda. Nobody can delete it. Saving an item as it was typed, and refusing a "Not before" date after its due date, are only tested. [9]
 - **A team is private.** Apart from its founder, nobody joins unless they asked and its chair let them in. Only members can read its items, meetings and records. [10]
-- **Only the chair can change a team, with two exceptions.** A member can leave, and then stops being the deputy if they were. The deputy, whom the chair names, can swap places with the chair. That the chair's own changes do what they asked is only tested. [11]
+- **Only the chair can change a team, with two exceptions.** A member can leave, and then stops being the deputy if they were. The deputy can swap places with the chair. That the chair's own changes do what they asked is only tested. [11]
 - **Given minutes stay in their meeting.** A meeting begins with none, and giving some changes no item. Closing changes an item's minutes only to those of its next step. That a next step's form starts from the item's own minutes, and that given ones don't mark the item as changed, are only tested. [12]
 
 ### Proved of the calls that exist today
